@@ -1,0 +1,90 @@
+// Measures the loudness of windows of samples, in two ways.
+//
+// A window's loudness is kept as its energy, the sum of its squared samples. Its RMS is the square
+// root of energy / length, so comparing energies compares RMS levels with no rounding.
+
+// The energy of any longer window might not fit in an Int. At 48 kHz, this one lasts over a day.
+pub type WindowLength = Int where 1 <= it <= 1 << 32
+
+// The definition that the claims use: the energy of the window that begins at `start`.
+pub spec fn energy_at(samples: [i16], length: Int, start: Int) -> Int {
+  require 0 <= start, 0 <= length, start + length <= samples.size
+
+  samples[start..start + length].sum(sample => Int(sample) * Int(sample))
+}
+
+// A window begins at every sample that has enough samples after it.
+pub fn window_count(samples: [i16], length: WindowLength) -> Size {
+  max(samples.size - length + 1, 0)
+}
+
+inline fn square(sample: i16) -> Int { Int(i32(sample) * i32(sample)) }
+
+simd fn sum_of_squares(samples: [i16]) -> Int {
+  require samples.size <= 1 << 32
+  claim result == samples.sum(sample => Int(sample) * Int(sample))
+
+  var sum = 0
+  for at, sample in samples {
+    invariant 0 <= sum <= at * (1 << 30)
+    invariant sum == samples[..at].sum(each => Int(each) * Int(each))
+
+    sum += square(sample)
+  }
+
+  sum
+}
+
+// A window that slides along the samples, and keeps its energy as a running sum.
+pub type Window {
+  pub readonly samples: [i16],
+  pub readonly length: WindowLength,
+  pub readonly start: Size,
+  pub readonly energy: Int,
+} where start + length <= samples.size
+  claim @energy == energy_at(@samples, @length, @start)
+
+pub fn Window.first(samples: [i16], length: WindowLength) -> Window {
+  require length <= samples.size
+
+  Window { samples, length, start: 0, energy: sum_of_squares(samples[..length]) }
+}
+
+pub inline fn Window.is_last(self) -> Bool { @start + @length == @samples.size }
+
+// Moves on by one sample.
+inline fn Window.slide(edit self) {
+  require not @is_last()
+
+  @energy += square(@samples[@start + @length]) - square(@samples[@start])
+  @start += 1
+}
+
+// Fills in the energy of every window, by adding up all of its squares afresh.
+pub fn recompute_energies(samples: [i16], length: WindowLength, edit energies: [Int]) {
+  require energies.size == window_count(samples, length)
+  claim every start in 0..energies.size { energies[start] == energy_at(samples, length, start) }
+
+  for start in 0..energies.size {
+    energies[start] = sum_of_squares(samples[start..start + length])
+  }
+}
+
+// Fills in the energy of every window, by updating a running sum.
+pub fn slide_energies(samples: [i16], length: WindowLength, edit energies: [Int]) {
+  require energies.size == window_count(samples, length)
+  claim same as recompute_energies
+  claim never allocates
+  claim never frees
+
+  if energies.is_empty() { return }
+  var window = Window.first(samples, length)
+  for start in 0..energies.size {
+    invariant window.samples == samples and window.length == length
+    invariant window.start == max(start - 1, 0)
+    invariant energies == recompute_energies.after(start).energies
+
+    if start > 0 { window.slide() }
+    energies[start] = window.energy
+  }
+}
