@@ -6,6 +6,9 @@
 // The energy of any longer window might not fit in an Int. At 48 kHz, this one lasts over a day.
 pub type WindowLength = Int where 1 <= it <= 1 << 32
 
+// An amplitude, on the scale of the samples.
+pub type Level = Int where 0 <= it <= 32_768
+
 // The definition that the claims use: the energy of the window that begins at `start`.
 pub spec fn energy_at(samples: [i16], length: Int, start: Int) -> Int {
   require 0 <= start, 0 <= length, start + length <= samples.size
@@ -17,6 +20,9 @@ pub spec fn energy_at(samples: [i16], length: Int, start: Int) -> Int {
 pub fn window_count(samples: [i16], length: WindowLength) -> Size {
   max(samples.size - length + 1, 0)
 }
+
+// The energy of a window whose RMS is exactly `level`.
+pub fn energy_of_level(level: Level, length: WindowLength) -> Int { level * level * length }
 
 inline fn square(sample: i16) -> Int { Int(i32(sample) * i32(sample)) }
 
@@ -50,7 +56,7 @@ pub fn Window.first(samples: [i16], length: WindowLength) -> Window {
   Window { samples, length, start: 0, energy: sum_of_squares(samples[..length]) }
 }
 
-pub inline fn Window.is_last(self) -> Bool { @start + @length == @samples.size }
+inline fn Window.is_last(self) -> Bool { @start + @length == @samples.size }
 
 // Moves on by one sample.
 inline fn Window.slide(edit self) {
@@ -58,6 +64,27 @@ inline fn Window.slide(edit self) {
 
   @energy += square(@samples[@start + @length]) - square(@samples[@start])
   @start += 1
+}
+
+// Slides to the first window, from this one on, whose energy is outside `floor..=ceiling`. Returns
+// false if there's none. This is the loop that every sample of an episode goes through.
+pub fn Window.seek_outside(edit self, floor: Int, ceiling: Int) -> Bool {
+  claim never allocates
+  claim never frees
+  claim @samples == old @samples and @length == old @length and @start >= old @start
+  claim every passed in old @start..@start {
+    floor <= energy_at(@samples, @length, passed) <= ceiling
+  }
+
+  claim result == not (floor <= @energy <= ceiling)
+  claim result or @is_last()
+
+  while floor <= @energy <= ceiling {
+    if @is_last() { return false }
+    @slide()
+  }
+
+  true
 }
 
 // Fills in the energy of every window, by adding up all of its squares afresh.

@@ -1,0 +1,54 @@
+// Made-up episodes, and a slow, plain version of the tool that calls none of its code.
+
+// The sounds are chosen to fall on and around these thresholds.
+pub const low = 10
+pub const high = 20
+
+pub table Sound | sample: i16 {
+  zero          | 0
+  hiss          | -3
+  at_low        | -10
+  above_low     | 11
+  noise         | -15
+  at_high       | 20
+  above_high    | 21
+  speech        | 300
+  full_scale    | -32_768
+}
+
+pub type Repeats = Int where 1 <= it <= 24
+pub type Short = Int where 1 <= it <= 12
+
+pub fn episode(sounds: [(Sound, Repeats)]) -> List<i16> {
+  sounds.flat_map(((sound, repeats)) => List.filled(repeats, sound.sample))
+}
+
+fn rms(samples: [i16]) -> F64 {
+  (F64(samples.sum(sample => Int(sample).pow(2))) / F64(samples.size)).sqrt()
+}
+
+// Returns the start and end of each run of true values.
+fn runs(flags: [Bool]) -> List<(Int, Int)> {
+  var found = List<(Int, Int)>()
+  for at, flag in flags {
+    if not flag { continue }
+    if at > 0 and flags[at - 1] { found[found.size - 1].1 += 1 } else { found.push((at, at + 1)) }
+  }
+
+  found
+}
+
+pub fn plain_silences(samples: [i16], window: Int) -> List<(Int, Int)> {
+  var is_silent = false, flags = List<Bool>()
+  for at in 0..samples.size {
+    if at + window <= samples.size {
+      level = rms(samples[at..at + window])
+      if level < F64(low) { is_silent = true }
+      if level > F64(high) { is_silent = false }
+    }
+
+    flags.push(is_silent)
+  }
+
+  runs(flags)
+}
