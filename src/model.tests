@@ -52,3 +52,14 @@ pub fn plain_silences(samples: [i16], window: Int) -> List<(Int, Int)> {
 
   runs(flags)
 }
+
+pub fn plain_cuts(samples: [i16], window: Int, target: Int, minimum: Int) -> List<(Int, Int)> {
+  pause = max(target, minimum)
+  plain_silences(samples, window).flat_map(((start, end)) => {
+    may_go = List.filled_by(samples.size, at => {
+      at - start >= pause / 2 and end - at > (pause + 1) / 2 and Int(samples[at]).abs() <= low
+    })
+
+    runs(may_go).filter(((from, to)) => to - from >= window or to - from == end - start - pause)
+  })
+}
