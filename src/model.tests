@@ -63,3 +63,19 @@ pub fn plain_cuts(samples: [i16], window: Int, target: Int, minimum: Int) -> Lis
     runs(may_go).filter(((from, to)) => to - from >= window or to - from == end - start - pause)
   })
 }
+
+pub fn raw(samples: [i16]) -> List<u8> {
+  samples.flat_map(sample => [
+    u8(Int(sample).floor_mod(256)),
+    u8(Int(sample).floor_mod(65_536) / 256),
+  ])
+}
+
+pub fn without_cuts(samples: [i16], cuts: [(Int, Int)]) -> List<i16> {
+  var kept = List<i16>()
+  for at, sample in samples {
+    if not cuts.any(((start, end)) => start <= at < end) { kept.push(sample) }
+  }
+
+  kept
+}

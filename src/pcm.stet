@@ -1,0 +1,31 @@
+// Converts between samples and raw audio, which has two bytes for each, low byte first.
+
+simd fn decode_into(bytes: [u8], edit samples: [i16]) {
+  require bytes.size == 2 * samples.size
+
+  for at in 0..samples.size { samples[at] = i16.wrap(bytes.load_le16(2 * at)) }
+}
+
+// Adds the samples that the bytes hold.
+pub fn decode(bytes: [u8], edit samples: List<i16>) {
+  require bytes.size % 2 == 0
+
+  start = samples.size
+  samples.grow_by(bytes.size / 2, 0)
+  decode_into(bytes, edit samples[start..])
+}
+
+pub simd fn encode(samples: [i16]) -> List<u8> {
+  var bytes = List.filled(2 * samples.size, u8(0))
+  for at, sample in samples { bytes.store_le16(2 * at, u16.wrap(sample)) }
+  bytes
+}
+
+expect encode([1, -2, 32_767, -32_768]) == [1, 0, 0xfe, 0xff, 0xff, 0x7f, 0, 0x80]
+
+test "decoding undoes encoding, a piece at a time" (first: List<i16>, second: List<i16>) {
+  var samples = List<i16>()
+  decode(encode(first), edit samples)
+  decode(encode(second), edit samples)
+  expect samples == first + second
+}
