@@ -2,6 +2,7 @@
 import cli
 import io
 import ./audio_files
+import ./benchmark
 import ./cuts { Pauses, plan_cuts }
 import ./loudness { Level, WindowLength }
 import ./report
@@ -10,6 +11,7 @@ import ./silences { Detector, find_silences }
 // Shortens the silences in raw audio: one channel of signed 16-bit little-endian samples.
 type Command =
   | trim(input: cli.File, output: cli.File, Trim)  // save the trimmed audio, and print the cut list
+  | time(input: cli.File, Time)                    // time recomputed loudness against a running sum
 
 data Trim {
   window: WindowLength,  // how many samples each measure of loudness covers
@@ -19,8 +21,13 @@ data Trim {
   minimum: Size,         // never leave a pause shorter than this
 } where low < high, "--low has to be below --high"
 
+data Time {
+  window: WindowLength,  // how many samples each measure of loudness covers
+}
+
 Command is cli.Cli
 Trim is cli.Cli
+Time is cli.Cli
 
 const bad_input: u8 = 2
 const lost_output: u8 = 3
@@ -50,9 +57,19 @@ fn trim(input: Path, output: Path, options: Trim) -> u8 {
   0
 }
 
+fn time(input: Path, window: WindowLength) -> u8 {
+  samples = audio_files.read(input) catch e { return io.report(bad_input, "trimmer: {e}") }
+  comparison = benchmark.compare(samples, window)
+    else return io.report(bad_input, "trimmer: the input is shorter than one window")
+
+  io.write_stdout(comparison) catch e { return io.report(lost_output, "trimmer: {e}") }
+  0
+}
+
 fn main() -> u8 {
   command = cli.read<Command>("trimmer") catch e { return cli.report(e) }
   match command {
     :trim(input, output, options) => trim(input.path(), output.path(), options)
+    :time(input, options) => time(input.path(), options.window)
   }
 }

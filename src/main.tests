@@ -120,3 +120,9 @@ test "whatever fails, the output is the old file or the whole new one" with scen
     check_all_or_nothing("trim in out {settings}")
   })
 }
+
+test "time refuses audio that has no window to measure" with scenarios {
+  with_audio(one_pause(), () => {
+    expect_refusal("time in --window 31", "the input is shorter than one window")
+  })
+}

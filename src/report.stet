@@ -11,7 +11,7 @@ pub fn summary(sample_count: Size, silences: [Span], cuts: [Span], goal: Size) -
   removed = cuts.sum(cut => cut.size())
   var text = "found {silences.size.with_noun("silence", "silences")}, "
   text.add("made {cuts.size.with_noun("cut", "cuts")}, ")
-  text.add("removed {removed} of {sample_count.with_noun("sample", "samples")}")
+  text.add("removed {removed.with_commas()} of {sample_count.with_noun("sample", "samples")}")
 
   // Without this, a low threshold that's inside the hiss would look like a tool that does nothing.
   spared = silences.sum(silence => max(silence.size() - goal, 0)) - removed

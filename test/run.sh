@@ -36,3 +36,10 @@ expect_exit 2 trim in hard
 episode 200 | cmp - in
 
 if [ -w /dev/full ]; then expect_exit 3 trim in out > /dev/full; fi
+
+# A simulated clock can't time anything. At this window, the running sum does 2,400 times less work.
+head -c 200000 /dev/urandom > long
+"$PROGRAM" time long --window 4800 > timings
+grep -q 'first 55,924 of 95,201 windows' timings
+grep -q '^recomputed ' timings
+grep -q '^running sum .*x faster' timings

@@ -1,0 +1,45 @@
+// Times recomputed window loudness against the running sum.
+import extra/timing
+import ./loudness { WindowLength, recompute_energies, slide_energies, window_count }
+
+// Recomputing a whole episode's windows takes minutes, and each way is run many times. Their speeds
+// don't depend on the samples' values, so they're timed on the episode's start.
+const max_windows = 1 << 16
+const max_squares = 1 << 28
+const rounds = 20
+
+// How many windows to time, out of those that the episode has.
+fn windows_to_time(available: Size, length: WindowLength) -> Size {
+  affordable = max(max_squares / length, 2)  // With only one, the running sum would never slide.
+  min(available, min(affordable, max_windows))
+}
+
+// Returns the report, or none if the episode is shorter than one window.
+pub fn compare(samples: [i16], length: WindowLength) -> Text? {
+  available = window_count(samples, length)
+  if available == 0 { return none }
+  count = windows_to_time(available, length)
+  excerpt = timing.inputs_with_size([copy samples[..count + length - 1]], "windows", _ => count)
+
+  report = timing.run(timing.Options { rounds }, (edit bench) => {
+    bench.time("recomputed", excerpt, audio => {
+      var energies = List.filled(count, 0)
+      recompute_energies(audio, length, edit energies)
+      energies
+    })
+
+    bench.time("running sum", excerpt, audio => {
+      var energies = List.filled(count, 0)
+      slide_energies(audio, length, edit energies)
+      energies
+    })
+  })
+
+  scope = "the first {count.with_commas()} of {available.with_noun("window", "windows")}"
+  "a call measures {scope}\n{report.comparison_text("recomputed")}\n"
+}
+
+expect windows_to_time(10, 960) == 10
+expect windows_to_time(100_000_000, 960) == 65_536
+expect windows_to_time(100_000_000, 1 << 20) == 256
+expect windows_to_time(100_000_000, 1 << 32) == 2
