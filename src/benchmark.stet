@@ -23,13 +23,13 @@ pub fn compare(samples: [i16], length: WindowLength) -> Text? {
 
   report = timing.run(timing.Options { rounds }, (edit bench) => {
     bench.time("recomputed", excerpt, audio => {
-      var energies = List.filled(count, 0)
+      var energies = List.filled(window_count(audio, length), 0)
       recompute_energies(audio, length, edit energies)
       energies
     })
 
     bench.time("running sum", excerpt, audio => {
-      var energies = List.filled(count, 0)
+      var energies = List.filled(window_count(audio, length), 0)
       slide_energies(audio, length, edit energies)
       energies
     })

@@ -28,3 +28,18 @@ test "the running sum equals the recomputed one" (samples: List<i16>, extra: u8)
   length = 1 + Int(extra) % (samples.size + 1)
   expect both_energies(samples, length).size == samples.size - length + 1
 }
+
+test "seeking stops at the first window out of range, even a lone click between leaps" {
+  length = each(1, 100, 300)
+  for click in 300..300 + 3 * leap_size by 7 {
+    var samples = List.filled(1000, i16(2))
+    samples[click] = 3
+    var window = Window.first(samples, length)
+    expect window.seek_outside(0, 4 * length + 4) and window.start == click - length + 1
+
+    window = Window.first(samples, length)
+    expect not window.seek_outside(4 * length, 4 * length + 5)
+    expect window.start == 1000 - length
+      and window.energy == 4 * length + Int(click >= window.start) * 5
+  }
+}

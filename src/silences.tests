@@ -33,3 +33,13 @@ test "audio that's shorter than a window has no silence" {
 test "matches the plain version" (sounds: List<(Sound, Repeats)>, window: Short) {
   expect silences_in(sounds, window) == model.plain_silences(episode(sounds), window)
 }
+
+test "matches the plain version on sounds that are long enough to leap over" (
+  sounds: [(Sound, Repeats); 6],
+  window: Repeats,
+) {
+  samples = sounds.flat_map(((sound, repeats)) => List.filled(repeats * repeats, sound.sample))
+  detector = Detector { window: 7 * window, low: model.low, high: model.high }
+  expect find_silences(samples, detector).map(silence => (Int(silence.start), Int(silence.end)))
+    == model.plain_silences(samples, 7 * window)
+}
