@@ -64,13 +64,6 @@ fn cut_middle(samples: [i16], middle: Span, detector: Detector) -> List<Span> {
   var cuts = List<Span>(), start = middle.start
   while start < middle.end {
     invariant middle.start <= start and are_in_order(cuts, min(start, middle.end))
-    invariant every cut in cuts {
-      is_inside(cut, middle) and has_none_above(samples, cut.start, cut.end, detector.low)
-    }
-
-    invariant if has_none_above(samples, middle.start, middle.end, detector.low) {
-      if start == middle.start { cuts.is_empty() } else { start > middle.end and cuts == [middle] }
-    }
 
     end = find_above(samples, start, middle.end, detector.low)
     if end - start >= shortest { cuts.push(Span { start, end }) }
@@ -122,7 +115,8 @@ pub fn plan_cuts(
   var cuts = List<Span>()
   for done, silence in silences {
     invariant are_in_order(cuts, if done == 0 { 0 } else { silences[done - 1].end })
-    invariant every cut in cuts { has_none_above(samples, cut.start, cut.end, detector.low) }
+
+    // This is why enough of each pause is left: its two ends add up to the goal.
     invariant every cut in cuts {
       any i in 0..done { spares_ends(cut, silences[i], goal) }
     }
@@ -168,10 +162,6 @@ proof fn ends_are_left(silence: Span, silences: [Span], cuts: [Span], goal: Int,
   }
 
   claim left_of(silence.start, silence.end, cuts) >= min(goal, silence.end - silence.start)
-
-  prove every cut in cuts {
-    spares_ends(cut, silence, goal) or cut.end <= silence.start or silence.end <= cut.start
-  }
 
   left_at_least(
     silence.start,

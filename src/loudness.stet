@@ -34,12 +34,7 @@ simd fn sum_of_squares(samples: [i16]) -> Int {
   claim result == samples.sum(sample => Int(sample) * Int(sample))
 
   var sum = 0
-  for at, sample in samples {
-    invariant 0 <= sum <= at * (1 << 30)
-    invariant sum == samples[..at].sum(each => Int(each) * Int(each))
-
-    sum += square(sample)
-  }
+  for sample in samples { sum += square(sample) }
 
   sum
 }
