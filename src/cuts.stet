@@ -86,6 +86,9 @@ pub fn plan_cuts(
 ) -> List<Span> {
   proved require are_in_order(silences, samples.size)
 
+  claim never panics
+  claim terminates
+
   // Cuts never overlap, and each lies wholly inside a silence.
   claim are_in_order(result, samples.size)
   claim every cut in result {

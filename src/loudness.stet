@@ -15,6 +15,7 @@ const leap_size = 128
 // The definition that the claims use: the energy of the window that begins at `start`.
 pub spec fn energy_at(samples: [i16], length: Int, start: Int) -> Int {
   require 0 <= start, 0 <= length, start + length <= samples.size
+  claim 0 <= result <= length * (1 << 30)
 
   samples[start..start + length].sum(sample => Int(sample) * Int(sample))
 }
@@ -98,6 +99,8 @@ pub simd fn Window.seek_outside(edit self, floor: Int, ceiling: Int) -> Bool {
   claim result or @start + @length == @samples.size
 
   while floor <= @energy <= ceiling {
+    decreases @slides_left()
+
     if @slides_left() == 0 { return false }
 
     // Single steps come first, so that audio with frequent crossings doesn't pay for refused leaps.
@@ -115,6 +118,7 @@ pub simd fn Window.seek_outside(edit self, floor: Int, ceiling: Int) -> Bool {
 // Fills in the energy of every window, by adding up all of its squares afresh.
 pub fn recompute_energies(samples: [i16], length: WindowLength, edit energies: [Int]) {
   require energies.size == window_count(samples, length)
+  claim never panics
   claim every start in 0..energies.size { energies[start] == energy_at(samples, length, start) }
 
   for start in 0..energies.size {

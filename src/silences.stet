@@ -40,6 +40,8 @@ pub spec fn covers(spans: [Span], at: Int) -> Bool {
 }
 
 pub fn find_silences(samples: [i16], detector: Detector) -> List<Span> {
+  claim never panics
+  claim terminates
   claim are_in_order(result, samples.size)
   claim every silence in result { is_silence(samples, detector, silence) }
 
