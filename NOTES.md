@@ -13,3 +13,17 @@
 5. The fast way of measuring loudness is exact: for every window, the running sum equals the recomputed sum of squares.
 6. Settings whose low threshold isn't below the high one are refused.
 7. The trimmed audio is my recording less exactly the listed cuts, and my recording is never overwritten.
+
+## Other rules
+- Lengths are counted in samples, since raw audio doesn't say its rate.
+- An RMS that equals a threshold hasn't crossed it, and a sample whose size equals the low threshold may be cut.
+- A silence ends where the first loud window begins, which can be up to a window before the speech. So the pause that's heard can be that much longer than the target.
+- An episode counts as speech until its first quiet window. Audio that's shorter than a window has no silence: `trim` copies it, and `time` refuses it.
+- Silence at the start or the end of an episode is shortened like any other.
+- A silence keeps half of the target at each end, with an odd sample going to the later one. Noises between those ends are kept as well, on top of the target.
+- A quiet stretch beside a noise is only cut if it lasts a window, so that the noise isn't chopped at its zero crossings.
+- Cuts are plain splices with no fade, so every sample that's kept is unchanged.
+- Input with an odd number of bytes is refused. It may be a pipe, but the output has to be a file, which is replaced if it exists.
+- The cut list is printed only once the audio has been saved.
+- A window has at most 2^32 samples, so that its sum of squares fits in 64 bits.
+- `time` measures the episode's first 65,536 windows, or fewer if they're longer than 4,096 samples, and says how many.
