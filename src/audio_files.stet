@@ -1,15 +1,17 @@
-// Reads and writes raw audio a piece at a time, so that an episode is only in memory once.
+// Reads and writes raw audio a piece at a time.
 import io
 import ./pcm
-import ./silences { Span }
+import ./trimming { Outcome, Trimmer }
 
-const samples_per_write = 1 << 16
+const bytes_per_read = 1 << 16
 
 pub type HalfSample { name: Text }
 
 HalfSample is Shown {
   fn text(self) -> LogLine { "{@name} isn't 16-bit audio: it has an odd number of bytes" }
 }
+
+pub type TrimError = unreadable(io.Error) | half_sample(HalfSample) | unsaved(io.Error)
 
 pub fn read(path: Path) -> List<i16> {
   var reader = io.reader(path), samples = List<i16>()
@@ -23,19 +25,44 @@ pub fn read(path: Path) -> List<i16> {
   samples
 }
 
-fn write(samples: [i16], add: fn([u8]) fails io.Error) {
-  for piece in samples.chunks(samples_per_write) { add(pcm.encode(piece)) }
+// Reads the whole episode, and passes `keep` the audio that's outside the cuts.
+fn read_trimmed(edit reader: io.Reader, take trimmer: Trimmer, keep: fn([u8])) -> Outcome {
+  loop {
+    // Reading at least as much as is held keeps the work linear, however long the window is.
+    held = reader.buffered().size
+    wanted = held + max(held, bytes_per_read)
+    if reader.fill(wanted) < wanted { break }
+    reader.skip(trimmer.add(reader.buffered(), keep))
+  }
+
+  if reader.buffered().size % 2 != 0 { fail HalfSample { name: reader.name } }
+  trimmer.finish(reader.buffered(), keep)
 }
 
-// Saves the samples that are outside the cuts. If that fails, the file is left as it was.
-pub fn save_trimmed(path: Path, samples: [i16], cuts: [Span]) {
-  io.save_with(path, add => {
-    var start = 0
-    for cut in cuts {
-      write(samples[start..cut.start], add)
-      start = cut.end
+// Saves the input less its cuts. If that fails, the output is left as it was. Bad input is reported
+// ahead of output that couldn't be saved, so all of the input is read either way.
+pub fn save_trimmed(input: Path, output: Path, trimmer: Trimmer) -> Outcome {
+  var reader = io.reader(input) catch e { fail TrimError.unreadable(e) }
+  var outcome: Outcome? = none
+  io.save_with(output, add => {
+    // Once a write has failed, so does the save.
+    outcome = read_checked(edit reader, trimmer, audio => add(audio) catch _ {})
+  }) catch io.Error(e) {
+    if outcome is none {
+      _ = read_checked(edit reader, trimmer, _ => {})
     }
 
-    write(samples[start..], add)
-  })
+    fail TrimError.unsaved(e)
+  }
+
+  outcome else panic("a save that succeeds has called its function")
+}
+
+fn read_checked(edit reader: io.Reader, trimmer: Trimmer, keep: fn([u8])) -> Outcome {
+  read_trimmed(edit reader, trimmer, keep) catch e {
+    match e {
+      io.Error(reason) => fail TrimError.unreadable(reason)
+      HalfSample(reason) => fail TrimError.half_sample(reason)
+    }
+  }
 }

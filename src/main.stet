@@ -3,10 +3,11 @@ import cli
 import io
 import ./audio_files
 import ./benchmark
-import ./cuts { Pauses, plan_cuts }
+import ./cuts { Pauses }
 import ./loudness { Level, WindowLength }
 import ./report
-import ./silences { Detector, find_silences }
+import ./silences { Detector }
+import ./trimming { Trimmer }
 
 // Shortens the silences in raw audio: one channel of signed 16-bit little-endian samples.
 type Command =
@@ -40,20 +41,19 @@ fn trim(input: Path, output: Path, options: Trim) -> u8 {
     return io.report(bad_input, "trimmer: the output would overwrite the input")
   }
 
-  samples = audio_files.read(input) catch e { return io.report(bad_input, "trimmer: {e}") }
-
-  silences = find_silences(samples, detector)
-  cuts = plan_cuts(samples, silences, detector, pauses)
-
-  audio_files.save_trimmed(output, samples, cuts) catch e {
-    return io.report(lost_output, "trimmer: {e}")
+  outcome = audio_files.save_trimmed(input, output, Trimmer.new(detector, pauses)) catch e {
+    return match e {
+      :unreadable(reason) => io.report(bad_input, "trimmer: {reason}")
+      :half_sample(reason) => io.report(bad_input, "trimmer: {reason}")
+      :unsaved(reason) => io.report(lost_output, "trimmer: {reason}")
+    }
   }
 
-  io.write_stdout(report.cut_list(cuts)) catch e {
+  io.write_stdout(report.cut_list(outcome.cuts)) catch e {
     return io.report(lost_output, "trimmer: the audio was saved, but the cut list was lost: {e}")
   }
 
-  io.print_error(report.summary(samples.size, silences, cuts, pauses.goal()))
+  io.print_error(report.summary(outcome))
   0
 }
 

@@ -97,6 +97,13 @@ test "input that's missing or ends in half a sample is refused" with scenarios {
   })
 }
 
+test "bad input is reported ahead of output that can't be saved" with scenarios {
+  with_audio([1, 2, 3], () => {
+    expect_refusal("trim x missing/out {settings}", "\"x\": no such file or folder")
+    expect run_command("trim in missing/out {settings}").exit_code == 2
+  })
+}
+
 test "the recording is never overwritten" with scenarios {
   with_audio(one_pause(), () => {
     expect_refusal(

@@ -23,6 +23,10 @@ trim in out > cuts
 cmp expected_audio out
 cmp expected_cuts cuts
 
+# Only the cut list may be wanted.
+trim in /dev/null > cuts
+cmp expected_cuts cuts
+
 # A pipe may deliver a sample in two halves.
 { head -c 3 in; sleep 1; tail -c +4 in; } | trim /dev/stdin piped > cuts
 cmp expected_audio piped

@@ -1,0 +1,38 @@
+import ./model { Repeats, Short, Sound, episode }
+
+test "matches the model, in pieces as small as a byte" (
+  sounds: List<(Sound, Repeats)>,
+  window: Short,
+  target: Repeats,
+  minimum: Short,
+  piece_size: Repeats,
+) {
+  samples = episode(sounds)
+  detector = Detector { window, low: model.low, high: model.high }
+  pauses = Pauses { target: target - 1, minimum: minimum - 1 }
+  sizes = List<Size>.filled(2 * samples.size / piece_size, piece_size)
+  (kept, outcome) = trim_in_pieces(samples, detector, pauses, sizes)
+
+  expected = model.plain_cuts(samples, window, target - 1, minimum - 1)
+  expect outcome.cuts.map(cut => (Int(cut.start), Int(cut.end))) == expected
+  expect kept == model.raw(model.without_cuts(samples, expected))
+  expect (kept, outcome) == plain_trim(samples, detector, pauses)
+}
+
+test "no more is held than two windows and half of the goal, however long a sound lasts" {
+  sound = each(Sound.all)
+  audio = pcm.encode(episode([(:zero, 20)]) + List.filled(300, sound.sample))
+  detector = Detector { window: 8, low: model.low, high: model.high }
+  var trimmer = Trimmer.new(detector, Pauses { target: 30, minimum: 0 }), start = 0
+  for end in 0..audio.size by 2 {
+    start += trimmer.add(audio[start..end], _ => {})
+    expect (end - start) / 2 <= 2 * 8 + 15
+  }
+}
+
+test "the largest settings cut nothing" {
+  samples = episode([(:speech, 5), (:zero, 20), (:speech, 5), (:zero, 20)])
+  detector = Detector { window: each(4, 1 << 32), low: 32_767, high: 32_768 }
+  pauses = Pauses { target: 1 << 56, minimum: 1 << 56 }
+  expect trim_in_pieces(samples, detector, pauses, [30, 30]).0 == model.raw(samples)
+}
