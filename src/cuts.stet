@@ -34,7 +34,7 @@ fn middle_of(silence: Span, goal: Size) -> Span? {
 }
 
 // Returns the position of the first sample in `from..to` that's above the level, or else `to`.
-pub simd fn find_above(samples: [i16], from: Size, to: Size, level: Level) -> Size {
+simd fn find_above(samples: [i16], from: Size, to: Size, level: Level) -> Size {
   require from <= to <= samples.size
   claim never allocates
   claim never frees

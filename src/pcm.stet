@@ -1,5 +1,13 @@
 // Converts between samples and raw audio, which has two bytes for each, low byte first.
 
+pub inline fn sample_count(audio: [u8]) -> Size { audio.size / 2 }
+
+pub inline fn sample_at(audio: [u8], at: Size) -> i16 {
+  require at < sample_count(audio)
+
+  i16.wrap(audio.load_le16(2 * at))
+}
+
 simd fn decode_into(bytes: [u8], edit samples: [i16]) {
   require bytes.size == 2 * samples.size
 

@@ -1,6 +1,7 @@
 // Plans the cuts of an episode that arrives a piece at a time.
-import ./cuts { Pauses, find_above }
-import ./loudness { Window, energy_of_level }
+import ./crossings { Seeker, after_last_above, first_above }
+import ./cuts { Pauses }
+import ./pcm { sample_count }
 import ./silences { Detector, Span }
 
 // A silence whose end hasn't been found yet. Its middle has been searched up to `checked`, and the
@@ -28,38 +29,33 @@ pub fn Planner.settled(self) -> Size {
   min(@next_window, if is_being_cut { silence.checked } else { silence.clean_from })
 }
 
-// Adds the cuts that these samples decide. They begin at `offset`, which is at most `settled()`,
-// and reach at least as far as the last call's. A long cut may come in pieces, over several calls.
-pub fn Planner.advance(edit self, samples: [i16], offset: Size, edit cuts: List<Span>) {
-  length = @detector.window
-  unmeasured = samples[@next_window - offset..]
-  if unmeasured.size < length { return }
+// Adds the cuts that this audio decides. It begins at `offset`, which is at most `settled()`, and
+// reaches at least as far as the last call's. A cut may come in several pieces.
+pub fn Planner.advance(edit self, audio: [u8], offset: Size, edit cuts: List<Span>) {
+  if @next_window - offset + @detector.window > sample_count(audio) { return }
 
-  first = @next_window
-  low = energy_of_level(@detector.low, length)
-  high = energy_of_level(@detector.high, length)
-  var window = Window.first(unmeasured, length)
+  var seeker = Seeker.new(audio, @detector.window, @next_window - offset)
   loop {
     if @silence is none {
-      if not window.seek_outside(low, Int.max_value()) { break }
-      @begin_silence(first + window.start)
+      if not seeker.seek_quiet(@detector.low) { break }
+      @begin_silence(offset + seeker.start)
     }
 
-    if not window.seek_outside(Int.min_value(), high) { break }
-    @end_silence(first + window.start, samples, offset, edit cuts)
+    if not seeker.seek_loud(@detector.high) { break }
+    @end_silence(offset + seeker.start, audio, offset, edit cuts)
   }
 
   // A silence that's still going on lasts at least until the next window.
-  @next_window = first + window.start + 1
+  @next_window = offset + seeker.start + 1
   if edit @silence is some(silence) {
-    silence.cut_until(middle_end(@next_window, @goal), samples, offset, @detector, edit cuts)
+    silence.cut_until(middle_end(@next_window, @goal), audio, offset, @detector, edit cuts)
   }
 }
 
 // Adds the last cuts, once `advance` has seen the episode's last sample.
-pub fn Planner.finish(edit self, samples: [i16], offset: Size, edit cuts: List<Span>) {
-  @next_window = offset + samples.size
-  @end_silence(@next_window, samples, offset, edit cuts)
+pub fn Planner.finish(edit self, audio: [u8], offset: Size, edit cuts: List<Span>) {
+  @next_window = offset + sample_count(audio)
+  @end_silence(@next_window, audio, offset, edit cuts)
 }
 
 // Half of the goal is kept at each end of a silence, and the rest is its middle.
@@ -72,14 +68,14 @@ fn Planner.begin_silence(edit self, start: Size) {
   @silence_count += 1
 }
 
-fn Planner.end_silence(edit self, end: Size, samples: [i16], offset: Size, edit cuts: List<Span>) {
+fn Planner.end_silence(edit self, end: Size, audio: [u8], offset: Size, edit cuts: List<Span>) {
   var silence = @silence.take() else return
   from = middle_start(silence.start, @goal)
   to = middle_end(end, @goal)
   if to <= from { return }
 
   @excess += to - from
-  silence.cut_until(to, samples, offset, @detector, edit cuts)
+  silence.cut_until(to, audio, offset, @detector, edit cuts)
 
   // A stretch that's shorter than a window is only cut if it's the whole of the middle.
   if silence.clean_from == from and to - from < @detector.window {
@@ -91,18 +87,27 @@ fn Planner.end_silence(edit self, end: Size, samples: [i16], offset: Size, edit 
 fn Silence.cut_until(
   edit self,
   limit: Int,
-  samples: [i16],
+  audio: [u8],
   offset: Size,
   detector: Detector,
   edit cuts: List<Span>,
 ) {
   while @checked < limit {
-    was_being_cut = @checked - @clean_from >= detector.window
-    start = if was_being_cut { @checked } else { @clean_from }
-    end = offset + find_above(samples, @checked - offset, limit - offset, detector.low)
-    if end - @clean_from >= detector.window and start < end { cuts.push(Span { start, end }) }
-
-    if end < limit { @clean_from = end + 1 }
-    @checked = min(end + 1, limit)
+    from = @checked - offset
+    long_enough = @clean_from + detector.window
+    if @checked < long_enough {
+      // Searching backward passes over a noise a window at a time.
+      @checked = min(long_enough, limit)
+      clean = after_last_above(audio, from, @checked - offset, detector.low)
+      if clean > from { @clean_from = offset + clean }
+      if @checked - @clean_from == detector.window {
+        cuts.push(Span { start: @clean_from, end: @checked })
+      }
+    } else {
+      end = offset + first_above(audio, from, limit - offset, detector.low)
+      if end > @checked { cuts.push(Span { start: @checked, end }) }
+      if end < limit { @clean_from = end + 1 }
+      @checked = min(end + 1, limit)
+    }
   }
 }

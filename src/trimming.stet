@@ -20,9 +20,8 @@ pub fn Trimmer.new(detector: Detector, pauses: Pauses) -> Trimmer {
 // Passes `keep` the audio that's known to stay, and returns how many bytes it has finished with.
 // The next call's audio has to begin with the rest.
 pub fn Trimmer.add(edit self, audio: [u8], keep: fn([u8])) -> Size {
-  var samples = List<i16>(), cuts = List<Span>()
-  pcm.decode(audio[..audio.size.round_down(2)], edit samples)
-  @planner.advance(samples, @offset, edit cuts)
+  var cuts = List<Span>()
+  @planner.advance(audio, @offset, edit cuts)
   @splice(audio, cuts, keep)
 }
 
@@ -30,10 +29,9 @@ pub fn Trimmer.add(edit self, audio: [u8], keep: fn([u8])) -> Size {
 pub fn Trimmer.finish(edit self, audio: [u8], keep: fn([u8])) -> Outcome {
   require audio.size % 2 == 0
 
-  var samples = List<i16>(), cuts = List<Span>()
-  pcm.decode(audio, edit samples)
-  @planner.advance(samples, @offset, edit cuts)
-  @planner.finish(samples, @offset, edit cuts)
+  var cuts = List<Span>()
+  @planner.advance(audio, @offset, edit cuts)
+  @planner.finish(audio, @offset, edit cuts)
   _ = @splice(audio, cuts, keep)
   Outcome {
     sample_count: @offset,

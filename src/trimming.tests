@@ -36,3 +36,16 @@ test "the largest settings cut nothing" {
   pauses = Pauses { target: 1 << 56, minimum: 1 << 56 }
   expect trim_in_pieces(samples, detector, pauses, [30, 30]).0 == model.raw(samples)
 }
+
+test "matches the plain version on sounds that are long enough to skip over" (
+  sounds: [(Sound, Repeats); 8],
+  window: Repeats,
+  target: Repeats,
+  piece_size: Repeats,
+) {
+  samples = sounds.flat_map(((sound, repeats)) => List.filled(repeats * repeats, sound.sample))
+  detector = Detector { window: 7 * window, low: model.low, high: model.high }
+  pauses = Pauses { target: 5 * target, minimum: 0 }
+  sizes = List<Size>.filled(6, 51 * piece_size)
+  expect trim_in_pieces(samples, detector, pauses, sizes) == plain_trim(samples, detector, pauses)
+}

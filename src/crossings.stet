@@ -1,0 +1,194 @@
+// Finds where raw audio next crosses a threshold, without decoding it first.
+//
+// Near a crossing, a running sum measures each window. Far from one, most windows needn't be
+// measured: a few loud samples show that no window around them is quiet, and a window can't be
+// louder than its loudest sample.
+import ./loudness { Level, WindowLength, energy_of_level }
+import ./pcm { sample_at, sample_count }
+
+// How many samples are added up at once, in vectors.
+const block = 32
+
+// A skip has to measure its new window afresh, so the running sum covers a window's length between
+// skips, which keeps the work linear. With a short window, it covers this many.
+const shortest_slide = 4 * block
+
+inline fn square_at(audio: [u8], at: Size) -> Int {
+  require at < sample_count(audio)
+
+  sample = i32(sample_at(audio, at))
+  Int(sample * sample)
+}
+
+// The energy of each two samples in a block, which takes one instruction. A pair can reach 2^31,
+// so its sum is read as unsigned.
+inline fn pair_energies(audio: [u8], start: Size) -> [u32; block / 2] {
+  require start + block <= sample_count(audio)
+
+  part = audio[2 * start..2 * start + 2 * block]
+  var row = [i16(0); block], pairs = [u32(0); block / 2]
+  for k in 0..block { row[k] = sample_at(part, k) }
+  for k in 0..block / 2 {
+    (first, second) = (i32(row[2 * k]), i32(row[2 * k + 1]))
+    pairs[k] = u32.wrap(first * first +% second * second)
+  }
+
+  pairs
+}
+
+inline fn block_energy(audio: [u8], start: Size) -> Int {
+  require start + block <= sample_count(audio)
+
+  pairs = pair_energies(audio, start)
+  var sum = 0
+  for k in 0..block / 2 { sum += Int(pairs[k]) }
+  sum
+}
+
+simd fn measure(audio: [u8], start: Size, length: WindowLength) -> Int {
+  require start + length <= sample_count(audio)
+
+  var sum = 0, at = start
+  while at + block <= start + length {
+    sum += block_energy(audio, at)
+    at += block
+  }
+
+  for rest in at..start + length { sum += square_at(audio, rest) }
+  sum
+}
+
+inline fn is_above(audio: [u8], at: Size, level: Level) -> Bool {
+  require at < sample_count(audio)
+
+  u16(i32(sample_at(audio, at)).abs()) > u16(level)
+}
+
+// Has a bit set for each sample of the block that's above the level.
+inline fn bits_above(audio: [u8], start: Size, level: Level) -> u32 {
+  require start + block <= sample_count(audio)
+
+  part = audio[2 * start..2 * start + 2 * block]
+  var bits: u32 = 0
+  for k in 0..block {
+    bits |= if is_above(part, k, level) { u32(1) << k } else { 0 }
+  }
+
+  bits
+}
+
+// Returns the position of the first sample in `from..to` that's above the level, or else `to`.
+pub simd fn first_above(audio: [u8], from: Size, to: Size, level: Level) -> Size {
+  require from <= to <= sample_count(audio)
+
+  var at = from
+  while at + block <= to and bits_above(audio, at, level) == 0 { at += block }
+  while at < to and not is_above(audio, at, level) { at += 1 }
+  at
+}
+
+// Returns the position after the last sample in `from..to` that's above the level, or else `from`.
+pub simd fn after_last_above(audio: [u8], from: Size, to: Size, level: Level) -> Size {
+  require from <= to <= sample_count(audio)
+
+  var at = to
+  while at - block >= from and bits_above(audio, at - block, level) == 0 { at -= block }
+  while at > from and not is_above(audio, at - 1, level) { at -= 1 }
+  at
+}
+
+// A window that moves along the audio, and keeps its energy as a running sum.
+pub type Seeker {
+  pub readonly audio: [u8],
+  pub readonly length: WindowLength,
+  pub readonly start: Size,
+  pub readonly energy: Int,
+} where start + length <= sample_count(audio)
+
+pub fn Seeker.new(audio: [u8], length: WindowLength, start: Size) -> Seeker {
+  require start + length <= sample_count(audio)
+
+  Seeker { audio, length, start, energy: measure(audio, start, length) }
+}
+
+inline fn Seeker.last_start(self) -> Size { sample_count(@audio) - @length }
+
+inline fn Seeker.skip_to(edit self, start: Size) {
+  require @start <= start <= @last_start()
+
+  if start == @start { return }
+  @energy = measure(@audio, start, @length)
+  @start = start
+}
+
+// Slides for a while, and returns true if it has stopped at a window outside `floor..=ceiling`.
+inline fn Seeker.slide_within(edit self, floor: Int, ceiling: Int) -> Bool {
+  stop = min(@start + max(@length, shortest_slide), @last_start())
+  var start = @start, energy = @energy
+  while floor <= energy <= ceiling and start < stop {
+    // At worst, all that leaves in a block does so before anything enters, or the reverse.
+    if start + block <= @last_start() {
+      leaving = block_energy(@audio, start)
+      entering = block_energy(@audio, start + @length)
+      if energy - leaving >= floor and energy + entering <= ceiling {
+        energy += entering - leaving
+        start += block
+        continue
+      }
+    }
+
+    for _ in 0..min(block, stop - start) {
+      energy += square_at(@audio, start + @length) - square_at(@audio, start)
+      start += 1
+      if not (floor <= energy <= ceiling) { break }
+    }
+  }
+
+  @start = start
+  @energy = energy
+  not (floor <= energy <= ceiling)
+}
+
+// Returns where a window begins, such that none from this one up to it has less energy than
+// `floor`. If the end of a window has that much by itself, so does each window that begins by
+// there.
+inline fn Seeker.past_speech(self, floor: Int) -> Size {
+  var start = @start
+  while start < @last_start() {
+    var tail = start + @length, energy = 0
+    while energy < floor {
+      // A short skip would cost more than it saves.
+      if tail - block <= start + @length / 4 { return start }
+      tail -= block
+      energy += block_energy(@audio, tail)
+    }
+
+    start = min(tail, @last_start())
+  }
+
+  start
+}
+
+// Moves to the first window, from this one on, whose RMS is below the level. If there's none, it
+// moves to the last window, and returns false.
+pub simd fn Seeker.seek_quiet(edit self, level: Level) -> Bool {
+  floor = energy_of_level(level, @length)
+  while not @slide_within(floor, Int.max_value()) {
+    if @start == @last_start() { return false }
+    @skip_to(@past_speech(floor))
+  }
+
+  true
+}
+
+// The same, for a window whose RMS is above the level.
+pub simd fn Seeker.seek_loud(edit self, level: Level) -> Bool {
+  ceiling = energy_of_level(level, @length)
+  while not @slide_within(Int.min_value(), ceiling) {
+    if @start == @last_start() { return false }
+    peak = first_above(@audio, @start, sample_count(@audio), level)
+    @skip_to(max(peak - @length, @start))
+  }
+
+  true
+}
