@@ -1,4 +1,4 @@
-// Reads and writes raw audio a piece at a time.
+// Reads raw audio, a piece at a time.
 import io
 import ./pcm
 import ./trimming { Outcome, Trimmer }
@@ -13,6 +13,7 @@ HalfSample is Shown {
 
 pub type TrimError = unreadable(io.Error) | half_sample(HalfSample) | unsaved(io.Error)
 
+// Returns the whole episode.
 pub fn read(path: Path) -> List<i16> {
   var reader = io.reader(path), samples = List<i16>()
   while reader.fill(2) >= 2 {
@@ -25,44 +26,21 @@ pub fn read(path: Path) -> List<i16> {
   samples
 }
 
-// Reads the whole episode, and passes `keep` the audio that's outside the cuts.
-fn read_trimmed(edit reader: io.Reader, take trimmer: Trimmer, keep: fn([u8])) -> Outcome {
+// Passes `keep` the audio that's outside the cuts, as it reads the episode.
+pub fn read_trimmed(path: Path, take trimmer: Trimmer, keep: fn([u8])) -> Outcome {
+  var reader = io.reader(path) catch e { fail TrimError.unreadable(e) }
   loop {
     // Reading at least as much as is held keeps the work linear, however long the window is.
     held = reader.buffered().size
     wanted = held + max(held, bytes_per_read)
-    if reader.fill(wanted) < wanted { break }
+    available = reader.fill(wanted) catch e { fail TrimError.unreadable(e) }
+    if available < wanted { break }
     reader.skip(trimmer.add(reader.buffered(), keep))
   }
 
-  if reader.buffered().size % 2 != 0 { fail HalfSample { name: reader.name } }
+  if reader.buffered().size % 2 != 0 {
+    fail TrimError.half_sample(HalfSample { name: reader.name })
+  }
+
   trimmer.finish(reader.buffered(), keep)
-}
-
-// Saves the input less its cuts. If that fails, the output is left as it was. Bad input is reported
-// ahead of output that couldn't be saved, so all of the input is read either way.
-pub fn save_trimmed(input: Path, output: Path, trimmer: Trimmer) -> Outcome {
-  var reader = io.reader(input) catch e { fail TrimError.unreadable(e) }
-  var outcome: Outcome? = none
-  io.save_with(output, add => {
-    // Once a write has failed, so does the save.
-    outcome = read_checked(edit reader, trimmer, audio => add(audio) catch _ {})
-  }) catch io.Error(e) {
-    if outcome is none {
-      _ = read_checked(edit reader, trimmer, _ => {})
-    }
-
-    fail TrimError.unsaved(e)
-  }
-
-  outcome else panic("a save that succeeds has called its function")
-}
-
-fn read_checked(edit reader: io.Reader, trimmer: Trimmer, keep: fn([u8])) -> Outcome {
-  read_trimmed(edit reader, trimmer, keep) catch e {
-    match e {
-      io.Error(reason) => fail TrimError.unreadable(reason)
-      HalfSample(reason) => fail TrimError.half_sample(reason)
-    }
-  }
 }

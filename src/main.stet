@@ -6,6 +6,7 @@ import ./benchmark
 import ./cuts { Pauses }
 import ./loudness { Level, WindowLength }
 import ./report
+import ./saving
 import ./silences { Detector }
 import ./trimming { Trimmer }
 
@@ -41,7 +42,7 @@ fn trim(input: Path, output: Path, options: Trim) -> u8 {
     return io.report(bad_input, "trimmer: the output would overwrite the input")
   }
 
-  outcome = audio_files.save_trimmed(input, output, Trimmer.new(detector, pauses)) catch e {
+  outcome = saving.save_trimmed(input, output, Trimmer.new(detector, pauses)) catch e {
     return match e {
       :unreadable(reason) => io.report(bad_input, "trimmer: {reason}")
       :half_sample(reason) => io.report(bad_input, "trimmer: {reason}")

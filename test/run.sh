@@ -32,6 +32,32 @@ cmp expected_cuts cuts
 cmp expected_audio piped
 cmp expected_cuts cuts
 
+# A pipe is trimmed on several threads, and a short file on one. Both treat the output alike.
+trim_file() { trim "$@"; }
+trim_pipe() { cat "$1" | trim /dev/stdin "$2"; }
+{ cat in; printf x; } > odd
+for way in trim_file trim_pipe; do
+  mkdir "$way"
+  echo old > "$way/private"
+  chmod 600 "$way/private"
+  expect_exit 2 "$way" odd "$way/private"
+  [ "$(cat "$way/private")" = old ]
+  "$way" in "$way/private" > cuts
+  cmp expected_audio "$way/private"
+  ls -l "$way/private" | grep -q '^-rw-------'
+
+  ln -s linked "$way/link"
+  "$way" in "$way/link" > cuts
+  [ -L "$way/link" ]
+  cmp expected_audio "$way/linked"
+
+  for bad in "$way" "$way/new/" "$way/missing/out"; do
+    expect_exit 3 "$way" in "$bad"
+    expect_exit 2 "$way" odd "$bad"
+  done
+  [ "$(ls -A "$way" | tr '\n' ' ')" = 'link linked private ' ]
+done
+
 # The recording is safe under its other names too.
 ln -s in soft
 ln in hard

@@ -1,0 +1,40 @@
+// Saves a file by the same steps as `io.save_with`, but lets several threads work on it meanwhile.
+import io
+import system { Disk, FileId, FsError, OpenFile }
+
+// A hidden file beside the output, which has to be published or discarded.
+pub type Draft { folder: OpenFile, file: OpenFile }
+
+// Returns none unless the path is an ordinary file or a new name, and a draft can be made there.
+// `io.save_with` knows what to do with a link or a device, and what to say about a failure.
+pub fn Draft.open(path: Path) -> Draft? {
+  text = path.display()
+  is_special = text.starts_with("/sys/") or text.starts_with("/dev/")
+  if (is_special and not text.starts_with("/dev/shm/")) or text.ends_with("/") { return none }
+
+  old_file = io.stat_no_follow(path) catch _ { return none }
+  if old_file is some(stat) and stat.kind != :file { return none }
+
+  name = try path.name()
+  :ok(folder) = Disk.open_to_change(:path(path)) else return none
+  :ok(file) = Disk.draft(folder, name.bytes, :writable, none) else return none
+  Draft { folder, file }
+}
+
+// Any thread may write and sync through this.
+pub fn Draft.id(self) -> FileId { @file.id() }
+
+// Puts the draft in the file's place, durably. No other thread may still be using it.
+pub fn Draft.publish(self, path: Path) {
+  claim before Disk.publish(_, _, _) { last Disk.sync(_, _) returned :done }
+
+  if Disk.sync(@file, true) is :failed(reason) { fail io.error(path, reason) }
+  match Disk.publish(@file, false, false) {
+    :done => io.sync_parent(path)
+    :failed(reason) => fail io.error(path, reason)
+    else => fail io.error(path, FsError.other)
+  }
+}
+
+// If this fails too, the next save of the file removes what's left.
+pub fn Draft.discard(self) { _ = Disk.unlink(@file) }

@@ -1,0 +1,52 @@
+// Saves a trimmed episode. If that fails, the output is left as it was. Bad input is reported ahead
+// of output that couldn't be saved, so all of the input is read either way.
+import io
+import ./audio_files { TrimError, read_trimmed }
+import ./drafts { Draft }
+import ./pipeline { BlockSize }
+import ./trimming { Outcome, Trimmer }
+
+// Below this many bytes, starting threads takes longer than they save.
+const worth_threads = 1 << 22
+
+fn save_on_one_thread(input: Path, output: Path, trimmer: Trimmer) -> Outcome {
+  var outcome: Outcome? = none
+  io.save_with(output, add => {
+    // Once a write has failed, so does the save.
+    outcome = read_trimmed(input, trimmer, audio => add(audio) catch _ {})
+  }) catch io.Error(e) {
+    if outcome is none {
+      _ = read_trimmed(input, trimmer, _ => {})
+    }
+
+    fail TrimError.unsaved(e)
+  }
+
+  outcome else panic("a save that succeeds has called its function")
+}
+
+fn save_on_threads(input: Path, output: Path, trimmer: Trimmer, block_size: BlockSize) -> Outcome {
+  draft = Draft.open(output) else return save_on_one_thread(input, output, trimmer)
+  {
+    outcome = pipeline.write_trimmed(input, draft.id(), output, trimmer, block_size)
+    draft.publish(output) catch e { fail TrimError.unsaved(e) }
+    outcome
+  } catch e {
+    draft.discard()
+    fail e
+  }
+}
+
+// A pipe doesn't say how long it is. If the input can't be looked up, reading it will say why.
+fn may_be_long(input: Path) -> Bool {
+  stat = (io.stat(input) catch _ { none }) else return false
+  stat.kind == :pipe or stat.size >= worth_threads
+}
+
+pub fn save_trimmed(input: Path, output: Path, trimmer: Trimmer) -> Outcome {
+  if may_be_long(input) {
+    save_on_threads(input, output, trimmer, pipeline.usual_block_size)
+  } else {
+    save_on_one_thread(input, output, trimmer)
+  }
+}

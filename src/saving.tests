@@ -1,0 +1,72 @@
+// These tests run the threads on a simulated machine, with blocks so small that a short episode
+// goes round them many times. main.tests covers the save on one thread.
+import server/scenarios {
+  CommandResult, check_all_or_nothing, main_host, read_file, read_file_bytes, run_command,
+  write_file,
+}
+import ./cuts { Pauses }
+import ./model { Repeats, Short, Sound, episode, raw }
+import ./silences { Detector }
+
+// Takes a block size, and trims `in` to `out`.
+fn trim_on_threads() -> u8 {
+  block_size = Env.args()[0].to_int() else panic("the tests pass a number")
+  detector = Detector { window: 4, low: model.low, high: model.high }
+  trimmer = Trimmer.new(detector, Pauses { target: 6, minimum: 4 })
+  _ = save_on_threads("in", "out", trimmer, block_size) catch e {
+    return if e is :unsaved(_) { 3 } else { 2 }
+  }
+
+  0
+}
+
+fn with_audio(audio: [u8], scene: fn()) {
+  scenarios.run(trim_on_threads, autostart: false, () => {
+    write_file("in", audio)
+    write_file("out", "old")
+    scene()
+  })
+}
+
+fn expect_nothing_saved() {
+  expect read_file("out") == "old"
+  main_host().edit_disk(disk => {
+    // The fake disk lists a file that has lost its name under a key that no path can be.
+    expect disk.files.keys().filter(key => key[0] != 0).sorted() == ["in", "out"]
+  })
+}
+
+// In blocks of two bytes, this is enough for a sync while the writer is still at work.
+fn one_pause() -> List<u8> { raw(episode([(:speech, 15), (:hiss, 20), (:speech, 15)])) }
+
+test "the threads save what the plain version keeps" (
+  sounds: List<(Sound, Repeats)>,
+  block_size: Short,
+) with scenarios {
+  samples = episode(sounds)
+  with_audio(raw(samples), () => {
+    expect run_command("{block_size}") == CommandResult {}
+    expect read_file_bytes("out")
+      == raw(model.without_cuts(samples, model.plain_cuts(samples, 4, 6, 4)))
+  })
+}
+
+test "whatever fails on any thread, the output is the old file or the whole new one"
+    with scenarios {
+  with_audio(one_pause(), () => check_all_or_nothing("2"))
+}
+
+test "input that ends in half a sample leaves nothing behind" with scenarios {
+  with_audio(one_pause() + [1], () => {
+    expect run_command("2").exit_code == 2
+    expect_nothing_saved()
+  })
+}
+
+test "a disk that fills up leaves nothing behind" with scenarios {
+  with_audio(one_pause(), () => {
+    main_host().edit_disk(disk => { disk.free_bytes = 20 })
+    expect run_command("2").exit_code == 3
+    expect_nothing_saved()
+  })
+}
