@@ -50,7 +50,7 @@ fn trim(input: Path, output: Path, options: Trim) -> u8 {
     }
   }
 
-  io.write_stdout(report.cut_list(outcome.cuts)) catch e {
+  report.write_cut_list(outcome.cuts, piece => io.write_stdout(piece)) catch e {
     return io.report(lost_output, "trimmer: the audio was saved, but the cut list was lost: {e}")
   }
 

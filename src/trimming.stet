@@ -1,16 +1,17 @@
 // Trims an episode as it arrives, and only holds on to the audio whose fate isn't known yet.
+import ./cut_lists { CutList }
 import ./cuts { Pauses, plan_cuts }
 import ./pcm
 import ./planner { Planner }
 import ./silences { Detector, Span, find_silences }
 
 // What was done to an episode. `excess` is how much longer than the goal its silences were, in all.
-pub data Outcome { sample_count: Size, silence_count: Size, excess: Size, cuts: List<Span> }
+pub data Outcome { sample_count: Size, silence_count: Size, excess: Size, cuts: CutList }
 
 pub type Trimmer {
   planner: Planner,
   offset: Size = 0,  // how many samples have been kept or cut
-  cuts: List<Span> = [],
+  cuts: CutList = CutList.new(),
 }
 
 pub fn Trimmer.new(detector: Detector, pauses: Pauses) -> Trimmer {
@@ -37,7 +38,7 @@ pub fn Trimmer.finish(edit self, audio: [u8], keep: fn([u8])) -> Outcome {
     sample_count: @offset,
     silence_count: @planner.silence_count,
     excess: @planner.excess,
-    cuts: replace(edit @cuts, []),
+    cuts: replace(edit @cuts, CutList.new()),
   }
 }
 
@@ -47,13 +48,7 @@ fn Trimmer.splice(edit self, audio: [u8], cuts: [Span], keep: fn([u8])) -> Size 
   for cut in cuts {
     keep(audio[done..2 * (cut.start - @offset)])
     done = 2 * (cut.end - @offset)
-
-    // Different cuts never touch, so these are pieces of one.
-    if edit @cuts.last() is some(last) and last.end == cut.start {
-      last.end = cut.end
-    } else {
-      @cuts.push(cut)
-    }
+    @cuts.add(cut)
   }
 
   settled = 2 * (@planner.settled() - @offset)
@@ -62,8 +57,17 @@ fn Trimmer.splice(edit self, audio: [u8], cuts: [Span], keep: fn([u8])) -> Size 
   settled
 }
 
+// The trimmed audio and an Outcome, in a form that the two versions can be compared by.
+data Answer {
+  kept: List<u8>,
+  cuts: List<Span>,
+  sample_count: Size,
+  silence_count: Size,
+  excess: Size,
+}
+
 // The plain version, which the rules are proved of. It needs the whole episode at once.
-fn plain_trim(samples: [i16], detector: Detector, pauses: Pauses) -> (List<u8>, Outcome) {
+fn plain_trim(samples: [i16], detector: Detector, pauses: Pauses) -> Answer {
   silences = find_silences(samples, detector)
   cuts = plan_cuts(samples, silences, detector, pauses)
   var kept = List<i16>(), start = 0
@@ -74,8 +78,13 @@ fn plain_trim(samples: [i16], detector: Detector, pauses: Pauses) -> (List<u8>, 
 
   kept.extend(samples[start..])
   excess = silences.sum(silence => max(silence.size() - pauses.goal(), 0))
-  outcome = Outcome { sample_count: samples.size, silence_count: silences.size, excess, cuts }
-  (pcm.encode(kept), outcome)
+  Answer {
+    kept: pcm.encode(kept),
+    cuts,
+    sample_count: samples.size,
+    silence_count: silences.size,
+    excess,
+  }
 }
 
 // However the bytes are divided as they arrive, a Trimmer gives the plain version's answer.
@@ -84,7 +93,7 @@ fn trim_in_pieces(
   detector: Detector,
   pauses: Pauses,
   piece_sizes: [Size],
-) -> (List<u8>, Outcome) {
+) -> Answer {
   tested claim same as plain_trim
 
   audio = pcm.encode(samples)
@@ -94,6 +103,7 @@ fn trim_in_pieces(
     start += trimmer.add(audio[start..end], part => kept.extend(part))
   }
 
-  outcome = trimmer.finish(audio[start..], part => kept.extend(part))
-  (kept, outcome)
+  Outcome { sample_count, silence_count, excess, cuts } =
+    trimmer.finish(audio[start..], part => kept.extend(part))
+  Answer { kept, cuts: cuts.spans(), sample_count, silence_count, excess }
 }

@@ -11,12 +11,12 @@ test "matches the model, in pieces as small as a byte" (
   detector = Detector { window, low: model.low, high: model.high }
   pauses = Pauses { target: target - 1, minimum: minimum - 1 }
   sizes = List<Size>.filled(2 * samples.size / piece_size, piece_size)
-  (kept, outcome) = trim_in_pieces(samples, detector, pauses, sizes)
+  answer = trim_in_pieces(samples, detector, pauses, sizes)
 
   expected = model.plain_cuts(samples, window, target - 1, minimum - 1)
-  expect outcome.cuts.map(cut => (Int(cut.start), Int(cut.end))) == expected
-  expect kept == model.raw(model.without_cuts(samples, expected))
-  expect (kept, outcome) == plain_trim(samples, detector, pauses)
+  expect answer.cuts.map(cut => (Int(cut.start), Int(cut.end))) == expected
+  expect answer.kept == model.raw(model.without_cuts(samples, expected))
+  expect answer == plain_trim(samples, detector, pauses)
 }
 
 test "no more is held than two windows and half of the goal, however long a sound lasts" {
@@ -34,7 +34,7 @@ test "the largest settings cut nothing" {
   samples = episode([(:speech, 5), (:zero, 20), (:speech, 5), (:zero, 20)])
   detector = Detector { window: each(4, 1 << 32), low: 32_767, high: 32_768 }
   pauses = Pauses { target: 1 << 56, minimum: 1 << 56 }
-  expect trim_in_pieces(samples, detector, pauses, [30, 30]).0 == model.raw(samples)
+  expect trim_in_pieces(samples, detector, pauses, [30, 30]).kept == model.raw(samples)
 }
 
 test "matches the plain version on sounds that are long enough to skip over" (
