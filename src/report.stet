@@ -2,7 +2,8 @@
 import ./cut_lists { CutList }
 import ./trimming { Outcome }
 
-const piece_size = 1 << 15
+// A pipe can take this much at once, so that `| head` only makes a longer list fail.
+const piece_size = 1 << 20
 
 // Passes `write` the list a piece at a time, since its text is several times the size of the cuts.
 pub fn write_cut_list<E>(cuts: CutList, write: fn([u8]) fails E) {
