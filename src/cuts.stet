@@ -1,4 +1,7 @@
 // Chooses what to cut out of each silence.
+//
+// `plan_cuts` is the plain version, which the rules are proved of. The tool runs planner.stet,
+// which is compared with it in trimming.stet.
 import ./loudness { Level }
 import ./silences { Detector, Span, are_in_order, covers }
 

@@ -9,9 +9,6 @@ pub type WindowLength = Int where 1 <= it <= 1 << 32
 // An amplitude, on the scale of the samples.
 pub type Level = Int where 0 <= it <= 32_768
 
-// A longer leap saves little more, and is refused more often.
-const leap_size = 128
-
 // The definition that the claims use: the energy of the window that begins at `start`.
 pub spec fn energy_at(samples: [i16], length: Int, start: Int) -> Int {
   require 0 <= start, 0 <= length, start + length <= samples.size
@@ -65,29 +62,9 @@ inline fn Window.slide(edit self) {
   @start += 1
 }
 
-// Moves on by many samples at once, if no window on the way can have an energy outside
-// `floor..=ceiling`. At worst, all that leaves does so before anything enters, or the reverse.
-// Those two sums are vectorized, which a sum that's tested at every sample can't be.
-inline fn Window.leap(edit self, floor: Int, ceiling: Int) -> Bool {
-  claim @samples == old @samples and @length == old @length
-  claim @start == old @start + if result { leap_size } else { 0 }
-  claim if result {
-    every passed in old @start..=@start { floor <= energy_at(@samples, @length, passed) <= ceiling }
-  }
-
-  if @slides_left() < leap_size { return false }
-  end = @start + @length
-  leaving = sum_of_squares(@samples[@start..@start + leap_size])
-  entering = sum_of_squares(@samples[end..end + leap_size])
-  if @energy - leaving < floor or @energy + entering > ceiling { return false }
-  @energy += entering - leaving
-  @start += leap_size
-  true
-}
-
 // Slides to the first window, from this one on, whose energy is outside `floor..=ceiling`. Returns
-// false if there's none. This is the loop that every sample of an episode goes through.
-pub simd fn Window.seek_outside(edit self, floor: Int, ceiling: Int) -> Bool {
+// false if there's none.
+pub fn Window.seek_outside(edit self, floor: Int, ceiling: Int) -> Bool {
   claim never allocates
   claim never frees
   claim @samples == old @samples and @length == old @length and @start >= old @start
@@ -102,14 +79,7 @@ pub simd fn Window.seek_outside(edit self, floor: Int, ceiling: Int) -> Bool {
     decreases @slides_left()
 
     if @slides_left() == 0 { return false }
-
-    // Single steps come first, so that audio with frequent crossings doesn't pay for refused leaps.
-    for _ in 0..min(leap_size, @slides_left()) {
-      @slide()
-      if not (floor <= @energy <= ceiling) { return true }
-    }
-
-    while @leap(floor, ceiling) {}
+    @slide()
   }
 
   true

@@ -29,9 +29,9 @@ test "the running sum equals the recomputed one" (samples: List<i16>, extra: u8)
   expect both_energies(samples, length).size == samples.size - length + 1
 }
 
-test "seeking stops at the first window out of range, even a lone click between leaps" {
+test "seeking stops at the first window out of range, even a lone click" {
   length = each(1, 100, 300)
-  for click in 300..300 + 3 * leap_size by 7 {
+  for click in 300..684 by 7 {
     var samples = List.filled(1000, i16(2))
     samples[click] = 3
     var window = Window.first(samples, length)

@@ -1,4 +1,7 @@
 // Finds an episode's silences, with hysteresis.
+//
+// `find_silences` is the plain version, which the rules are proved of. The tool runs planner.stet,
+// which is compared with it in trimming.stet.
 import ./loudness { Level, Window, WindowLength, energy_at, energy_of_level }
 
 // The samples from `start` up to `end`, which isn't included.

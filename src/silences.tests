@@ -34,7 +34,7 @@ test "matches the plain version" (sounds: List<(Sound, Repeats)>, window: Short)
   expect silences_in(sounds, window) == model.plain_silences(episode(sounds), window)
 }
 
-test "matches the plain version on sounds that are long enough to leap over" (
+test "matches the plain version on long sounds and windows" (
   sounds: [(Sound, Repeats); 6],
   window: Repeats,
 ) {
