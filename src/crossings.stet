@@ -3,8 +3,8 @@
 // Near a crossing, a running sum measures each window. Far from one, most windows needn't be
 // measured: a few loud samples show that no window around them is quiet, and a window can't be
 // louder than its loudest sample.
-import ./loudness { Level, WindowLength, energy_of_level }
-import ./pcm { sample_at, sample_count }
+import ./loudness { Level, WindowLength, energy_at, energy_of_level }
+import ./pcm { sample_at, sample_count, samples_of }
 
 // How many samples are added up at once, in vectors.
 const block = 32
@@ -13,8 +13,20 @@ const block = 32
 // skips, which keeps the work linear. With a short window, it covers this many.
 const shortest_slide = 4 * block
 
+// The energy of the `length` samples from `start`, by the plain version's definition.
+spec fn energy_in(audio: [u8], length: Int, start: Int) -> Int {
+  require 0 <= start, 0 <= length, start + length <= audio.size / 2
+
+  energy_at(samples_of(audio), length, start)
+}
+
+spec fn is_within(audio: [u8], at: Int, level: Int) -> Bool {
+  0 <= at < audio.size / 2 and -level <= samples_of(audio)[at] <= level
+}
+
 inline fn square_at(audio: [u8], at: Size) -> Int {
   require at < sample_count(audio)
+  claim result == energy_in(audio, 1, at)
 
   sample = i32(sample_at(audio, at))
   Int(sample * sample)
@@ -38,6 +50,7 @@ inline fn pair_energies(audio: [u8], start: Size) -> [u32; block / 2] {
 
 inline fn block_energy(audio: [u8], start: Size) -> Int {
   require start + block <= sample_count(audio)
+  claim result == energy_in(audio, block, start)
 
   pairs = pair_energies(audio, start)
   var sum = 0
@@ -47,19 +60,28 @@ inline fn block_energy(audio: [u8], start: Size) -> Int {
 
 simd fn measure(audio: [u8], start: Size, length: WindowLength) -> Int {
   require start + length <= sample_count(audio)
+  claim result == energy_in(audio, length, start)
 
   var sum = 0, at = start
   while at + block <= start + length {
+    invariant start <= at <= start + length and sum == energy_in(audio, at - start, start)
+
     sum += block_energy(audio, at)
     at += block
   }
 
-  for rest in at..start + length { sum += square_at(audio, rest) }
+  for rest in at..start + length {
+    invariant sum == energy_in(audio, rest - start, start)
+
+    sum += square_at(audio, rest)
+  }
+
   sum
 }
 
 inline fn is_above(audio: [u8], at: Size, level: Level) -> Bool {
   require at < sample_count(audio)
+  claim result == not is_within(audio, at, level)
 
   u16(i32(sample_at(audio, at)).abs()) > u16(level)
 }
@@ -67,6 +89,9 @@ inline fn is_above(audio: [u8], at: Size, level: Level) -> Bool {
 // Has a bit set for each sample of the block that's above the level.
 inline fn bits_above(audio: [u8], start: Size, level: Level) -> u32 {
   require start + block <= sample_count(audio)
+  claim if result == 0 {
+    every at in start..start + block { is_within(audio, at, level) }
+  }
 
   part = audio[2 * start..2 * start + 2 * block]
   var bits: u32 = 0
@@ -80,6 +105,12 @@ inline fn bits_above(audio: [u8], start: Size, level: Level) -> u32 {
 // Returns the position of the first sample in `from..to` that's above the level, or else `to`.
 pub simd fn first_above(audio: [u8], from: Size, to: Size, level: Level) -> Size {
   require from <= to <= sample_count(audio)
+  claim never allocates
+  claim never frees
+  claim never panics
+  claim terminates
+  claim from <= result <= to and every at in from..result { is_within(audio, at, level) }
+  claim result == to or not is_within(audio, result, level)
 
   var at = from
   while at + block <= to and bits_above(audio, at, level) == 0 { at += block }
@@ -90,6 +121,12 @@ pub simd fn first_above(audio: [u8], from: Size, to: Size, level: Level) -> Size
 // Returns the position after the last sample in `from..to` that's above the level, or else `from`.
 pub simd fn after_last_above(audio: [u8], from: Size, to: Size, level: Level) -> Size {
   require from <= to <= sample_count(audio)
+  claim never allocates
+  claim never frees
+  claim never panics
+  claim terminates
+  claim from <= result <= to and every at in result..to { is_within(audio, at, level) }
+  claim result == from or not is_within(audio, result - 1, level)
 
   var at = to
   while at - block >= from and bits_above(audio, at - block, level) == 0 { at -= block }
@@ -104,6 +141,14 @@ pub type Seeker {
   pub readonly start: Size,
   pub readonly energy: Int,
 } where start + length <= sample_count(audio)
+  claim @energy == energy_in(@audio, @length, @start)
+
+// Whether each window that begins in `from..to` has an energy in `floor..=ceiling`.
+spec fn Seeker.stays_within(self, from: Int, to: Int, floor: Int, ceiling: Int) -> Bool {
+  0 <= from
+    and to + @length <= @audio.size / 2 + 1
+    and every start in from..to { floor <= energy_in(@audio, @length, start) <= ceiling }
+}
 
 pub fn Seeker.new(audio: [u8], length: WindowLength, start: Size) -> Seeker {
   require start + length <= sample_count(audio)
@@ -115,6 +160,7 @@ inline fn Seeker.last_start(self) -> Size { sample_count(@audio) - @length }
 
 inline fn Seeker.skip_to(edit self, start: Size) {
   require @start <= start <= @last_start()
+  claim @audio == old @audio and @length == old @length and @start == start
 
   if start == @start { return }
   @energy = measure(@audio, start, @length)
@@ -123,9 +169,17 @@ inline fn Seeker.skip_to(edit self, start: Size) {
 
 // Slides for a while, and returns true if it has stopped at a window outside `floor..=ceiling`.
 inline fn Seeker.slide_within(edit self, floor: Int, ceiling: Int) -> Bool {
+  claim @audio == old @audio and @length == old @length and @start >= old @start
+  claim @stays_within(old @start, @start, floor, ceiling)
+  claim result == not (floor <= @energy <= ceiling)
+  claim result or @start > old @start or @start == @last_start()
+
   stop = min(@start + max(@length, shortest_slide), @last_start())
   var start = @start, energy = @energy
   while floor <= energy <= ceiling and start < stop {
+    invariant @start <= start <= @last_start() and energy == energy_in(@audio, @length, start)
+    invariant @stays_within(@start, start, floor, ceiling)
+
     // At worst, all that leaves in a block does so before anything enters, or the reverse.
     if start + block <= @last_start() {
       leaving = block_energy(@audio, start)
@@ -138,6 +192,9 @@ inline fn Seeker.slide_within(edit self, floor: Int, ceiling: Int) -> Bool {
     }
 
     for _ in 0..min(block, stop - start) {
+      invariant energy == energy_in(@audio, @length, start) and floor <= energy <= ceiling
+      invariant @stays_within(@start, start, floor, ceiling)
+
       energy += square_at(@audio, start + @length) - square_at(@audio, start)
       start += 1
       if not (floor <= energy <= ceiling) { break }
@@ -153,10 +210,18 @@ inline fn Seeker.slide_within(edit self, floor: Int, ceiling: Int) -> Bool {
 // `floor`. If the end of a window has that much by itself, so does each window that begins by
 // there.
 inline fn Seeker.past_speech(self, floor: Int) -> Size {
+  claim @start <= result <= @last_start() and @stays_within(@start, result, floor, Int.max_value())
+
   var start = @start
   while start < @last_start() {
+    invariant @start <= start <= @last_start()
+    invariant @stays_within(@start, start, floor, Int.max_value())
+
     var tail = start + @length, energy = 0
     while energy < floor {
+      invariant start < tail <= start + @length
+      invariant energy == energy_in(@audio, start + @length - tail, tail)
+
       // A short skip would cost more than it saves.
       if tail - block <= start + @length / 4 { return start }
       tail -= block
@@ -172,8 +237,19 @@ inline fn Seeker.past_speech(self, floor: Int) -> Size {
 // Moves to the first window, from this one on, whose RMS is below the level. If there's none, it
 // moves to the last window, and returns false.
 pub simd fn Seeker.seek_quiet(edit self, level: Level) -> Bool {
+  claim never allocates
+  claim never frees
+  claim never panics
+  claim terminates
+  claim @audio == old @audio and @length == old @length and @start >= old @start
+  claim @stays_within(old @start, @start, level * level * @length, Int.max_value())
+  claim result == (@energy < level * level * @length)
+  claim result or @start + @length == @audio.size / 2
+
   floor = energy_of_level(level, @length)
   while not @slide_within(floor, Int.max_value()) {
+    decreases @last_start() - @start
+
     if @start == @last_start() { return false }
     @skip_to(@past_speech(floor))
   }
@@ -183,12 +259,46 @@ pub simd fn Seeker.seek_quiet(edit self, level: Level) -> Bool {
 
 // The same, for a window whose RMS is above the level.
 pub simd fn Seeker.seek_loud(edit self, level: Level) -> Bool {
+  claim never allocates
+  claim never frees
+  claim never panics
+  claim terminates
+  claim @audio == old @audio and @length == old @length and @start >= old @start
+  claim @stays_within(old @start, @start, 0, level * level * @length)
+  claim result == (@energy > level * level * @length)
+  claim result or @start + @length == @audio.size / 2
+
   ceiling = energy_of_level(level, @length)
   while not @slide_within(Int.min_value(), ceiling) {
+    invariant @audio == old @audio and @length == old @length and @start >= old @start
+    invariant @stays_within(old @start, @start, 0, ceiling)
+    decreases @last_start() - @start
+
     if @start == @last_start() { return false }
     peak = first_above(@audio, @start, sample_count(@audio), level)
-    @skip_to(max(peak - @length, @start))
+    next = max(peak - @length, @start)
+    prove every start in @start..next {
+      energy_in(@audio, @length, start) <= level * level * @length
+    } by {
+      no_louder_than_peak(@audio, @length, start, level)
+    }
+
+    @skip_to(next)
   }
 
   true
+}
+
+proof fn no_louder_than_peak(audio: [u8], length: Int, start: Int, level: Int) {
+  require 0 <= start, 0 <= length, start + length <= audio.size / 2
+  require every at in start..start + length { is_within(audio, at, level) }
+  decreases length
+  claim energy_in(audio, length, start) <= level * level * length
+
+  if length == 0 { return }
+  no_louder_than_peak(audio, length - 1, start, level)
+  last = Int(samples_of(audio)[start + length - 1])
+  prove is_within(audio, start + length - 1, level)
+  prove last * last <= level * level
+  prove energy_in(audio, length, start) == energy_in(audio, length - 1, start) + last * last
 }

@@ -8,6 +8,14 @@ pub inline fn sample_at(audio: [u8], at: Size) -> i16 {
   i16.wrap(audio.load_le16(2 * at))
 }
 
+// The samples that raw audio stands for, in claims.
+pub spec fn samples_of(audio: [u8]) -> [i16] {
+  claim result.size == audio.size / 2
+  claim every at in 0..audio.size / 2 { result[at] == i16.wrap(audio.load_le16(2 * at)) }
+
+  range_list(0, audio.size / 2).map(at => i16.wrap(audio.load_le16(2 * at)))
+}
+
 simd fn decode_into(bytes: [u8], edit samples: [i16]) {
   require bytes.size == 2 * samples.size
 
