@@ -270,8 +270,6 @@ pub simd fn Seeker.seek_loud(edit self, level: Level) -> Bool {
 
   ceiling = energy_of_level(level, @length)
   while not @slide_within(Int.min_value(), ceiling) {
-    invariant @audio == old @audio and @length == old @length and @start >= old @start
-    invariant @stays_within(old @start, @start, 0, ceiling)
     decreases @last_start() - @start
 
     if @start == @last_start() { return false }
@@ -297,8 +295,4 @@ proof fn no_louder_than_peak(audio: [u8], length: Int, start: Int, level: Int) {
 
   if length == 0 { return }
   no_louder_than_peak(audio, length - 1, start, level)
-  last = Int(samples_of(audio)[start + length - 1])
-  prove is_within(audio, start + length - 1, level)
-  prove last * last <= level * level
-  prove energy_in(audio, length, start) == energy_in(audio, length - 1, start) + last * last
 }

@@ -120,6 +120,7 @@ pub fn plan_cuts(
   goal = pauses.goal()
   var cuts = List<Span>()
   for done, silence in silences {
+    // The cuts so far end before this silence, so its own come after them.
     invariant are_in_order(cuts, if done == 0 { 0 } else { silences[done - 1].end })
 
     // This is why enough of each pause is left: its two ends add up to the goal.

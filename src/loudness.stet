@@ -108,6 +108,8 @@ pub fn slide_energies(samples: [i16], length: WindowLength, edit energies: [Int]
   for start in 0..energies.size {
     invariant window.samples == samples and window.length == length
     invariant window.start == max(start - 1, 0)
+
+    // The running sum has filled in what recomputing has, after as many windows.
     invariant energies == recompute_energies.after(start).energies
 
     if start > 0 { window.slide() }
