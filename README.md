@@ -28,24 +28,31 @@ To time the two ways of measuring loudness:
 
     tmp/trimmer time tmp/episode.raw --window 960
 
-On one server core, the running sum was about 190 times as fast as recomputing, at that window. Trimming an hour of 48 kHz audio took half a second. The episode is held in memory, which is 350 MB for that hour.
+On one server core, the running sum was about 190 times as fast as recomputing, at that window. `time` holds the episode in memory, which is 350 MB for an hour at 48 kHz.
+
+`trim` works as it reads. With the settings above, a 12-hour recording (4.1 GB) took 1.6 seconds and under 4 MB of memory, on four cores. That's about as long as the disk took to store the output, and it was 3.7 seconds when the input had to come from the disk too. Memory grows with the window and the target, and by a few bytes for each cut.
 
 The exit code is 2 for bad settings or input, and 3 if output couldn't be written.
 
 ## What's proved
-For any samples and any settings that the tool accepts:
-- The running sum equals the recomputed sum of squares for every window, both where it's timed and where it finds silences.
+For any samples and any settings that the tool accepts, these hold of the code that it runs:
+- The running sum equals the recomputed sum of squares, both for every window that's timed, and wherever the search for silences measures a window.
+- In the audio that it's given, that search stops at the first window below the low threshold, or above the high one. It skips only windows that don't cross.
+- The searches for samples above the low threshold find the first and the last one.
+- Those searches are the per-sample loops. They never allocate or free memory, and always finish with no overflow or crash.
+
+The rules for whole silences and cuts are proved of a plain version, which holds the whole episode (`find_silences` and `plan_cuts`). **The tool runs a streaming version, and that the two agree is only tested.** In the plain version:
 - Each silence begins at a window below the low threshold, and lasts until the first one above the high threshold or the end of the episode. Every window below the low threshold begins inside a silence.
 - Cuts are in order and never overlap, and each lies wholly inside a silence.
 - No cut has a sample above the low threshold in it.
 - No cut leaves less of a silence than the minimum or the target, and a silence that's no longer than either is left alone.
 - A silence with no sample above the low threshold ends up no longer than the target, or the minimum if that's longer.
 - Finding silences and planning cuts always finish, with no overflow or crash, short of running out of memory.
-- The per-sample loops, which slide the window and look for samples above the low threshold, never allocate or free memory.
 
 ## What's only tested
-- How much is cut from a silence that has noise in it. That's compared with a slow, plain version on generated episodes.
-- Reading the audio, and writing the cut list and the trimmed audio to match the planned cuts. Those are compared with the plain version too, and checked on an hour of audio.
+- That the tool finishes, with the plain version's cuts, audio and counts, however the input is divided as it arrives. That's the `tested claim` on `trim_in_pieces`.
+- How much is cut from a silence that has noise in it. That's compared with a slow, separate model on generated episodes.
+- Reading the audio, passing it between threads, and writing the cut list and the trimmed audio. Those are compared with the model too, and checked on an hour and a day of audio.
 - Refusing bad settings, and an output that is the input.
 - That a crash or a failing disk leaves the old output file or the whole new one.
 - The summary and the timing report.
