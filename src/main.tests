@@ -2,6 +2,7 @@
 import server/scenarios {
   CommandResult, check_all_or_nothing, read_file_bytes, run_command, write_file,
 }
+import ./jobs { Job }
 import ./model { Repeats, Short, Sound, episode, raw }
 
 const settings = "--window 4 --low 10 --high 20 --target 6 --minimum 4"
@@ -66,6 +67,37 @@ test "both outputs match the plain version" (
     expect result.exit_code == 0
     expect result.stdout == "start,end\n" + expected.map(((from, to)) => "{from},{to}\n").join("")
     expect read_file_bytes("out") == raw(model.without_cuts(samples, expected))
+  })
+}
+
+fn expect_model_outputs(job: Job) {
+  expected = job.expected_cuts()
+  with_audio(raw(job.samples), () => {
+    result = run_command("trim in out {job.options()}")
+    expect result.exit_code == 0
+    expect result.stdout == "start,end\n" + expected.map(((from, to)) => "{from},{to}\n").join("")
+    expect read_file_bytes("out") == raw(model.without_cuts(job.samples, expected))
+  })
+}
+
+test "both outputs match the model at any thresholds, and with long windows" (seed: u64)
+    with scenarios {
+  expect_model_outputs(Job.generate(seed))
+}
+
+test "both outputs match the model on an episode that takes several reads" (seed: u64)
+    with scenarios {
+  expect_model_outputs(Job.generate_long(seed))
+}
+
+test "a window and a target may each be longer than a read" with scenarios {
+  speech = List.filled(50_000, i16(30_000))
+  with_audio(raw(speech + List.filled(300_000, i16(-3)) + speech), () => {
+    result = run_command("trim in out {settings} --window 40000 --target 100000")
+
+    // One sample of this speech makes a window loud, so the silence is 50,000 to 310,001.
+    expect result.stdout == "start,end\n100000,260001\n"
+    expect read_file_bytes("out") == raw(speech + List.filled(139_999, i16(-3)) + speech)
   })
 }
 

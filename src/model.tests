@@ -38,13 +38,19 @@ fn runs(flags: [Bool]) -> List<(Int, Int)> {
   found
 }
 
-pub fn plain_silences(samples: [i16], window: Int) -> List<(Int, Int)> {
+pub data Thresholds { low: Int = low, high: Int = high }
+
+pub fn plain_silences(
+  samples: [i16],
+  window: Int,
+  thresholds: Thresholds = Thresholds {},
+) -> List<(Int, Int)> {
   var is_silent = false, flags = List<Bool>()
   for at in 0..samples.size {
     if at + window <= samples.size {
       level = rms(samples[at..at + window])
-      if level < F64(low) { is_silent = true }
-      if level > F64(high) { is_silent = false }
+      if level < F64(thresholds.low) { is_silent = true }
+      if level > F64(thresholds.high) { is_silent = false }
     }
 
     flags.push(is_silent)
@@ -53,11 +59,19 @@ pub fn plain_silences(samples: [i16], window: Int) -> List<(Int, Int)> {
   runs(flags)
 }
 
-pub fn plain_cuts(samples: [i16], window: Int, target: Int, minimum: Int) -> List<(Int, Int)> {
+pub fn plain_cuts(
+  samples: [i16],
+  window: Int,
+  target: Int,
+  minimum: Int,
+  thresholds: Thresholds = Thresholds {},
+) -> List<(Int, Int)> {
   pause = max(target, minimum)
-  plain_silences(samples, window).flat_map(((start, end)) => {
+  plain_silences(samples, window, thresholds).flat_map(((start, end)) => {
     may_go = List.filled_by(samples.size, at => {
-      at - start >= pause / 2 and end - at > (pause + 1) / 2 and Int(samples[at]).abs() <= low
+      at - start >= pause / 2
+        and end - at > (pause + 1) / 2
+        and Int(samples[at]).abs() <= thresholds.low
     })
 
     runs(may_go).filter(((from, to)) => to - from >= window or to - from == end - start - pause)

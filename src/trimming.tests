@@ -1,3 +1,5 @@
+import sim
+import ./jobs { Job }
 import ./model { Repeats, Short, Sound, episode }
 
 test "matches the model, in pieces as small as a byte" (
@@ -17,6 +19,19 @@ test "matches the model, in pieces as small as a byte" (
   expect answer.cuts.map(cut => (Int(cut.start), Int(cut.end))) == expected
   expect answer.kept == model.raw(model.without_cuts(samples, expected))
   expect answer == plain_trim(samples, detector, pauses)
+}
+
+test "matches the model at any thresholds, with long windows and uneven pieces" (seed: u64) {
+  job = Job.generate(seed)
+  detector = Detector { window: job.window, low: job.thresholds.low, high: job.thresholds.high }
+  pauses = Pauses { target: job.target, minimum: job.minimum }
+  sizes = List<Size>.filled_by(40, _ => Sim.below(job.samples.size / 10 + 2))
+  answer = trim_in_pieces(job.samples, detector, pauses, sizes)
+
+  expected = job.expected_cuts()
+  expect answer.cuts.map(cut => (Int(cut.start), Int(cut.end))) == expected
+  expect answer.kept == model.raw(model.without_cuts(job.samples, expected))
+  expect answer.silence_count == model.plain_silences(job.samples, job.window, job.thresholds).size
 }
 
 test "no more is held than two windows and half of the goal, however long a sound lasts" {
