@@ -12,13 +12,13 @@ pub fn Span.size(self) -> Size { @end - @start }
 pub data Detector { window: WindowLength, low: Level, high: Level } where low < high
 
 // Whether a window begins at `start`, and its RMS is below the low threshold.
-spec fn is_quiet(samples: [i16], detector: Detector, start: Int) -> Bool {
+pub spec fn is_quiet(samples: [i16], detector: Detector, start: Int) -> Bool {
   0 <= start <= samples.size - detector.window
     and energy_at(samples, detector.window, start) < detector.low * detector.low * detector.window
 }
 
 // Whether a window begins at `start`, and its RMS is above the high threshold.
-spec fn is_loud(samples: [i16], detector: Detector, start: Int) -> Bool {
+pub spec fn is_loud(samples: [i16], detector: Detector, start: Int) -> Bool {
   0 <= start <= samples.size - detector.window
     and energy_at(samples, detector.window, start) > detector.high * detector.high * detector.window
 }
@@ -42,16 +42,19 @@ pub spec fn covers(spans: [Span], at: Int) -> Bool {
   any span in spans { span.start <= at < span.end }
 }
 
+// Whether these are the episode's silences, in order. None is missed, or begins late.
+pub spec fn are_the_silences(samples: [i16], detector: Detector, silences: [Span]) -> Bool {
+  are_in_order(silences, samples.size)
+    and (every silence in silences { is_silence(samples, detector, silence) })
+    and every at in 0..samples.size {
+      if is_quiet(samples, detector, at) { covers(silences, at) }
+    }
+}
+
 pub fn find_silences(samples: [i16], detector: Detector) -> List<Span> {
   claim never panics
   claim terminates
-  claim are_in_order(result, samples.size)
-  claim every silence in result { is_silence(samples, detector, silence) }
-
-  // None is missed, or begins late.
-  claim every at in 0..samples.size {
-    if is_quiet(samples, detector, at) { covers(result, at) }
-  }
+  claim are_the_silences(samples, detector, result)
 
   var silences = List<Span>()
   if samples.size < detector.window { return silences }

@@ -1,0 +1,152 @@
+part of rules
+
+pub proof fn the_cuts_follow_the_rules(
+  samples: [i16],
+  detector: Detector,
+  pauses: Pauses,
+  silences: [Span],
+  cuts: [Span],
+) {
+  goal = max(pauses.target, pauses.minimum)
+
+  require are_the_silences(samples, detector, silences)
+  require are_the_cuts(samples, detector, goal, silences, cuts)
+
+  claim follows_the_rules(samples, detector, pauses, silences, cuts)
+
+  silences_are_apart(samples, detector, silences)
+  prove every cut in cuts {
+    any silence in silences { silence.start <= cut.start and cut.end <= silence.end }
+  } by {
+    is_inside_one(cut, silences, samples.size)
+  }
+
+  prove every silence in silences {
+    left_of(silence.start, silence.end, cuts) >= min(goal, silence.end - silence.start)
+  } by {
+    ends_are_left(samples, detector, goal, silences, cuts, silence)
+  }
+
+  prove every silence in silences {
+    if has_none_above(samples, silence.start, silence.end, detector.low) {
+      left_of(silence.start, silence.end, cuts) <= goal
+    }
+  } by {
+    clean_middle_goes(samples, detector, goal, silences, cuts, silence)
+  }
+
+  unfold follows_the_rules(samples, detector, pauses, silences, cuts)
+}
+
+// One silence ends at a loud window, and the next begins at a quiet one.
+pub proof fn silences_are_apart(samples: [i16], detector: Detector, silences: [Span]) {
+  require are_the_silences(samples, detector, silences)
+  claim are_apart(silences, samples.size)
+
+  prove detector.low * detector.low * detector.window
+    <= detector.high * detector.high * detector.window
+}
+
+proof fn is_inside_one(cut: Span, silences: [Span], limit: Int) {
+  require are_apart(silences, limit), every at in cut.start..cut.end { covers(silences, at) }
+  claim any silence in silences { silence.start <= cut.start and cut.end <= silence.end }
+
+  prove covers(silences, cut.start)
+
+  if silences.first_where(silence => silence.start <= cut.start < silence.end) is some(silence) {
+    prove not covers(silences, silence.end)
+  }
+}
+
+proof fn ends_are_left(
+  samples: [i16],
+  detector: Detector,
+  goal: Int,
+  silences: [Span],
+  cuts: [Span],
+  silence: Span,
+) {
+  require goal >= 0, are_apart(silences, samples.size), silences.has(silence)
+  require are_the_cuts(samples, detector, goal, silences, cuts)
+  claim left_of(silence.start, silence.end, cuts) >= min(goal, silence.end - silence.start)
+
+  from = silence.start + goal / 2
+  to = silence.end - (goal - goal / 2)
+  left_at_least(silence.start, silence.end, cuts, from, to)
+}
+
+proof fn clean_middle_goes(
+  samples: [i16],
+  detector: Detector,
+  goal: Int,
+  silences: [Span],
+  cuts: [Span],
+  silence: Span,
+) {
+  require goal >= 0, silences.has(silence), are_the_cuts(samples, detector, goal, silences, cuts)
+  require has_none_above(samples, silence.start, silence.end, detector.low)
+  claim left_of(silence.start, silence.end, cuts) <= goal
+
+  from = silence.start + goal / 2
+  to = silence.end - (goal - goal / 2)
+  if from < to {
+    clean_stretch(samples, detector.low, min(detector.window, to - from), from, to, from, to)
+  }
+
+  prove every at in from..to { is_cut(samples, detector, goal, silences, at) }
+  left_at_most(silence.start, silence.end, cuts, from, to)
+}
+
+// A clean stretch that can't be made longer is cut whole, or else not at all.
+pub proof fn clean_stretch(
+  samples: [i16],
+  level: Int,
+  length: Int,
+  from: Int,
+  to: Int,
+  start: Int,
+  end: Int,
+) {
+  require length > 0, 0 <= from <= start <= end <= to, has_none_above(samples, start, end, level)
+  require start == from or not has_none_above(samples, start - 1, start, level)
+  require end == to or not has_none_above(samples, end, end + 1, level)
+  claim every at in start..end + 1 {
+    is_in_clean(samples, level, length, from, to, at) == (at < end and end - start >= length)
+  }
+
+  prove every at in start..end {
+    if end - start >= length { is_in_clean(samples, level, length, from, to, at) }
+  } by {
+    first = min(at, end - length)
+    prove has_none_above(samples, first, first + length, level)
+  }
+}
+
+// How many positions the ranges `from..to` and `start..end` share.
+spec fn overlap(from: Int, to: Int, start: Int, end: Int) -> Int {
+  max(min(to, end) - max(from, start), 0)
+}
+
+// If nothing is cut outside `start..end`, the rest of `from..to` is left.
+proof fn left_at_least(from: Int, to: Int, cuts: [Span], start: Int, end: Int) {
+  require from <= to,
+    every at in from..to {
+      if covers(cuts, at) { start <= at < end }
+    }
+
+  decreases to - from
+  claim left_of(from, to, cuts) >= to - from - overlap(from, to, start, end)
+
+  if from < to { left_at_least(from, to - 1, cuts, start, end) }
+}
+
+// If all of `start..end` is cut, no more than the rest of `from..to` is left.
+proof fn left_at_most(from: Int, to: Int, cuts: [Span], start: Int, end: Int) {
+  require from <= to
+  decreases to - from
+  claim if every at in start..end { covers(cuts, at) } {
+    left_of(from, to, cuts) <= to - from - overlap(from, to, start, end)
+  }
+
+  if from < to { left_at_most(from, to - 1, cuts, start, end) }
+}

@@ -1,0 +1,118 @@
+// Says what has to be cut from an episode, in words that only claims use.
+part proofs/rules
+
+import ./cuts { Pauses }
+import ./silences { Detector, Span, are_in_order, are_the_silences, covers, is_loud, is_quiet }
+
+// What an editor relies on, whichever cuts are chosen.
+pub spec fn follows_the_rules(
+  samples: [i16],
+  detector: Detector,
+  pauses: Pauses,
+  silences: [Span],
+  cuts: [Span],
+) -> Bool {
+  opaque
+
+  // Silences follow both thresholds, and none is missed.
+  are_the_silences(samples, detector, silences)
+    // Cuts never overlap, and each lies wholly inside a silence.
+    and are_in_order(cuts, samples.size)
+    and (every cut in cuts {
+      any silence in silences { silence.start <= cut.start and cut.end <= silence.end }
+    })
+    // No sample above the low threshold is removed.
+    and (every at, sample in samples {
+      if covers(cuts, at) { -detector.low <= sample <= detector.low }
+    })
+    // No pause is left shorter than the minimum or the target, unless it was already, and then it's
+    // left whole.
+    and (every silence in silences {
+      left_of(silence.start, silence.end, cuts)
+        >= min(max(pauses.minimum, pauses.target), silence.end - silence.start)
+    })
+    // A silence that has no noise in it is shortened all the way.
+    and every silence in silences {
+      if has_none_above(samples, silence.start, silence.end, detector.low) {
+        left_of(silence.start, silence.end, cuts) <= max(pauses.minimum, pauses.target)
+      }
+    }
+}
+
+pub spec fn has_none_above(samples: [i16], from: Int, to: Int, level: Int) -> Bool {
+  0 <= from and to <= samples.size and every at in from..to { -level <= samples[at] <= level }
+}
+
+// How many of the samples in `from..to` are still there after the cuts.
+spec fn left_of(from: Int, to: Int, cuts: [Span]) -> Int {
+  decreases to - from
+  claim 0 <= result <= max(to - from, 0)
+
+  if to <= from { return 0 }
+  left_of(from, to - 1, cuts) + if covers(cuts, to - 1) { 0 } else { 1 }
+}
+
+// Exactly which cuts the tool chooses. Each is as long as it can be, so no two touch.
+pub spec fn are_the_cuts(
+  samples: [i16],
+  detector: Detector,
+  goal: Int,
+  silences: [Span],
+  cuts: [Span],
+) -> Bool {
+  are_apart(cuts, samples.size) and every at: Int {
+    covers(cuts, at) == is_cut(samples, detector, goal, silences, at)
+  }
+}
+
+// Whether the spans are in order, with a gap after each, and all end by `limit`.
+pub spec fn are_apart(spans: [Span], limit: Int) -> Bool {
+  (every span in spans { span.end <= limit }) and every later in 0..spans.size {
+    every earlier in 0..later { spans[earlier].end < spans[later].start }
+  }
+}
+
+pub spec fn is_cut(
+  samples: [i16],
+  detector: Detector,
+  goal: Int,
+  silences: [Span],
+  at: Int,
+) -> Bool {
+  any silence in silences {
+    is_cut_from(samples, detector, goal, silence.start, silence.end, at)
+  }
+}
+
+// A silence keeps half of the goal at each end, and the rest is its middle. A sample is cut if it's
+// in a clean stretch of the middle that lasts a window, or that's the whole of the middle.
+pub spec fn is_cut_from(
+  samples: [i16],
+  detector: Detector,
+  goal: Int,
+  start: Int,
+  end: Int,
+  at: Int,
+) -> Bool {
+  from = start + goal / 2
+  to = end - (goal - goal / 2)
+  is_in_clean(samples, detector.low, min(detector.window, to - from), from, to, at)
+}
+
+// Whether `at` is in a stretch of `from..to` that has this length, and no sample above the level.
+pub spec fn is_in_clean(
+  samples: [i16],
+  level: Int,
+  length: Int,
+  from: Int,
+  to: Int,
+  at: Int,
+) -> Bool {
+  claim if result {
+    from <= at < to and has_none_above(samples, at, at + 1, level)
+  }
+
+  any start in from..to - length + 1 {
+    start <= at < start + length and has_none_above(samples, start, start + length, level)
+  }
+}
