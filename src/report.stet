@@ -8,14 +8,14 @@ const piece_size = 1 << 20
 // Passes `write` the list a piece at a time, since its text is several times the size of the cuts.
 pub fn write_cut_list<E>(cuts: CutList, write: fn([u8]) fails E) {
   var piece = "start,end\n"
-  cuts.for_each(cut => {
+  for cut in cuts.iter() {
     if piece.size >= piece_size {
       write(piece)
       piece.clear()
     }
 
     piece.add("{cut.start},{cut.end}\n")
-  })
+  }
 
   write(piece)
 }
