@@ -60,6 +60,8 @@ inline fn block_energy(audio: [u8], start: Size) -> Int {
 
 simd fn measure(audio: [u8], start: Size, length: WindowLength) -> Int {
   require start + length <= sample_count(audio)
+  claim never panics
+  claim terminates
   claim result == energy_in(audio, length, start)
 
   var sum = 0, at = start

@@ -16,6 +16,11 @@ pub spec fn samples_of(audio: [u8]) -> [i16] {
   range_list(0, audio.size / 2).map(at => i16.wrap(audio.load_le16(2 * at)))
 }
 
+// Whether the audio holds these samples, from `offset` on. No input has more than 2^56 bytes.
+pub spec fn is_tail(audio: [u8], offset: Int, samples: [i16]) -> Bool {
+  0 <= offset <= samples.size <= 1 << 55 and samples[offset..] == samples_of(audio)
+}
+
 simd fn decode_into(bytes: [u8], edit samples: [i16]) {
   require bytes.size == 2 * samples.size
 

@@ -1,8 +1,16 @@
 // Plans the cuts of an episode that arrives a piece at a time.
+//
+// The claims speak of `samples`, which is all of the episode that has arrived, and only exists in
+// proofs. Their terms are defined in proofs/planner.stet.
+part proofs/planner
+
 import ./crossings { Seeker, after_last_above, first_above }
 import ./cuts { Pauses }
-import ./pcm { sample_count }
-import ./silences { Detector, Span }
+import ./pcm { is_tail, sample_count }
+import ./rules { are_between, has_none_above, is_cut, is_cut_from, is_in_clean }
+import ./silences {
+  Detector, Span, are_in_order, are_the_silences, covers, is_loud, is_quiet, is_silence,
+}
 
 // A silence whose end hasn't been found yet. Its middle has been searched up to `checked`, and the
 // samples from `clean_from` to there make up a stretch with none above the low threshold.
@@ -10,52 +18,101 @@ type Silence { start: Size, clean_from: Size, checked: Size }
 
 // Every position is counted in samples from the start of the episode.
 pub type Planner {
-  detector: Detector,
-  goal: Size,
+  pub readonly detector: Detector,
+  pub readonly goal: Size,
   next_window: Size = 0,  // where the first window that hasn't been measured begins
   silence: Silence? = none,
   pub readonly silence_count: Size = 0,
   pub readonly excess: Size = 0,  // how much longer than the goal the silences are, in all
+  pub readonly silences: ProofOnly<List<Span>> = proof_only([]),  // those that have ended
 }
 
 pub fn Planner.new(detector: Detector, pauses: Pauses) -> Planner {
+  claim result.detector == detector and result.goal == max(pauses.target, pauses.minimum)
+  claim result.has_planned([]) and result.settled() == 0
+  claim every at: Int { not result.has_cut([], at) }
+
   Planner { detector, goal: pauses.goal() }
 }
 
 // The samples before this one have been cut or will never be, and aren't needed again.
 pub fn Planner.settled(self) -> Size {
+  claim never panics
+  claim result == @settled_by(@next_window)
+
   silence = @silence else return @next_window
   is_being_cut = silence.checked - silence.clean_from >= @detector.window
   min(@next_window, if is_being_cut { silence.checked } else { silence.clean_from })
 }
 
-// Adds the cuts that this audio decides. It begins at `offset`, which is at most `settled()`, and
-// reaches at least as far as the last call's. A cut may come in several pieces.
-pub fn Planner.advance(edit self, audio: [u8], offset: Size, edit cuts: List<Span>) {
+// Adds the cuts that this audio decides. A cut may come in several pieces.
+pub fn Planner.advance(
+  edit self,
+  audio: [u8],
+  offset: Size,
+  samples: ProofOnly<[i16]>,
+  edit cuts: List<Span>,
+) {
+  proved require is_tail(audio, offset, samples) and offset <= @settled() and @has_planned(samples)
+  claim never panics
+  claim terminates
+  claim @has_planned(samples) and @has_measured(samples)
+  claim @has_added(old self, samples, old @next_window, @next_window, old cuts, cuts)
+
   if @next_window - offset + @detector.window > sample_count(audio) { return }
 
+  proof same_windows(audio, offset, samples, @detector)
   var seeker = Seeker.new(audio, @detector.window, @next_window - offset)
+  spec var is_first = true
   loop {
+    spec at = offset + seeker.start
+
+    invariant seeker.audio == audio and seeker.length == @detector.window
+    invariant @is_right(samples, at)
+    invariant @has_added(old self, samples, old @next_window, at, old cuts, cuts)
+    invariant is_first or (@silence is none and is_loud(samples, @detector, at))
+    decreases (Int(is_first), audio.size - seeker.start)
+
+    spec from = seeker.start
+    proof quiet_is_not_loud(samples, @detector, offset + from)
     if @silence is none {
       if not seeker.seek_quiet(@detector.low) { break }
       @begin_silence(offset + seeker.start)
     }
 
     if not seeker.seek_loud(@detector.high) { break }
-    @end_silence(offset + seeker.start, audio, offset, edit cuts)
+    prove is_first or seeker.start > from
+    @end_silence(offset + seeker.start, audio, offset, samples, edit cuts)
+    spec is_first = false
   }
 
   // A silence that's still going on lasts at least until the next window.
   @next_window = offset + seeker.start + 1
-  if edit @silence is some(silence) {
-    silence.cut_until(middle_end(@next_window, @goal), audio, offset, @detector, edit cuts)
-  }
+  @cut_open_silence(audio, offset, samples, edit cuts)
 }
 
 // Adds the last cuts, once `advance` has seen the episode's last sample.
-pub fn Planner.finish(edit self, audio: [u8], offset: Size, edit cuts: List<Span>) {
+pub fn Planner.finish(
+  edit self,
+  audio: [u8],
+  offset: Size,
+  samples: ProofOnly<[i16]>,
+  edit cuts: List<Span>,
+) {
+  proved require is_tail(audio, offset, samples) and offset <= @settled()
+  proved require @has_planned(samples) and @has_measured(samples)
+  claim never panics
+  claim terminates
+  claim are_the_silences(samples, @detector, @silences) and @settled() == samples.size
+  claim @silence_count == @silences.size and @excess == excess_of(@silences, @goal)
+  claim every at: Int {
+    @has_cut(samples, at) == is_cut(samples, @detector, @goal, @silences, at)
+  }
+
+  claim @has_added(old self, samples, old @next_window, @next_window, old cuts, cuts)
+
   @next_window = offset + sample_count(audio)
-  @end_silence(@next_window, audio, offset, edit cuts)
+  @end_silence(@next_window, audio, offset, samples, edit cuts)
 }
 
 // Half of the goal is kept at each end of a silence, and the rest is its middle.
@@ -68,14 +125,51 @@ fn Planner.begin_silence(edit self, start: Size) {
   @silence_count += 1
 }
 
-fn Planner.end_silence(edit self, end: Size, audio: [u8], offset: Size, edit cuts: List<Span>) {
+inline fn Planner.cut_open_silence(
+  edit self,
+  audio: [u8],
+  offset: Size,
+  samples: ProofOnly<[i16]>,
+  edit cuts: List<Span>,
+) {
+  proved require is_tail(audio, offset, samples) and offset <= @settled() and @has_planned(samples)
+  claim never panics
+  claim terminates
+  claim @has_planned(samples) and @next_window == old @next_window
+  claim @has_added(old self, samples, @next_window, @next_window, old cuts, cuts)
+
+  if edit @silence is some(silence) {
+    from = middle_start(silence.start, @goal)
+    limit = middle_end(@next_window, @goal)
+    silence.cut_until(limit, audio, offset, @detector, samples, proof_only(from), edit cuts)
+  }
+}
+
+fn Planner.end_silence(
+  edit self,
+  end: Size,
+  audio: [u8],
+  offset: Size,
+  samples: ProofOnly<[i16]>,
+  edit cuts: List<Span>,
+) {
+  proved require is_tail(audio, offset, samples) and offset <= @settled_by(end)
+  proved require @is_right(samples, end)
+    and (end == samples.size or is_loud(samples, @detector, end))
+  claim never panics
+  claim terminates
+  claim @is_right(samples, end) and @silence is none and @next_window == old @next_window
+  claim @has_added(old self, samples, end, end, old cuts, cuts)
+
   var silence = @silence.take() else return
+  proof quiet_is_not_loud(samples, @detector, end)
+  @silences = proof_only(@silences + [Span { start: silence.start, end }])
   from = middle_start(silence.start, @goal)
   to = middle_end(end, @goal)
   if to <= from { return }
 
   @excess += to - from
-  silence.cut_until(to, audio, offset, @detector, edit cuts)
+  silence.cut_until(to, audio, offset, @detector, samples, proof_only(from), edit cuts)
 
   // A stretch that's shorter than a window is only cut if it's the whole of the middle.
   if silence.clean_from == from and to - from < @detector.window {
@@ -90,9 +184,24 @@ fn Silence.cut_until(
   audio: [u8],
   offset: Size,
   detector: Detector,
+  samples: ProofOnly<[i16]>,
+  middle: ProofOnly<Int>,
   edit cuts: List<Span>,
 ) {
+  proved require is_tail(audio, offset, samples) and offset <= @checked and limit <= samples.size
+  proved require @is_right(samples, detector, middle)
+  claim never panics
+  claim terminates
+  claim @is_right(samples, detector, middle) and @checked == max(old @checked, limit)
+  claim @has_added(old self, samples, detector, middle, old cuts, cuts)
+
   while @checked < limit {
+    invariant @is_right(samples, detector, middle)
+      and old @checked <= @checked <= max(old @checked, limit)
+    invariant @has_added(old self, samples, detector, middle, old cuts, cuts)
+    decreases limit - @checked
+
+    spec before = self
     from = @checked - offset
     long_enough = @clean_from + detector.window
     if @checked < long_enough {
@@ -100,6 +209,7 @@ fn Silence.cut_until(
       @checked = min(long_enough, limit)
       clean = after_last_above(audio, from, @checked - offset, detector.low)
       if clean > from { @clean_from = offset + clean }
+      proof searched_back(before, self, samples, detector, middle)
       if @checked - @clean_from == detector.window {
         cuts.push(Span { start: @clean_from, end: @checked })
       }
@@ -108,6 +218,7 @@ fn Silence.cut_until(
       if end > @checked { cuts.push(Span { start: @checked, end }) }
       if end < limit { @clean_from = end + 1 }
       @checked = min(end + 1, limit)
+      proof searched_on(before, end, @checked, samples, detector, middle)
     }
   }
 }

@@ -72,6 +72,11 @@ pub spec fn are_apart(spans: [Span], limit: Int) -> Bool {
   }
 }
 
+// Whether the spans are in order, and all inside `from..to`.
+pub spec fn are_between(spans: [Span], from: Int, to: Int) -> Bool {
+  from <= to and are_in_order(spans, to) and every span in spans { from <= span.start }
+}
+
 pub spec fn is_cut(
   samples: [i16],
   detector: Detector,

@@ -1,7 +1,7 @@
 // Trims an episode as it arrives, and only holds on to the audio whose fate isn't known yet.
 import ./cut_lists { CutList }
 import ./cuts { Pauses, plan_cuts }
-import ./pcm
+import ./pcm { samples_of }
 import ./planner { Planner }
 import ./silences { Detector, Span, find_silences }
 
@@ -12,6 +12,7 @@ pub type Trimmer {
   planner: Planner,
   offset: Size = 0,  // how many samples have been kept or cut
   cuts: CutList = CutList.new(),
+  heard: ProofOnly<List<u8>> = proof_only([]),  // all of the audio that it has been given
 }
 
 pub fn Trimmer.new(detector: Detector, pauses: Pauses) -> Trimmer {
@@ -21,8 +22,9 @@ pub fn Trimmer.new(detector: Detector, pauses: Pauses) -> Trimmer {
 // Passes `keep` the audio that's known to stay, and returns how many bytes it has finished with.
 // The next call's audio has to begin with the rest.
 pub fn Trimmer.add(edit self, audio: [u8], keep: fn([u8])) -> Size {
+  @heard = proof_only(@heard[..min(2 * @offset, @heard.size)] + audio)
   var cuts = List<Span>()
-  @planner.advance(audio, @offset, edit cuts)
+  @planner.advance(audio, @offset, proof_only(samples_of(@heard)), edit cuts)
   @splice(audio, cuts, keep)
 }
 
@@ -30,9 +32,10 @@ pub fn Trimmer.add(edit self, audio: [u8], keep: fn([u8])) -> Size {
 pub fn Trimmer.finish(edit self, audio: [u8], keep: fn([u8])) -> Outcome {
   require audio.size % 2 == 0
 
+  @heard = proof_only(@heard[..min(2 * @offset, @heard.size)] + audio)
   var cuts = List<Span>()
-  @planner.advance(audio, @offset, edit cuts)
-  @planner.finish(audio, @offset, edit cuts)
+  @planner.advance(audio, @offset, proof_only(samples_of(@heard)), edit cuts)
+  @planner.finish(audio, @offset, proof_only(samples_of(@heard)), edit cuts)
   _ = @splice(audio, cuts, keep)
   Outcome {
     sample_count: @offset,

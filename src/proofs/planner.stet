@@ -1,0 +1,179 @@
+part of planner
+
+import ../loudness
+
+pub spec fn excess_of(silences: [Span], goal: Int) -> Int {
+  silences.sum(silence => max(silence.end - silence.start - goal, 0))
+}
+
+// Whether the silence's fields mean what they say, if its middle begins at `middle`.
+spec fn Silence.is_right(self, samples: [i16], detector: Detector, middle: Int) -> Bool {
+  0 <= middle <= @clean_from <= @checked
+    and (@checked == middle or has_none_above(samples, @clean_from, @checked, detector.low))
+    and (@clean_from == middle
+      or not has_none_above(samples, @clean_from - 1, @clean_from, detector.low))
+}
+
+spec fn Silence.has_cut(self, samples: [i16], detector: Detector, middle: Int, at: Int) -> Bool {
+  is_in_clean(samples, detector.low, detector.window, middle, @checked, at)
+}
+
+spec fn Silence.settled(self, detector: Detector) -> Int {
+  if @checked - @clean_from >= detector.window { @checked } else { @clean_from }
+}
+
+// Whether the cuts after `old_cuts` are just what has been decided since `before`.
+spec fn Silence.has_added(
+  self,
+  before: Silence,
+  samples: [i16],
+  detector: Detector,
+  middle: Int,
+  old_cuts: [Span],
+  cuts: [Span],
+) -> Bool {
+  added = cuts[min(old_cuts.size, cuts.size)..]
+  @start == before.start
+    and old_cuts.is_prefix_of(cuts)
+    and are_between(added, before.settled(detector), @settled(detector))
+    and every at: Int {
+      @has_cut(samples, detector, middle, at)
+        == (before.has_cut(samples, detector, middle, at) or covers(added, at))
+    }
+}
+
+// Whether the planner knows of all that the windows before `next` show.
+spec fn Planner.is_right(self, samples: [i16], next: Int) -> Bool {
+  begin = if @silence is some(open) { open.start } else { next }
+  0 <= begin <= next <= samples.size
+    and are_in_order(@silences, begin)
+    and (every silence in @silences { is_silence(samples, @detector, silence) })
+    and (every at in 0..begin {
+      if is_quiet(samples, @detector, at) { covers(@silences, at) }
+    })
+    and @silences.size <= begin
+    and @silence_count == @silences.size + Int(@silence is not none)
+    and @excess == excess_of(@silences, @goal)
+    and @excess <= begin
+    and if @silence is some(open) {
+      middle = open.start + @goal / 2
+      is_quiet(samples, @detector, open.start)
+        and (every at in open.start..next { not is_loud(samples, @detector, at) })
+        and open.is_right(samples, @detector, middle)
+        and open.checked <= max(middle, next - (@goal - @goal / 2))
+    } else {
+      true
+    }
+}
+
+// What holds between calls. No later sample can change what the planner has found.
+pub spec fn Planner.has_planned(self, samples: [i16]) -> Bool {
+  @is_right(samples, @next_window)
+    and (@next_window == 0 or @next_window + @detector.window <= samples.size + 1)
+    and (every silence in @silences { silence.end < @next_window })
+    and if @silence is some(open) { open.start < @next_window } else { true }
+}
+
+pub spec fn Planner.has_measured(self, samples: [i16]) -> Bool {
+  @next_window + @detector.window > samples.size
+}
+
+// Whether the planner has decided to cut this sample.
+pub spec fn Planner.has_cut(self, samples: [i16], at: Int) -> Bool {
+  is_cut(samples, @detector, @goal, @silences, at)
+    or (@silence is some(open) and open.has_cut(samples, @detector, open.start + @goal / 2, at))
+}
+
+spec fn Planner.settled_by(self, next: Int) -> Int {
+  if @silence is some(open) { min(next, open.settled(@detector)) } else { next }
+}
+
+// Whether the cuts after `old_cuts` are just what has been decided since `before`, as the
+// windows from `from` to `to` were measured.
+spec fn Planner.has_added(
+  self,
+  before: Planner,
+  samples: [i16],
+  from: Int,
+  to: Int,
+  old_cuts: [Span],
+  cuts: [Span],
+) -> Bool {
+  added = cuts[min(old_cuts.size, cuts.size)..]
+  @detector == before.detector
+    and @goal == before.goal
+    and old_cuts.is_prefix_of(cuts)
+    and are_between(added, before.settled_by(from), @settled_by(to))
+    and every at: Int {
+      @has_cut(samples, at) == (before.has_cut(samples, at) or covers(added, at))
+    }
+}
+
+proof fn same_windows(audio: [u8], offset: Int, samples: [i16], detector: Detector) {
+  require is_tail(audio, offset, samples)
+  claim every start in offset..samples.size - detector.window + 1 {
+    loudness.energy_at(samples, detector.window, start)
+      == loudness.energy_at(pcm.samples_of(audio), detector.window, start - offset)
+  }
+}
+
+// A search backward has covered at most the rest of a window. That window is cut if it's clean.
+proof fn searched_back(
+  before: Silence,
+  after: Silence,
+  samples: [i16],
+  detector: Detector,
+  middle: Int,
+) {
+  require before.is_right(samples, detector, middle), after.is_right(samples, detector, middle)
+  require before.checked < after.checked <= before.clean_from + detector.window
+  require after.clean_from == before.clean_from or after.clean_from > before.checked
+  claim every at: Int {
+    after.has_cut(samples, detector, middle, at)
+      == (before.has_cut(samples, detector, middle, at)
+        or (after.checked - after.clean_from == detector.window
+          and after.clean_from <= at < after.checked))
+  }
+}
+
+// A search forward has made a cut longer, as far as `end`.
+proof fn searched_on(
+  before: Silence,
+  end: Int,
+  checked: Int,
+  samples: [i16],
+  detector: Detector,
+  middle: Int,
+) {
+  require before.is_right(samples, detector, middle),
+    before.checked - before.clean_from >= detector.window
+  require before.checked <= end, has_none_above(samples, before.checked, end, detector.low)
+  require checked == end
+    or (checked == end + 1 and not has_none_above(samples, end, end + 1, detector.low))
+  claim every at: Int {
+    is_in_clean(samples, detector.low, detector.window, middle, checked, at)
+      == (before.has_cut(samples, detector, middle, at) or before.checked <= at < end)
+  }
+
+  prove every at in before.checked..end {
+    is_in_clean(samples, detector.low, detector.window, middle, checked, at)
+  } by {
+    prove has_none_above(samples, at + 1 - detector.window, at + 1, detector.low)
+  }
+}
+
+proof fn quiet_is_not_loud(samples: [i16], detector: Detector, at: Int) {
+  claim not (is_quiet(samples, detector, at) and is_loud(samples, detector, at))
+}
+
+// More audio doesn't change what has been found.
+pub proof fn stays_planned(planner: Planner, samples: [i16], longer: [i16]) {
+  require planner.has_planned(samples), samples.is_prefix_of(longer)
+  claim planner.has_planned(longer)
+  claim every at: Int { planner.has_cut(longer, at) == planner.has_cut(samples, at) }
+
+  prove every start in 0..planner.next_window {
+    loudness.energy_at(longer, planner.detector.window, start)
+      == loudness.energy_at(samples, planner.detector.window, start)
+  }
+}
