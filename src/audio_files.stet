@@ -1,7 +1,8 @@
 // Reads raw audio, a piece at a time.
 import io
+import system
 import ./pcm
-import ./trimming { Outcome, Trimmer }
+import ./trimming { Outcome, Settings, Trimmer }
 
 const bytes_per_read = 1 << 16
 
@@ -27,9 +28,28 @@ pub fn read(path: Path) -> List<i16> {
 }
 
 // Passes `keep` the audio that's outside the cuts, as it reads the episode.
-pub fn read_trimmed(path: Path, take trimmer: Trimmer, keep: fn([u8])) -> Outcome {
+pub fn read_trimmed(path: Path, settings: Settings, keep: fn([u8])) -> Outcome {
+  claim never uses files except [files.read, keep]
+  claim if succeeds {
+    result.detector == settings.detector and result.pauses == settings.pauses
+  }
+
+  // The Outcome's claims are about the whole file, if nothing changes it meanwhile.
+  claim every contents: List<u8> {
+    if succeeds and io.holds(path.display(), contents) { result.heard == contents }
+  }
+
+  var trimmer = Trimmer.new(settings.detector, settings.pauses)
   var reader = io.reader(path) catch e { fail TrimError.unreadable(e) }
   loop {
+    invariant reader.name == path.display() and reader.end == system.no_limit
+    invariant trimmer.planner.detector == settings.detector and trimmer.pauses == settings.pauses
+    invariant reader.position() == trimmer.position()
+      and trimmer.heard[trimmer.position()..] == reader.buffered()
+    invariant every contents: List<u8> {
+      if io.holds(path.display(), contents) { trimmer.heard.is_prefix_of(contents) }
+    }
+
     // Reading at least as much as is held keeps the work linear, however long the window is.
     held = reader.buffered().size
     wanted = held + max(held, bytes_per_read)

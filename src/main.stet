@@ -8,7 +8,7 @@ import ./loudness { Level, WindowLength }
 import ./report
 import ./saving
 import ./silences { Detector }
-import ./trimming { Trimmer }
+import ./trimming { Settings }
 
 // Shortens the silences in raw audio: one channel of signed 16-bit little-endian samples.
 type Command =
@@ -42,7 +42,7 @@ fn trim(input: Path, output: Path, options: Trim) -> u8 {
     return io.report(bad_input, "trimmer: the output would overwrite the input")
   }
 
-  outcome = saving.save_trimmed(input, output, Trimmer.new(detector, pauses)) catch e {
+  outcome = saving.save_trimmed(input, output, Settings { detector, pauses }) catch e {
     return match e {
       :unreadable(reason) => io.report(bad_input, "trimmer: {reason}")
       :half_sample(reason) => io.report(bad_input, "trimmer: {reason}")

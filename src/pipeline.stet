@@ -6,7 +6,7 @@ import io
 import queue { Queue, Request, Response }
 import system { Disk, FileId, FsError }
 import ./audio_files { TrimError, read_trimmed }
-import ./trimming { Outcome, Trimmer }
+import ./trimming { Outcome, Settings }
 
 // The system takes writes fastest if they all have one size, which is a power of two.
 pub type BlockSize = Size where it > 0
@@ -54,10 +54,10 @@ fn keep(audio: [u8], edit block: List<u8>, block_size: BlockSize) {
   block.extend(rest)
 }
 
-fn run_reader(input: Path, trimmer: Trimmer, block_size: BlockSize) {
+fn run_reader(input: Path, settings: Settings, block_size: BlockSize) {
   var block = List<u8>()
   block.reserve(block_size)
-  Ended.finish(read_trimmed(input, trimmer, audio => keep(audio, edit block, block_size)))
+  Ended.finish(read_trimmed(input, settings, audio => keep(audio, edit block, block_size)))
   send(block)
   queue.close(full)
 }
@@ -94,7 +94,7 @@ pub fn write_trimmed(
   input: Path,
   file: FileId,
   output: Path,
-  trimmer: Trimmer,
+  settings: Settings,
   block_size: BlockSize,
 ) -> Outcome {
   with Full = Queue<List<u8>>.new(block_count),
@@ -104,7 +104,7 @@ pub fn write_trimmed(
     for _ in 1..block_count { _ = queue.try_put(spare, List<u8>()) }  // The reader starts with one.
 
     cores.each(3, core => match core {
-      0 => run_reader(input, trimmer, block_size)
+      0 => run_reader(input, settings, block_size)
       1 => run_writer(file)
       else => run_syncer()
     })

@@ -21,7 +21,7 @@ pub fn write_cut_list<E>(cuts: CutList, write: fn([u8]) fails E) {
 }
 
 pub fn summary(outcome: Outcome) -> Text {
-  Outcome { sample_count, silence_count, excess, cuts } = outcome
+  Outcome { sample_count, silence_count, excess, cuts, .. } = outcome
   removed = cuts.removed
   var text = "found {silence_count.with_noun("silence", "silences")}, "
   text.add("made {cuts.count.with_noun("cut", "cuts")}, ")

@@ -52,6 +52,13 @@ spec fn left_of(from: Int, to: Int, cuts: [Span]) -> Int {
   left_of(from, to - 1, cuts) + if covers(cuts, to - 1) { 0 } else { 1 }
 }
 
+// Raw audio less the two bytes of each sample that's cut.
+pub spec fn without_cuts(audio: [u8], cuts: [Span]) -> [u8] {
+  if audio.size == 0 { return [] }
+  last = audio.size - 1
+  without_cuts(audio[..last], cuts) + if covers(cuts, last / 2) { [] } else { [audio[last]] }
+}
+
 // Exactly which cuts the tool chooses. Each is as long as it can be, so no two touch.
 pub spec fn are_the_cuts(
   samples: [i16],

@@ -4,19 +4,19 @@ import io
 import ./audio_files { TrimError, read_trimmed }
 import ./drafts { Draft }
 import ./pipeline { BlockSize }
-import ./trimming { Outcome, Trimmer }
+import ./trimming { Outcome, Settings }
 
 // Below this many bytes, starting threads takes longer than they save.
 const worth_threads = 1 << 22
 
-fn save_on_one_thread(input: Path, output: Path, trimmer: Trimmer) -> Outcome {
+fn save_on_one_thread(input: Path, output: Path, settings: Settings) -> Outcome {
   var outcome: Outcome? = none
   io.save_with(output, add => {
     // Once a write has failed, so does the save.
-    outcome = read_trimmed(input, trimmer, audio => add(audio) catch _ {})
+    outcome = read_trimmed(input, settings, audio => add(audio) catch _ {})
   }) catch io.Error(e) {
     if outcome is none {
-      _ = read_trimmed(input, trimmer, _ => {})
+      _ = read_trimmed(input, settings, _ => {})
     }
 
     fail TrimError.unsaved(e)
@@ -25,10 +25,15 @@ fn save_on_one_thread(input: Path, output: Path, trimmer: Trimmer) -> Outcome {
   outcome else panic("a save that succeeds has called its function")
 }
 
-fn save_on_threads(input: Path, output: Path, trimmer: Trimmer, block_size: BlockSize) -> Outcome {
-  draft = Draft.open(output) else return save_on_one_thread(input, output, trimmer)
+fn save_on_threads(
+  input: Path,
+  output: Path,
+  settings: Settings,
+  block_size: BlockSize,
+) -> Outcome {
+  draft = Draft.open(output) else return save_on_one_thread(input, output, settings)
   {
-    outcome = pipeline.write_trimmed(input, draft.id(), output, trimmer, block_size)
+    outcome = pipeline.write_trimmed(input, draft.id(), output, settings, block_size)
     draft.publish(output) catch e { fail TrimError.unsaved(e) }
     outcome
   } catch e {
@@ -43,10 +48,10 @@ fn may_be_long(input: Path) -> Bool {
   stat.kind == :pipe or stat.size >= worth_threads
 }
 
-pub fn save_trimmed(input: Path, output: Path, trimmer: Trimmer) -> Outcome {
+pub fn save_trimmed(input: Path, output: Path, settings: Settings) -> Outcome {
   if may_be_long(input) {
-    save_on_threads(input, output, trimmer, pipeline.usual_block_size)
+    save_on_threads(input, output, settings, pipeline.usual_block_size)
   } else {
-    save_on_one_thread(input, output, trimmer)
+    save_on_one_thread(input, output, settings)
   }
 }

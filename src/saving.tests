@@ -12,8 +12,8 @@ import ./silences { Detector }
 fn trim_on_threads() -> u8 {
   block_size = Env.args()[0].to_int() else panic("the tests pass a number")
   detector = Detector { window: 4, low: model.low, high: model.high }
-  trimmer = Trimmer.new(detector, Pauses { target: 6, minimum: 4 })
-  _ = save_on_threads("in", "out", trimmer, block_size) catch e {
+  settings = Settings { detector, pauses: Pauses { target: 6, minimum: 4 } }
+  _ = save_on_threads("in", "out", settings, block_size) catch e {
     return if e is :unsaved(_) { 3 } else { 2 }
   }
 

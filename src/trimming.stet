@@ -2,62 +2,131 @@
 import ./cut_lists { CutList }
 import ./cuts { Pauses, plan_cuts }
 import ./pcm { samples_of }
-import ./planner { Planner }
-import ./silences { Detector, Span, find_silences }
+import ./planner { Planner, excess_of, stays_planned }
+import ./rules { are_the_cuts, follows_the_rules, without_cuts }
+import ./silences { Detector, Span, are_the_silences, covers, find_silences }
+import ./splicer { Splicer }
 
-// What was done to an episode. `excess` is how much longer than the goal its silences were, in all.
-pub data Outcome { sample_count: Size, silence_count: Size, excess: Size, cuts: CutList }
+pub data Settings { detector: Detector, pauses: Pauses }
+
+// What was done to an episode. Only a Trimmer can make one.
+pub type Outcome {
+  pub readonly sample_count: Size,
+  pub readonly silence_count: Size,
+  pub readonly excess: Size,  // how much longer than the goal the silences were, in all
+  pub readonly cuts: CutList,
+  pub readonly detector: ProofOnly<Detector>,
+  pub readonly pauses: ProofOnly<Pauses>,
+  pub readonly heard: ProofOnly<List<u8>>,  // all of the audio that the Trimmer was given
+  pub readonly kept: ProofOnly<List<u8>>,   // all of the audio that it passed on
+  pub readonly silences: ProofOnly<List<Span>>,
+}
+  claim follows_the_rules(samples_of(@heard), @detector, @pauses, @silences, @cuts.listed)
+  claim are_the_silences(samples_of(@heard), @detector, @silences)
+  claim are_the_cuts(
+    samples_of(@heard),
+    @detector,
+    max(@pauses.target, @pauses.minimum),
+    @silences,
+    @cuts.listed,
+  )
+  claim @kept == without_cuts(@heard, @cuts.listed)
+  claim 2 * @sample_count == @heard.size and @silence_count == @silences.size
+  claim @excess == excess_of(@silences, max(@pauses.target, @pauses.minimum))
 
 pub type Trimmer {
-  planner: Planner,
-  offset: Size = 0,  // how many samples have been kept or cut
-  cuts: CutList = CutList.new(),
-  heard: ProofOnly<List<u8>> = proof_only([]),  // all of the audio that it has been given
+  pub readonly planner: Planner,
+  pub readonly splicer: Splicer = Splicer.new(),
+  pub readonly pauses: ProofOnly<Pauses>,
+  pub readonly heard: ProofOnly<List<u8>> = proof_only([]),
 }
+  claim @planner.goal == max(@pauses.target, @pauses.minimum)
+  claim @heard.size <= 1 << 56 and @splicer.has_spliced(@heard)
+  claim @planner.has_planned(samples_of(@heard)) and @splicer.offset == @planner.settled()
+  claim every at: Int {
+    covers(@splicer.cuts.listed, at) == @planner.has_cut(samples_of(@heard), at)
+  }
 
 pub fn Trimmer.new(detector: Detector, pauses: Pauses) -> Trimmer {
-  Trimmer { planner: Planner.new(detector, pauses) }
+  claim result.planner.detector == detector and result.pauses == pauses
+  claim result.heard.is_empty() and result.splicer.kept.is_empty()
+
+  Trimmer { planner: Planner.new(detector, pauses), pauses: proof_only(pauses) }
+}
+
+// How many bytes it has finished with.
+pub spec fn Trimmer.position(self) -> Int { 2 * @splicer.offset }
+
+// Whether the audio begins with the bytes that it hasn't finished with.
+pub spec fn Trimmer.can_take(self, audio: [u8]) -> Bool {
+  0 <= @position() <= @heard.size
+    and @heard[@position()..].is_prefix_of(audio)
+    and @position() + audio.size <= 1 << 56
 }
 
 // Passes `keep` the audio that's known to stay, and returns how many bytes it has finished with.
-// The next call's audio has to begin with the rest.
 pub fn Trimmer.add(edit self, audio: [u8], keep: fn([u8])) -> Size {
-  @heard = proof_only(@heard[..min(2 * @offset, @heard.size)] + audio)
+  proved require @can_take(audio)
+  claim @heard == (old @heard)[..(old self).position()] + audio
+  claim @position() == (old self).position() + result and result <= audio.size
+  claim @planner.detector == old @planner.detector and @pauses == old @pauses
+
+  spec heard = @heard[..@position()] + audio
+  proof hears_more(self, audio)
   var cuts = List<Span>()
-  @planner.advance(audio, @offset, proof_only(samples_of(@heard)), edit cuts)
-  @splice(audio, cuts, keep)
+  @planner.advance(audio, @splicer.offset, proof_only(samples_of(heard)), edit cuts)
+  done = @splicer.splice(audio, cuts, @planner.settled(), proof_only(heard), keep)
+  @heard = proof_only(heard)
+  done
 }
 
 // Like `add`, for the audio that ends the episode.
-pub fn Trimmer.finish(edit self, audio: [u8], keep: fn([u8])) -> Outcome {
+pub fn Trimmer.finish(take self, audio: [u8], keep: fn([u8])) -> Outcome {
   require audio.size % 2 == 0
+  proved require @can_take(audio)
+  claim result.heard == @heard[..@position()] + audio
+  claim result.detector == @planner.detector and result.pauses == @pauses
 
-  @heard = proof_only(@heard[..min(2 * @offset, @heard.size)] + audio)
-  var cuts = List<Span>()
-  @planner.advance(audio, @offset, proof_only(samples_of(@heard)), edit cuts)
-  @planner.finish(audio, @offset, proof_only(samples_of(@heard)), edit cuts)
-  _ = @splice(audio, cuts, keep)
+  spec heard = @heard[..@position()] + audio
+  proof hears_more(self, audio)
+  spec pauses = @pauses
+  var planner = take @planner, splicer = take @splicer, cuts = List<Span>()
+  planner.advance(audio, splicer.offset, proof_only(samples_of(heard)), edit cuts)
+  planner.finish(audio, splicer.offset, proof_only(samples_of(heard)), edit cuts)
+  _ = splicer.splice(audio, cuts, planner.settled(), proof_only(heard), keep)
+  proof rules.the_cuts_follow_the_rules(
+    samples_of(heard),
+    planner.detector,
+    pauses,
+    planner.silences,
+    splicer.cuts.listed,
+  )
   Outcome {
-    sample_count: @offset,
-    silence_count: @planner.silence_count,
-    excess: @planner.excess,
-    cuts: replace(edit @cuts, CutList.new()),
+    sample_count: splicer.offset,
+    silence_count: planner.silence_count,
+    excess: planner.excess,
+    cuts: splicer.cuts,
+    detector: proof_only(planner.detector),
+    pauses: proof_only(pauses),
+    heard: proof_only(heard),
+    kept: splicer.kept,
+    silences: planner.silences,
   }
 }
 
-// Lists the cuts, and keeps the settled audio around them. Returns how many bytes that covers.
-fn Trimmer.splice(edit self, audio: [u8], cuts: [Span], keep: fn([u8])) -> Size {
-  var done = 0
-  for cut in cuts {
-    keep(audio[done..2 * (cut.start - @offset)])
-    done = 2 * (cut.end - @offset)
-    @cuts.add(cut)
+proof fn hears_more(trimmer: Trimmer, audio: [u8]) {
+  require trimmer.can_take(audio)
+
+  heard = trimmer.heard[..trimmer.position()] + audio
+  claim pcm.is_tail(audio, trimmer.splicer.offset, samples_of(heard))
+  claim trimmer.planner.has_planned(samples_of(heard)) and trimmer.splicer.has_spliced(heard)
+  claim every at: Int {
+    covers(trimmer.splicer.cuts.listed, at) == trimmer.planner.has_cut(samples_of(heard), at)
   }
 
-  settled = 2 * (@planner.settled() - @offset)
-  keep(audio[done..settled])
-  @offset = @planner.settled()
-  settled
+  prove trimmer.heard.is_prefix_of(heard)
+  prove heard[..trimmer.position()] == trimmer.heard[..trimmer.position()]
+  stays_planned(trimmer.planner, samples_of(trimmer.heard), samples_of(heard))
 }
 
 // The trimmed audio and an Outcome, in a form that the two versions can be compared by.
@@ -106,7 +175,7 @@ fn trim_in_pieces(
     start += trimmer.add(audio[start..end], part => kept.extend(part))
   }
 
-  Outcome { sample_count, silence_count, excess, cuts } =
+  Outcome { sample_count, silence_count, excess, cuts, .. } =
     trimmer.finish(audio[start..], part => kept.extend(part))
   Answer { kept, cuts: cuts.spans(), sample_count, silence_count, excess }
 }
