@@ -2,6 +2,8 @@
 import io
 import system
 import ./pcm
+import ./rules { without_cuts }
+import ./splicer { Kept }
 import ./trimming { Outcome, Settings, Trimmer }
 
 const bytes_per_read = 1 << 16
@@ -28,11 +30,14 @@ pub fn read(path: Path) -> List<i16> {
 }
 
 // Passes `keep` the audio that's outside the cuts, as it reads the episode.
-pub fn read_trimmed(path: Path, settings: Settings, keep: fn([u8])) -> Outcome {
+pub fn read_trimmed(path: Path, settings: Settings, edit kept: Kept, keep: fn([u8])) -> Outcome {
+  proved require kept.audio.is_empty()
   claim never uses files except [files.read, keep]
   claim if succeeds {
     result.detector == settings.detector and result.pauses == settings.pauses
   }
+
+  claim if succeeds { kept.audio == without_cuts(result.heard, result.cuts.listed) }
 
   // The Outcome's claims are about the whole file, if nothing changes it meanwhile.
   claim every contents: List<u8> {
@@ -46,6 +51,7 @@ pub fn read_trimmed(path: Path, settings: Settings, keep: fn([u8])) -> Outcome {
     invariant trimmer.planner.detector == settings.detector and trimmer.pauses == settings.pauses
     invariant reader.position() == trimmer.position()
       and trimmer.heard[trimmer.position()..] == reader.buffered()
+    invariant trimmer.has_kept(kept)
     invariant every contents: List<u8> {
       if io.holds(path.display(), contents) { trimmer.heard.is_prefix_of(contents) }
     }
@@ -55,12 +61,12 @@ pub fn read_trimmed(path: Path, settings: Settings, keep: fn([u8])) -> Outcome {
     wanted = held + max(held, bytes_per_read)
     available = reader.fill(wanted) catch e { fail TrimError.unreadable(e) }
     if available < wanted { break }
-    reader.skip(trimmer.add(reader.buffered(), keep))
+    reader.skip(trimmer.add(reader.buffered(), edit kept, keep))
   }
 
   if reader.buffered().size % 2 != 0 {
     fail TrimError.half_sample(HalfSample { name: reader.name })
   }
 
-  trimmer.finish(reader.buffered(), keep)
+  trimmer.finish(reader.buffered(), edit kept, keep)
 }

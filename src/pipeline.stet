@@ -6,6 +6,7 @@ import io
 import queue { Queue, Request, Response }
 import system { Disk, FileId, FsError }
 import ./audio_files { TrimError, read_trimmed }
+import ./splicer { Kept }
 import ./trimming { Outcome, Settings }
 
 // The system takes writes fastest if they all have one size, which is a power of two.
@@ -55,9 +56,11 @@ fn keep(audio: [u8], edit block: List<u8>, block_size: BlockSize) {
 }
 
 fn run_reader(input: Path, settings: Settings, block_size: BlockSize) {
-  var block = List<u8>()
+  var block = List<u8>(), kept = Kept.new()
   block.reserve(block_size)
-  Ended.finish(read_trimmed(input, settings, audio => keep(audio, edit block, block_size)))
+  Ended.finish(
+    read_trimmed(input, settings, edit kept, audio => keep(audio, edit block, block_size))
+  )
   send(block)
   queue.close(full)
 }

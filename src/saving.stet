@@ -4,6 +4,7 @@ import io
 import ./audio_files { TrimError, read_trimmed }
 import ./drafts { Draft }
 import ./pipeline { BlockSize }
+import ./splicer { Kept }
 import ./trimming { Outcome, Settings }
 
 // Below this many bytes, starting threads takes longer than they save.
@@ -12,11 +13,14 @@ const worth_threads = 1 << 22
 fn save_on_one_thread(input: Path, output: Path, settings: Settings) -> Outcome {
   var outcome: Outcome? = none
   io.save_with(output, add => {
+    var kept = Kept.new()
+
     // Once a write has failed, so does the save.
-    outcome = read_trimmed(input, settings, audio => add(audio) catch _ {})
+    outcome = read_trimmed(input, settings, edit kept, audio => add(audio) catch _ {})
   }) catch io.Error(e) {
     if outcome is none {
-      _ = read_trimmed(input, settings, _ => {})
+      var kept = Kept.new()
+      _ = read_trimmed(input, settings, edit kept, _ => {})
     }
 
     fail TrimError.unsaved(e)

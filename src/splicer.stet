@@ -3,19 +3,31 @@ import ./cut_lists { CutList, end_of }
 import ./rules { are_between, without_cuts }
 import ./silences { Span, covers }
 
+// All of the audio that has been passed to a `keep` function. It only exists in proofs, and it's
+// the caller's, so that the function can have an invariant about it.
+pub type Kept { pub readonly audio: ProofOnly<List<u8>> = proof_only([]) }
+
+pub fn Kept.new() -> Kept { Kept {} }
+
+inline fn Kept.pass_on(edit self, audio: [u8], keep: fn([u8])) {
+  keep(audio)
+  @audio = proof_only(@audio + audio)
+}
+
 pub type Splicer {
   pub readonly offset: Size = 0,  // how many samples have been kept or cut
   pub readonly cuts: CutList = CutList.new(),
-  pub readonly kept: ProofOnly<List<u8>> = proof_only([]),  // all that it has passed on
 }
 
 pub fn Splicer.new() -> Splicer { Splicer {} }
 
-// Whether it has passed on the start of this audio, less exactly the listed cuts.
-pub spec fn Splicer.has_spliced(self, heard: [u8]) -> Bool {
-  end_of(@cuts.listed) <= @offset
-    and 2 * @offset <= heard.size
-    and @kept == without_cuts(heard[..2 * @offset], @cuts.listed)
+pub spec fn Splicer.is_inside(self, heard: [u8]) -> Bool {
+  end_of(@cuts.listed) <= @offset and 2 * @offset <= heard.size
+}
+
+// Whether `kept` is the audio so far, less exactly the listed cuts.
+pub spec fn Splicer.has_spliced(self, heard: [u8], kept: Kept) -> Bool {
+  @is_inside(heard) and kept.audio == without_cuts(heard[..2 * @offset], @cuts.listed)
 }
 
 // Takes audio that begins at `offset`, and all of its cuts as far as the sample `settled`. Returns
@@ -26,11 +38,12 @@ pub fn Splicer.splice(
   cuts: [Span],
   settled: Size,
   heard: ProofOnly<[u8]>,
+  edit kept: Kept,
   keep: fn([u8]),
 ) -> Size {
-  proved require @has_spliced(heard) and heard[2 * @offset..] == audio
+  proved require @has_spliced(heard, kept) and heard[2 * @offset..] == audio
   proved require are_between(cuts, @offset, settled) and 2 * settled <= heard.size
-  claim @has_spliced(heard) and @offset == settled and result == 2 * (settled - old @offset)
+  claim @has_spliced(heard, kept) and @offset == settled and result == 2 * (settled - old @offset)
   claim every at: Int {
     covers(@cuts.listed, at) == (covers(old @cuts.listed, at) or covers(cuts, at))
   }
@@ -40,14 +53,14 @@ pub fn Splicer.splice(
     spec end = if index == 0 { @offset } else { cuts[index - 1].end }
 
     invariant @offset == old @offset and done == 2 * (end - @offset) and end_of(@cuts.listed) <= end
-    invariant @kept == without_cuts(heard[..2 * end], @cuts.listed)
+    invariant kept.audio == without_cuts(heard[..2 * end], @cuts.listed)
     invariant every at: Int {
       covers(@cuts.listed, at) == (covers(old @cuts.listed, at) or covers(cuts[..index], at))
     }
 
     spec from = 2 * @offset + done
     spec earlier = @cuts.listed
-    @pass_on(audio[done..2 * (cut.start - @offset)], keep)
+    kept.pass_on(audio[done..2 * (cut.start - @offset)], keep)
     done = 2 * (cut.end - @offset)
     @cuts.add(cut)
     proof {
@@ -59,15 +72,9 @@ pub fn Splicer.splice(
 
   size = 2 * (settled - @offset)
   proof uncut_stays(heard, @cuts.listed, 2 * @offset + done, 2 * settled)
-  @pass_on(audio[done..size], keep)
+  kept.pass_on(audio[done..size], keep)
   @offset = settled
   size
-}
-
-// Every call of `keep` goes through here, so that `kept` is a true record of them.
-inline fn Splicer.pass_on(edit self, audio: [u8], keep: fn([u8])) {
-  keep(audio)
-  @kept = proof_only(@kept + audio)
 }
 
 pub proof fn uncut_stays(audio: [u8], cuts: [Span], from: Int, to: Int) {

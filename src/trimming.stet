@@ -1,11 +1,11 @@
 // Trims an episode as it arrives, and only holds on to the audio whose fate isn't known yet.
 import ./cut_lists { CutList }
 import ./cuts { Pauses, plan_cuts }
-import ./pcm { samples_of }
+import ./pcm { bytes_of, samples_of }
 import ./planner { Planner, excess_of, stays_planned }
 import ./rules { are_the_cuts, follows_the_rules, without_cuts }
 import ./silences { Detector, Span, are_the_silences, covers, find_silences }
-import ./splicer { Splicer }
+import ./splicer { Kept, Splicer }
 
 pub data Settings { detector: Detector, pauses: Pauses }
 
@@ -18,7 +18,6 @@ pub type Outcome {
   pub readonly detector: ProofOnly<Detector>,
   pub readonly pauses: ProofOnly<Pauses>,
   pub readonly heard: ProofOnly<List<u8>>,  // all of the audio that the Trimmer was given
-  pub readonly kept: ProofOnly<List<u8>>,   // all of the audio that it passed on
   pub readonly silences: ProofOnly<List<Span>>,
 }
   claim follows_the_rules(samples_of(@heard), @detector, @pauses, @silences, @cuts.listed)
@@ -30,7 +29,6 @@ pub type Outcome {
     @silences,
     @cuts.listed,
   )
-  claim @kept == without_cuts(@heard, @cuts.listed)
   claim 2 * @sample_count == @heard.size and @silence_count == @silences.size
   claim @excess == excess_of(@silences, max(@pauses.target, @pauses.minimum))
 
@@ -41,7 +39,7 @@ pub type Trimmer {
   pub readonly heard: ProofOnly<List<u8>> = proof_only([]),
 }
   claim @planner.goal == max(@pauses.target, @pauses.minimum)
-  claim @heard.size <= 1 << 56 and @splicer.has_spliced(@heard)
+  claim @heard.size <= 1 << 56 and @splicer.is_inside(@heard)
   claim @planner.has_planned(samples_of(@heard)) and @splicer.offset == @planner.settled()
   claim every at: Int {
     covers(@splicer.cuts.listed, at) == @planner.has_cut(samples_of(@heard), at)
@@ -49,7 +47,7 @@ pub type Trimmer {
 
 pub fn Trimmer.new(detector: Detector, pauses: Pauses) -> Trimmer {
   claim result.planner.detector == detector and result.pauses == pauses
-  claim result.heard.is_empty() and result.splicer.kept.is_empty()
+  claim result.heard.is_empty() and result.position() == 0
 
   Trimmer { planner: Planner.new(detector, pauses), pauses: proof_only(pauses) }
 }
@@ -64,36 +62,40 @@ pub spec fn Trimmer.can_take(self, audio: [u8]) -> Bool {
     and @position() + audio.size <= 1 << 56
 }
 
+pub spec fn Trimmer.has_kept(self, kept: Kept) -> Bool { @splicer.has_spliced(@heard, kept) }
+
 // Passes `keep` the audio that's known to stay, and returns how many bytes it has finished with.
-pub fn Trimmer.add(edit self, audio: [u8], keep: fn([u8])) -> Size {
-  proved require @can_take(audio)
+pub fn Trimmer.add(edit self, audio: [u8], edit kept: Kept, keep: fn([u8])) -> Size {
+  proved require @can_take(audio) and @has_kept(kept)
   claim @heard == (old @heard)[..(old self).position()] + audio
+  claim @has_kept(kept)
   claim @position() == (old self).position() + result and result <= audio.size
   claim @planner.detector == old @planner.detector and @pauses == old @pauses
 
   spec heard = @heard[..@position()] + audio
-  proof hears_more(self, audio)
+  proof hears_more(self, audio, kept)
   var cuts = List<Span>()
   @planner.advance(audio, @splicer.offset, proof_only(samples_of(heard)), edit cuts)
-  done = @splicer.splice(audio, cuts, @planner.settled(), proof_only(heard), keep)
+  done = @splicer.splice(audio, cuts, @planner.settled(), proof_only(heard), edit kept, keep)
   @heard = proof_only(heard)
   done
 }
 
 // Like `add`, for the audio that ends the episode.
-pub fn Trimmer.finish(take self, audio: [u8], keep: fn([u8])) -> Outcome {
+pub fn Trimmer.finish(take self, audio: [u8], edit kept: Kept, keep: fn([u8])) -> Outcome {
   require audio.size % 2 == 0
-  proved require @can_take(audio)
+  proved require @can_take(audio) and @has_kept(kept)
   claim result.heard == @heard[..@position()] + audio
+  claim kept.audio == without_cuts(result.heard, result.cuts.listed)
   claim result.detector == @planner.detector and result.pauses == @pauses
 
   spec heard = @heard[..@position()] + audio
-  proof hears_more(self, audio)
+  proof hears_more(self, audio, kept)
   spec pauses = @pauses
   var planner = take @planner, splicer = take @splicer, cuts = List<Span>()
   planner.advance(audio, splicer.offset, proof_only(samples_of(heard)), edit cuts)
   planner.finish(audio, splicer.offset, proof_only(samples_of(heard)), edit cuts)
-  _ = splicer.splice(audio, cuts, planner.settled(), proof_only(heard), keep)
+  _ = splicer.splice(audio, cuts, planner.settled(), proof_only(heard), edit kept, keep)
   proof rules.the_cuts_follow_the_rules(
     samples_of(heard),
     planner.detector,
@@ -109,17 +111,16 @@ pub fn Trimmer.finish(take self, audio: [u8], keep: fn([u8])) -> Outcome {
     detector: proof_only(planner.detector),
     pauses: proof_only(pauses),
     heard: proof_only(heard),
-    kept: splicer.kept,
     silences: planner.silences,
   }
 }
 
-proof fn hears_more(trimmer: Trimmer, audio: [u8]) {
-  require trimmer.can_take(audio)
+proof fn hears_more(trimmer: Trimmer, audio: [u8], kept: Kept) {
+  require trimmer.can_take(audio), trimmer.has_kept(kept)
 
   heard = trimmer.heard[..trimmer.position()] + audio
   claim pcm.is_tail(audio, trimmer.splicer.offset, samples_of(heard))
-  claim trimmer.planner.has_planned(samples_of(heard)) and trimmer.splicer.has_spliced(heard)
+  claim trimmer.planner.has_planned(samples_of(heard)) and trimmer.splicer.has_spliced(heard, kept)
   claim every at: Int {
     covers(trimmer.splicer.cuts.listed, at) == trimmer.planner.has_cut(samples_of(heard), at)
   }
@@ -138,14 +139,35 @@ data Answer {
   excess: Size,
 }
 
-// The plain version, which the rules are proved of. It needs the whole episode at once.
+// The plain version, which needs the whole episode at once.
 fn plain_trim(samples: [i16], detector: Detector, pauses: Pauses) -> Answer {
+  spec goal = max(pauses.target, pauses.minimum)
+  spec found = find_silences(samples, detector)
+  claim are_the_cuts(samples, detector, goal, found, result.cuts)
+  claim result.kept == without_cuts(bytes_of(samples), result.cuts)
+  claim result.sample_count == samples.size and result.silence_count == found.size
+  claim result.excess == excess_of(found, goal)
+
   silences = find_silences(samples, detector)
   cuts = plan_cuts(samples, silences, detector, pauses)
   var kept = List<i16>(), start = 0
-  for cut in cuts {
+  for index, cut in cuts {
+    invariant start == if index == 0 { 0 } else { cuts[index - 1].end }
+    invariant bytes_of(kept) == without_cuts(bytes_of(samples)[..2 * start], cuts)
+
+    proof {
+      splicer.uncut_stays(bytes_of(samples), cuts, 2 * start, 2 * cut.start)
+      splicer.cut_goes(bytes_of(samples), cuts, 2 * cut.start, 2 * cut.end)
+      pcm.bytes_of_joined(kept, samples, start, cut.start)
+    }
+
     kept.extend(samples[start..cut.start])
     start = cut.end
+  }
+
+  proof {
+    splicer.uncut_stays(bytes_of(samples), cuts, 2 * start, 2 * samples.size)
+    pcm.bytes_of_joined(kept, samples, start, samples.size)
   }
 
   kept.extend(samples[start..])
@@ -166,16 +188,47 @@ fn trim_in_pieces(
   pauses: Pauses,
   piece_sizes: [Size],
 ) -> Answer {
-  tested claim same as plain_trim
+  claim same as plain_trim
+  claim never panics
+  claim terminates
 
   audio = pcm.encode(samples)
-  var trimmer = Trimmer.new(detector, pauses), kept = List<u8>(), start = 0, end = 0
+  var trimmer = Trimmer.new(detector, pauses), start = 0, end = 0
+  var kept = List<u8>(), passed = Kept.new()
   for size in piece_sizes {
+    invariant trimmer.planner.detector == detector and trimmer.pauses == pauses
+    invariant start == trimmer.position() and end <= audio.size and trimmer.heard == audio[..end]
+    invariant trimmer.has_kept(passed) and kept == passed.audio
+
     end = min(end + size, audio.size)
-    start += trimmer.add(audio[start..end], part => kept.extend(part))
+    start += trimmer.add(audio[start..end], edit passed, part => {
+      invariant kept == passed.audio
+
+      kept.extend(part)
+    })
   }
 
-  Outcome { sample_count, silence_count, excess, cuts, .. } =
-    trimmer.finish(audio[start..], part => kept.extend(part))
+  outcome = trimmer.finish(audio[start..], edit passed, part => {
+    invariant kept == passed.audio
+
+    kept.extend(part)
+  })
+
+  prove outcome.heard == audio and samples_of(audio) == samples
+  proof {
+    rules.one_list_of_silences(
+      samples,
+      detector,
+      outcome.silences,
+      find_silences(samples, detector),
+    )
+    rules.one_list_of_spans(
+      outcome.cuts.listed,
+      plain_trim(samples, detector, pauses).cuts,
+      samples.size,
+    )
+  }
+
+  Outcome { sample_count, silence_count, excess, cuts, .. } = outcome
   Answer { kept, cuts: cuts.spans(), sample_count, silence_count, excess }
 }

@@ -39,8 +39,9 @@ test "no more is held than two windows and half of the goal, however long a soun
   audio = pcm.encode(episode([(:zero, 20)]) + List.filled(300, sound.sample))
   detector = Detector { window: 8, low: model.low, high: model.high }
   var trimmer = Trimmer.new(detector, Pauses { target: 30, minimum: 0 }), start = 0
+  var kept = Kept.new()
   for end in 0..audio.size by 2 {
-    start += trimmer.add(audio[start..end], _ => {})
+    start += trimmer.add(audio[start..end], edit kept, _ => {})
     expect (end - start) / 2 <= 2 * 8 + 15
   }
 }

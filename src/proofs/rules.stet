@@ -47,6 +47,61 @@ pub proof fn silences_are_apart(samples: [i16], detector: Detector, silences: [S
     <= detector.high * detector.high * detector.window
 }
 
+// The rules allow only one list of silences.
+pub proof fn one_list_of_silences(
+  samples: [i16],
+  detector: Detector,
+  first: [Span],
+  second: [Span],
+) {
+  require are_the_silences(samples, detector, first), are_the_silences(samples, detector, second)
+  claim first == second
+
+  silences_are_apart(samples, detector, first)
+  silences_are_apart(samples, detector, second)
+  covers_as_much(samples, detector, first, second)
+  covers_as_much(samples, detector, second, first)
+  one_list_of_spans(first, second, samples.size)
+}
+
+proof fn covers_as_much(samples: [i16], detector: Detector, first: [Span], second: [Span]) {
+  require are_the_silences(samples, detector, first), are_the_silences(samples, detector, second)
+  claim every at: Int {
+    if covers(first, at) { covers(second, at) }
+  }
+
+  prove every silence in first {
+    any other in second { other.start <= silence.start and silence.end <= other.end }
+  } by {
+    prove covers(second, silence.start)
+  }
+}
+
+// Spans that don't touch are fixed by the samples that they cover.
+pub proof fn one_list_of_spans(first: [Span], second: [Span], limit: Int) {
+  require are_apart(first, limit), are_apart(second, limit)
+  require every at: Int { covers(first, at) == covers(second, at) }
+  decreases first.size
+  claim first == second
+
+  if first.size > 0 { prove covers(first, first[0].start) }
+  if second.size > 0 { prove covers(second, second[0].start) }
+  if first.size == 0 or second.size == 0 { return }
+
+  prove first[0].start == second[0].start
+  prove not covers(first, first[0].end) and not covers(second, second[0].end)
+  prove first[0] == second[0]
+  prove every at: Int {
+    covers(first[1..], at) == (covers(first, at) and at >= first[0].end)
+  }
+
+  prove every at: Int {
+    covers(second[1..], at) == (covers(second, at) and at >= first[0].end)
+  }
+
+  one_list_of_spans(first[1..], second[1..], limit)
+}
+
 proof fn is_inside_one(cut: Span, silences: [Span], limit: Int) {
   require are_apart(silences, limit), every at in cut.start..cut.end { covers(silences, at) }
   claim any silence in silences { silence.start <= cut.start and cut.end <= silence.end }
