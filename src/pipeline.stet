@@ -6,6 +6,7 @@ import io
 import queue { Queue, Request, Response }
 import system { Disk, FileId, FsError }
 import ./audio_files { TrimError, read_trimmed }
+import ./rules { without_cuts }
 import ./splicer { Kept }
 import ./trimming { Outcome, Settings }
 
@@ -17,7 +18,7 @@ const block_count = 3
 const blocks_per_sync = 32
 
 locked port Full = Queue<List<u8>> { handle }   // blocks of trimmed audio, in order
-locked port Spare = Queue<List<u8>> { handle }  // blocks that have been written, and emptied
+locked port Spare = Queue<List<u8>> { handle }  // blocks that have been written
 locked port Syncs = Queue<FileId> { handle }    // a request for a sync, if one is waiting
 
 fn full(take request: Request<List<u8>>) -> Response<List<u8>> { Full.handle(request) }
@@ -25,63 +26,106 @@ fn spare(take request: Request<List<u8>>) -> Response<List<u8>> { Spare.handle(r
 fn syncs(take request: Request<FileId>) -> Response<FileId> { Syncs.handle(request) }
 
 // What the threads leave for their caller.
-type Ending { outcome: Outcome? = none, disk_failure: FsError? = none }
+type Ending { outcome: Outcome? = none, written: Size = 0, disk_failure: FsError? = none }
 
 fn Ending.finish(edit self, take outcome: Outcome) { @outcome = outcome }
+fn Ending.note_written(edit self, size: Size) { @written = size }
 fn Ending.note_failure(edit self, reason: FsError) { @disk_failure = @disk_failure else reason }
 fn Ending.has_failed(self) -> Bool { @disk_failure is not none }
 fn Ending.collect(edit self) -> Ending { replace(edit self, Ending {}) }
 
-locked port Ended = Ending { finish, note_failure, has_failed, collect }
+locked port Ended = Ending { finish, note_written, note_failure, has_failed, collect }
+
+// The reader's end of the queue: the block that it's filling, and a record of those that it has
+// sent.
+type Sender {
+  block_size: BlockSize,
+  block: List<u8> = [],
+  sent: ProofOnly<List<u8>> = proof_only([]),
+}
 
 // Only the reader fails, or closes `full`. So while it runs, the writer takes every block.
-fn send(take block: List<u8>) {
-  if not queue.put(full, block) { panic("the writer outlasts the reader") }
+fn Sender.send(edit self) {
+  claim queue.put<List<u8>>.calls.size == 1
+  claim before queue.put<List<u8>>(_, block) { block == old @block }
+  claim @sent == old @sent + old @block and @block.is_empty() and @block_size == old @block_size
+
+  @sent = proof_only(@sent + @block)
+  if not queue.put(full, replace(edit @block, [])) { panic("the writer outlasts the reader") }
 }
 
 // Adds the audio to the block, and swaps the block for an empty one whenever it's full.
-fn keep(audio: [u8], edit block: List<u8>, block_size: BlockSize) {
+fn Sender.keep(edit self, audio: [u8]) {
+  claim @sent + @block == old @sent + old @block + audio
+
   var rest = audio
-  while block.size + rest.size >= block_size {
-    room = block_size - block.size
-    block.extend(rest[..room])
+  while @block.size + rest.size >= @block_size {
+    invariant @sent + @block + rest == old @sent + old @block + audio
+
+    room = @block_size - @block.size
+    @block.extend(rest[..room])
     rest = rest[room..]
-    send(replace(edit block, []))
-    :ok(empty) = take queue.pop(spare) else panic("the writer outlasts the reader")
-    block = empty
-    block.reserve(block_size)
+    @send()
+    :ok(written) = take queue.pop(spare) else panic("the writer outlasts the reader")
+    @block = written
+    @block.clear()
+    @block.reserve(@block_size)
   }
 
-  block.extend(rest)
+  @block.extend(rest)
+}
+
+// Closes the queue, once the blocks that went into it are the episode less exactly its cuts.
+fn Sender.finish(self, take outcome: Outcome) {
+  proved require @sent == without_cuts(outcome.heard, outcome.cuts.listed)
+
+  Ended.finish(outcome)
+  queue.close(full)
 }
 
 fn run_reader(input: Path, settings: Settings, block_size: BlockSize) {
-  var block = List<u8>(), kept = Kept.new()
-  block.reserve(block_size)
-  Ended.finish(
-    read_trimmed(input, settings, edit kept, audio => keep(audio, edit block, block_size))
-  )
-  send(block)
-  queue.close(full)
+  var sender = Sender { block_size }, kept = Kept.new()
+  sender.block.reserve(block_size)
+  outcome = read_trimmed(input, settings, edit kept, audio => {
+    invariant sender.sent + sender.block == kept.audio
+
+    sender.keep(audio)
+  })
+
+  sender.send()
+  sender.finish(outcome)
 }
 
 // After a failure it only drops the blocks, so that the reader still gets to the end.
 fn run_writer(file: FileId) {
-  var at: Size = 0, count = 0
-  while take queue.pop(full) is :ok(block) {
-    if not Ended.has_failed() and Disk.write_at(file, at, block) is :failed(reason) {
-      Ended.note_failure(reason)
-    }
-
-    at += block.size
-    count += 1
-    if count % blocks_per_sync == 0 { _ = queue.try_put(syncs, file) }
-
-    var empty = block
-    empty.clear()
-    _ = queue.try_put(spare, empty)
+  // Each write is of the block that has just come, and goes straight after the write before.
+  claim before Disk.write_at(to, at, bytes) {
+    to == file
+      and (last queue.pop<List<u8>> returned :ok(block) and block == bytes)
+      and at == Disk.write_at.calls.sum(call => call.args.data.size)
   }
 
+  // No block is left unwritten, unless a failure has been noted.
+  claim Ended.has_failed returned true
+    or Disk.write_at.calls.size == queue.pop<List<u8>>.calls.size - 1
+  claim not Disk.write_at returned :failed(_) or Ended.note_failure called
+
+  var at: Size = 0, count = 0
+  while take queue.pop(full) is :ok(block) {
+    invariant Ended.has_failed returned true
+      or Disk.write_at.calls.size == queue.pop<List<u8>>.calls.size
+
+    if not Ended.has_failed() {
+      if Disk.write_at(file, at, block) is :failed(reason) { Ended.note_failure(reason) }
+      at += block.size
+    }
+
+    count += 1
+    if count % blocks_per_sync == 0 { _ = queue.try_put(syncs, file) }
+    _ = queue.try_put(spare, block)
+  }
+
+  Ended.note_written(at)
   queue.close(syncs)
 }
 
@@ -112,8 +156,12 @@ pub fn write_trimmed(
       else => run_syncer()
     })
 
-    Ending { outcome, disk_failure } = take Ended.collect()
+    Ending { outcome, written, disk_failure } = take Ended.collect()
     if disk_failure is some(reason) { fail TrimError.unsaved(io.error(output, reason)) }
-    outcome else panic("the reader has finished, or else failed")
+    done = take outcome else panic("the reader has finished, or else failed")
+
+    // No proof follows a block through the queue, so this checks that all of them arrived.
+    if written != 2 * (done.sample_count - done.cuts.removed) { panic("audio was lost on its way") }
+    done
   }
 }

@@ -1,5 +1,6 @@
 // These tests run the threads on a simulated machine, with blocks so small that a short episode
 // goes round them many times. main.tests covers the save on one thread.
+import random
 import server/scenarios {
   CommandResult, check_all_or_nothing, main_host, read_file, read_file_bytes, run_command,
   write_file,
@@ -46,6 +47,28 @@ test "the threads save what the plain version keeps" (
   samples = episode(sounds)
   with_audio(raw(samples), () => {
     expect run_command("{block_size}") == CommandResult {}
+    expect read_file_bytes("out")
+      == raw(model.without_cuts(samples, model.plain_cuts(samples, 4, 6, 4)))
+  })
+}
+
+test "the threads save the same audio in whatever order they run" with scenarios {
+  samples = episode([(:speech, 9), (:hiss, 20), (:full_scale, 7), (:zero, 14), (:above_high, 6)])
+  with_audio(raw(samples), () => {
+    simulate(only: [], () => { expect run_command("3") == CommandResult {} })
+    expect read_file_bytes("out")
+      == raw(model.without_cuts(samples, model.plain_cuts(samples, 4, 6, 4)))
+  })
+}
+
+test "the threads save an episode that takes several reads" (seed: u64) with scenarios {
+  var rng = random.new(seed), samples = List<i16>()
+  while samples.size < 70_000 {
+    samples.append(List.filled(rng.below(2000), Sound.all[rng.below(Sound.all.size)].sample))
+  }
+
+  with_audio(raw(samples), () => {
+    expect run_command("{1000 + rng.below(9000)}") == CommandResult {}
     expect read_file_bytes("out")
       == raw(model.without_cuts(samples, model.plain_cuts(samples, 4, 6, 4)))
   })
