@@ -35,6 +35,30 @@ const bad_input: u8 = 2
 const lost_output: u8 = 3
 
 fn trim(input: Path, output: Path, options: Trim) -> u8 {
+  // What's trimmed is this input, with these settings, and nothing else makes an Outcome.
+  claim never uses trimming.Trimmer.new except [audio_files.read_trimmed]
+  claim before saving.save_trimmed(from, to, settings) {
+    from == input
+      and to == output
+      and settings.detector.window == options.window
+      and settings.detector.low == options.low
+      and settings.detector.high == options.high
+      and settings.pauses.target == options.target
+      and settings.pauses.minimum == options.minimum
+  }
+
+  // Nothing is saved until the output is known not to be the recording.
+  claim never uses files except [files.read, saving.save_trimmed]
+  claim before saving.save_trimmed(from, to) { io.is_same_file(from, to) returned false }
+
+  // Nothing is printed until the audio is saved, and then it's exactly the cuts that were made.
+  claim before io.write_stdout(_) { saving.save_trimmed returned _ }
+  claim if result == 0 {
+    any saving.save_trimmed(_, _, _) returned outcome {
+      io.printed() == report.cut_list_text(outcome.cuts.listed)
+    }
+  }
+
   detector = Detector { window: options.window, low: options.low, high: options.high }
   pauses = Pauses { target: options.target, minimum: options.minimum }
   is_same = io.is_same_file(input, output) catch e { return io.report(bad_input, "trimmer: {e}") }
@@ -50,7 +74,7 @@ fn trim(input: Path, output: Path, options: Trim) -> u8 {
     }
   }
 
-  report.write_cut_list(outcome.cuts, piece => io.write_stdout(piece)) catch e {
+  report.print_cut_list(outcome.cuts) catch e {
     return io.report(lost_output, "trimmer: the audio was saved, but the cut list was lost: {e}")
   }
 

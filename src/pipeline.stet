@@ -84,6 +84,8 @@ fn Sender.finish(self, take outcome: Outcome) {
 }
 
 fn run_reader(input: Path, settings: Settings, block_size: BlockSize) {
+  claim before read_trimmed(path, given) { path == input and given == settings }
+
   var sender = Sender { block_size }, kept = Kept.new()
   sender.block.reserve(block_size)
   outcome = read_trimmed(input, settings, edit kept, audio => {

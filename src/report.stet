@@ -1,23 +1,36 @@
 // Words the cut list and the summary.
+import io
 import ./cut_lists { CutList }
+import ./silences { Span }
 import ./trimming { Outcome }
 
 // A pipe can take this much at once, so that `| head` only makes a longer list fail.
 const piece_size = 1 << 20
 
-// Passes `write` the list a piece at a time, since its text is several times the size of the cuts.
-pub fn write_cut_list<E>(cuts: CutList, write: fn([u8]) fails E) {
+pub spec fn cut_list_text(cuts: [Span]) -> [u8] {
+  "start,end\n".bytes + cuts.flat_map(cut => "{cut.start},{cut.end}\n".bytes)
+}
+
+// Prints the list a piece at a time, since its text is several times the size of the cuts.
+pub fn print_cut_list(cuts: CutList) {
+  claim if succeeds { io.printed() == cut_list_text(cuts.listed) }
+
   var piece = "start,end\n"
+  spec var done = List<Span>()
   for cut in cuts.iter() {
+    invariant done + _rest.remaining() == cuts.listed
+    invariant io.printed() is some(printed) and printed + piece.bytes == cut_list_text(done)
+
     if piece.size >= piece_size {
-      write(piece)
+      io.write_stdout(piece)
       piece.clear()
     }
 
     piece.add("{cut.start},{cut.end}\n")
+    spec done = done + [cut]
   }
 
-  write(piece)
+  io.write_stdout(piece)
 }
 
 pub fn summary(outcome: Outcome) -> Text {

@@ -1,12 +1,18 @@
-import ./silences
+import server/scenarios { run_command }
 
-test "a list that takes several pieces is whole" {
-  var cuts = CutList.new(), expected = "start,end\n", written = List<u8>()
-  for start in (1 << 50)..(1 << 50) + 70_000 by 2 {
-    cuts.add(silences.Span { start, end: start + 1 })
-    expected.add("{start},{start + 1}\n")
-  }
+const first_start = 1 << 50
 
-  write_cut_list(cuts, piece => written.extend(piece))
-  expect expected.size > piece_size and written == expected.bytes
+fn print_long_list() -> u8 {
+  var cuts = CutList.new()
+  for start in first_start..first_start + 70_000 by 2 { cuts.add(Span { start, end: start + 1 }) }
+  print_cut_list(cuts) catch _ { return 1 }
+  0
+}
+
+test "a list that takes several pieces is whole" with scenarios {
+  var expected = "start,end\n"
+  for start in first_start..first_start + 70_000 by 2 { expected.add("{start},{start + 1}\n") }
+  scenarios.run(print_long_list, autostart: false, () => {
+    expect expected.size > piece_size and run_command("").stdout == expected
+  })
 }

@@ -11,6 +11,8 @@ import ./trimming { Outcome, Settings }
 const worth_threads = 1 << 22
 
 fn save_on_one_thread(input: Path, output: Path, settings: Settings) -> Outcome {
+  claim before read_trimmed(path, given) { path == input and given == settings }
+
   var outcome: Outcome? = none
   io.save_with(output, add => {
     var kept = Kept.new()
@@ -53,6 +55,11 @@ fn may_be_long(input: Path) -> Bool {
 }
 
 pub fn save_trimmed(input: Path, output: Path, settings: Settings) -> Outcome {
+  // Either way, it's this input that's read, with these settings.
+  claim never uses read_trimmed except [save_on_one_thread, pipeline.run_reader]
+  claim before save_on_one_thread(path, _, given) { path == input and given == settings }
+  claim before pipeline.run_reader(path, given) { path == input and given == settings }
+
   if may_be_long(input) {
     save_on_threads(input, output, settings, pipeline.usual_block_size)
   } else {
