@@ -1,4 +1,6 @@
 // trimmer: shortens the silences in a podcast episode.
+must only panic explicitly
+
 import cli
 import io
 import ./audio_files

@@ -43,6 +43,7 @@ type Sender {
   block: List<u8> = [],
   sent: ProofOnly<List<u8>> = proof_only([]),
 }
+  claim @block.size <= @block_size
 
 // Only the reader fails, or closes `full`. So while it runs, the writer takes every block.
 fn Sender.send(edit self) {
@@ -119,7 +120,7 @@ fn run_writer(file: FileId) {
 
     if not Ended.has_failed() {
       if Disk.write_at(file, at, block) is :failed(reason) { Ended.note_failure(reason) }
-      at += block.size
+      at = Size.of(at + block.size) else panic("the output is no longer than the input")
     }
 
     count += 1

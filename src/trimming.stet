@@ -171,6 +171,7 @@ fn plain_trim(samples: [i16], detector: Detector, pauses: Pauses) -> Answer {
   }
 
   kept.extend(samples[start..])
+  proof planner.excess_fits(silences, goal, samples.size)
   excess = silences.sum(silence => max(silence.size() - pauses.goal(), 0))
   Answer {
     kept: pcm.encode(kept),

@@ -6,6 +6,14 @@ pub spec fn excess_of(silences: [Span], goal: Int) -> Int {
   silences.sum(silence => max(silence.end - silence.start - goal, 0))
 }
 
+pub proof fn excess_fits(silences: [Span], goal: Int, limit: Int) {
+  require goal >= 0, limit >= 0, are_in_order(silences, limit)
+  decreases silences.size
+  claim 0 <= excess_of(silences, goal) <= limit
+
+  if silences.last() is some(last) { excess_fits(silences[..silences.size - 1], goal, last.start) }
+}
+
 // Whether the silence's fields mean what they say, if its middle begins at `middle`.
 spec fn Silence.is_right(self, samples: [i16], detector: Detector, middle: Int) -> Bool {
   0 <= middle <= @clean_from <= @checked
