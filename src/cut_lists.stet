@@ -102,7 +102,6 @@ inline fn read_number(packed: [u8], edit at: Int, expected: ProofOnly<Size>) -> 
   claim never panics
   claim result == expected and at == old at + leb128.encoding(expected).size
 
-  proof leb128.reads_back(packed[at..], u64(expected))
   Int(leb128.read(packed, edit at) else panic("each packed cut has two numbers"))
 }
 

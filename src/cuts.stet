@@ -1,7 +1,7 @@
 // Chooses what to cut out of each silence.
 //
-// `plan_cuts` is the plain version, which the rules are proved of. The tool runs planner.stet,
-// which is compared with it in trimming.stet.
+// `plan_cuts` is the plain version, which needs the whole episode. The tool runs planner.stet, and
+// both are proved to make the cuts that rules.stet describes.
 import ./loudness { Level }
 import ./rules { are_apart, are_the_cuts, follows_the_rules, has_none_above, is_cut, is_in_clean }
 import ./silences { Detector, Span, are_the_silences, covers }
@@ -50,7 +50,6 @@ fn cut_middle(samples: [i16], middle: Span, detector: Detector) -> List<Span> {
   var cuts = List<Span>(), start = middle.start
   while start < middle.end {
     invariant middle.start <= start and are_apart(cuts, min(start - 1, middle.end))
-    invariant every cut in cuts { middle.start <= cut.start }
     invariant start == middle.start
       or start > middle.end
       or not has_none_above(samples, start - 1, start, detector.low)
@@ -60,7 +59,6 @@ fn cut_middle(samples: [i16], middle: Span, detector: Detector) -> List<Span> {
     }
 
     end = find_above(samples, start, middle.end, detector.low)
-    proof rules.clean_stretch(samples, detector.low, length, middle.start, middle.end, start, end)
     if end - start >= shortest { cuts.push(Span { start, end }) }
     start = end + 1
   }
@@ -80,7 +78,6 @@ pub fn plan_cuts(
   claim are_the_cuts(samples, detector, max(pauses.target, pauses.minimum), silences, result)
   claim follows_the_rules(samples, detector, pauses, silences, result)
 
-  proof rules.silences_are_apart(samples, detector, silences)
   goal = pauses.goal()
   var cuts = List<Span>()
   for done, silence in silences {

@@ -106,7 +106,6 @@ pub fn slide_energies(samples: [i16], length: WindowLength, edit energies: [Int]
   if energies.is_empty() { return }
   var window = Window.first(samples, length)
   for start in 0..energies.size {
-    invariant window.samples == samples and window.length == length
     invariant window.start == max(start - 1, 0)
 
     // The running sum has filled in what recomputing has, after as many windows.

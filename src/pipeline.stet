@@ -61,6 +61,7 @@ fn Sender.keep(edit self, audio: [u8]) {
 
   var rest = audio
   while @block.size + rest.size >= @block_size {
+    // Each byte has been sent, or is in the block, or is still to come.
     invariant @sent + @block + rest == old @sent + old @block + audio
 
     room = @block_size - @block.size

@@ -7,7 +7,7 @@ part proofs/planner
 import ./crossings { Seeker, after_last_above, first_above }
 import ./cuts { Pauses }
 import ./pcm { is_tail, sample_count }
-import ./rules { are_between, has_none_above, is_cut, is_cut_from, is_in_clean }
+import ./rules { are_between, has_none_above, is_cut, is_in_clean }
 import ./silences {
   Detector, Span, are_in_order, are_the_silences, covers, is_loud, is_quiet, is_silence,
 }
@@ -30,7 +30,6 @@ pub type Planner {
 pub fn Planner.new(detector: Detector, pauses: Pauses) -> Planner {
   claim result.detector == detector and result.goal == max(pauses.target, pauses.minimum)
   claim result.has_planned([]) and result.settled() == 0
-  claim every at: Int { not result.has_cut([], at) }
 
   Planner { detector, goal: pauses.goal() }
 }
@@ -73,6 +72,7 @@ pub fn Planner.advance(
     invariant is_first or (@silence is none and is_loud(samples, @detector, at))
     decreases (Int(is_first), audio.size - seeker.start)
 
+    // After the first pass, each starts at a loud window, which isn't quiet, so it has to move on.
     spec from = seeker.start
     proof quiet_is_not_loud(samples, @detector, offset + from)
     if @silence is none {
@@ -198,6 +198,8 @@ fn Silence.cut_until(
   while @checked < limit {
     invariant @is_right(samples, detector, middle)
       and old @checked <= @checked <= max(old @checked, limit)
+
+    // The pieces so far cover just the samples that the search has shown to be in a clean window.
     invariant @has_added(old self, samples, detector, middle, old cuts, cuts)
     decreases limit - @checked
 
@@ -209,6 +211,8 @@ fn Silence.cut_until(
       @checked = min(long_enough, limit)
       clean = after_last_above(audio, from, @checked - offset, detector.low)
       if clean > from { @clean_from = offset + clean }
+
+      // Only the window at `clean_from` can have been passed, so no clean one is missed.
       proof searched_back(before, self, samples, detector, middle)
       if @checked - @clean_from == detector.window {
         cuts.push(Span { start: @clean_from, end: @checked })

@@ -1,7 +1,7 @@
 // Finds an episode's silences, with hysteresis.
 //
-// `find_silences` is the plain version, which the rules are proved of. The tool runs planner.stet,
-// which is compared with it in trimming.stet.
+// `find_silences` is the plain version, which needs the whole episode. The tool runs planner.stet,
+// and both are proved to find the silences that `are_the_silences` describes.
 import ./loudness { Level, Window, WindowLength, energy_at, energy_of_level }
 
 // The samples from `start` up to `end`, which isn't included.
@@ -63,7 +63,6 @@ pub fn find_silences(samples: [i16], detector: Detector) -> List<Span> {
   high = energy_of_level(detector.high, detector.window)
   var window = Window.first(samples, detector.window)
   loop {
-    invariant window.samples == samples and window.length == detector.window
     invariant are_in_order(silences, window.start)
     invariant every silence in silences { is_silence(samples, detector, silence) }
     invariant every at in 0..window.start {

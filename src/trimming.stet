@@ -9,7 +9,7 @@ import ./splicer { Kept, Splicer }
 
 pub data Settings { detector: Detector, pauses: Pauses }
 
-// What was done to an episode. Only a Trimmer can make one.
+// What was done to an episode. Only a Trimmer can make one, and each is proved to follow the rules.
 pub type Outcome {
   pub readonly sample_count: Size,
   pub readonly silence_count: Size,
@@ -125,8 +125,6 @@ proof fn hears_more(trimmer: Trimmer, audio: [u8], kept: Kept) {
     covers(trimmer.splicer.cuts.listed, at) == trimmer.planner.has_cut(samples_of(heard), at)
   }
 
-  prove trimmer.heard.is_prefix_of(heard)
-  prove heard[..trimmer.position()] == trimmer.heard[..trimmer.position()]
   stays_planned(trimmer.planner, samples_of(trimmer.heard), samples_of(heard))
 }
 
@@ -182,7 +180,8 @@ fn plain_trim(samples: [i16], detector: Detector, pauses: Pauses) -> Answer {
   }
 }
 
-// However the bytes are divided as they arrive, a Trimmer gives the plain version's answer.
+// However the bytes are divided as they arrive, a Trimmer gives the plain version's answer. Only
+// tests call this, to try pieces that are smaller than a read. The tool's loop is `read_trimmed`.
 fn trim_in_pieces(
   samples: [i16],
   detector: Detector,

@@ -162,12 +162,6 @@ proof fn searched_on(
     is_in_clean(samples, detector.low, detector.window, middle, checked, at)
       == (before.has_cut(samples, detector, middle, at) or before.checked <= at < end)
   }
-
-  prove every at in before.checked..end {
-    is_in_clean(samples, detector.low, detector.window, middle, checked, at)
-  } by {
-    prove has_none_above(samples, at + 1 - detector.window, at + 1, detector.low)
-  }
 }
 
 proof fn quiet_is_not_loud(samples: [i16], detector: Detector, at: Int) {

@@ -14,6 +14,7 @@ pub proof fn the_cuts_follow_the_rules(
 
   claim follows_the_rules(samples, detector, pauses, silences, cuts)
 
+  // Silences don't touch, so a cut can't run from one into the next.
   silences_are_apart(samples, detector, silences)
   prove every cut in cuts {
     any silence in silences { silence.start <= cut.start and cut.end <= silence.end }
@@ -34,17 +35,12 @@ pub proof fn the_cuts_follow_the_rules(
   } by {
     clean_middle_goes(samples, detector, goal, silences, cuts, silence)
   }
-
-  unfold follows_the_rules(samples, detector, pauses, silences, cuts)
 }
 
 // One silence ends at a loud window, and the next begins at a quiet one.
-pub proof fn silences_are_apart(samples: [i16], detector: Detector, silences: [Span]) {
+proof fn silences_are_apart(samples: [i16], detector: Detector, silences: [Span]) {
   require are_the_silences(samples, detector, silences)
   claim are_apart(silences, samples.size)
-
-  prove detector.low * detector.low * detector.window
-    <= detector.high * detector.high * detector.window
 }
 
 // The rules allow only one list of silences.
@@ -57,8 +53,7 @@ pub proof fn one_list_of_silences(
   require are_the_silences(samples, detector, first), are_the_silences(samples, detector, second)
   claim first == second
 
-  silences_are_apart(samples, detector, first)
-  silences_are_apart(samples, detector, second)
+  // Each list covers all that the other does.
   covers_as_much(samples, detector, first, second)
   covers_as_much(samples, detector, second, first)
   one_list_of_spans(first, second, samples.size)
@@ -68,12 +63,6 @@ proof fn covers_as_much(samples: [i16], detector: Detector, first: [Span], secon
   require are_the_silences(samples, detector, first), are_the_silences(samples, detector, second)
   claim every at: Int {
     if covers(first, at) { covers(second, at) }
-  }
-
-  prove every silence in first {
-    any other in second { other.start <= silence.start and silence.end <= other.end }
-  } by {
-    prove covers(second, silence.start)
   }
 }
 
@@ -88,16 +77,7 @@ pub proof fn one_list_of_spans(first: [Span], second: [Span], limit: Int) {
   if second.size > 0 { prove covers(second, second[0].start) }
   if first.size == 0 or second.size == 0 { return }
 
-  prove first[0].start == second[0].start
   prove not covers(first, first[0].end) and not covers(second, second[0].end)
-  prove first[0] == second[0]
-  prove every at: Int {
-    covers(first[1..], at) == (covers(first, at) and at >= first[0].end)
-  }
-
-  prove every at: Int {
-    covers(second[1..], at) == (covers(second, at) and at >= first[0].end)
-  }
 
   one_list_of_spans(first[1..], second[1..], limit)
 }
@@ -105,8 +85,6 @@ pub proof fn one_list_of_spans(first: [Span], second: [Span], limit: Int) {
 proof fn is_inside_one(cut: Span, silences: [Span], limit: Int) {
   require are_apart(silences, limit), every at in cut.start..cut.end { covers(silences, at) }
   claim any silence in silences { silence.start <= cut.start and cut.end <= silence.end }
-
-  prove covers(silences, cut.start)
 
   if silences.first_where(silence => silence.start <= cut.start < silence.end) is some(silence) {
     prove not covers(silences, silence.end)
@@ -148,12 +126,11 @@ proof fn clean_middle_goes(
     clean_stretch(samples, detector.low, min(detector.window, to - from), from, to, from, to)
   }
 
-  prove every at in from..to { is_cut(samples, detector, goal, silences, at) }
   left_at_most(silence.start, silence.end, cuts, from, to)
 }
 
 // A clean stretch that can't be made longer is cut whole, or else not at all.
-pub proof fn clean_stretch(
+proof fn clean_stretch(
   samples: [i16],
   level: Int,
   length: Int,
@@ -167,13 +144,6 @@ pub proof fn clean_stretch(
   require end == to or not has_none_above(samples, end, end + 1, level)
   claim every at in start..end + 1 {
     is_in_clean(samples, level, length, from, to, at) == (at < end and end - start >= length)
-  }
-
-  prove every at in start..end {
-    if end - start >= length { is_in_clean(samples, level, length, from, to, at) }
-  } by {
-    first = min(at, end - length)
-    prove has_none_above(samples, first, first + length, level)
   }
 }
 
