@@ -27,10 +27,17 @@ fn syncs(take request: Request<FileId>) -> Response<FileId> { Syncs.handle(reque
 
 // What the threads leave for their caller.
 type Ending { outcome: Outcome? = none, written: Size = 0, disk_failure: FsError? = none }
+  claim every method except [collect] { old @disk_failure is none or @disk_failure is not none }
 
 fn Ending.finish(edit self, take outcome: Outcome) { @outcome = outcome }
 fn Ending.note_written(edit self, size: Size) { @written = size }
-fn Ending.note_failure(edit self, reason: FsError) { @disk_failure = @disk_failure else reason }
+
+fn Ending.note_failure(edit self, reason: FsError) {
+  claim @disk_failure is not none
+
+  @disk_failure = @disk_failure else reason
+}
+
 fn Ending.has_failed(self) -> Bool { @disk_failure is not none }
 fn Ending.collect(edit self) -> Ending { replace(edit self, Ending {}) }
 
@@ -77,27 +84,33 @@ fn Sender.keep(edit self, audio: [u8]) {
   @block.extend(rest)
 }
 
-// Closes the queue, once the blocks that went into it are the episode less exactly its cuts.
-fn Sender.finish(self, take outcome: Outcome) {
-  proved require @sent == without_cuts(outcome.heard, outcome.cuts.listed)
+// Reads the episode, and sends blocks that add up to it less exactly its cuts.
+fn Sender.send_trimmed(edit self, input: Path, settings: Settings) -> Outcome {
+  proved require @sent.is_empty() and @block.is_empty()
+  claim if succeeds { @sent == without_cuts(result.heard, result.cuts.listed) }
+  claim before read_trimmed(path, given) { path == input and given == settings }
 
-  Ended.finish(outcome)
-  queue.close(full)
+  var kept = Kept.new()
+  outcome = read_trimmed(input, settings, edit kept, audio => {
+    invariant @sent + @block == kept.audio
+
+    @keep(audio)
+  })
+
+  // The first step comes from the closure, and the second from the claims of `read_trimmed`.
+  prove @sent + @block == kept.audio
+  prove kept.audio == without_cuts(outcome.heard, outcome.cuts.listed)
+  @send()
+  outcome
 }
 
 fn run_reader(input: Path, settings: Settings, block_size: BlockSize) {
-  claim before read_trimmed(path, given) { path == input and given == settings }
+  claim before Sender.send_trimmed(_, path, given) { path == input and given == settings }
 
-  var sender = Sender { block_size }, kept = Kept.new()
+  var sender = Sender { block_size }
   sender.block.reserve(block_size)
-  outcome = read_trimmed(input, settings, edit kept, audio => {
-    invariant sender.sent + sender.block == kept.audio
-
-    sender.keep(audio)
-  })
-
-  sender.send()
-  sender.finish(outcome)
+  Ended.finish(sender.send_trimmed(input, settings))
+  queue.close(full)
 }
 
 // After a failure it only drops the blocks, so that the reader still gets to the end.
@@ -134,6 +147,9 @@ fn run_writer(file: FileId) {
 }
 
 fn run_syncer() {
+  // The system reports a failure to store only once, so the last sync wouldn't show it.
+  claim not Disk.sync returned :failed(_) or Ended.note_failure called
+
   while queue.pop(syncs) is :ok(file) {
     if Disk.sync(file, false) is :failed(reason) { Ended.note_failure(reason) }
   }
@@ -148,6 +164,10 @@ pub fn write_trimmed(
   settings: Settings,
   block_size: BlockSize,
 ) -> Outcome {
+  claim if succeeds {
+    any Ending.collect(_) returned ending { ending.disk_failure is none }
+  }
+
   with Full = Queue<List<u8>>.new(block_count),
       Spare = Queue<List<u8>>.new(block_count),
       Syncs = Queue<FileId>.new(1),

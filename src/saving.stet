@@ -37,6 +37,8 @@ fn save_on_threads(
   settings: Settings,
   block_size: BlockSize,
 ) -> Outcome {
+  claim before Draft.publish(_, path) { path == output and pipeline.write_trimmed returned _ }
+
   draft = Draft.open(output) else return save_on_one_thread(input, output, settings)
   {
     outcome = pipeline.write_trimmed(input, draft.id(), output, settings, block_size)
