@@ -35,24 +35,40 @@ On one server core, the running sum was about 190 times as fast as recomputing, 
 The exit code is 2 for bad settings or input, and 3 if output couldn't be written.
 
 ## What's proved
-For any samples and any settings that the tool accepts, these hold of the code that it runs:
-- The running sum equals the recomputed sum of squares, both for every window that's timed, and wherever the search for silences measures a window.
-- In the audio that it's given, that search stops at the first window below the low threshold, or above the high one. It skips only windows that don't cross.
-- The searches for samples above the low threshold find the first and the last one.
-- Those searches are the per-sample loops. They never allocate or free memory, and always finish with no overflow or crash.
+These hold of the code that the tool runs, for any recording and any settings that it accepts, however the audio is divided as it's read. They assume that nothing changes the recording meanwhile.
 
-The rules for whole silences and cuts are proved of a plain version, which holds the whole episode (`find_silences` and `plan_cuts`). **The tool runs a streaming version, and that the two agree is only tested.** In the plain version:
+**Silences and cuts** (src/rules.stet has the rules, and `read_trimmed` is the loop that keeps them):
 - Each silence begins at a window below the low threshold, and lasts until the first one above the high threshold or the end of the episode. Every window below the low threshold begins inside a silence.
 - Cuts are in order and never overlap, and each lies wholly inside a silence.
 - No cut has a sample above the low threshold in it.
 - No cut leaves less of a silence than the minimum or the target, and a silence that's no longer than either is left alone.
 - A silence with no sample above the low threshold ends up no longer than the target, or the minimum if that's longer.
-- Finding silences and planning cuts always finish, with no overflow or crash, short of running out of memory.
+- In a silence with noise, the cuts are exactly the stretches between its two kept ends that last a window and have no sample above the low threshold. If less than a window lies between the ends, that's cut whole or not at all.
+- The cuts, the audio and the counts are the same as those of a plain version, which holds the whole episode.
+
+**The output:**
+- The audio that's handed over to be saved is the whole recording less exactly the cuts.
+- A pipe or a file of 4 MiB or more is normally saved on threads. There, the blocks that the reader sends add up to that audio, and the writer writes each block that it gets straight after the one before. A write or a sync that fails is noted, and the output isn't replaced if a failure has been noted. **The proof stops at the queue between the threads, and at the disk.**
+- If `trim` exits with 0, it has printed exactly those cuts, after the save succeeded.
+- No save begins until the system has said that the output isn't the input.
+
+**Loudness:**
+- The running sum equals the recomputed sum of squares, both for every window that's timed, and wherever the search for silences measures a window.
+- The per-sample loops, which search for a quiet or a loud window and for samples above the low threshold, never allocate or free memory.
+
+**Crashes,** short of running out of memory:
+- Planning the cuts for each piece of audio always finishes, with no overflow or crash.
+- In the rest of the tool's own code, no index, sum or conversion can fail, apart from a few counts of one at a time. That leaves out Stet's libraries, and the checks below.
+
+## What's checked on every run
+- On threads, as many bytes were written as the recording has outside the cuts. If not, the tool stops with a panic before it replaces the output.
+- The threads hand over their work as expected, and each save gives a result. These are the other `panic` calls in pipeline.stet and saving.stet.
 
 ## What's only tested
-- That the tool finishes, with the plain version's cuts, audio and counts, however the input is divided as it arrives. That's the `tested claim` on `trim_in_pieces`.
-- How much is cut from a silence that has noise in it. That's compared with a slow, separate model on generated episodes.
-- Reading the audio, passing it between threads, and writing the cut list and the trimmed audio. Those are compared with the model too, and checked on an hour and a day of audio.
-- Refusing bad settings, and an output that is the input.
+- That a valid job is accepted, and that the whole run finishes.
+- That the audio reaches the output file, and no other: through the queue between the threads, in whatever order they run, or through Stet's own save on one thread.
+- That the proved rules are the intended ones. The audio and the cut list are compared with a slow, separate model, at any thresholds, with windows of up to 1,000 samples, and on episodes that take several reads. They're also checked with a window that's longer than a read, and on an hour and a day of audio.
+- Refusing bad settings and input, and recognizing the input under another name.
 - That a crash or a failing disk leaves the old output file or the whole new one.
-- The summary and the timing report.
+- How much audio is held in memory.
+- The summary's wording, and how `time` reads its input and reports.
