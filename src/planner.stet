@@ -196,6 +196,7 @@ fn Silence.cut_until(
   claim @has_added(old self, samples, detector, middle, old cuts, cuts)
 
   while @checked < limit {
+    // The stretch from `clean_from` is always the longest clean one that ends at `checked`.
     invariant @is_right(samples, detector, middle)
       and old @checked <= @checked <= max(old @checked, limit)
 

@@ -53,8 +53,10 @@ pub proof fn one_list_of_silences(
   require are_the_silences(samples, detector, first), are_the_silences(samples, detector, second)
   claim first == second
 
-  // Each list covers all that the other does.
+  // The second list covers all that the first does.
   covers_as_much(samples, detector, first, second)
+
+  // And the other way round.
   covers_as_much(samples, detector, second, first)
   one_list_of_spans(first, second, samples.size)
 }
