@@ -3,12 +3,15 @@
 set -eu
 
 options='--window 2 --low 10 --high 20 --target 4 --minimum 2'
-fail() { echo "$*" >&2; exit 1; }
+problems=0
+problem() { echo "$*" >&2; problems=$((problems + 1)); }
 
 # Speech, with this many bytes of silence in the middle.
 episode() { printf 'talk'; head -c "$1" /dev/zero; printf 'more'; }
 
 episode 200 > recording
+episode 10 > trimmed
+printf 'start,end\n4,99\n' > expected_cuts
 
 # Kills a run that's saving to `out`, and finds the hidden file that it leaves.
 mkdir killed
@@ -21,9 +24,53 @@ for _ in $(seq 300); do
 done
 kill -KILL $!
 wait $! 2> /dev/null || true
-[ -n "$leftover" ] || fail "the run made no hidden file"
+[ -n "$leftover" ] || { echo "the run made no hidden file"; exit 1; }
 
 # After a live recording, that file may be the only copy.
 cp recording "killed/$leftover"
 "$PROGRAM" trim "killed/$leftover" killed/out $options > cuts 2> err || true
-cmp recording "killed/$leftover" || fail "trimming what a killed run left has destroyed it"
+cmp recording "killed/$leftover" || problem "trimming what a killed run left has destroyed it"
+
+# Every file that the tool may meet in the folder, under each kind of name, holds the recording.
+mkdir start
+for name in in out "$leftover"; do
+  cp recording "start/$name"
+  ln -s "$name" "start/soft-$name"
+done
+ln start/in start/hard-in
+names=$(ls -A start)
+
+# Runs a command that trims the file $1 to $2. Whatever it decides, the recording has to survive,
+# and if it says that it succeeded, both results have to be there.
+check() {
+  rm -rf work
+  cp -a start work
+  code=0
+  (cd work && eval "\"\$PROGRAM\" $3 $options") > cuts 2> err || code=$?
+  cmp -s recording "work/$1" || problem "$3: the recording was damaged"
+  case $code in
+    0)
+      cmp -s trimmed "work/$2" || problem "$3: the audio is wrong"
+      cmp -s expected_cuts cuts || problem "$3: the cut list is wrong"
+      ;;
+    2) ;;
+    *) problem "$3: exit code $code: $(cat err)" ;;
+  esac
+}
+
+for input in $names; do
+  for output in $names new; do
+    check "$input" "$output" "trim $input $output"
+    check "$input" "$output" "trim /dev/stdin $output < $input"
+  done
+done
+
+# Refusing everything isn't an answer.
+for input in in soft-in hard-in; do
+  for output in out soft-out new; do
+    check "$input" "$output" "trim $input $output"
+    [ "$code" = 0 ] || problem "trim $input $output was refused: $(cat err)"
+  done
+done
+
+[ "$problems" = 0 ]
