@@ -1,4 +1,5 @@
 // Saves a file by the same steps as `io.save_with`, but lets several threads work on it meanwhile.
+import file_trees
 import io
 import system { Disk, FileId, FsError, OpenFile }
 
@@ -38,3 +39,12 @@ pub fn Draft.publish(self, path: Path) {
 
 // If this fails too, the next save of the file removes what's left.
 pub fn Draft.discard(self) { _ = Disk.unlink(@file) }
+
+// Whether the path leads to a draft, which may be one that a killed run has left. Any save of its
+// file removes that.
+pub fn is_draft(path: Path) -> Bool {
+  // A pipe or a deleted file has no real path, and nor has one whose folders can't all be searched.
+  real = io.real_path(path) catch _ { path.display() }
+  (before, after) = real.cut_last('/')
+  file_trees.is_unfinished(after else before)
+}

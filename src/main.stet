@@ -5,6 +5,7 @@ import cli
 import io
 import ./audio_files
 import ./benchmark
+import ./clashes { find_clash }
 import ./cuts { Pauses }
 import ./loudness { Level, WindowLength }
 import ./report
@@ -63,10 +64,8 @@ fn trim(input: Path, output: Path, options: Trim) -> u8 {
 
   detector = Detector { window: options.window, low: options.low, high: options.high }
   pauses = Pauses { target: options.target, minimum: options.minimum }
-  is_same = io.is_same_file(input, output) catch e { return io.report(bad_input, "trimmer: {e}") }
-  if is_same {
-    return io.report(bad_input, "trimmer: the output would overwrite the input")
-  }
+  clash = find_clash(input, output) catch e { return io.report(bad_input, "trimmer: {e}") }
+  if clash is some(reason) { return io.report(bad_input, "trimmer: {reason.message}") }
 
   outcome = saving.save_trimmed(input, output, Settings { detector, pauses }) catch e {
     return match e {

@@ -30,6 +30,7 @@ wait $! 2> /dev/null || true
 cp recording "killed/$leftover"
 "$PROGRAM" trim "killed/$leftover" killed/out $options > cuts 2> err || true
 cmp recording "killed/$leftover" || problem "trimming what a killed run left has destroyed it"
+grep -q 'rename it first' err || problem "the refusal doesn't say what to do: $(cat err)"
 
 # Every file that the tool may meet in the folder, under each kind of name, holds the recording.
 mkdir start
