@@ -32,6 +32,12 @@ cp recording "killed/$leftover"
 cmp recording "killed/$leftover" || problem "trimming what a killed run left has destroyed it"
 grep -q 'rename it first' err || problem "the refusal doesn't say what to do: $(cat err)"
 
+# A slip in the redirection sends the cut list to the output, or to the recording.
+cp recording in
+if "$PROGRAM" trim in out $options > out 2> err; then problem "the cut list was lost unreported"; fi
+"$PROGRAM" trim in out $options >> in 2> err || true
+cmp recording in || problem "the cut list was written into the recording"
+
 # Every file that the tool may meet in the folder, under each kind of name, holds the recording.
 mkdir start
 for name in in out "$leftover"; do
