@@ -47,37 +47,48 @@ done
 ln start/in start/hard-in
 names=$(ls -A start)
 
-# Runs a command that trims the file $1 to $2. Whatever it decides, the recording has to survive,
-# and if it says that it succeeded, both results have to be there.
-check() {
+# Runs the command $2, which reads the file $1, in a fresh copy of that folder. Whatever it decides,
+# the recording has to survive.
+run() {
   rm -rf work
   cp -a start work
   code=0
-  (cd work && eval "\"\$PROGRAM\" $3 $options") > cuts 2> err || code=$?
-  cmp -s recording "work/$1" || problem "$3: the recording was damaged"
-  case $code in
-    0)
-      cmp -s trimmed "work/$2" || problem "$3: the audio is wrong"
-      cmp -s expected_cuts cuts || problem "$3: the cut list is wrong"
-      ;;
-    2) ;;
-    *) problem "$3: exit code $code: $(cat err)" ;;
-  esac
+  (cd work && eval "\"\$PROGRAM\" $2") 2> err || code=$?
+  cmp -s recording "work/$1" || problem "$2: the recording was damaged"
+  [ "$code" = 0 ] || [ "$code" = 2 ] || problem "$2: exit code $code: $(cat err)"
+}
+
+# Trims the file $1, by the name $2, to $3, and adds the cut list to $4. If that's said to have
+# succeeded, both results have to be there.
+check() {
+  job="trim $2 $3 $options < $1 >> $4"
+  run "$1" "$job"
+  if [ "$code" != 0 ]; then return; fi
+  cmp -s trimmed "work/$3" || problem "$job: the audio is wrong"
+  tail -c "$(wc -c < expected_cuts)" "work/$4" | cmp -s expected_cuts - ||
+    problem "$job: the cut list is wrong"
 }
 
 for input in $names; do
   for output in $names new; do
-    check "$input" "$output" "trim $input $output"
-    check "$input" "$output" "trim /dev/stdin $output < $input"
+    check "$input" /dev/stdin "$output" cuts
+    for list in cuts in out new "$leftover"; do check "$input" "$input" "$output" "$list"; done
   done
+
+  run "$input" "time $input --window 2 >> $input"
 done
 
 # Refusing everything isn't an answer.
 for input in in soft-in hard-in; do
   for output in out soft-out new; do
-    check "$input" "$output" "trim $input $output"
+    check "$input" "$input" "$output" cuts
     [ "$code" = 0 ] || problem "trim $input $output was refused: $(cat err)"
   done
 done
+
+# A device or a pipe holds nothing to lose.
+run in "trim in /dev/null $options > /dev/null"
+[ "$code" = 0 ] || problem "a run for the summary alone was refused: $(cat err)"
+"$PROGRAM" trim start/in out $options 2> err | cmp expected_cuts - || problem "a pipe got no list"
 
 [ "$problems" = 0 ]
