@@ -27,5 +27,6 @@
 - If the input is bad and the output can't be saved either, it's the input that's reported.
 - The output is written to a hidden file beside it while the input is read. A kill can leave that file behind, until the next run with the same output. So such a file is refused as input until it has been renamed.
 - The cut list is printed only once the audio has been saved.
+- A run is refused if standard output is redirected to the input, the output or such a hidden file. That's too late for `> INPUT`, since the shell has emptied the file by then. Standard error isn't checked, since the refusal would go there too.
 - A window has at most 2^32 samples, so that its sum of squares fits in 64 bits.
 - `time` measures the episode's first 65,536 windows, or fewer if they're longer than 4,096 samples, and says how many.

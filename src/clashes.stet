@@ -2,13 +2,29 @@
 import io
 import ./drafts { is_draft }
 
-pub table Clash   | message: LogLine {
-  output_is_input | "the output would overwrite the input"
-  input_is_draft  | "the input is an unfinished save, which a new save may remove: rename it first"
+pub table Clash    | message: LogLine {
+  output_is_input  | "the output would overwrite the input"
+  input_is_draft   | "the input is an unfinished save, which a new save may remove: rename it first"
+  prints_to_input  | "standard output is the same file as the input"
+  prints_to_output | "standard output is the same file as the output, so the cut list would be lost"
+  prints_to_draft  | "standard output is an unfinished save, which a new save may remove"
+}
+
+const standard_output: Path = "/dev/stdout"
+
+// Whether what's printed goes into this file. A device doesn't count, so that /dev/null can take
+// both the audio and the cut list.
+pub fn is_printed_to(path: Path) -> Bool {
+  // A system that can't say where standard output goes is no reason to refuse a job.
+  printed = (io.stat(standard_output) catch _ { none }) else return false
+  printed.kind == :file and io.stat(path) is some(stat) and stat.is_same_file(printed)
 }
 
 pub fn find_clash(input: Path, output: Path) -> Clash? {
   if io.is_same_file(input, output) { return :output_is_input }
   if is_draft(input) { return :input_is_draft }
+  if is_printed_to(input) { return :prints_to_input }
+  if is_printed_to(output) { return :prints_to_output }
+  if is_draft(standard_output) { return :prints_to_draft }
   none
 }

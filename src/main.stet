@@ -5,7 +5,7 @@ import cli
 import io
 import ./audio_files
 import ./benchmark
-import ./clashes { find_clash }
+import ./clashes { Clash, find_clash, is_printed_to }
 import ./cuts { Pauses }
 import ./loudness { Level, WindowLength }
 import ./report
@@ -84,6 +84,11 @@ fn trim(input: Path, output: Path, options: Trim) -> u8 {
 }
 
 fn time(input: Path, window: WindowLength) -> u8 {
+  is_clash = is_printed_to(input) catch e { return io.report(bad_input, "trimmer: {e}") }
+  if is_clash {
+    return io.report(bad_input, "trimmer: {Clash.prints_to_input.message}")
+  }
+
   samples = audio_files.read(input) catch e { return io.report(bad_input, "trimmer: {e}") }
   comparison = benchmark.compare(samples, window)
     else return io.report(bad_input, "trimmer: the input is shorter than one window")
