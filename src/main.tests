@@ -1,6 +1,6 @@
 // These tests run the real main on a simulated machine.
 import server/scenarios {
-  CommandResult, check_all_or_nothing, read_file_bytes, run_command, write_file,
+  CommandResult, check_all_or_nothing, main_host, read_file_bytes, run_command, write_file,
 }
 import ./jobs { Job }
 import ./model { Repeats, Short, Sound, episode, raw }
@@ -150,6 +150,14 @@ test "no cut list is printed for audio that couldn't be saved" with scenarios {
   with_audio(one_pause(), () => {
     result = run_command("trim in missing/out {settings}")
     expect result.exit_code == 3 and result.stdout == ""
+  })
+}
+
+test "an output that may not be looked up is one that couldn't be written" with scenarios {
+  with_audio(one_pause(), () => {
+    main_host().edit_disk(disk => { disk.denied = ["out"] })
+    expect run_command("trim in out {settings}")
+      == CommandResult { exit_code: 3, stderr: "trimmer: \"out\": access is denied\n" }
   })
 }
 
