@@ -161,6 +161,30 @@ test "an output that may not be looked up is one that couldn't be written" with 
   })
 }
 
+test "whatever is wrong with either file, bad input gives 2, and otherwise bad output 3"
+    with scenarios {
+  too_long = "n".repeat(256)
+  input = each("in", "odd", "missing", "folder", "odd/x", "denied-in", "{too_long}-in")
+  output = each("out", "missing/x", "other", "in/x", "denied-out", "{too_long}-out")
+  with_audio(one_pause(), () => {
+    write_file("odd", "odd")
+    for folder in ["folder", "other"] { write_file("{folder}/x", "") }
+    main_host().edit_disk(disk => { disk.denied = ["denied-in", "denied-out"] })
+    result = run_command("trim {input} {output} {settings}")
+    if input != "in" {
+      expect result.exit_code == 2 and result.stderr.contains("trimmer: \"{input}\"")
+    } else if output != "out" {
+      expect result.exit_code == 3 and result.stderr.contains("trimmer: \"{output}\"")
+    } else {
+      expect result.exit_code == 0
+    }
+
+    if result.exit_code != 0 {
+      expect result.stdout == "" and read_file_bytes("out") is none
+    }
+  })
+}
+
 test "whatever fails, the output is the old file or the whole new one" with scenarios {
   with_audio(one_pause(), () => {
     write_file("out", "old")

@@ -36,6 +36,7 @@ cmp expected_cuts cuts
 trim_file() { trim "$@"; }
 trim_pipe() { cat "$1" | trim /dev/stdin "$2"; }
 { cat in; printf x; } > odd
+ln -s loop loop
 for way in trim_file trim_pipe; do
   mkdir "$way"
   echo old > "$way/private"
@@ -51,7 +52,7 @@ for way in trim_file trim_pipe; do
   [ -L "$way/link" ]
   cmp expected_audio "$way/linked"
 
-  for bad in "$way" "$way/new/" "$way/missing/out"; do
+  for bad in "$way" "$way/new/" "$way/missing/out" loop; do
     expect_exit 3 "$way" in "$bad"
     expect_exit 2 "$way" odd "$bad"
   done
