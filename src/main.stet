@@ -3,7 +3,7 @@ must only panic explicitly
 
 import cli
 import io
-import ./audio_files
+import ./audio_files { TrimError }
 import ./benchmark
 import ./clashes { Clash, find_clash, is_printed_to }
 import ./cuts { Pauses }
@@ -37,17 +37,27 @@ Time is cli.Cli
 const bad_input: u8 = 2
 const lost_output: u8 = 3
 
+fn report_failure(failure: TrimError) -> u8 {
+  claim result != 0
+
+  match failure {
+    :unreadable(reason) => io.report(bad_input, "trimmer: {reason}")
+    :half_sample(reason) => io.report(bad_input, "trimmer: {reason}")
+    :unsaved(reason) => io.report(lost_output, "trimmer: {reason}")
+  }
+}
+
 fn trim(input: Path, output: Path, options: Trim) -> u8 {
   // What's trimmed is this input, with these settings, and nothing else makes an Outcome.
   claim never uses trimming.Trimmer.new except [audio_files.read_trimmed]
-  claim before saving.save_trimmed(from, to, settings) {
+  claim before saving.save_trimmed(from, to, given) {
     from == input
       and to == output
-      and settings.detector.window == options.window
-      and settings.detector.low == options.low
-      and settings.detector.high == options.high
-      and settings.pauses.target == options.target
-      and settings.pauses.minimum == options.minimum
+      and given.detector.window == options.window
+      and given.detector.low == options.low
+      and given.detector.high == options.high
+      and given.pauses.target == options.target
+      and given.pauses.minimum == options.minimum
   }
 
   // Nothing is saved until the output is known not to be the recording.
@@ -64,17 +74,15 @@ fn trim(input: Path, output: Path, options: Trim) -> u8 {
 
   detector = Detector { window: options.window, low: options.low, high: options.high }
   pauses = Pauses { target: options.target, minimum: options.minimum }
-  clash = find_clash(input, output) catch e { return io.report(bad_input, "trimmer: {e}") }
-  if clash is some(reason) { return io.report(bad_input, "trimmer: {reason.message}") }
-
-  outcome = saving.save_trimmed(input, output, Settings { detector, pauses }) catch e {
-    return match e {
-      :unreadable(reason) => io.report(bad_input, "trimmer: {reason}")
-      :half_sample(reason) => io.report(bad_input, "trimmer: {reason}")
-      :unsaved(reason) => io.report(lost_output, "trimmer: {reason}")
-    }
+  settings = Settings { detector, pauses }
+  clash = find_clash(input, output) catch e {
+    // Either file may be the one that couldn't be looked up. If it's the input, reading it fails.
+    return report_failure(saving.failure_to_report(input, settings, e))
   }
 
+  if clash is some(reason) { return io.report(bad_input, "trimmer: {reason.message}") }
+
+  outcome = saving.save_trimmed(input, output, settings) catch e { return report_failure(e) }
   report.print_cut_list(outcome.cuts) catch e {
     return io.report(lost_output, "trimmer: the audio was saved, but the cut list was lost: {e}")
   }

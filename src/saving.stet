@@ -10,6 +10,13 @@ import ./trimming { Outcome, Settings }
 // Below this many bytes, starting threads takes longer than they save.
 const worth_threads = 1 << 22
 
+// For a save that has failed before the input was read. This reads it, in case it's bad too.
+pub fn failure_to_report(input: Path, settings: Settings, take reason: io.Error) -> TrimError {
+  var kept = Kept.new()
+  _ = read_trimmed(input, settings, edit kept, _ => {}) catch e { return e }
+  :unsaved(reason)
+}
+
 fn save_on_one_thread(input: Path, output: Path, settings: Settings) -> Outcome {
   claim before read_trimmed(path, given) { path == input and given == settings }
 
@@ -20,12 +27,7 @@ fn save_on_one_thread(input: Path, output: Path, settings: Settings) -> Outcome 
     // Once a write has failed, so does the save.
     outcome = read_trimmed(input, settings, edit kept, audio => add(audio) catch _ {})
   }) catch io.Error(e) {
-    if outcome is none {
-      var kept = Kept.new()
-      _ = read_trimmed(input, settings, edit kept, _ => {})
-    }
-
-    fail TrimError.unsaved(e)
+    fail if outcome is none { failure_to_report(input, settings, e) } else { TrimError.unsaved(e) }
   }
 
   outcome else panic("a save that succeeds has called its function")
