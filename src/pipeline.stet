@@ -39,7 +39,12 @@ fn Ending.note_failure(edit self, reason: FsError) {
 }
 
 fn Ending.has_failed(self) -> Bool { @disk_failure is not none }
-fn Ending.collect(edit self) -> Ending { replace(edit self, Ending {}) }
+
+fn Ending.collect(edit self) -> Ending {
+  claim result.disk_failure == old @disk_failure
+
+  replace(edit self, Ending {})
+}
 
 locked port Ended = Ending { finish, note_written, note_failure, has_failed, collect }
 
