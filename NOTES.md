@@ -1,9 +1,12 @@
 # Notes
 
 ## Open questions
+- **Should the minimum protect the pauses between soft words?** Speech that stays below the high threshold doesn't end a silence, so the tool treats it as noise. The words are kept, but the pauses between them are cut to nothing, even those shorter than the minimum. With README.md's settings, five words at an RMS of 640 lost all their pauses, of 0.2 s and 1 s. SPEC.md allows that if "pause" means a whole silence. The alternative is to leave the minimum between any two noises, which keeps more dead air around clicks.
 - **May a cut remove a noise that's inside a silence?** SPEC.md says that each cut lies inside a silence, "so no sample above the low threshold is ever removed". That doesn't follow. A silence can hold a brief noise, and even a window that's below the low threshold can have single samples above it. The tool keeps both promises: it cuts around every such sample. So one silence may get several cuts, and a noisy one may stay longer than the target.
 - **Is a target below the minimum pause a mistake?** SPEC.md only refuses thresholds in the wrong order, so the tool accepts it, and the minimum wins.
-- **Which raw format?** The tool takes one channel of signed little-endian samples with no header. Raw audio doesn't say what it is, so stereo or WAV can't be recognized and refused.
+- **Which raw format?** The tool takes one channel of signed little-endian samples with no header. Other audio is trimmed with no warning: a WAV file keeps a header with the old length, and stereo has its channels swapped after a cut of odd length. WAV could be refused by its header, and stereo would need an option.
+- **May audio from a pipe replace an existing file?** It does, and the tool can't tell where a pipe's audio came from, or whether it's whole. So `cat a.raw | trimmer trim /dev/stdin a.raw` replaces the recording, and a decoder that fails leaves a short or empty output, with exit code 0. The alternative is to require a new name for the output.
+- **Should a recording that changes during a run be refused?** One that shrinks is. One that grows is read as far as it went at the start, and one that's rewritten in place gives a mix of old and new audio, with no warning. Refusing those would also rule out trimming a recording that's still being made.
 
 ## Rules that must always hold
 1. Nothing that I said is lost: no sample above the low threshold is ever removed.
@@ -12,7 +15,7 @@
 4. Dead air does go: a silence lasts from a window below the low threshold to the next one above the high threshold, and is shortened toward the target.
 5. The fast way of measuring loudness is exact: for every window, the running sum equals the recomputed sum of squares.
 6. Settings whose low threshold isn't below the high one are refused.
-7. The trimmed audio is my recording less exactly the listed cuts, and my recording is never overwritten.
+7. The trimmed audio is my recording less exactly the listed cuts, and the file that I give as input is never overwritten or removed.
 
 ## Other rules
 - Lengths are counted in samples, since raw audio doesn't say its rate.
@@ -27,6 +30,7 @@
 - If the input is bad and the output can't be saved either, it's the input that's reported.
 - The output is written to a hidden file beside it while the input is read. A kill can leave that file behind, until the next run with the same output. So such a file is refused as input until it has been renamed.
 - The cut list is printed only once the audio has been saved.
-- A run is refused if standard output is redirected to the input, the output or such a hidden file. That's too late for `> INPUT`, since the shell has emptied the file by then. Standard error isn't checked, since the refusal would go there too.
+- If the last step of a save fails, which is syncing the folder, the output has been replaced, but the exit code is 3 and no cut list is printed.
+- A run is refused if standard output is redirected to the input, the output or a save's hidden file. That's too late for `> INPUT`, since the shell has emptied the file by then. Standard error isn't checked, since the refusal would go there too.
 - A window has at most 2^32 samples, so that its sum of squares fits in 64 bits.
 - `time` measures the episode's first 65,536 windows, or fewer if they're longer than 4,096 samples, and says how many.

@@ -24,6 +24,8 @@ The cut list goes to standard output, and a summary to standard error. Each line
 
 **Set `--low` above the peaks of your background hiss,** and not just its RMS. Cuts go around every sample that's above it, and the summary says how much silence that kept.
 
+**Set `--high` below the RMS of your softest speech.** Softer words don't end a silence. They're kept, but the pauses between them can be cut out altogether, whatever `--minimum` is.
+
 To time the two ways of measuring loudness:
 
     tmp/trimmer time tmp/episode.raw --window 960
@@ -41,7 +43,7 @@ These hold of the code that the tool runs, for any recording and any settings th
 - Each silence begins at a window below the low threshold, and lasts until the first one above the high threshold or the end of the episode. Every window below the low threshold begins inside a silence.
 - Cuts are in order and never overlap, and each lies wholly inside a silence.
 - No cut has a sample above the low threshold in it.
-- No cut leaves less of a silence than the minimum or the target, and a silence that's no longer than either is left alone.
+- No cut leaves less of a silence than the minimum or the target, and a silence that's no longer than either is left alone. That counts all that's left of the silence, including any noises and soft words in it.
 - A silence with no sample above the low threshold ends up no longer than the target, or the minimum if that's longer.
 - In a silence with noise, the cuts are exactly the stretches between its two kept ends that last a window and have no sample above the low threshold. If less than a window lies between the ends, that's cut whole or not at all.
 - The cuts, the audio and the counts are the same as those of a plain version, which holds the whole episode.
@@ -68,7 +70,8 @@ These hold of the code that the tool runs, for any recording and any settings th
 - That a valid job is accepted, and that the whole run finishes.
 - That the audio reaches the output file, and no other: through the queue between the threads, in whatever order they run, or through Stet's own save on one thread.
 - That the proved rules are the intended ones. The audio and the cut list are compared with a slow, separate model, at any thresholds, with windows of up to 1,000 samples, and on episodes that take several reads. They're also checked with a window that's longer than a read, and on an hour and a day of audio.
-- Refusing bad settings and input, and recognizing the input under another name.
+- Refusing bad settings and input, and which exit code a failure gets.
+- Recognizing the input under another name, and refusing the other runs that would damage it or lose the cut list: those whose input is an unfinished save, or whose standard output is one of the files.
 - That a crash or a failing disk leaves the old output file or the whole new one.
 - How much audio is held in memory.
 - The summary's wording, and how `time` reads its input and reports.

@@ -1,5 +1,6 @@
-// Saves a trimmed episode. If that fails, the output is left as it was. Bad input is reported ahead
-// of output that couldn't be saved, so all of the input is read either way.
+// Saves a trimmed episode. If that fails, the output is the old file, or the whole new one if only
+// its folder couldn't be synced. Bad input is reported ahead of output that couldn't be saved, so
+// all of the input is read either way.
 import io
 import ./audio_files { TrimError, read_trimmed }
 import ./drafts { Draft }
