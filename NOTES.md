@@ -5,7 +5,7 @@
 - **May a cut remove a noise that's inside a silence?** SPEC.md says that each cut lies inside a silence, "so no sample above the low threshold is ever removed". That doesn't follow. A silence can hold a brief noise, and even a window that's below the low threshold can have single samples above it. The tool keeps both promises: it cuts around every such sample. So one silence may get several cuts, and a noisy one may stay longer than the target.
 - **Is a target below the minimum pause a mistake?** SPEC.md only refuses thresholds in the wrong order, so the tool accepts it, and the minimum wins.
 - **Which raw format?** The tool takes one channel of signed little-endian samples with no header. Other audio is trimmed with no warning: a WAV file keeps a header with the old length, and stereo has its channels swapped after a cut of odd length. WAV could be refused by its header, and stereo would need an option.
-- **May audio from a pipe replace an existing file?** It does, and the tool can't tell where a pipe's audio came from, or whether it's whole. So `cat a.raw | trimmer trim /dev/stdin a.raw` replaces the recording, and a decoder that fails leaves a short or empty output, with exit code 0. The alternative is to require a new name for the output.
+- **May audio from a pipe replace an existing file?** It does, and the tool can't tell where a pipe's audio came from, or whether it's whole. So `cat a.raw | trimmer trim /dev/stdin a.raw` replaces the recording, and a decoder that fails leaves a short or empty output, with exit code 0. The first breaks rule 7. The alternative is to require a new name for the output.
 - **Should a recording that changes during a run be refused?** One that shrinks is. One that grows is read as far as it went at the start, and one that's rewritten in place gives a mix of old and new audio, with no warning. Refusing those would also rule out trimming a recording that's still being made.
 
 ## Rules that must always hold
@@ -15,7 +15,7 @@
 4. Dead air does go: a silence lasts from a window below the low threshold to the next one above the high threshold, and is shortened toward the target.
 5. The fast way of measuring loudness is exact: for every window, the running sum equals the recomputed sum of squares.
 6. Settings whose low threshold isn't below the high one are refused.
-7. The trimmed audio is my recording less exactly the listed cuts, and the file that I give as input is never overwritten or removed.
+7. The trimmed audio is my recording less exactly the listed cuts, and my recording is never overwritten or removed.
 
 ## Other rules
 - Lengths are counted in samples, since raw audio doesn't say its rate.
