@@ -64,6 +64,12 @@ fn trim(input: Path, output: Path, options: Trim) -> u8 {
   claim never uses files except [files.read, saving.save_trimmed]
   claim before saving.save_trimmed(from, to) { io.is_same_file(from, to) returned false }
 
+  // Nor until it's known that the audio comes from an ordinary file, or that it won't replace one.
+  claim before saving.save_trimmed(from, to) {
+    (any io.stat(path) returned found { path == from and found?.kind == :file })
+      or any io.stat(path) returned found { path == to and found?.kind != :file }
+  }
+
   // Nothing is printed until the audio is saved, and then it's exactly the cuts that were made.
   claim before io.write_stdout(_) { saving.save_trimmed returned _ }
   claim if result == 0 {
