@@ -5,7 +5,6 @@
 - **May a cut remove a noise that's inside a silence?** SPEC.md says that each cut lies inside a silence, "so no sample above the low threshold is ever removed". That doesn't follow. A silence can hold a brief noise, and even a window that's below the low threshold can have single samples above it. The tool keeps both promises: it cuts around every such sample. So one silence may get several cuts, and a noisy one may stay longer than the target.
 - **Is a target below the minimum pause a mistake?** SPEC.md only refuses thresholds in the wrong order, so the tool accepts it, and the minimum wins.
 - **Which raw format?** The tool takes one channel of signed little-endian samples with no header. Other audio is trimmed with no warning: a WAV file keeps a header with the old length, and stereo has its channels swapped after a cut of odd length. WAV could be refused by its header, and stereo would need an option.
-- **May audio from a pipe replace an existing file?** It does, and the tool can't tell where a pipe's audio came from, or whether it's whole. So `cat a.raw | trimmer trim /dev/stdin a.raw` replaces the recording, and a decoder that fails leaves a short or empty output, with exit code 0. The first breaks rule 7. The alternative is to require a new name for the output.
 - **Should a recording that changes during a run be refused?** One that shrinks is. One that grows is read as far as it went at the start, and one that's rewritten in place gives a mix of old and new audio, with no warning. Refusing those would also rule out trimming a recording that's still being made.
 
 ## Rules that must always hold
@@ -16,6 +15,7 @@
 5. The fast way of measuring loudness is exact: for every window, the running sum equals the recomputed sum of squares.
 6. Settings whose low threshold isn't below the high one are refused.
 7. The trimmed audio is my recording less exactly the listed cuts, and my recording is never overwritten or removed.
+8. Audio from a pipe never replaces a file that I already had.
 
 ## Other rules
 - Lengths are counted in samples, since raw audio doesn't say its rate.
@@ -26,7 +26,8 @@
 - A silence keeps half of the target at each end, with an odd sample going to the later one. Noises between those ends are kept as well, on top of the target.
 - A quiet stretch beside a noise is only cut if it lasts a window, so that the noise isn't chopped at its zero crossings.
 - Cuts are plain splices with no fade, so every sample that's kept is unchanged.
-- Input with an odd number of bytes is refused. It may be a pipe, but the output has to be a file, which is replaced if it exists.
+- Input with an odd number of bytes is refused. It may be a pipe, but the output has to be a file or /dev/null.
+- Any input that isn't an ordinary file counts as a pipe, including a device or a folder. Its output is checked when the run begins, so a file that takes that name during the run is replaced.
 - If the input is bad and the output can't be saved either, it's the input that's reported.
 - The output is written to a hidden file beside it while the input is read. A kill can leave that file behind, until the next run with the same output. So such a file is refused as input until it has been renamed.
 - The cut list is printed only once the audio has been saved.

@@ -26,6 +26,8 @@ The cut list goes to standard output, and a summary to standard error. Each line
 
 **Set `--high` below the RMS of your softest speech.** Softer words don't end a silence. They're kept, but the pauses between them can be cut out altogether, whatever `--minimum` is.
 
+**Audio from a pipe needs a new name.** The input may be a pipe, such as /dev/stdin after a decoder. The tool can't tell where that audio comes from, so it refuses an output file that already exists. Input from an ordinary file, even through `< file`, replaces the output. A decoder that fails partway can't be told from a short recording, so check its exit code too.
+
 To time the two ways of measuring loudness:
 
     tmp/trimmer time tmp/episode.raw --window 960
@@ -52,7 +54,7 @@ These hold of the code that the tool runs, for any recording and any settings th
 - The audio that's handed over to be saved is the whole recording less exactly the cuts.
 - A pipe or a file of 4 MiB or more is normally saved on threads. There, the blocks that the reader sends add up to that audio, and the writer writes each block that it gets straight after the one before. A write or a sync that fails is noted, and the output isn't replaced if a failure has been noted. **The proof stops at the queue between the threads, and at the disk.**
 - If `trim` exits with 0, it has printed exactly those cuts, after the save succeeded.
-- No save begins until the system has said that the output isn't the input.
+- No save begins until the system has said that the output isn't the input, and either that the input is an ordinary file or that the output isn't an existing one.
 
 **Loudness:**
 - The running sum equals the recomputed sum of squares, both for every window that's timed, and wherever the search for silences measures a window.

@@ -1,10 +1,11 @@
-// Finds jobs in which one file has two roles, so that the recording or a result would be lost.
+// Finds jobs in which one file may have two roles, so that the recording or a result would be lost.
 import io
 import ./drafts { is_draft }
 
 pub table Clash    | message: LogLine {
   output_is_input  | "the output would overwrite the input"
   input_is_draft   | "the input is an unfinished save, which a new save may remove: rename it first"
+  pipe_replaces    | "the output already exists, and audio from a pipe needs a new name"
   prints_to_input  | "standard output is the same file as the input"
   prints_to_output | "standard output is the same file as the output, so the cut list would be lost"
   prints_to_draft  | "standard output is an unfinished save, which a new save may remove"
@@ -20,9 +21,18 @@ pub fn is_printed_to(path: Path) -> Bool {
   printed.kind == :file and io.stat(path) is some(stat) and stat.is_same_file(printed)
 }
 
+// Only an ordinary file can be told apart from the output. A pipe's audio may come from there, or
+// from a decoder that has failed.
+fn would_pipe_replace(input: Path, output: Path) -> Bool {
+  if io.stat(output)?.kind != :file { return false }
+  source = io.stat(input) else fail io.error(input, :missing)
+  source.kind != :file
+}
+
 pub fn find_clash(input: Path, output: Path) -> Clash? {
   if io.is_same_file(input, output) { return :output_is_input }
   if is_draft(input) { return :input_is_draft }
+  if would_pipe_replace(input, output) { return :pipe_replaces }
   if is_printed_to(input) { return :prints_to_input }
   if is_printed_to(output) { return :prints_to_output }
   if is_draft(standard_output) { return :prints_to_draft }

@@ -129,6 +129,13 @@ test "input that's missing or ends in half a sample is refused" with scenarios {
   })
 }
 
+test "input that's missing isn't taken for a pipe" with scenarios {
+  with_audio(one_pause(), () => {
+    expect_refusal("trim x in {settings}", "\"x\": no such file or folder")
+    expect read_file_bytes("in") == one_pause()
+  })
+}
+
 test "bad input is reported ahead of output that can't be saved" with scenarios {
   with_audio([1, 2, 3], () => {
     expect_refusal("trim x missing/out {settings}", "\"x\": no such file or folder")

@@ -32,19 +32,31 @@ cmp expected_cuts cuts
 cmp expected_audio piped
 cmp expected_cuts cuts
 
-# A pipe is trimmed on several threads, and a short file on one. Both treat the output alike.
+# A pipe or a long file is trimmed on several threads, and a short file on one. All treat the output
+# alike, except that a pipe may not replace it.
 trim_file() { trim "$@"; }
 trim_pipe() { cat "$1" | trim /dev/stdin "$2"; }
+trim_long() {
+  { head -c 4 "$1"; head -c 5000000 /dev/zero; tail -c +5 "$1"; } > padded
+  trim padded "$2"
+}
+
 { cat in; printf x; } > odd
 ln -s loop loop
-for way in trim_file trim_pipe; do
+for way in trim_file trim_long trim_pipe; do
   mkdir "$way"
   echo old > "$way/private"
   chmod 600 "$way/private"
   expect_exit 2 "$way" odd "$way/private"
   [ "$(cat "$way/private")" = old ]
-  "$way" in "$way/private" > cuts
-  cmp expected_audio "$way/private"
+  if [ "$way" = trim_pipe ]; then
+    expect_exit 2 "$way" in "$way/private"
+    [ "$(cat "$way/private")" = old ]
+    expect_exit 2 "$way" odd "$way/fresh"
+  else
+    "$way" in "$way/private" > cuts
+    cmp expected_audio "$way/private"
+  fi
   ls -l "$way/private" | grep -q '^-rw-------'
 
   ln -s linked "$way/link"
