@@ -45,6 +45,41 @@ test "the summary says when noise kept a silence long" with scenarios {
   })
 }
 
+// Checks both outputs for audio that's written as runs, such as "z4 .20" for 4 samples of "zz" and
+// 20 of "..". That's speech and hiss, while "AA" is a soft word, and "11" is just above --low.
+fn expect_cuts(runs: Str, pauses: Str, cuts: [(Int, Int)]) {
+  samples = runs.words().list().flat_map(run => {
+    List.filled(run[1..].to_int() else panic("a run has a length"), i16(257 * Int(run[0])))
+  })
+
+  with_audio(raw(samples), () => {
+    result = run_command("trim in out --window 2 --low 12500 --high 20000 {pauses}")
+    expect result.exit_code == 0
+    expect result.stdout == "start,end\n" + cuts.map(((from, to)) => "{from},{to}\n").join("")
+    expect read_file_bytes("out") == raw(model.without_cuts(samples, cuts))
+  })
+}
+
+test "a short pause between soft words is left whole" with scenarios {
+  expect_cuts("z4 .20 A3 .5 A3 .20 z4", "--target 8 --minimum 6", [(8, 20), (39, 50)])
+}
+
+test "the extra sample of an odd minimum goes before a soft word" with scenarios {
+  expect_cuts("z4 .20 A3 .20 A3 .20 z4", "--target 8 --minimum 5", [(8, 20), (30, 43), (53, 65)])
+}
+
+test "a soft word in a kept end has its pause too" with scenarios {
+  expect_cuts("z4 .2 A2 .20 A2 .9 A2 .20", "--target 8 --minimum 6", [(12, 24), (45, 57)])
+}
+
+test "a lone peak of hiss doesn't hold dead air open" with scenarios {
+  expect_cuts("z4 .15 11 .15 z4", "--target 8 --minimum 6", [(8, 19), (20, 30)])
+}
+
+test "a window that runs past the silence isn't a soft sound" with scenarios {
+  expect_cuts("z4 .20 A1 z4", "--target 6 --minimum 6", [(7, 21)])
+}
+
 test "an empty episode stays empty" with scenarios {
   with_audio([], () => {
     expect run_command("trim in out {settings}").stdout == "start,end\n"
