@@ -28,7 +28,7 @@ fn rms(samples: [i16]) -> F64 {
 }
 
 // Returns the start and end of each run of true values.
-fn runs(flags: [Bool]) -> List<(Int, Int)> {
+pub fn runs(flags: [Bool]) -> List<(Int, Int)> {
   var found = List<(Int, Int)>()
   for at, flag in flags {
     if not flag { continue }
@@ -57,6 +57,16 @@ pub fn plain_silences(
   }
 
   runs(flags)
+}
+
+// Returns where each soft sound begins, in the silence `start..end`.
+pub fn soft_sounds(samples: [i16], window: Int, level: Int, start: Int, end: Int) -> List<Int> {
+  var found = List<Int>()
+  for at in start..end - window + 1 {
+    if rms(samples[at..at + window]) > F64(level) { found.push(at) }
+  }
+
+  found
 }
 
 pub fn plain_cuts(

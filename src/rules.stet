@@ -2,6 +2,7 @@
 part proofs/rules
 
 import ./cuts { Pauses }
+import ./loudness { energy_at }
 import ./silences { Detector, Span, are_in_order, are_the_silences, covers, is_loud, is_quiet }
 
 // What an editor relies on, whichever cuts are chosen.
@@ -31,10 +32,48 @@ pub spec fn follows_the_rules(
       left_of(silence.start, silence.end, cuts)
         >= min(max(pauses.minimum, pauses.target), silence.end - silence.start)
     })
+    // The same goes for the minimum and the pauses that soft sounds divide a silence into, and
+    // those sounds are left whole.
+    and (every silence in silences {
+      spares_soft_sounds(samples, detector, pauses.minimum, silence.start, silence.end, cuts)
+    })
     // A silence that has no noise in it is shortened all the way.
     and every silence in silences {
       if has_none_above(samples, silence.start, silence.end, detector.low) {
         left_of(silence.start, silence.end, cuts) <= max(pauses.minimum, pauses.target)
+      }
+    }
+}
+
+// Whether a soft sound begins at `at`, in the silence `start..end`: a window that's wholly inside
+// it, and whose RMS is above the low threshold.
+pub spec fn is_soft(samples: [i16], detector: Detector, start: Int, end: Int, at: Int) -> Bool {
+  0 <= start <= at
+    and at + detector.window <= min(end, samples.size)
+    and energy_at(samples, detector.window, at) > detector.low * detector.low * detector.window
+}
+
+// A pause runs from the silence's start or a soft sound's end, to a soft sound or the silence's
+// end.
+spec fn spares_soft_sounds(
+  samples: [i16],
+  detector: Detector,
+  minimum: Int,
+  start: Int,
+  end: Int,
+  cuts: [Span],
+) -> Bool {
+  (every sound in start..end {
+    if is_soft(samples, detector, start, end, sound) {
+      every at in sound..sound + detector.window { not covers(cuts, at) }
+    }
+  })
+    and every from in start..end {
+      every to in from..end + 1 {
+        if (from == start or is_soft(samples, detector, start, end, from - detector.window))
+            and (to == end or is_soft(samples, detector, start, end, to)) {
+          left_of(from, to, cuts) >= min(minimum, to - from)
+        }
       }
     }
 }

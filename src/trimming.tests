@@ -34,6 +34,27 @@ test "matches the model at any thresholds, with long windows and uneven pieces" 
   expect answer.silence_count == model.plain_silences(job.samples, job.window, job.thresholds).size
 }
 
+test "no soft sound is cut, and no pause beside one is left shorter than the minimum" (seed: u64) {
+  Job { window, thresholds, target, minimum, samples } = Job.generate(seed)
+  detector = Detector { window, low: thresholds.low, high: thresholds.high }
+  var is_left = List.filled(samples.size, true)
+  for cut in trim_in_pieces(samples, detector, Pauses { target, minimum }, []).cuts {
+    is_left[cut.start..cut.end].fill(false)
+  }
+
+  for (start, end) in model.plain_silences(samples, window, thresholds) {
+    var is_pause = List.filled_by(samples.size, at => start <= at < end)
+    for sound in model.soft_sounds(samples, window, thresholds.low, start, end) {
+      expect not is_left[sound..sound + window].has(false)
+      is_pause[sound..sound + window].fill(false)
+    }
+
+    for (from, to) in model.runs(is_pause) {
+      expect is_left[from..to].count(left => left) >= min(minimum, to - from)
+    }
+  }
+}
+
 test "no more is held than two windows and half of the goal, however long a sound lasts" {
   sound = each(Sound.all)
   audio = pcm.encode(episode([(:zero, 20)]) + List.filled(300, sound.sample))
