@@ -289,6 +289,97 @@ pub simd fn Seeker.seek_loud(edit self, level: Level) -> Bool {
   true
 }
 
+spec fn is_window_above(audio: [u8], length: Int, start: Int, level: Int) -> Bool {
+  0 <= start <= audio.size / 2 - length
+    and 0 <= length
+    and energy_in(audio, length, start) > level * level * length
+}
+
+// Returns the first window that begins in `from..to` and has an RMS above the level, or else `to`.
+pub fn first_window_above(
+  audio: [u8],
+  length: WindowLength,
+  from: Size,
+  to: Size,
+  level: Level,
+) -> Size {
+  require from < to and to - 1 + length <= sample_count(audio)
+  claim never allocates
+  claim never frees
+  claim never panics
+  claim terminates
+  claim from <= result <= to and (result == to or is_window_above(audio, length, result, level))
+  claim every start in from..result { not is_window_above(audio, length, start, level) }
+
+  end = to - 1 + length
+  peak = first_above(audio, from, end, level)
+  next = max(peak + 1 - length, from)
+  prove every start in from..next { not is_window_above(audio, length, start, level) } by {
+    no_louder_than_peak(audio, length, start, level)
+  }
+
+  if next == to { return to }
+  prove samples_of(audio[..2 * end]) == samples_of(audio)[..end]
+  prove every start in next..to {
+    energy_in(audio[..2 * end], length, start) == energy_in(audio, length, start)
+  }
+
+  var seeker = Seeker.new(audio[..2 * end], length, next)
+  if seeker.seek_loud(level) { seeker.start } else { to }
+}
+
+// The same for the last such window, or else `from`. It slides backward, so that a long sound costs
+// no more than a short one.
+pub simd fn last_window_above(
+  audio: [u8],
+  length: WindowLength,
+  from: Size,
+  to: Size,
+  level: Level,
+) -> Size {
+  require from < to and to - 1 + length <= sample_count(audio)
+  claim never allocates
+  claim never frees
+  claim never panics
+  claim terminates
+  claim from <= result < to and (result == from or is_window_above(audio, length, result, level))
+  claim every start in result + 1..to { not is_window_above(audio, length, start, level) }
+
+  past_peak = after_last_above(audio, from, to - 1 + length, level)
+  prove every start in past_peak..to { not is_window_above(audio, length, start, level) } by {
+    no_louder_than_peak(audio, length, start, level)
+  }
+
+  ceiling = energy_of_level(level, length)
+  var start = max(min(past_peak, to) - 1, from), energy = measure(audio, start, length)
+  while energy <= ceiling and start > from {
+    invariant from <= start < to and energy == energy_in(audio, length, start)
+    invariant every later in start + 1..to { energy_in(audio, length, later) <= ceiling }
+    decreases start - from
+
+    // At worst, all that enters in a block does so before anything leaves.
+    if start - block >= from {
+      entering = block_energy(audio, start - block)
+      if energy + entering <= ceiling {
+        start -= block
+        energy += entering - block_energy(audio, start + length)
+        continue
+      }
+    }
+
+    for _ in 0..min(block, start - from) {
+      invariant energy == energy_in(audio, length, start) and energy <= ceiling
+      invariant every later in start + 1..to { energy_in(audio, length, later) <= ceiling }
+
+      start -= 1
+      energy += square_at(audio, start) - square_at(audio, start + length)
+      if energy > ceiling { break }
+    }
+  }
+
+  start
+}
+
 proof fn no_louder_than_peak(audio: [u8], length: Int, start: Int, level: Int) {
   require 0 <= start, 0 <= length, start + length <= audio.size / 2
   require every at in start..start + length { is_within(audio, at, level) }

@@ -77,3 +77,21 @@ test "the first and last samples above a level are found" (
   expect first_above(pcm.encode(samples), from, to, level) == from + first
   expect after_last_above(pcm.encode(samples), from, to, level) == from + last + 1
 }
+
+test "the first and last windows above a level are found" (
+  sounds: [(Sound, Repeats); 5],
+  clicks: [(Sound, u16); 3],
+  length: Length,
+  margin: Repeats,
+) {
+  samples = long_episode(sounds, clicks)
+  if samples.size < length { return }
+  all = energies(samples, length)
+  from = min(margin - 1, (all.size - 1) / 2)
+  to = all.size - from
+  level = each(0, model.low, model.high, 32_767, 32_768)
+  first = all[from..to].find_where(energy => energy > level * level * length) else (to - from)
+  last = all[from..to].find_last_where(energy => energy > level * level * length) else 0
+  expect first_window_above(pcm.encode(samples), length, from, to, level) == from + first
+  expect last_window_above(pcm.encode(samples), length, from, to, level) == from + last
+}
