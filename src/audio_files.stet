@@ -48,7 +48,8 @@ pub fn read_trimmed(path: Path, settings: Settings, edit kept: Kept, keep: fn([u
   var reader = io.reader(path) catch e { fail TrimError.unreadable(e) }
   loop {
     invariant reader.name == path.display() and reader.end == system.no_limit
-    invariant trimmer.planner.detector == settings.detector and trimmer.pauses == settings.pauses
+    invariant trimmer.planner.detector == settings.detector
+      and trimmer.planner.pauses == settings.pauses
     invariant reader.position() == trimmer.position()
       and trimmer.heard[trimmer.position()..] == reader.buffered()
     invariant trimmer.has_kept(kept)

@@ -75,7 +75,7 @@ pub fn plan_cuts(
   proved require are_the_silences(samples, detector, silences)
   claim never panics
   claim terminates
-  claim are_the_cuts(samples, detector, max(pauses.target, pauses.minimum), silences, result)
+  claim are_the_cuts(samples, detector, pauses, silences, result)
   claim follows_the_rules(samples, detector, pauses, silences, result)
 
   goal = pauses.goal()
@@ -84,7 +84,7 @@ pub fn plan_cuts(
     // The cuts so far end before this silence, so its own come after them.
     invariant are_apart(cuts, if done == 0 { 0 } else { silences[done - 1].end })
     invariant every at: Int {
-      covers(cuts, at) == is_cut(samples, detector, goal, silences[..done], at)
+      covers(cuts, at) == is_cut(samples, detector, pauses, silences[..done], at)
     }
 
     if middle_of(silence, goal) is some(middle) {

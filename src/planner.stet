@@ -19,7 +19,7 @@ type Silence { start: Size, clean_from: Size, checked: Size }
 // Every position is counted in samples from the start of the episode.
 pub type Planner {
   pub readonly detector: Detector,
-  pub readonly goal: Size,
+  pub readonly pauses: Pauses,
   next_window: Size = 0,  // where the first window that hasn't been measured begins
   silence: Silence? = none,
   pub readonly silence_count: Size = 0,
@@ -28,10 +28,10 @@ pub type Planner {
 }
 
 pub fn Planner.new(detector: Detector, pauses: Pauses) -> Planner {
-  claim result.detector == detector and result.goal == max(pauses.target, pauses.minimum)
+  claim result.detector == detector and result.pauses == pauses
   claim result.has_planned([]) and result.settled() == 0
 
-  Planner { detector, goal: pauses.goal() }
+  Planner { detector, pauses }
 }
 
 // The samples before this one have been cut or will never be, and aren't needed again.
@@ -104,9 +104,9 @@ pub fn Planner.finish(
   claim never panics
   claim terminates
   claim are_the_silences(samples, @detector, @silences) and @settled() == samples.size
-  claim @silence_count == @silences.size and @excess == excess_of(@silences, @goal)
+  claim @silence_count == @silences.size and @excess == excess_of(@silences, @pauses.goal())
   claim every at: Int {
-    @has_cut(samples, at) == is_cut(samples, @detector, @goal, @silences, at)
+    @has_cut(samples, at) == is_cut(samples, @detector, @pauses, @silences, at)
   }
 
   claim @has_added(old self, samples, old @next_window, @next_window, old cuts, cuts)
@@ -116,11 +116,14 @@ pub fn Planner.finish(
 }
 
 // Half of the goal is kept at each end of a silence, and the rest is its middle.
-fn middle_start(silence_start: Size, goal: Size) -> Int { silence_start + goal / 2 }
-fn middle_end(silence_end: Size, goal: Size) -> Int { silence_end - (goal - goal / 2) }
+fn middle_start(silence_start: Size, pauses: Pauses) -> Int { silence_start + pauses.goal() / 2 }
+
+fn middle_end(silence_end: Size, pauses: Pauses) -> Int {
+  silence_end - (pauses.goal() - pauses.goal() / 2)
+}
 
 fn Planner.begin_silence(edit self, start: Size) {
-  middle = middle_start(start, @goal)
+  middle = middle_start(start, @pauses)
   @silence = Silence { start, clean_from: middle, checked: middle }
   @silence_count += 1
 }
@@ -139,8 +142,8 @@ inline fn Planner.cut_open_silence(
   claim @has_added(old self, samples, @next_window, @next_window, old cuts, cuts)
 
   if edit @silence is some(silence) {
-    from = middle_start(silence.start, @goal)
-    limit = middle_end(@next_window, @goal)
+    from = middle_start(silence.start, @pauses)
+    limit = middle_end(@next_window, @pauses)
     silence.cut_until(limit, audio, offset, @detector, samples, proof_only(from), edit cuts)
   }
 }
@@ -164,8 +167,8 @@ fn Planner.end_silence(
   var silence = @silence.take() else return
   proof quiet_is_not_loud(samples, @detector, end)
   @silences = proof_only(@silences + [Span { start: silence.start, end }])
-  from = middle_start(silence.start, @goal)
-  to = middle_end(end, @goal)
+  from = middle_start(silence.start, @pauses)
+  to = middle_end(end, @pauses)
   if to <= from { return }
 
   @excess += to - from

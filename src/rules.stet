@@ -102,12 +102,12 @@ pub spec fn without_cuts(audio: [u8], cuts: [Span]) -> [u8] {
 pub spec fn are_the_cuts(
   samples: [i16],
   detector: Detector,
-  goal: Int,
+  pauses: Pauses,
   silences: [Span],
   cuts: [Span],
 ) -> Bool {
   are_apart(cuts, samples.size) and every at: Int {
-    covers(cuts, at) == is_cut(samples, detector, goal, silences, at)
+    covers(cuts, at) == is_cut(samples, detector, pauses, silences, at)
   }
 }
 
@@ -126,12 +126,12 @@ pub spec fn are_between(spans: [Span], from: Int, to: Int) -> Bool {
 pub spec fn is_cut(
   samples: [i16],
   detector: Detector,
-  goal: Int,
+  pauses: Pauses,
   silences: [Span],
   at: Int,
 ) -> Bool {
   any silence in silences {
-    is_cut_from(samples, detector, goal, silence.start, silence.end, at)
+    is_cut_from(samples, detector, pauses, silence.start, silence.end, at)
   }
 }
 
@@ -140,11 +140,12 @@ pub spec fn is_cut(
 pub spec fn is_cut_from(
   samples: [i16],
   detector: Detector,
-  goal: Int,
+  pauses: Pauses,
   start: Int,
   end: Int,
   at: Int,
 ) -> Bool {
+  goal = max(pauses.target, pauses.minimum)
   from = start + goal / 2
   to = end - (goal - goal / 2)
   is_in_clean(samples, detector.low, min(detector.window, to - from), from, to, at)

@@ -22,23 +22,15 @@ pub type Outcome {
 }
   claim follows_the_rules(samples_of(@heard), @detector, @pauses, @silences, @cuts.listed)
   claim are_the_silences(samples_of(@heard), @detector, @silences)
-  claim are_the_cuts(
-    samples_of(@heard),
-    @detector,
-    max(@pauses.target, @pauses.minimum),
-    @silences,
-    @cuts.listed,
-  )
+  claim are_the_cuts(samples_of(@heard), @detector, @pauses, @silences, @cuts.listed)
   claim 2 * @sample_count == @heard.size and @silence_count == @silences.size
   claim @excess == excess_of(@silences, max(@pauses.target, @pauses.minimum))
 
 pub type Trimmer {
   pub readonly planner: Planner,
   pub readonly splicer: Splicer = Splicer.new(),
-  pub readonly pauses: ProofOnly<Pauses>,
   pub readonly heard: ProofOnly<List<u8>> = proof_only([]),
 }
-  claim @planner.goal == max(@pauses.target, @pauses.minimum)
   claim @heard.size <= 1 << 56 and @splicer.is_inside(@heard)
   claim @planner.has_planned(samples_of(@heard)) and @splicer.offset == @planner.settled()
   claim every at: Int {
@@ -46,10 +38,10 @@ pub type Trimmer {
   }
 
 pub fn Trimmer.new(detector: Detector, pauses: Pauses) -> Trimmer {
-  claim result.planner.detector == detector and result.pauses == pauses
+  claim result.planner.detector == detector and result.planner.pauses == pauses
   claim result.heard.is_empty() and result.position() == 0
 
-  Trimmer { planner: Planner.new(detector, pauses), pauses: proof_only(pauses) }
+  Trimmer { planner: Planner.new(detector, pauses) }
 }
 
 // How many bytes it has finished with.
@@ -70,7 +62,7 @@ pub fn Trimmer.add(edit self, audio: [u8], edit kept: Kept, keep: fn([u8])) -> S
   claim @heard == (old @heard)[..(old self).position()] + audio
   claim @has_kept(kept)
   claim @position() == (old self).position() + result and result <= audio.size
-  claim @planner.detector == old @planner.detector and @pauses == old @pauses
+  claim @planner.detector == old @planner.detector and @planner.pauses == old @planner.pauses
 
   spec heard = @heard[..@position()] + audio
   proof hears_more(self, audio, kept)
@@ -87,11 +79,10 @@ pub fn Trimmer.finish(take self, audio: [u8], edit kept: Kept, keep: fn([u8])) -
   proved require @can_take(audio) and @has_kept(kept)
   claim result.heard == @heard[..@position()] + audio
   claim kept.audio == without_cuts(result.heard, result.cuts.listed)
-  claim result.detector == @planner.detector and result.pauses == @pauses
+  claim result.detector == @planner.detector and result.pauses == @planner.pauses
 
   spec heard = @heard[..@position()] + audio
   proof hears_more(self, audio, kept)
-  spec pauses = @pauses
   var planner = take @planner, splicer = take @splicer, cuts = List<Span>()
   planner.advance(audio, splicer.offset, proof_only(samples_of(heard)), edit cuts)
   planner.finish(audio, splicer.offset, proof_only(samples_of(heard)), edit cuts)
@@ -99,7 +90,7 @@ pub fn Trimmer.finish(take self, audio: [u8], edit kept: Kept, keep: fn([u8])) -
   proof rules.the_cuts_follow_the_rules(
     samples_of(heard),
     planner.detector,
-    pauses,
+    planner.pauses,
     planner.silences,
     splicer.cuts.listed,
   )
@@ -109,7 +100,7 @@ pub fn Trimmer.finish(take self, audio: [u8], edit kept: Kept, keep: fn([u8])) -
     excess: planner.excess,
     cuts: splicer.cuts,
     detector: proof_only(planner.detector),
-    pauses: proof_only(pauses),
+    pauses: proof_only(planner.pauses),
     heard: proof_only(heard),
     silences: planner.silences,
   }
@@ -141,7 +132,7 @@ data Answer {
 fn plain_trim(samples: [i16], detector: Detector, pauses: Pauses) -> Answer {
   spec goal = max(pauses.target, pauses.minimum)
   spec found = find_silences(samples, detector)
-  claim are_the_cuts(samples, detector, goal, found, result.cuts)
+  claim are_the_cuts(samples, detector, pauses, found, result.cuts)
   claim result.kept == without_cuts(bytes_of(samples), result.cuts)
   claim result.sample_count == samples.size and result.silence_count == found.size
   claim result.excess == excess_of(found, goal)
@@ -196,7 +187,7 @@ fn trim_in_pieces(
   var trimmer = Trimmer.new(detector, pauses), start = 0, end = 0
   var kept = List<u8>(), passed = Kept.new()
   for size in piece_sizes {
-    invariant trimmer.planner.detector == detector and trimmer.pauses == pauses
+    invariant trimmer.planner.detector == detector and trimmer.planner.pauses == pauses
     invariant start == trimmer.position() and end <= audio.size and trimmer.heard == audio[..end]
     invariant trimmer.has_kept(passed) and kept == passed.audio
 

@@ -61,14 +61,14 @@ spec fn Planner.is_right(self, samples: [i16], next: Int) -> Bool {
     })
     and @silences.size <= begin
     and @silence_count == @silences.size + Int(@silence is not none)
-    and @excess == excess_of(@silences, @goal)
+    and @excess == excess_of(@silences, @pauses.goal())
     and @excess <= begin
     and if @silence is some(open) {
-      middle = open.start + @goal / 2
+      middle = open.start + @pauses.goal() / 2
       is_quiet(samples, @detector, open.start)
         and (every at in open.start..next { not is_loud(samples, @detector, at) })
         and open.is_right(samples, @detector, middle)
-        and open.checked <= max(middle, next - (@goal - @goal / 2))
+        and open.checked <= max(middle, next - (@pauses.goal() - @pauses.goal() / 2))
     } else {
       true
     }
@@ -88,8 +88,9 @@ pub spec fn Planner.has_measured(self, samples: [i16]) -> Bool {
 
 // Whether the planner has decided to cut this sample.
 pub spec fn Planner.has_cut(self, samples: [i16], at: Int) -> Bool {
-  is_cut(samples, @detector, @goal, @silences, at)
-    or (@silence is some(open) and open.has_cut(samples, @detector, open.start + @goal / 2, at))
+  is_cut(samples, @detector, @pauses, @silences, at)
+    or (@silence is some(open)
+      and open.has_cut(samples, @detector, open.start + @pauses.goal() / 2, at))
 }
 
 spec fn Planner.settled_by(self, next: Int) -> Int {
@@ -109,7 +110,7 @@ spec fn Planner.has_added(
 ) -> Bool {
   added = cuts[min(old_cuts.size, cuts.size)..]
   @detector == before.detector
-    and @goal == before.goal
+    and @pauses == before.pauses
     and old_cuts.is_prefix_of(cuts)
     and are_between(added, before.settled_by(from), @settled_by(to))
     and every at: Int {

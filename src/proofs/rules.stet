@@ -10,7 +10,7 @@ pub proof fn the_cuts_follow_the_rules(
   goal = max(pauses.target, pauses.minimum)
 
   require are_the_silences(samples, detector, silences)
-  require are_the_cuts(samples, detector, goal, silences, cuts)
+  require are_the_cuts(samples, detector, pauses, silences, cuts)
 
   claim follows_the_rules(samples, detector, pauses, silences, cuts)
 
@@ -25,7 +25,7 @@ pub proof fn the_cuts_follow_the_rules(
   prove every silence in silences {
     left_of(silence.start, silence.end, cuts) >= min(goal, silence.end - silence.start)
   } by {
-    ends_are_left(samples, detector, goal, silences, cuts, silence)
+    ends_are_left(samples, detector, pauses, silences, cuts, silence)
   }
 
   prove every silence in silences {
@@ -33,7 +33,7 @@ pub proof fn the_cuts_follow_the_rules(
       left_of(silence.start, silence.end, cuts) <= goal
     }
   } by {
-    clean_middle_goes(samples, detector, goal, silences, cuts, silence)
+    clean_middle_goes(samples, detector, pauses, silences, cuts, silence)
   }
 }
 
@@ -96,13 +96,16 @@ proof fn is_inside_one(cut: Span, silences: [Span], limit: Int) {
 proof fn ends_are_left(
   samples: [i16],
   detector: Detector,
-  goal: Int,
+  pauses: Pauses,
   silences: [Span],
   cuts: [Span],
   silence: Span,
 ) {
-  require goal >= 0, are_apart(silences, samples.size), silences.has(silence)
-  require are_the_cuts(samples, detector, goal, silences, cuts)
+  goal = max(pauses.target, pauses.minimum)
+
+  require are_apart(silences, samples.size), silences.has(silence)
+  require are_the_cuts(samples, detector, pauses, silences, cuts)
+
   claim left_of(silence.start, silence.end, cuts) >= min(goal, silence.end - silence.start)
 
   from = silence.start + goal / 2
@@ -113,13 +116,16 @@ proof fn ends_are_left(
 proof fn clean_middle_goes(
   samples: [i16],
   detector: Detector,
-  goal: Int,
+  pauses: Pauses,
   silences: [Span],
   cuts: [Span],
   silence: Span,
 ) {
-  require goal >= 0, silences.has(silence), are_the_cuts(samples, detector, goal, silences, cuts)
+  goal = max(pauses.target, pauses.minimum)
+
+  require silences.has(silence), are_the_cuts(samples, detector, pauses, silences, cuts)
   require has_none_above(samples, silence.start, silence.end, detector.low)
+
   claim left_of(silence.start, silence.end, cuts) <= goal
 
   from = silence.start + goal / 2
