@@ -1,7 +1,6 @@
 # Notes
 
 ## Open questions
-- **Should the minimum protect the pauses between soft words?** Speech that stays below the high threshold doesn't end a silence, so the tool treats it as noise. The words are kept, but the pauses between them are cut to nothing, even those shorter than the minimum. With README.md's settings, five words at an RMS of 640 lost all their pauses, of 0.2 s and 1 s. SPEC.md allows that if "pause" means a whole silence. The alternative is to leave the minimum between any two noises, which keeps more dead air around clicks.
 - **May a cut remove a noise that's inside a silence?** SPEC.md says that each cut lies inside a silence, "so no sample above the low threshold is ever removed". That doesn't follow. A silence can hold a brief noise, and even a window that's below the low threshold can have single samples above it. The tool keeps both promises: it cuts around every such sample. So one silence may get several cuts, and a noisy one may stay longer than the target.
 - **Is a target below the minimum pause a mistake?** SPEC.md only refuses thresholds in the wrong order, so the tool accepts it, and the minimum wins.
 - **Which raw format?** The tool takes one channel of signed little-endian samples with no header. Other audio is trimmed with no warning: a WAV file keeps a header with the old length, and stereo has its channels swapped after a cut of odd length. WAV could be refused by its header, and stereo would need an option.
@@ -16,6 +15,8 @@
 6. Settings whose low threshold isn't below the high one are refused.
 7. The trimmed audio is my recording less exactly the listed cuts, and my recording is never overwritten or removed.
 8. Audio from a pipe never replaces a file that I already had.
+9. Soft sounds divide a silence into pauses. No cut leaves any of those shorter than the minimum, and one that's at or below the minimum is left whole.
+10. No part of a soft sound is ever cut.
 
 ## Other rules
 - Lengths are counted in samples, since raw audio doesn't say its rate.
@@ -24,7 +25,8 @@
 - An episode counts as speech until its first quiet window. Audio that's shorter than a window has no silence: `trim` copies it, and `time` refuses it.
 - Silence at the start or the end of an episode is shortened like any other.
 - A silence keeps half of the target at each end, with an odd sample going to the later one. Noises between those ends are kept as well, on top of the target.
-- A quiet stretch beside a noise is only cut if it lasts a window, so that the noise isn't chopped at its zero crossings.
+- A soft sound lies wholly inside its silence, so a window that runs on into speech isn't one. It keeps its half of the minimum on each side even if it's in one of the silence's kept ends, and an odd sample goes before it.
+- A quiet stretch beside a noise, or beside what's kept for a soft sound, is only cut if it lasts a window, so that the noise isn't chopped at its zero crossings. If less than a window lies between a silence's kept ends, that's cut whole, unless some of it has to be kept.
 - Cuts are plain splices with no fade, so every sample that's kept is unchanged.
 - Input with an odd number of bytes is refused. It may be a pipe, but the output has to be a file or /dev/null.
 - Any input that isn't an ordinary file counts as a pipe, including a device or a folder. Its output is checked when the run begins, so a file that takes that name during the run is replaced.

@@ -24,7 +24,7 @@ The cut list goes to standard output, and a summary to standard error. Each line
 
 **Set `--low` above the peaks of your background hiss,** and not just its RMS. Cuts go around every sample that's above it, and the summary says how much silence that kept.
 
-**Set `--high` below the RMS of your softest speech.** Softer words don't end a silence. They're kept, but the pauses between them can be cut out altogether, whatever `--minimum` is.
+**Soft words keep their pauses.** Speech that stays below `--high` doesn't end a silence. But any window inside a silence whose RMS is above `--low` is a *soft sound*, and it's kept, with half of `--minimum` on each side. The summary counts that with the noise. The tool goes by loudness alone: a breath that's above `--low` counts as a soft sound, and a whisper that never lifts a window above it doesn't.
 
 **Audio from a pipe needs a new name.** The input may be a pipe, such as /dev/stdin after a decoder. The tool can't tell where that audio comes from, so it refuses an output file that already exists. Input from an ordinary file, even through `< file`, replaces the output. A decoder that fails partway can't be told from a short recording, so check its exit code too.
 
@@ -34,7 +34,7 @@ To time the two ways of measuring loudness:
 
 On one server core, the running sum was about 190 times as fast as recomputing, at that window. `time` holds the episode in memory, which is 350 MB for an hour at 48 kHz.
 
-`trim` works as it reads. With the settings above, a 12-hour recording (4.1 GB) took 1.6 seconds and under 4 MB of memory, on four cores. That's about as long as the disk took to store the output, and it was 3.7 seconds when the input had to come from the disk too. Memory grows with the window and the target, and by a few bytes for each cut.
+`trim` works as it reads. With the settings above, a 12-hour recording (4.1 GB) took 1.6 seconds and under 4 MB of memory, on four cores. That's about as long as the disk took to store the output, and it was 3.7 seconds when the input had to come from the disk too. Memory grows with the window, the target and the minimum, and by a few bytes for each cut.
 
 The exit code is 2 for bad settings or input, and 3 if output couldn't be written.
 

@@ -2,8 +2,10 @@
 //
 // `plan_cuts` is the plain version, which needs the whole episode. The tool runs planner.stet, and
 // both are proved to make the cuts that rules.stet describes.
-import ./loudness { Level }
-import ./rules { are_apart, are_the_cuts, follows_the_rules, has_none_above, is_cut, is_in_clean }
+import ./loudness { Level, Window, energy_of_level }
+import ./rules {
+  are_apart, are_the_cuts, follows_the_rules, has_none_above, is_clean, is_cut, is_in_clean,
+}
 import ./silences { Detector, Span, are_the_silences, covers }
 
 // Pause lengths, in samples.
@@ -11,6 +13,10 @@ pub data Pauses { target: Size, minimum: Size }
 
 // The length that silences are shortened toward.
 pub fn Pauses.goal(self) -> Size { max(@target, @minimum) }
+
+// Half of the minimum is kept on each side of a soft sound, so two of them have all of it between.
+pub fn Pauses.before_sound(self) -> Size { @minimum - @minimum / 2 }
+pub fn Pauses.after_sound(self) -> Size { @minimum / 2 }
 
 // Returns the part of a silence that may be cut, if it's longer than the goal. Half of the goal is
 // kept at each end, so that speech fades out and comes in as it was recorded.
@@ -35,13 +41,49 @@ simd fn find_above(samples: [i16], from: Size, to: Size, level: Level) -> Size {
   to
 }
 
-// Returns the stretches of a silence's middle that have no sample above the low threshold.
-fn cut_middle(samples: [i16], middle: Span, detector: Detector) -> List<Span> {
-  require middle.end <= samples.size
+// Returns the position of the first sample in `from..to` that has to be kept, or else `to`.
+fn find_kept(
+  samples: [i16],
+  silence: Span,
+  from: Size,
+  to: Size,
+  detector: Detector,
+  pauses: Pauses,
+) -> Size {
+  require from <= to <= silence.end <= samples.size
+  claim from <= result <= to
+  claim result == from
+    or is_clean(samples, detector, pauses, silence.start, silence.end, from, result)
+  claim result == to
+    or not is_clean(samples, detector, pauses, silence.start, silence.end, result, result + 1)
+
+  above = find_above(samples, from, to, detector.low)
+
+  // Only a soft sound in `first..last` can keep any of the samples before that one.
+  first = max(from + 1 - pauses.after_sound() - detector.window, silence.start)
+  last = min(above + pauses.before_sound() + detector.window - 1, silence.end)
+  if last - first < detector.window { return above }
+
+  var window = Window.first(samples[first..last], detector.window)
+  if not window.seek_outside(0, energy_of_level(detector.low, detector.window)) { return above }
+  max(first + window.start - pauses.before_sound(), from)
+}
+
+// Returns the stretches of a silence's middle that have no sample that has to be kept.
+fn cut_middle(
+  samples: [i16],
+  silence: Span,
+  middle: Span,
+  detector: Detector,
+  pauses: Pauses,
+) -> List<Span> {
+  require middle.end <= silence.end <= samples.size
   spec length = min(detector.window, middle.end - middle.start)
   claim are_apart(result, middle.end) and every cut in result { middle.start <= cut.start }
   claim every at: Int {
-    covers(result, at) == is_in_clean(samples, detector.low, length, middle.start, middle.end, at)
+    covers(result, at) == is_in_clean(
+      samples, detector, pauses, silence.start, silence.end, length, middle.start, middle.end, at,
+    )
   }
 
   // A noise dips below the threshold at each of its zero crossings. Cutting those out would turn it
@@ -52,13 +94,17 @@ fn cut_middle(samples: [i16], middle: Span, detector: Detector) -> List<Span> {
     invariant middle.start <= start and are_apart(cuts, min(start - 1, middle.end))
     invariant start == middle.start
       or start > middle.end
-      or not has_none_above(samples, start - 1, start, detector.low)
+      or not is_clean(samples, detector, pauses, silence.start, silence.end, start - 1, start)
     invariant every at: Int {
       covers(cuts, at)
-        == (at < start and is_in_clean(samples, detector.low, length, middle.start, middle.end, at))
+        == (at < start
+          and is_in_clean(
+            samples, detector, pauses, silence.start, silence.end, length, middle.start, middle.end,
+            at,
+          ))
     }
 
-    end = find_above(samples, start, middle.end, detector.low)
+    end = find_kept(samples, silence, start, middle.end, detector, pauses)
     if end - start >= shortest { cuts.push(Span { start, end }) }
     start = end + 1
   }
@@ -88,7 +134,7 @@ pub fn plan_cuts(
     }
 
     if middle_of(silence, goal) is some(middle) {
-      cuts.append(cut_middle(samples, middle, detector))
+      cuts.append(cut_middle(samples, silence, middle, detector, pauses))
     }
   }
 

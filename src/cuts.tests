@@ -29,9 +29,22 @@ test "cuts go around a sample that's above the low threshold, even in a quiet wi
 
 test "a dip inside a noise is kept unless it lasts a window" {
   for (dip, expected) in [(3, 2), (4, 3)] {
-    samples = episode([(:zero, 10), (:noise, 2), (:zero, dip), (:noise, 2), (:zero, 10)])
+    samples = episode([(:zero, 10), (:above_low, 2), (:zero, dip), (:above_low, 2), (:zero, 10)])
     expect cuts_in(samples, 4, 4, 4).size == expected
   }
+}
+
+test "a pause between soft sounds is cut once it has a window to spare" {
+  // Each sound is the windows that have both samples of a noise, so it reaches two samples further.
+  for (dip, middle) in [(3, []), (4, []), (11, []), (12, [(16, 20)])] {
+    samples = episode([(:zero, 10), (:noise, 2), (:zero, dip), (:noise, 2), (:zero, 10)])
+    expect cuts_in(samples, 4, 4, 4) == [(2, 6)] + middle + [(dip + 18, dip + 22)]
+  }
+}
+
+test "a window that's exactly at the low threshold isn't a soft sound" {
+  expect cuts_in(episode([(:zero, 10), (:at_high, 1), (:zero, 10)]), 4, 4, 4) == [(2, 10), (11, 19)]
+  expect cuts_in(episode([(:zero, 10), (:above_high, 1), (:zero, 10)]), 4, 4, 4).is_empty()
 }
 
 test "matches the plain version" (

@@ -37,10 +37,19 @@ test "trim saves the audio, and prints the cut list and a summary" with scenario
 }
 
 test "the summary says when noise kept a silence long" with scenarios {
-  with_audio(raw(episode([(:zero, 10), (:noise, 3), (:zero, 10)])), () => {
+  with_audio(raw(episode([(:zero, 10), (:above_low, 3), (:zero, 10)])), () => {
     expect run_command("trim in out {settings}").stderr.lines() == [
       "found 1 silence, made 2 cuts, removed 14 of 23 samples",
       "kept 3 more samples of silence for noise that peaks above --low",
+    ]
+  })
+}
+
+test "the summary counts a soft sound and its pauses with the noise" with scenarios {
+  with_audio(raw(episode([(:zero, 20), (:noise, 3), (:zero, 20)])), () => {
+    expect run_command("trim in out {settings}").stderr.lines() == [
+      "found 1 silence, made 2 cuts, removed 26 of 43 samples",
+      "kept 11 more samples of silence for noise that peaks above --low",
     ]
   })
 }

@@ -78,11 +78,17 @@ pub fn plain_cuts(
 ) -> List<(Int, Int)> {
   pause = max(target, minimum)
   plain_silences(samples, window, thresholds).flat_map(((start, end)) => {
-    may_go = List.filled_by(samples.size, at => {
+    var may_go = List.filled_by(samples.size, at => {
       at - start >= pause / 2
         and end - at > (pause + 1) / 2
         and Int(samples[at]).abs() <= thresholds.low
     })
+
+    for sound in soft_sounds(samples, window, thresholds.low, start, end) {
+      kept_from = max(sound - (minimum + 1) / 2, 0)
+      kept_to = min(sound + window + minimum / 2, samples.size)
+      may_go[kept_from..kept_to].fill(false)
+    }
 
     runs(may_go).filter(((from, to)) => to - from >= window or to - from == end - start - pause)
   })

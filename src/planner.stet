@@ -4,17 +4,18 @@
 // proofs. Their terms are defined in proofs/planner.stet.
 part proofs/planner
 
-import ./crossings { Seeker, after_last_above, first_above }
+import ./crossings { Seeker, after_last_above, first_above, first_window_above, last_window_above }
 import ./cuts { Pauses }
 import ./pcm { is_tail, sample_count }
-import ./rules { are_between, has_none_above, is_cut, is_in_clean }
+import ./rules { are_between, has_none_above, is_cut, is_in_clean, is_soft }
 import ./silences {
   Detector, Span, are_in_order, are_the_silences, covers, is_loud, is_quiet, is_silence,
 }
 
 // A silence whose end hasn't been found yet. Its middle has been searched up to `checked`, and the
-// samples from `clean_from` to there make up a stretch with none above the low threshold.
-type Silence { start: Size, clean_from: Size, checked: Size }
+// samples from `clean_from` to there make up a stretch with none that has to be kept. Its windows
+// have been searched for soft sounds up to `next_window`.
+type Silence { start: Size, next_window: Size, clean_from: Size, checked: Size }
 
 // Every position is counted in samples from the start of the episode.
 pub type Planner {
@@ -41,7 +42,7 @@ pub fn Planner.settled(self) -> Size {
 
   silence = @silence else return @next_window
   is_being_cut = silence.checked - silence.clean_from >= @detector.window
-  min(@next_window, if is_being_cut { silence.checked } else { silence.clean_from })
+  min(silence.next_window, if is_being_cut { silence.checked } else { silence.clean_from })
 }
 
 // Adds the cuts that this audio decides. A cut may come in several pieces.
@@ -124,7 +125,7 @@ fn middle_end(silence_end: Size, pauses: Pauses) -> Int {
 
 fn Planner.begin_silence(edit self, start: Size) {
   middle = middle_start(start, @pauses)
-  @silence = Silence { start, clean_from: middle, checked: middle }
+  @silence = Silence { start, next_window: start, clean_from: middle, checked: middle }
   @silence_count += 1
 }
 
@@ -142,9 +143,11 @@ inline fn Planner.cut_open_silence(
   claim @has_added(old self, samples, @next_window, @next_window, old cuts, cuts)
 
   if edit @silence is some(silence) {
-    from = middle_start(silence.start, @pauses)
-    limit = middle_end(@next_window, @pauses)
-    silence.cut_until(limit, audio, offset, @detector, samples, proof_only(from), edit cuts)
+    // A window that runs past `next_window` may yet turn out to be a soft sound.
+    unsure = @next_window + 1 - @detector.window - @pauses.before_sound()
+    limit = min(middle_end(@next_window, @pauses), unsure)
+    silence.pass_sounds(limit, @next_window, audio, offset, @detector, @pauses, samples, edit cuts)
+    silence.cut_until(limit, audio, offset, @detector, samples, proof_only(@pauses), edit cuts)
   }
 }
 
@@ -172,7 +175,8 @@ fn Planner.end_silence(
   if to <= from { return }
 
   @excess += to - from
-  silence.cut_until(to, audio, offset, @detector, samples, proof_only(from), edit cuts)
+  silence.pass_sounds(to, end, audio, offset, @detector, @pauses, samples, edit cuts)
+  silence.cut_until(to, audio, offset, @detector, samples, proof_only(@pauses), edit cuts)
 
   // A stretch that's shorter than a window is only cut if it's the whole of the middle.
   if silence.clean_from == from and to - from < @detector.window {
@@ -180,7 +184,65 @@ fn Planner.end_silence(
   }
 }
 
-// Searches the middle as far as `limit`, and cuts the clean stretches that last a window.
+// Finds the soft sounds that keep any sample before `limit`, in a silence that lasts at least until
+// `end`. It cuts the middle up to each, and goes on after the samples that are kept for it.
+fn Silence.pass_sounds(
+  edit self,
+  limit: Int,
+  end: Size,
+  audio: [u8],
+  offset: Size,
+  detector: Detector,
+  pauses: Pauses,
+  samples: ProofOnly<[i16]>,
+  edit cuts: List<Span>,
+) {
+  spec searched = min(end + 1 - detector.window, limit + pauses.before_sound())
+  proved require is_tail(audio, offset, samples) and offset <= min(@checked, @next_window)
+  proved require end <= samples.size
+    and @is_right(samples, detector, pauses)
+    and @is_behind(samples, detector, pauses)
+  claim never panics
+  claim terminates
+  claim @is_right(samples, detector, pauses) and @is_behind(samples, detector, pauses)
+  claim @next_window == max(old @next_window, searched) and @checked >= old @checked
+  claim @has_added(old self, samples, detector, pauses, searched, old cuts, cuts)
+
+  Detector { window, low, .. } = detector
+  stop = min(end + 1 - window, limit + pauses.before_sound())
+  while @next_window < stop {
+    invariant @is_right(samples, detector, pauses) and @is_behind(samples, detector, pauses)
+    invariant old @next_window <= @next_window <= max(old @next_window, stop)
+      and @checked >= old @checked
+    invariant @has_added(old self, samples, detector, pauses, stop, old cuts, cuts)
+    decreases stop - @next_window
+
+    first = offset + first_window_above(audio, window, @next_window - offset, stop - offset, low)
+    @next_window = first
+    if first == stop { return }
+    @cut_until(
+      first - pauses.before_sound(),
+      audio,
+      offset,
+      detector,
+      samples,
+      proof_only(pauses),
+      edit cuts,
+    )
+
+    // All is kept between sounds that are at most the minimum apart, so only the last one matters.
+    @next_window = min(first + window + pauses.minimum + 1, stop)
+    last = offset + last_window_above(audio, window, first - offset, @next_window - offset, low)
+    kept_to = last + window + pauses.after_sound()
+    if kept_to > @checked {
+      @clean_from = kept_to
+      @checked = kept_to
+    }
+  }
+}
+
+// Searches the middle as far as `limit`, and cuts the clean stretches that last a window. It goes
+// by the soft sounds that have been found.
 fn Silence.cut_until(
   edit self,
   limit: Int,
@@ -188,23 +250,24 @@ fn Silence.cut_until(
   offset: Size,
   detector: Detector,
   samples: ProofOnly<[i16]>,
-  middle: ProofOnly<Int>,
+  pauses: ProofOnly<Pauses>,
   edit cuts: List<Span>,
 ) {
   proved require is_tail(audio, offset, samples) and offset <= @checked and limit <= samples.size
-  proved require @is_right(samples, detector, middle)
+  proved require @is_right(samples, detector, pauses)
   claim never panics
   claim terminates
-  claim @is_right(samples, detector, middle) and @checked == max(old @checked, limit)
-  claim @has_added(old self, samples, detector, middle, old cuts, cuts)
+  claim @is_right(samples, detector, pauses) and @checked == max(old @checked, limit)
+  claim @next_window == old @next_window and (@checked > old @checked or self == old self)
+  claim @has_added(old self, samples, detector, pauses, limit, old cuts, cuts)
 
   while @checked < limit {
     // The stretch from `clean_from` is always the longest clean one that ends at `checked`.
-    invariant @is_right(samples, detector, middle)
+    invariant @is_right(samples, detector, pauses)
       and old @checked <= @checked <= max(old @checked, limit)
 
     // The pieces so far cover just the samples that the search has shown to be in a clean window.
-    invariant @has_added(old self, samples, detector, middle, old cuts, cuts)
+    invariant @has_added(old self, samples, detector, pauses, limit, old cuts, cuts)
     decreases limit - @checked
 
     spec before = self
@@ -217,7 +280,7 @@ fn Silence.cut_until(
       if clean > from { @clean_from = offset + clean }
 
       // Only the window at `clean_from` can have been passed, so no clean one is missed.
-      proof searched_back(before, self, samples, detector, middle)
+      proof searched_back(before, self, samples, detector, pauses)
       if @checked - @clean_from == detector.window {
         cuts.push(Span { start: @clean_from, end: @checked })
       }
@@ -226,7 +289,7 @@ fn Silence.cut_until(
       if end > @checked { cuts.push(Span { start: @checked, end }) }
       if end < limit { @clean_from = end + 1 }
       @checked = min(end + 1, limit)
-      proof searched_on(before, end, @checked, samples, detector, middle)
+      proof searched_on(before, end, @checked, samples, detector, pauses)
     }
   }
 }

@@ -148,23 +148,46 @@ pub spec fn is_cut_from(
   goal = max(pauses.target, pauses.minimum)
   from = start + goal / 2
   to = end - (goal - goal / 2)
-  is_in_clean(samples, detector.low, min(detector.window, to - from), from, to, at)
+  is_in_clean(samples, detector, pauses, start, end, min(detector.window, to - from), from, to, at)
 }
 
-// Whether `at` is in a stretch of `from..to` that has this length, and no sample above the level.
+// Whether `at` is in a clean stretch of `from..to` that has this length, in the silence
+// `start..end`.
 pub spec fn is_in_clean(
   samples: [i16],
-  level: Int,
+  detector: Detector,
+  pauses: Pauses,
+  start: Int,
+  end: Int,
   length: Int,
   from: Int,
   to: Int,
   at: Int,
 ) -> Bool {
   claim if result {
-    from <= at < to and has_none_above(samples, at, at + 1, level)
+    from <= at < to and has_none_above(samples, at, at + 1, detector.low)
   }
 
-  any start in from..to - length + 1 {
-    start <= at < start + length and has_none_above(samples, start, start + length, level)
+  any first in from..to - length + 1 {
+    first <= at < first + length
+      and is_clean(samples, detector, pauses, start, end, first, first + length)
+  }
+}
+
+// A stretch is clean if it has no sample above the low threshold, and none that's kept for a soft
+// sound: the sound's own, and half of the minimum on each side, with an odd sample going before it.
+pub spec fn is_clean(
+  samples: [i16],
+  detector: Detector,
+  pauses: Pauses,
+  start: Int,
+  end: Int,
+  from: Int,
+  to: Int,
+) -> Bool {
+  has_none_above(samples, from, to, detector.low) and every sound in start..end {
+    if is_soft(samples, detector, start, end, sound) {
+      to <= sound - (pauses.minimum + 1) / 2 or sound + detector.window + pauses.minimum / 2 <= from
+    }
   }
 }

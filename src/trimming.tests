@@ -67,6 +67,18 @@ test "no more is held than two windows and half of the goal, however long a soun
   }
 }
 
+test "no more is held than three windows and half of the minimum, when that's the goal" {
+  sound = each(Sound.all)
+  audio = pcm.encode(episode([(:zero, 20)]) + List.filled(300, sound.sample))
+  detector = Detector { window: 8, low: model.low, high: model.high }
+  var trimmer = Trimmer.new(detector, Pauses { target: 0, minimum: 30 }), start = 0
+  var kept = Kept.new()
+  for end in 0..audio.size by 2 {
+    start += trimmer.add(audio[start..end], edit kept, _ => {})
+    expect (end - start) / 2 <= 3 * 8 + 15
+  }
+}
+
 test "the largest settings cut nothing" {
   samples = episode([(:speech, 5), (:zero, 20), (:speech, 5), (:zero, 20)])
   detector = Detector { window: each(4, 1 << 32), low: 32_767, high: 32_768 }

@@ -14,29 +14,70 @@ pub proof fn excess_fits(silences: [Span], goal: Int, limit: Int) {
   if silences.last() is some(last) { excess_fits(silences[..silences.size - 1], goal, last.start) }
 }
 
-// Whether the silence's fields mean what they say, if its middle begins at `middle`.
-spec fn Silence.is_right(self, samples: [i16], detector: Detector, middle: Int) -> Bool {
-  0 <= middle <= @clean_from <= @checked
-    and (@checked == middle or has_none_above(samples, @clean_from, @checked, detector.low))
-    and (@clean_from == middle
-      or not has_none_above(samples, @clean_from - 1, @clean_from, detector.low))
+// Where the last window that has been searched for a soft sound ends.
+spec fn Silence.searched_end(self, detector: Detector) -> Int { @next_window + detector.window - 1 }
+
+spec fn Silence.has_sound(self, samples: [i16], detector: Detector, at: Int) -> Bool {
+  is_soft(samples, detector, @start, @searched_end(detector), at)
 }
 
-spec fn Silence.has_cut(self, samples: [i16], detector: Detector, middle: Int, at: Int) -> Bool {
-  is_in_clean(samples, detector.low, detector.window, middle, @checked, at)
+// Whether the samples that are kept for a soft sound end at `clean_from`.
+spec fn Silence.follows_sound(self, samples: [i16], detector: Detector, pauses: Pauses) -> Bool {
+  @has_sound(samples, detector, @clean_from - pauses.after_sound() - detector.window)
+}
+
+// Whether the silence's fields mean what they say.
+spec fn Silence.is_right(self, samples: [i16], detector: Detector, pauses: Pauses) -> Bool {
+  middle = @start + pauses.goal() / 2
+  @start <= @next_window
+    and middle <= @clean_from <= @checked
+    and (@checked == @clean_from or has_none_above(samples, @clean_from, @checked, detector.low))
+    and (every sound in @start..@next_window {
+      if @has_sound(samples, detector, sound) {
+        sound + detector.window + pauses.after_sound() <= @clean_from
+      }
+    })
+    and (@clean_from == middle
+      or not has_none_above(samples, @clean_from - 1, @clean_from, detector.low)
+      or @follows_sound(samples, detector, pauses))
+}
+
+// Whether the middle has been searched no further than is safe, whatever sounds are still to be
+// found.
+spec fn Silence.is_behind(self, samples: [i16], detector: Detector, pauses: Pauses) -> Bool {
+  @checked + pauses.before_sound() <= @next_window
+    or @checked == @start + pauses.goal() / 2
+    or (@checked == @clean_from and @follows_sound(samples, detector, pauses))
+}
+
+spec fn Silence.has_cut(self, samples: [i16], detector: Detector, pauses: Pauses, at: Int) -> Bool {
+  middle = @start + pauses.goal() / 2
+  is_in_clean(
+    samples,
+    detector,
+    pauses,
+    @start,
+    @searched_end(detector),
+    detector.window,
+    middle,
+    @checked,
+    at,
+  )
 }
 
 spec fn Silence.settled(self, detector: Detector) -> Int {
   if @checked - @clean_from >= detector.window { @checked } else { @clean_from }
 }
 
-// Whether the cuts after `old_cuts` are just what has been decided since `before`.
+// Whether the cuts after `old_cuts` are just what has been decided since `before`, and end by
+// `limit`.
 spec fn Silence.has_added(
   self,
   before: Silence,
   samples: [i16],
   detector: Detector,
-  middle: Int,
+  pauses: Pauses,
+  limit: Int,
   old_cuts: [Span],
   cuts: [Span],
 ) -> Bool {
@@ -44,9 +85,10 @@ spec fn Silence.has_added(
   @start == before.start
     and old_cuts.is_prefix_of(cuts)
     and are_between(added, before.settled(detector), @settled(detector))
+    and (every cut in added { cut.end <= limit })
     and every at: Int {
-      @has_cut(samples, detector, middle, at)
-        == (before.has_cut(samples, detector, middle, at) or covers(added, at))
+      @has_cut(samples, detector, pauses, at)
+        == (before.has_cut(samples, detector, pauses, at) or covers(added, at))
     }
 }
 
@@ -64,11 +106,14 @@ spec fn Planner.is_right(self, samples: [i16], next: Int) -> Bool {
     and @excess == excess_of(@silences, @pauses.goal())
     and @excess <= begin
     and if @silence is some(open) {
-      middle = open.start + @pauses.goal() / 2
       is_quiet(samples, @detector, open.start)
         and (every at in open.start..next { not is_loud(samples, @detector, at) })
-        and open.is_right(samples, @detector, middle)
-        and open.checked <= max(middle, next - (@pauses.goal() - @pauses.goal() / 2))
+        and open.is_right(samples, @detector, @pauses)
+        and open.is_behind(samples, @detector, @pauses)
+        and (open.next_window == open.start
+          or (open.searched_end(@detector) <= next
+            and open.next_window - @pauses.before_sound()
+              <= next - (@pauses.goal() - @pauses.goal() / 2)))
     } else {
       true
     }
@@ -89,12 +134,11 @@ pub spec fn Planner.has_measured(self, samples: [i16]) -> Bool {
 // Whether the planner has decided to cut this sample.
 pub spec fn Planner.has_cut(self, samples: [i16], at: Int) -> Bool {
   is_cut(samples, @detector, @pauses, @silences, at)
-    or (@silence is some(open)
-      and open.has_cut(samples, @detector, open.start + @pauses.goal() / 2, at))
+    or (@silence is some(open) and open.has_cut(samples, @detector, @pauses, at))
 }
 
 spec fn Planner.settled_by(self, next: Int) -> Int {
-  if @silence is some(open) { min(next, open.settled(@detector)) } else { next }
+  if @silence is some(open) { min(open.next_window, open.settled(@detector)) } else { next }
 }
 
 // Whether the cuts after `old_cuts` are just what has been decided since `before`, as the
@@ -132,14 +176,15 @@ proof fn searched_back(
   after: Silence,
   samples: [i16],
   detector: Detector,
-  middle: Int,
+  pauses: Pauses,
 ) {
-  require before.is_right(samples, detector, middle), after.is_right(samples, detector, middle)
+  require before.is_right(samples, detector, pauses), after.is_right(samples, detector, pauses)
+  require after.start == before.start, after.next_window == before.next_window
   require before.checked < after.checked <= before.clean_from + detector.window
   require after.clean_from == before.clean_from or after.clean_from > before.checked
   claim every at: Int {
-    after.has_cut(samples, detector, middle, at)
-      == (before.has_cut(samples, detector, middle, at)
+    after.has_cut(samples, detector, pauses, at)
+      == (before.has_cut(samples, detector, pauses, at)
         or (after.checked - after.clean_from == detector.window
           and after.clean_from <= at < after.checked))
   }
@@ -152,16 +197,25 @@ proof fn searched_on(
   checked: Int,
   samples: [i16],
   detector: Detector,
-  middle: Int,
+  pauses: Pauses,
 ) {
-  require before.is_right(samples, detector, middle),
+  require before.is_right(samples, detector, pauses),
     before.checked - before.clean_from >= detector.window
   require before.checked <= end, has_none_above(samples, before.checked, end, detector.low)
   require checked == end
     or (checked == end + 1 and not has_none_above(samples, end, end + 1, detector.low))
   claim every at: Int {
-    is_in_clean(samples, detector.low, detector.window, middle, checked, at)
-      == (before.has_cut(samples, detector, middle, at) or before.checked <= at < end)
+    is_in_clean(
+      samples,
+      detector,
+      pauses,
+      before.start,
+      before.searched_end(detector),
+      detector.window,
+      before.start + pauses.goal() / 2,
+      checked,
+      at,
+    ) == (before.has_cut(samples, detector, pauses, at) or before.checked <= at < end)
   }
 }
 

@@ -130,29 +130,7 @@ proof fn clean_middle_goes(
 
   from = silence.start + goal / 2
   to = silence.end - (goal - goal / 2)
-  if from < to {
-    clean_stretch(samples, detector.low, min(detector.window, to - from), from, to, from, to)
-  }
-
   left_at_most(silence.start, silence.end, cuts, from, to)
-}
-
-// A clean stretch that can't be made longer is cut whole, or else not at all.
-proof fn clean_stretch(
-  samples: [i16],
-  level: Int,
-  length: Int,
-  from: Int,
-  to: Int,
-  start: Int,
-  end: Int,
-) {
-  require length > 0, 0 <= from <= start <= end <= to, has_none_above(samples, start, end, level)
-  require start == from or not has_none_above(samples, start - 1, start, level)
-  require end == to or not has_none_above(samples, end, end + 1, level)
-  claim every at in start..end + 1 {
-    is_in_clean(samples, level, length, from, to, at) == (at < end and end - start >= length)
-  }
 }
 
 // How many positions the ranges `from..to` and `start..end` share.
