@@ -2,7 +2,7 @@
 //
 // `plan_cuts` is the plain version, which needs the whole episode. The tool runs planner.stet, and
 // both are proved to make the cuts that rules.stet describes.
-import ./loudness { Level, Window, energy_of_level }
+import ./loudness { Level, Window, energy_at, energy_of_level }
 import ./rules {
   are_apart, are_the_cuts, follows_the_rules, has_none_above, is_clean, is_cut, is_in_clean,
 }
@@ -63,6 +63,11 @@ fn find_kept(
   first = max(from + 1 - pauses.after_sound() - detector.window, silence.start)
   last = min(above + pauses.before_sound() + detector.window - 1, silence.end)
   if last - first < detector.window { return above }
+
+  prove every at in first..last - detector.window + 1 {
+    energy_at(samples, detector.window, at)
+      == energy_at(samples[first..last], detector.window, at - first)
+  }
 
   var window = Window.first(samples[first..last], detector.window)
   if not window.seek_outside(0, energy_of_level(detector.low, detector.window)) { return above }

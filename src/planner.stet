@@ -199,7 +199,7 @@ fn Silence.pass_sounds(
 ) {
   spec searched = min(end + 1 - detector.window, limit + pauses.before_sound())
   proved require is_tail(audio, offset, samples) and offset <= min(@checked, @next_window)
-  proved require end <= samples.size
+  proved require limit <= end <= samples.size
     and @is_right(samples, detector, pauses)
     and @is_behind(samples, detector, pauses)
   claim never panics
@@ -210,6 +210,7 @@ fn Silence.pass_sounds(
 
   Detector { window, low, .. } = detector
   stop = min(end + 1 - window, limit + pauses.before_sound())
+  proof same_windows(audio, offset, samples, detector)
   while @next_window < stop {
     invariant @is_right(samples, detector, pauses) and @is_behind(samples, detector, pauses)
     invariant old @next_window <= @next_window <= max(old @next_window, stop)
@@ -217,8 +218,10 @@ fn Silence.pass_sounds(
     invariant @has_added(old self, samples, detector, pauses, stop, old cuts, cuts)
     decreases stop - @next_window
 
+    spec unsearched = self
     first = offset + first_window_above(audio, window, @next_window - offset, stop - offset, low)
     @next_window = first
+    proof found_no_sound(unsearched, self, samples, detector, pauses)
     if first == stop { return }
     @cut_until(
       first - pauses.before_sound(),
@@ -231,6 +234,7 @@ fn Silence.pass_sounds(
     )
 
     // All is kept between sounds that are at most the minimum apart, so only the last one matters.
+    spec before = self
     @next_window = min(first + window + pauses.minimum + 1, stop)
     last = offset + last_window_above(audio, window, first - offset, @next_window - offset, low)
     kept_to = last + window + pauses.after_sound()
@@ -238,6 +242,8 @@ fn Silence.pass_sounds(
       @clean_from = kept_to
       @checked = kept_to
     }
+
+    proof found_sounds(before, self, last, samples, detector, pauses)
   }
 }
 

@@ -165,7 +165,7 @@ pub spec fn is_in_clean(
   at: Int,
 ) -> Bool {
   claim if result {
-    from <= at < to and has_none_above(samples, at, at + 1, detector.low)
+    from <= at < to and is_clean(samples, detector, pauses, start, end, at, at + 1)
   }
 
   any first in from..to - length + 1 {

@@ -219,6 +219,54 @@ proof fn searched_on(
   }
 }
 
+// Windows that aren't soft sounds change nothing.
+proof fn found_no_sound(
+  before: Silence,
+  after: Silence,
+  samples: [i16],
+  detector: Detector,
+  pauses: Pauses,
+) {
+  require before.is_right(samples, detector, pauses), before.is_behind(samples, detector, pauses)
+  require after == Silence { ..before, next_window: after.next_window }
+  require before.next_window <= after.next_window
+  require every at in before.next_window..after.next_window {
+    not after.has_sound(samples, detector, at)
+  }
+
+  claim after.is_right(samples, detector, pauses) and after.is_behind(samples, detector, pauses)
+  claim every at: Int {
+    after.has_cut(samples, detector, pauses, at) == before.has_cut(samples, detector, pauses, at)
+  }
+}
+
+// The middle has been searched up to what's kept for the next window, which is a soft sound. All is
+// kept from there to the end of the margin of the one at `last`, so nothing more is cut.
+proof fn found_sounds(
+  before: Silence,
+  after: Silence,
+  last: Int,
+  samples: [i16],
+  detector: Detector,
+  pauses: Pauses,
+) {
+  first = before.next_window
+  kept_to = last + detector.window + pauses.after_sound()
+
+  require before.is_right(samples, detector, pauses), before.is_behind(samples, detector, pauses)
+  require before.checked + pauses.before_sound() >= first
+  require first <= last <= first + detector.window + pauses.minimum, last < after.next_window
+  require after.has_sound(samples, detector, first), after.has_sound(samples, detector, last)
+  require every at in last + 1..after.next_window { not after.has_sound(samples, detector, at) }
+  require after.start == before.start, after.checked == max(before.checked, kept_to)
+  require after.clean_from == if kept_to > before.checked { kept_to } else { before.clean_from }
+
+  claim after.is_right(samples, detector, pauses) and after.is_behind(samples, detector, pauses)
+  claim every at: Int {
+    after.has_cut(samples, detector, pauses, at) == before.has_cut(samples, detector, pauses, at)
+  }
+}
+
 proof fn quiet_is_not_loud(samples: [i16], detector: Detector, at: Int) {
   claim not (is_quiet(samples, detector, at) and is_loud(samples, detector, at))
 }

@@ -29,6 +29,12 @@ pub proof fn the_cuts_follow_the_rules(
   }
 
   prove every silence in silences {
+    spares_soft_sounds(samples, detector, pauses.minimum, silence.start, silence.end, cuts)
+  } by {
+    soft_sounds_are_left(samples, detector, pauses, silences, cuts, silence)
+  }
+
+  prove every silence in silences {
     if has_none_above(samples, silence.start, silence.end, detector.low) {
       left_of(silence.start, silence.end, cuts) <= goal
     }
@@ -113,6 +119,38 @@ proof fn ends_are_left(
   left_at_least(silence.start, silence.end, cuts, from, to)
 }
 
+proof fn soft_sounds_are_left(
+  samples: [i16],
+  detector: Detector,
+  pauses: Pauses,
+  silences: [Span],
+  cuts: [Span],
+  silence: Span,
+) {
+  (start, end) = (silence.start, silence.end)
+
+  require are_apart(silences, samples.size), silences.has(silence)
+  require are_the_cuts(samples, detector, pauses, silences, cuts)
+
+  claim spares_soft_sounds(samples, detector, pauses.minimum, start, end, cuts)
+
+  prove every at in start..end {
+    if covers(cuts, at) { is_cut_from(samples, detector, pauses, start, end, at) }
+  }
+
+  // Each side of a pause keeps its half of the minimum, for a soft sound or as the silence's end.
+  prove every from in start..end {
+    every to in from..end + 1 {
+      if (from == start or is_soft(samples, detector, start, end, from - detector.window))
+          and (to == end or is_soft(samples, detector, start, end, to)) {
+        left_of(from, to, cuts) >= min(pauses.minimum, to - from)
+      }
+    }
+  } by {
+    left_at_least(from, to, cuts, from + pauses.minimum / 2, to - (pauses.minimum + 1) / 2)
+  }
+}
+
 proof fn clean_middle_goes(
   samples: [i16],
   detector: Detector,
@@ -130,7 +168,37 @@ proof fn clean_middle_goes(
 
   from = silence.start + goal / 2
   to = silence.end - (goal - goal / 2)
+  prove every at in silence.start..silence.end - detector.window + 1 {
+    not is_soft(samples, detector, silence.start, silence.end, at)
+  } by {
+    loudness.no_louder_than_peak(samples, detector.window, at, detector.low)
+  }
+
+  if from < to {
+    clean_stretch(samples, detector, pauses, silence, min(detector.window, to - from), from, to)
+  }
+
   left_at_most(silence.start, silence.end, cuts, from, to)
+}
+
+// Each sample of a clean stretch is in a clean one of any shorter length.
+proof fn clean_stretch(
+  samples: [i16],
+  detector: Detector,
+  pauses: Pauses,
+  silence: Span,
+  length: Int,
+  from: Int,
+  to: Int,
+) {
+  require 0 < length <= to - from
+  require is_clean(samples, detector, pauses, silence.start, silence.end, from, to)
+  claim every at in from..to {
+    is_in_clean(samples, detector, pauses, silence.start, silence.end, length, from, to, at)
+  } by {
+    first = min(at, to - length)
+    prove is_clean(samples, detector, pauses, silence.start, silence.end, first, first + length)
+  }
 }
 
 // How many positions the ranges `from..to` and `start..end` share.
