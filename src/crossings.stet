@@ -3,7 +3,7 @@
 // Near a crossing, a running sum measures each window. Far from one, most windows needn't be
 // measured: a few loud samples show that no window around them is quiet, and a window can't be
 // louder than its loudest sample.
-import ./loudness { Level, WindowLength, energy_at, energy_of_level, no_louder_than_peak }
+import ./loudness { Level, WindowLength, energy_at, energy_of_level }
 import ./pcm { sample_at, sample_count, samples_of }
 
 // How many samples are added up at once, in vectors.
@@ -280,7 +280,7 @@ pub simd fn Seeker.seek_loud(edit self, level: Level) -> Bool {
     prove every start in @start..next {
       energy_in(@audio, @length, start) <= level * level * @length
     } by {
-      no_louder_than_peak(samples_of(@audio), @length, start, level)
+      no_louder_than_peak(@audio, @length, start, level)
     }
 
     @skip_to(next)
@@ -314,9 +314,7 @@ pub fn first_window_above(
   end = to - 1 + length
   peak = first_above(audio, from, end, level)
   next = max(peak + 1 - length, from)
-  prove every start in from..next { not is_window_above(audio, length, start, level) } by {
-    no_louder_than_peak(samples_of(audio), length, start, level)
-  }
+  prove every start in from..next { not is_window_above(audio, length, start, level) }
 
   if next == to { return to }
   prove samples_of(audio[..2 * end]) == samples_of(audio)[..end]
@@ -346,9 +344,7 @@ pub simd fn last_window_above(
   claim every start in result + 1..to { not is_window_above(audio, length, start, level) }
 
   past_peak = after_last_above(audio, from, to - 1 + length, level)
-  prove every start in past_peak..to { not is_window_above(audio, length, start, level) } by {
-    no_louder_than_peak(samples_of(audio), length, start, level)
-  }
+  prove every start in past_peak..to { not is_window_above(audio, length, start, level) }
 
   ceiling = energy_of_level(level, length)
   var start = max(min(past_peak, to) - 1, from), energy = measure(audio, start, length)
@@ -378,4 +374,14 @@ pub simd fn last_window_above(
   }
 
   start
+}
+
+proof fn no_louder_than_peak(audio: [u8], length: Int, start: Int, level: Int) {
+  require 0 <= start, 0 <= length, start + length <= audio.size / 2
+  require every at in start..start + length { is_within(audio, at, level) }
+  decreases length
+  claim energy_in(audio, length, start) <= level * level * length
+
+  if length == 0 { return }
+  no_louder_than_peak(audio, length - 1, start, level)
 }

@@ -17,16 +17,6 @@ pub spec fn energy_at(samples: [i16], length: Int, start: Int) -> Int {
   samples[start..start + length].sum(sample => Int(sample) * Int(sample))
 }
 
-pub proof fn no_louder_than_peak(samples: [i16], length: Int, start: Int, level: Int) {
-  require 0 <= start, 0 <= length, start + length <= samples.size
-  require every at in start..start + length { -level <= samples[at] <= level }
-  decreases length
-  claim energy_at(samples, length, start) <= level * level * length
-
-  if length == 0 { return }
-  no_louder_than_peak(samples, length - 1, start, level)
-}
-
 // A window begins at every sample that has enough samples after it.
 pub fn window_count(samples: [i16], length: WindowLength) -> Size {
   max(samples.size - length + 1, 0)

@@ -168,7 +168,6 @@ fn Planner.end_silence(
   claim @has_added(old self, samples, end, end, old cuts, cuts)
 
   var silence = @silence.take() else return
-  proof quiet_is_not_loud(samples, @detector, end)
   @silences = proof_only(@silences + [Span { start: silence.start, end }])
   from = middle_start(silence.start, @pauses)
   to = middle_end(end, @pauses)
@@ -213,8 +212,8 @@ fn Silence.pass_sounds(
   proof same_windows(audio, offset, samples, detector)
   while @next_window < stop {
     invariant @is_right(samples, detector, pauses) and @is_behind(samples, detector, pauses)
-    invariant old @next_window <= @next_window <= max(old @next_window, stop)
-      and @checked >= old @checked
+
+    // The pieces so far cover just the clean windows that no sound still to be found can reach.
     invariant @has_added(old self, samples, detector, pauses, stop, old cuts, cuts)
     decreases stop - @next_window
 

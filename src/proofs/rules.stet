@@ -134,10 +134,6 @@ proof fn soft_sounds_are_left(
 
   claim spares_soft_sounds(samples, detector, pauses.minimum, start, end, cuts)
 
-  prove every at in start..end {
-    if covers(cuts, at) { is_cut_from(samples, detector, pauses, start, end, at) }
-  }
-
   // Each side of a pause keeps its half of the minimum, for a soft sound or as the silence's end.
   prove every from in start..end {
     every to in from..end + 1 {
@@ -168,12 +164,6 @@ proof fn clean_middle_goes(
 
   from = silence.start + goal / 2
   to = silence.end - (goal - goal / 2)
-  prove every at in silence.start..silence.end - detector.window + 1 {
-    not is_soft(samples, detector, silence.start, silence.end, at)
-  } by {
-    loudness.no_louder_than_peak(samples, detector.window, at, detector.low)
-  }
-
   if from < to {
     clean_stretch(samples, detector, pauses, silence, min(detector.window, to - from), from, to)
   }
@@ -195,9 +185,6 @@ proof fn clean_stretch(
   require is_clean(samples, detector, pauses, silence.start, silence.end, from, to)
   claim every at in from..to {
     is_in_clean(samples, detector, pauses, silence.start, silence.end, length, from, to, at)
-  } by {
-    first = min(at, to - length)
-    prove is_clean(samples, detector, pauses, silence.start, silence.end, first, first + length)
   }
 }
 
