@@ -1,10 +1,7 @@
 # Notes
 
 ## Open questions
-- **May a cut remove a noise that's inside a silence?** SPEC.md says that each cut lies inside a silence, "so no sample above the low threshold is ever removed". That doesn't follow. A silence can hold a brief noise, and even a window that's below the low threshold can have single samples above it. The tool keeps both promises: it cuts around every such sample. So one silence may get several cuts, and a noisy one may stay longer than the target.
-- **Is a target below the minimum pause a mistake?** SPEC.md only refuses thresholds in the wrong order, so the tool accepts it, and the minimum wins.
-- **Which raw format?** The tool takes one channel of signed little-endian samples with no header. Other audio is trimmed with no warning: a WAV file keeps a header with the old length, and stereo has its channels swapped after a cut of odd length. WAV could be refused by its header, and stereo would need an option.
-- **Should a recording that changes during a run be refused?** One that shrinks is. One that grows is read as far as it went at the start, and one that's rewritten in place gives a mix of old and new audio, with no warning. Refusing those would also rule out trimming a recording that's still being made.
+- **Should a pipe also be refused while its output has an unfinished save?** A killed run can leave a hidden file, which the next save of that output removes. It's refused as input by name, but the tool can't tell if it's what a pipe is reading. So `cat` of that file into a run with the same output removes it, and leaves only the trimmed audio. The output is a new name then, so the tool accepts it. Refusing would mean deleting the hidden file by hand before trying a killed run again.
 
 ## Rules that must always hold
 1. Nothing that I said is lost: no sample above the low threshold is ever removed.
@@ -20,6 +17,9 @@
 
 ## Other rules
 - Lengths are counted in samples, since raw audio doesn't say its rate.
+- Raw audio is one channel of signed little-endian samples. Other audio is trimmed with no warning: a WAV file keeps a header with the old length, and stereo has its channels swapped after a cut of odd length.
+- A target below the minimum is accepted, and the minimum wins.
+- Cuts go around every sample above the low threshold, even inside a silence. So one silence may get several cuts, and a noisy one may stay longer than the target.
 - An RMS that equals a threshold hasn't crossed it, and a sample whose size equals the low threshold may be cut.
 - A silence ends where the first loud window begins, which can be up to a window before the speech. So the pause that's heard can be that much longer than the target.
 - An episode counts as speech until its first quiet window. Audio that's shorter than a window has no silence: `trim` copies it, and `time` refuses it.
@@ -29,6 +29,7 @@
 - A quiet stretch beside a noise, or beside what's kept for a soft sound, is only cut if it lasts a window, so that the noise isn't chopped at its zero crossings. If less than a window lies between a silence's kept ends, that's cut whole, unless some of it has to be kept.
 - Cuts are plain splices with no fade, so every sample that's kept is unchanged.
 - Input with an odd number of bytes is refused. It may be a pipe, but the output has to be a file or /dev/null.
+- A recording that grows or is rewritten during a run isn't refused. One that grows is read as far as it went at the start, and one that's rewritten in place gives a mix of old and new audio. One that shrinks is refused.
 - Any input that isn't an ordinary file counts as a pipe, including a device or a folder. Its output is checked when the run begins, so a file that takes that name during the run is replaced.
 - If the input is bad and the output can't be saved either, it's the input that's reported.
 - The output is written to a hidden file beside it while the input is read. A kill can leave that file behind, until the next run with the same output. So such a file is refused as input until it has been renamed.
