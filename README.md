@@ -34,7 +34,7 @@ To time the two ways of measuring loudness:
 
 On one server core, the running sum was about 190 times as fast as recomputing, at that window. `time` holds the episode in memory, which is 350 MB for an hour at 48 kHz.
 
-`trim` works as it reads. With the settings above, a 12-hour recording (4.1 GB) took 1.6 seconds and under 4 MB of memory, on four cores. That's about as long as the disk took to store the output, and it was 3.7 seconds when the input had to come from the disk too. Memory grows with the window, the target and the minimum, and by a few bytes for each cut.
+`trim` works as it reads. With the settings above, a 12-hour recording (4.1 GB) took 1.7 seconds and about 4 MB of memory, on four cores. That's about as long as the disk took to store the output, and it was 3.7 seconds when the input had to come from the disk too. Memory grows with the window, the target and the minimum, and by a few bytes for each cut.
 
 The exit code is 2 for bad settings or input, and 3 if output couldn't be written.
 
@@ -45,9 +45,11 @@ These hold of the code that the tool runs, for any recording and any settings th
 - Each silence begins at a window below the low threshold, and lasts until the first one above the high threshold or the end of the episode. Every window below the low threshold begins inside a silence.
 - Cuts are in order and never overlap, and each lies wholly inside a silence.
 - No cut has a sample above the low threshold in it.
-- No cut leaves less of a silence than the minimum or the target, and a silence that's no longer than either is left alone. That counts all that's left of the silence, including any noises and soft words in it.
+- No cut leaves less of a silence than the minimum or the target, and a silence that's no longer than either is left alone. That counts all that's left of the silence, including any noises and soft sounds in it.
+- No part of a soft sound is cut.
+- Soft sounds divide a silence into pauses. No cut leaves less of one than the minimum, and one that's no longer than that is left whole. That counts any lone peaks in the pause.
 - A silence with no sample above the low threshold ends up no longer than the target, or the minimum if that's longer.
-- In a silence with noise, the cuts are exactly the stretches between its two kept ends that last a window and have no sample above the low threshold. If less than a window lies between the ends, that's cut whole or not at all.
+- In a silence with noise, the cuts are exactly the stretches between its two kept ends that last a window, and have no sample that's above the low threshold, in a soft sound, or within half of the minimum of one. If less than a window lies between the ends, that's cut whole or not at all.
 - The cuts, the audio and the counts are the same as those of a plain version, which holds the whole episode.
 
 **The output:**
@@ -57,8 +59,8 @@ These hold of the code that the tool runs, for any recording and any settings th
 - No save begins until the system has said that the output isn't the input, and either that the input is an ordinary file or that the output isn't an existing one.
 
 **Loudness:**
-- The running sum equals the recomputed sum of squares, both for every window that's timed, and wherever the search for silences measures a window.
-- The per-sample loops, which search for a quiet or a loud window and for samples above the low threshold, never allocate or free memory.
+- The running sum equals the recomputed sum of squares, both for every window that's timed, and wherever the search for silences or soft sounds measures a window.
+- The per-sample loops, which search for a quiet or a loud window, for soft sounds and for samples above the low threshold, never allocate or free memory.
 
 **Crashes,** short of running out of memory:
 - Planning the cuts for each piece of audio always finishes, with no overflow or crash.
@@ -71,7 +73,7 @@ These hold of the code that the tool runs, for any recording and any settings th
 ## What's only tested
 - That a valid job is accepted, and that the whole run finishes.
 - That the audio reaches the output file, and no other: through the queue between the threads, in whatever order they run, or through Stet's own save on one thread.
-- That the proved rules are the intended ones. The audio and the cut list are compared with a slow, separate model, at any thresholds, with windows of up to 1,000 samples, and on episodes that take several reads. They're also checked with a window that's longer than a read, and on an hour and a day of audio.
+- That the proved rules are the intended ones. The audio and the cut list are compared with a slow, separate model, at any thresholds, with windows of up to 1,000 samples, and on episodes that take several reads. They're also checked with a window that's longer than a read, on an hour and a day of audio, and on an hour of soft words.
 - Refusing bad settings and input, and which exit code a failure gets.
 - Recognizing the input under another name, and refusing the other runs that would damage it or lose the cut list: those whose input is an unfinished save, or whose standard output is one of the files.
 - That a crash or a failing disk leaves the old output file or the whole new one.
