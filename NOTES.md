@@ -1,23 +1,31 @@
 # Notes
 
 ## Open questions
-- **Should a pipe also be refused while its output has an unfinished save?** A killed run can leave a hidden file, which the next save of that output removes. It's refused as input by name, but the tool can't tell if it's what a pipe is reading. So `cat` of that file into a run with the same output removes it, and leaves only the trimmed audio. The output is a new name then, so the tool accepts it. Refusing would mean deleting the hidden file by hand before trying a killed run again.
+- **Is it right to refuse a rate that no header can be true of?** Any rate above 0 is to be accepted, but a header also gives the bytes per second, in 32 bits. That can't be true from 2^31 Hz in mono, or 2^30 Hz in stereo. Rule 12 wins, so such a WAV is refused as having no valid `fmt ` chunk.
 
 ## Rules that must always hold
-1. Nothing that I said is lost: no sample above the low threshold is ever removed.
+1. Nothing that I said is lost: no sample above the low threshold is ever removed, in either channel.
 2. My pauses are never rushed: no cut leaves a pause shorter than the minimum, and a silence at or below the minimum is left alone.
 3. Cuts never overlap, and each lies wholly inside a detected silence.
 4. Dead air does go: a silence lasts from a window below the low threshold to the next one above the high threshold, and is shortened toward the target.
 5. The fast way of measuring loudness is exact: for every window, the running sum equals the recomputed sum of squares.
 6. Settings whose low threshold isn't below the high one are refused.
-7. The trimmed audio is my recording less exactly the listed cuts, and my recording is never overwritten or removed.
+7. The trimmed audio is my recording's frames less exactly the listed cuts, so the channels stay in step. My recording is never overwritten or removed.
 8. Audio from a pipe never replaces a file that I already had.
 9. Soft sounds divide a silence into pauses. No cut leaves any of those shorter than the minimum, and one that's at or below the minimum is left whole.
 10. No part of a soft sound is ever cut.
+11. Stereo gets exactly the cuts of a mono recording that has the larger sample of each frame, and every rule about pauses and saving holds for a WAV too.
+12. Every WAV that's written has a header that's true of its audio.
 
 ## Other rules
-- Lengths are counted in samples, since raw audio doesn't say its rate.
-- Raw audio is one channel of signed little-endian samples. Other audio is trimmed with no warning: a WAV file keeps a header with the old length, and stereo has its channels swapped after a cut of odd length.
+- Lengths and positions count frames, from 0 at the first frame of audio. A frame is one sample of each channel, and the rules below that speak of samples mean those of the mono recording in rule 11.
+- A length in milliseconds is rounded up to whole frames at the WAV's rate, and then has the same limits as one in frames. Raw audio has no rate, so there even `0ms` is refused.
+- Input that begins with `RIFF`, any four bytes and `WAVE` is a WAV, whatever its name. With `RF64` or `RIFX` in place of `RIFF`, it's refused. Anything else is trimmed with no warning as raw audio, which is one channel of signed little-endian samples.
+- A WAV has to be 16-bit PCM, plain or extensible, with one or two channels, a rate above 0, and a frame size that agrees. Its bytes per second, its speaker positions and the size after `RIFF` are ignored. An extensible one may say that fewer than 16 of the bits are used.
+- A WAV needs a `fmt ` chunk before its audio, and exactly one `data` chunk. If several `fmt ` chunks come before the audio, they have to agree, and all but the first count as other chunks.
+- Audio whose stated size is 0 or 0xFFFFFFFF runs to the end of the input, even if its last bytes look like chunks. Audio that's shorter than its stated size, or ends partway through a frame, is refused as cut short.
+- Only whole chunks may follow the audio, though the last may lack its padding byte. Their names have to be four printable ASCII characters, so that silence isn't taken for empty chunks. A second WAV that's joined on is refused too.
+- A WAV in gives a WAV out, with the plain 44-byte header and no other chunks. If more than 4,294,967,259 bytes of audio are kept, the exit code is 3, even when the output is /dev/null.
 - A target below the minimum is accepted, and the minimum wins.
 - Cuts go around every sample above the low threshold, even inside a silence. So one silence may get several cuts, and a noisy one may stay longer than the target.
 - An RMS that equals a threshold hasn't crossed it, and a sample whose size equals the low threshold may be cut.
@@ -28,11 +36,12 @@
 - A soft sound lies wholly inside its silence, so a window that runs on into speech isn't one. It keeps its half of the minimum on each side even if it's in one of the silence's kept ends, and an odd sample goes before it.
 - A quiet stretch beside a noise, or beside what's kept for a soft sound, is only cut if it lasts a window, so that the noise isn't chopped at its zero crossings. If less than a window lies between a silence's kept ends, that's cut whole, unless some of it has to be kept.
 - Cuts are plain splices with no fade, so every sample that's kept is unchanged.
-- Input with an odd number of bytes is refused. It may be a pipe, but the output has to be a file or /dev/null.
+- Raw input with an odd number of bytes is refused. Any input may be a pipe, but the output has to be a file or /dev/null.
 - A recording that grows or is rewritten during a run isn't refused. One that grows is read as far as it went at the start, and one that's rewritten in place gives a mix of old and new audio. One that shrinks is refused.
 - Any input that isn't an ordinary file counts as a pipe, including a device or a folder. Its output is checked when the run begins, so a file that takes that name during the run is replaced.
 - If the input is bad and the output can't be saved either, it's the input that's reported.
-- The output is written to a hidden file beside it while the input is read. A kill can leave that file behind, until the next run with the same output. So such a file is refused as input until it has been renamed.
+- The output is written to a hidden file beside it while the input is read. A kill can leave that file behind, until the next run with the same output. So such a file is refused as input until it has been renamed. A pipe that reads it is accepted, and a run with the same output then removes it.
+- Until a WAV is finished, its hidden file's header says that the audio runs to the end, so what a kill leaves can still be read.
 - The cut list is printed only once the audio has been saved.
 - If the last step of a save fails, which is syncing the folder, the output has been replaced, but the exit code is 3 and no cut list is printed.
 - A run is refused if standard output is redirected to the input, the output or a save's hidden file. That's too late for `> INPUT`, since the shell has emptied the file by then. Standard error isn't checked, since the refusal would go there too.
