@@ -37,14 +37,16 @@ pub fn read_trimmed(path: Path, settings: Settings, edit kept: Kept, keep: fn([u
     result.detector == settings.detector and result.pauses == settings.pauses
   }
 
-  claim if succeeds { kept.audio == without_cuts(result.heard, result.cuts.listed) }
+  claim if succeeds {
+    kept.audio == without_cuts(result.heard, result.channels, result.cuts.listed)
+  }
 
   // The Outcome's claims are about the whole file, if nothing changes it meanwhile.
   claim every contents: List<u8> {
     if succeeds and io.holds(path.display(), contents) { result.heard == contents }
   }
 
-  var trimmer = Trimmer.new(settings.detector, settings.pauses)
+  var trimmer = Trimmer.new(1, settings.detector, settings.pauses)
   var reader = io.reader(path) catch e { fail TrimError.unreadable(e) }
   loop {
     invariant reader.name == path.display() and reader.end == system.no_limit

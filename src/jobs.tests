@@ -1,7 +1,7 @@
 // Made-up jobs for the tool, whose settings range over all that it accepts. Each episode is built
 // from its settings, so that levels and lengths fall on and around their limits.
 import random { Rng }
-import ./model { Thresholds }
+import ./model { Frame, Thresholds }
 
 pub data Job { window: Int, thresholds: Thresholds, target: Int, minimum: Int, samples: List<i16> }
 
@@ -53,6 +53,17 @@ pub fn Job.generate_long(seed: u64) -> Job {
   var job = Job.empty(edit rng, 40, 8000)
   while job.samples.size < 100_000 { job.add_phrase(edit rng) }
   job
+}
+
+// Puts each sample on the left or the right, beside one that's no larger, and may be its opposite.
+pub fn Job.in_stereo(self, seed: u64) -> List<Frame> {
+  var rng = random.new(seed), frames = List<Frame>()
+  for sample in @samples {
+    other = i16(min(Int(sample) * one_of(edit rng, [-4, -1, 0, 3, 4]) / 4, 32_767))
+    frames.push(if rng.below(2) == 0 { (sample, other) } else { (other, sample) })
+  }
+
+  frames
 }
 
 pub fn Job.options(self) -> Text {

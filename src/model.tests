@@ -101,11 +101,22 @@ pub fn raw(samples: [i16]) -> List<u8> {
   ])
 }
 
-pub fn without_cuts(samples: [i16], cuts: [(Int, Int)]) -> List<i16> {
-  var kept = List<i16>()
-  for at, sample in samples {
-    if not cuts.any(((start, end)) => start <= at < end) { kept.push(sample) }
+pub fn without_cuts<T: Copy>(frames: [T], cuts: [(Int, Int)]) -> List<T> {
+  var kept = List<T>()
+  for at, frame in frames {
+    if not cuts.any(((start, end)) => start <= at < end) { kept.push(frame) }
   }
 
   kept
+}
+
+// A frame of stereo has a left sample and a right one.
+pub type Frame = (i16, i16)
+
+pub fn larger_samples(frames: [Frame]) -> List<i16> {
+  frames.map(((left, right)) => if Int(left).pow(2) < Int(right).pow(2) { right } else { left })
+}
+
+pub fn raw_stereo(frames: [Frame]) -> List<u8> {
+  raw(frames.flat_map(((left, right)) => [left, right]))
 }

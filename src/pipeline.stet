@@ -92,7 +92,10 @@ fn Sender.keep(edit self, audio: [u8]) {
 // Reads the episode, and sends blocks that add up to it less exactly its cuts.
 fn Sender.send_trimmed(edit self, input: Path, settings: Settings) -> Outcome {
   proved require @sent.is_empty() and @block.is_empty()
-  claim if succeeds { @sent == without_cuts(result.heard, result.cuts.listed) }
+  claim if succeeds {
+    @sent == without_cuts(result.heard, result.channels, result.cuts.listed)
+  }
+
   claim before read_trimmed(path, given) { path == input and given == settings }
 
   var kept = Kept.new()
@@ -104,7 +107,7 @@ fn Sender.send_trimmed(edit self, input: Path, settings: Settings) -> Outcome {
 
   // The first step comes from the closure, and the second from the claims of `read_trimmed`.
   prove @sent + @block == kept.audio
-  prove kept.audio == without_cuts(outcome.heard, outcome.cuts.listed)
+  prove kept.audio == without_cuts(outcome.heard, outcome.channels, outcome.cuts.listed)
   @send()
   outcome
 }
@@ -190,7 +193,7 @@ pub fn write_trimmed(
     done = take outcome else panic("the reader has finished, or else failed")
 
     // No proof follows a block through the queue, so this checks that all of them arrived.
-    if written != 2 * (done.sample_count - done.cuts.removed) { panic("audio was lost on its way") }
+    if written != 2 * (done.frame_count - done.cuts.removed) { panic("audio was lost on its way") }
     done
   }
 }

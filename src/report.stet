@@ -34,11 +34,11 @@ pub fn print_cut_list(cuts: CutList) {
 }
 
 pub fn summary(outcome: Outcome) -> Text {
-  Outcome { sample_count, silence_count, excess, cuts, .. } = outcome
+  Outcome { frame_count, silence_count, excess, cuts, .. } = outcome
   removed = cuts.removed
   var text = "found {silence_count.with_noun("silence", "silences")}, "
   text.add("made {cuts.count.with_noun("cut", "cuts")}, ")
-  text.add("removed {removed.with_commas()} of {sample_count.with_noun("sample", "samples")}")
+  text.add("removed {removed.with_commas()} of {frame_count.with_noun("sample", "samples")}")
 
   // Without this, a low threshold that's inside the hiss would look like a tool that does nothing.
   spared = excess - removed

@@ -3,6 +3,7 @@ part proofs/rules
 
 import ./cuts { Pauses }
 import ./loudness { energy_at }
+import ./pcm { Channels, samples_of }
 import ./silences { Detector, Span, are_in_order, are_the_silences, covers, is_loud, is_quiet }
 
 // What an editor relies on, whichever cuts are chosen.
@@ -43,6 +44,13 @@ pub spec fn follows_the_rules(
         left_of(silence.start, silence.end, cuts) <= max(pauses.minimum, pauses.target)
       }
     }
+}
+
+// Whether no sample above the level is cut, whichever channel it's in.
+pub spec fn spares_each_channel(audio: [u8], channels: Channels, level: Int, cuts: [Span]) -> Bool {
+  every at, sample in samples_of(audio) {
+    if covers(cuts, frame_of(2 * at, channels)) { -level <= sample <= level }
+  }
 }
 
 // Whether a soft sound begins at `at`, in the silence `start..end`: a window that's wholly inside
@@ -91,11 +99,17 @@ spec fn left_of(from: Int, to: Int, cuts: [Span]) -> Int {
   left_of(from, to - 1, cuts) + if covers(cuts, to - 1) { 0 } else { 1 }
 }
 
-// Raw audio less the two bytes of each sample that's cut.
-pub spec fn without_cuts(audio: [u8], cuts: [Span]) -> [u8] {
+// Which frame a byte of audio belongs to.
+pub spec fn frame_of(at: Int, channels: Channels) -> Int {
+  if channels == 1 { at / 2 } else { at / 4 }
+}
+
+// The audio less all the bytes of each frame that's cut.
+pub spec fn without_cuts(audio: [u8], channels: Channels, cuts: [Span]) -> [u8] {
   if audio.size == 0 { return [] }
   last = audio.size - 1
-  without_cuts(audio[..last], cuts) + if covers(cuts, last / 2) { [] } else { [audio[last]] }
+  without_cuts(audio[..last], channels, cuts)
+    + if covers(cuts, frame_of(last, channels)) { [] } else { [audio[last]] }
 }
 
 // Exactly which cuts the tool chooses. Each is as long as it can be, so no two touch.
