@@ -9,10 +9,17 @@ pub type Rate = Int where 1 <= it <= largest_field  // in frames per second
 pub data Format { channels: Channels, rate: Rate }
   where frame_size(channels) * rate <= largest_field
 
-// Each message follows the name of the input.
+// Why an input is refused. Each message follows the name of the input.
 pub table Problem | message: LogLine {
   other_format    | "is in another format: 16-bit PCM is needed, with one or two channels"
   bad_format      | "has no valid \"fmt \" chunk before its audio: 16-bit PCM is needed"
+  two_formats     | "has \"fmt \" chunks that disagree"
+  other_container | "is RF64 or RIFX: a RIFF WAV of 16-bit PCM is needed"
+  no_audio        | "has no \"data\" chunk, or is cut short before it"
+  second_audio    | "has more than one \"data\" chunk, or another WAV joined on"
+  cut_short       | "is cut short: its audio ends early, or partway through a frame"
+  stray_bytes     | "has something other than whole chunks after its audio, which may be more audio"
+  half_sample     | "isn't 16-bit audio: it has an odd number of bytes"
 }
 
 const plain_pcm = 1
