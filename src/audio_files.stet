@@ -1,8 +1,9 @@
 // Reads raw audio, a piece at a time.
 import io
 import system
-import ./pcm
+import ./pcm { Mono, frame_size }
 import ./rules { without_cuts }
+import ./sources { Source }
 import ./splicer { Kept }
 import ./trimming { Outcome, Settings, Trimmer }
 
@@ -16,17 +17,27 @@ HalfSample is Shown {
 
 pub type TrimError = unreadable(io.Error) | half_sample(HalfSample) | unsaved(io.Error)
 
-// Returns the whole episode.
-pub fn read(path: Path) -> List<i16> {
-  var reader = io.reader(path), samples = List<i16>()
-  while reader.fill(2) >= 2 {
-    whole = reader.buffered().size.round_down(2)
-    pcm.decode(reader.buffered()[..whole], edit samples)
-    reader.skip(whole)
+// The start of an episode's mono recording, and how long all of it is.
+pub data Opening { samples: List<i16>, frame_count: Size }
+
+// Reads and checks the whole episode, but only keeps this many samples.
+pub fn read_opening(take source: Source, length: Size) -> Opening {
+  channels = source.channels()
+  var samples = List<i16>(), frame_count: Size = 0
+  loop {
+    has_more = source.fill(bytes_per_read)
+    if not has_more { source.check_end() }
+
+    count = source.buffered().size / frame_size(channels)
+    wanted = source.buffered()[..frame_size(channels) * min(count, length - samples.size)]
+    pcm.decode(Mono(wanted, channels).audio(), edit samples)
+    frame_count += count
+    if not has_more { break }
+    source.skip(frame_size(channels) * count)
   }
 
-  if not reader.buffered().is_empty() { fail HalfSample { name: reader.name } }
-  samples
+  _ = source.finish()
+  Opening { samples, frame_count }
 }
 
 // Passes `keep` the audio that's outside the cuts, as it reads the episode.

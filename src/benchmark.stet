@@ -1,5 +1,6 @@
 // Times recomputed window loudness against the running sum.
 import extra/timing
+import ./audio_files { Opening }
 import ./loudness { WindowLength, recompute_energies, slide_energies, window_count }
 
 // Recomputing a whole episode's windows takes minutes, and each way is run many times. Their speeds
@@ -14,11 +15,15 @@ fn windows_to_time(available: Size, length: WindowLength) -> Size {
   min(available, min(affordable, max_windows))
 }
 
+// How much of an episode's start may be timed.
+pub fn samples_to_time(length: WindowLength) -> Size { max_windows + length - 1 }
+
 // Returns the report, or none if the episode is shorter than one window.
-pub fn compare(samples: [i16], length: WindowLength) -> Text? {
-  available = window_count(samples, length)
-  if available == 0 { return none }
-  count = windows_to_time(available, length)
+pub fn compare(opening: Opening, length: WindowLength) -> Text? {
+  Opening { samples, frame_count } = opening
+  if samples.size < length { return none }
+  available = frame_count - length + 1
+  count = windows_to_time(window_count(samples, length), length)
   excerpt = timing.inputs_with_size([copy samples[..count + length - 1]], "windows", _ => count)
 
   report = timing.run(timing.Options { rounds }, (edit bench) => {

@@ -11,6 +11,7 @@ import ./loudness { Level, WindowLength }
 import ./report
 import ./saving
 import ./silences { Detector }
+import ./sources { Source }
 import ./trimming { Settings }
 
 // Shortens the silences in raw audio: one channel of signed 16-bit little-endian samples.
@@ -103,8 +104,14 @@ fn time(input: Path, window: WindowLength) -> u8 {
     return io.report(bad_input, "trimmer: {Clash.prints_to_input.message}")
   }
 
-  samples = audio_files.read(input) catch e { return io.report(bad_input, "trimmer: {e}") }
-  comparison = benchmark.compare(samples, window)
+  opening = audio_files.read_opening(
+    Source.open(input),
+    benchmark.samples_to_time(window),
+  ) catch e {
+    return io.report(bad_input, "trimmer: {e}")
+  }
+
+  comparison = benchmark.compare(opening, window)
     else return io.report(bad_input, "trimmer: the input is shorter than one window")
 
   io.write_stdout(comparison) catch e { return io.report(lost_output, "trimmer: {e}") }

@@ -3,6 +3,7 @@ import server/scenarios {
   CommandResult, check_all_or_nothing, main_host, read_file_bytes, run_command, write_file,
 }
 import ./jobs { Job }
+import ./made_up_wavs { plain_wav }
 import ./model { Repeats, Short, Sound, episode, raw }
 
 const settings = "--window 4 --low 10 --high 20 --target 6 --minimum 4"
@@ -246,5 +247,17 @@ test "whatever fails, the output is the old file or the whole new one" with scen
 test "time refuses audio that has no window to measure" with scenarios {
   with_audio(one_pause(), () => {
     expect_refusal("time in --window 31", "the input is shorter than one window")
+  })
+}
+
+test "time counts a WAV's frames, and refuses one that's cut short" with scenarios {
+  wav = plain_wav(2, 8000, one_pause())
+  with_audio(wav, () => {
+    expect_refusal("time in --window 16", "the input is shorter than one window")
+    write_file("in", wav[..wav.size - 4])
+    expect_refusal(
+      "time in --window 2",
+      "\"in\" is cut short: its audio ends early, or partway through a frame",
+    )
   })
 }
