@@ -1,21 +1,14 @@
-// Reads raw audio, a piece at a time.
+// Reads an episode a piece at a time, to trim it or to time it.
 import io
-import system
 import ./pcm { Mono, frame_size }
-import ./rules { without_cuts }
-import ./sources { Source }
+import ./sources { BadAudio, Source }
 import ./splicer { Kept }
 import ./trimming { Outcome, Settings, Trimmer }
+import ./wav { AudioSize, Format }
 
 const bytes_per_read = 1 << 16
 
-pub type HalfSample { name: Text }
-
-HalfSample is Shown {
-  fn text(self) -> LogLine { "{@name} isn't 16-bit audio: it has an odd number of bytes" }
-}
-
-pub type TrimError = unreadable(io.Error) | half_sample(HalfSample) | unsaved(io.Error)
+pub type TrimError = unreadable(io.Error) | bad_audio(BadAudio) | too_long | unsaved(io.Error)
 
 // The start of an episode's mono recording, and how long all of it is.
 pub data Opening { samples: List<i16>, frame_count: Size }
@@ -40,47 +33,62 @@ pub fn read_opening(take source: Source, length: Size) -> Opening {
   Opening { samples, frame_count }
 }
 
-// Passes `keep` the audio that's outside the cuts, as it reads the episode.
-pub fn read_trimmed(path: Path, settings: Settings, edit kept: Kept, keep: fn([u8])) -> Outcome {
-  proved require kept.audio.is_empty()
+// What was done to an input.
+pub type Trimmed {
+  pub readonly outcome: Outcome,
+  pub readonly format: Format?,     // raw audio has none
+  pub readonly header: List<u8>,    // what goes before the kept audio, which is nothing if it's raw
+  pub readonly other_chunks: Size,  // how many were left out
+}
+
+// Passes `keep` the output as it reads the episode, which is the audio that's outside the cuts. A
+// WAV's comes after a header with no sizes, which the caller has to overwrite with the result's.
+pub fn read_trimmed(path: Path, settings: Settings, edit kept: Kept, keep: fn([u8])) -> Trimmed {
+  proved require kept.header.is_empty() and kept.audio.is_empty()
   claim never uses files except [files.read, keep]
   claim if succeeds {
-    result.detector == settings.detector and result.pauses == settings.pauses
+    result.outcome.detector == settings.detector and result.outcome.pauses == settings.pauses
   }
 
   claim if succeeds {
-    kept.audio == without_cuts(result.heard, result.channels, result.cuts.listed)
+    kept.header.size == result.header.size and kept.audio == result.outcome.kept_audio()
   }
 
-  // The Outcome's claims are about the whole file, if nothing changes it meanwhile.
-  claim every contents: List<u8> {
-    if succeeds and io.holds(path.display(), contents) { result.heard == contents }
+  {
+    var source = Source.open(path)
+    format = source.format
+    if format is some(known) { kept.begin(known.header(none), keep) }
+    outcome = trim_audio(edit source, settings, edit kept, keep)
+    other_chunks = source.finish()
+    Trimmed { header: header_for(format, outcome), outcome, format, other_chunks }
+  } catch e {
+    fail match e {
+      io.Error(reason) => TrimError.unreadable(reason)
+      BadAudio(reason) => TrimError.bad_audio(reason)
+      TrimError(reason) => reason
+    }
   }
+}
 
-  var trimmer = Trimmer.new(1, settings.detector, settings.pauses)
-  var reader = io.reader(path) catch e { fail TrimError.unreadable(e) }
+fn header_for(format: Format?, outcome: Outcome) -> List<u8> {
+  known = format else return []
+  size = AudioSize.of(outcome.kept_size()) else fail TrimError.too_long
+  known.header(size)
+}
+
+fn trim_audio(edit source: Source, settings: Settings, edit kept: Kept, keep: fn([u8])) -> Outcome {
+  var trimmer = Trimmer.new(source.channels(), settings.detector, settings.pauses)
   loop {
-    invariant reader.name == path.display() and reader.end == system.no_limit
     invariant trimmer.planner.detector == settings.detector
       and trimmer.planner.pauses == settings.pauses
-    invariant reader.position() == trimmer.position()
-      and trimmer.heard[trimmer.position()..] == reader.buffered()
     invariant trimmer.has_kept(kept)
-    invariant every contents: List<u8> {
-      if io.holds(path.display(), contents) { trimmer.heard.is_prefix_of(contents) }
-    }
 
     // Reading at least as much as is held keeps the work linear, however long the window is.
-    held = reader.buffered().size
-    wanted = held + max(held, bytes_per_read)
-    available = reader.fill(wanted) catch e { fail TrimError.unreadable(e) }
-    if available < wanted { break }
-    reader.skip(trimmer.add(reader.buffered(), edit kept, keep))
+    held = source.buffered().size
+    if not source.fill(held + max(held, bytes_per_read)) { break }
+    source.skip(trimmer.add(source.buffered(), edit kept, keep))
   }
 
-  if reader.buffered().size % 2 != 0 {
-    fail TrimError.half_sample(HalfSample { name: reader.name })
-  }
-
-  trimmer.finish(reader.buffered(), edit kept, keep)
+  source.check_end()
+  trimmer.finish(source.buffered(), edit kept, keep)
 }

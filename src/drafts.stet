@@ -1,4 +1,5 @@
-// Saves a file by the same steps as `io.save_with`, but lets several threads work on it meanwhile.
+// Saves a file by the same steps as `file_changes.save_by_writer`, but lets several threads work on
+// it meanwhile.
 import file_trees
 import io
 import system { Disk, FileId, FsError, OpenFile }
@@ -7,7 +8,7 @@ import system { Disk, FileId, FsError, OpenFile }
 pub type Draft { folder: OpenFile, file: OpenFile }
 
 // Returns none unless the path is an ordinary file or a new name, and a draft can be made there.
-// `io.save_with` knows what to do with a link or a device, and what to say about a failure.
+// `save_by_writer` knows what to do with a link or a device, and what to say about a failure.
 pub fn Draft.open(path: Path) -> Draft? {
   text = path.display()
   is_special = text.starts_with("/sys/") or text.starts_with("/dev/")
@@ -24,6 +25,15 @@ pub fn Draft.open(path: Path) -> Draft? {
 
 // Any thread may write and sync through this.
 pub fn Draft.id(self) -> FileId { @file.id() }
+
+// Overwrites the draft's first bytes. `path` is the name that a failure gives it.
+pub fn Draft.rewrite_start(self, bytes: [u8], path: Path) {
+  claim if succeeds {
+    any Disk.write_at(_, at, data) returned :done { at == 0 and data == bytes }
+  }
+
+  if Disk.write_at(@file, 0, bytes) is :failed(reason) { fail io.error(path, reason) }
+}
 
 // Puts the draft in the file's place, durably. No other thread may still be using it.
 pub fn Draft.publish(self, path: Path) {

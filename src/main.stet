@@ -14,21 +14,22 @@ import ./silences { Detector }
 import ./sources { Source }
 import ./trimming { Settings }
 
-// Shortens the silences in raw audio: one channel of signed 16-bit little-endian samples.
+// Shortens the silences in a 16-bit WAV, or in raw audio: one channel of signed 16-bit
+// little-endian samples.
 type Command =
   | trim(input: cli.File, output: cli.File, Trim)  // save the trimmed audio, and print the cut list
   | time(input: cli.File, Time)                    // time recomputed loudness against a running sum
 
 data Trim {
-  window: WindowLength,  // how many samples each measure of loudness covers
+  window: WindowLength,  // how many frames each measure of loudness covers
   low: Level,            // a silence begins below this RMS, and no sample above it is cut
   high: Level,           // a silence ends above this RMS
-  target: Size,          // shorten silences toward this many samples
+  target: Size,          // shorten silences toward this many frames
   minimum: Size,         // never leave a pause shorter than this
 } where low < high, "--low has to be below --high"
 
 data Time {
-  window: WindowLength,  // how many samples each measure of loudness covers
+  window: WindowLength,  // how many frames each measure of loudness covers
 }
 
 Command is cli.Cli
@@ -43,7 +44,9 @@ fn report_failure(failure: TrimError) -> u8 {
 
   match failure {
     :unreadable(reason) => io.report(bad_input, "trimmer: {reason}")
-    :half_sample(reason) => io.report(bad_input, "trimmer: {reason}")
+    :bad_audio(reason) => io.report(bad_input, "trimmer: {reason}")
+    :too_long =>
+      io.report(lost_output, "trimmer: the trimmed audio is too long for a WAV, which holds 4 GiB")
     :unsaved(reason) => io.report(lost_output, "trimmer: {reason}")
   }
 }
@@ -74,8 +77,8 @@ fn trim(input: Path, output: Path, options: Trim) -> u8 {
   // Nothing is printed until the audio is saved, and then it's exactly the cuts that were made.
   claim before io.write_stdout(_) { saving.save_trimmed returned _ }
   claim if result == 0 {
-    any saving.save_trimmed(_, _, _) returned outcome {
-      io.printed() == report.cut_list_text(outcome.cuts.listed)
+    any saving.save_trimmed(_, _, _) returned trimmed {
+      io.printed() == report.cut_list_text(trimmed.outcome.cuts.listed)
     }
   }
 
@@ -89,12 +92,12 @@ fn trim(input: Path, output: Path, options: Trim) -> u8 {
 
   if clash is some(reason) { return io.report(bad_input, "trimmer: {reason.message}") }
 
-  outcome = saving.save_trimmed(input, output, settings) catch e { return report_failure(e) }
-  report.print_cut_list(outcome.cuts) catch e {
+  trimmed = saving.save_trimmed(input, output, settings) catch e { return report_failure(e) }
+  report.print_cut_list(trimmed.outcome.cuts) catch e {
     return io.report(lost_output, "trimmer: the audio was saved, but the cut list was lost: {e}")
   }
 
-  io.print_error(report.summary(outcome))
+  io.print_error(report.summary(trimmed))
   0
 }
 

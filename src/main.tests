@@ -3,8 +3,10 @@ import server/scenarios {
   CommandResult, check_all_or_nothing, main_host, read_file_bytes, run_command, write_file,
 }
 import ./jobs { Job }
-import ./made_up_wavs { plain_wav }
-import ./model { Repeats, Short, Sound, episode, raw }
+import ./made_up_wavs {
+  chunk, extensible_format, field, overwritten, plain_format, plain_wav, riff,
+}
+import ./model { Frame, Repeats, Short, Sound, episode, raw }
 
 const settings = "--window 4 --low 10 --high 20 --target 6 --minimum 4"
 
@@ -55,17 +57,26 @@ test "the summary counts a soft sound and its pauses with the noise" with scenar
   })
 }
 
-// Checks both outputs for audio that's written as runs, such as "z4 .20" for 4 samples of "zz" and
-// 20 of "..". That's speech and hiss, while "AA" is a soft word, and "11" is just above --low.
-fn expect_cuts(runs: Str, pauses: Str, cuts: [(Int, Int)]) {
-  samples = runs.words().list().flat_map(run => {
+// Reads audio that's written as runs, such as "z4 .20" for 4 samples of "zz" and 20 of "..". That's
+// speech and hiss, while "AA" is a soft word, and "11" is just above --low.
+fn from_runs(runs: Str) -> List<i16> {
+  runs.words().list().flat_map(run => {
     List.filled(run[1..].to_int() else panic("a run has a length"), i16(257 * Int(run[0])))
   })
+}
 
+const levels = "--low 12500 --high 20000"
+
+fn cut_list(cuts: [(Int, Int)]) -> Text {
+  "start,end\n" + cuts.map(((from, to)) => "{from},{to}\n").join("")
+}
+
+fn expect_cuts(runs: Str, pauses: Str, cuts: [(Int, Int)]) {
+  samples = from_runs(runs)
   with_audio(raw(samples), () => {
-    result = run_command("trim in out --window 2 --low 12500 --high 20000 {pauses}")
+    result = run_command("trim in out --window 2 {levels} {pauses}")
     expect result.exit_code == 0
-    expect result.stdout == "start,end\n" + cuts.map(((from, to)) => "{from},{to}\n").join("")
+    expect result.stdout == cut_list(cuts)
     expect read_file_bytes("out") == raw(model.without_cuts(samples, cuts))
   })
 }
@@ -110,7 +121,7 @@ test "both outputs match the plain version" (
       "trim in out --window {window} --low 10 --high 20 --target {target} --minimum {minimum}"
     )
     expect result.exit_code == 0
-    expect result.stdout == "start,end\n" + expected.map(((from, to)) => "{from},{to}\n").join("")
+    expect result.stdout == cut_list(expected)
     expect read_file_bytes("out") == raw(model.without_cuts(samples, expected))
   })
 }
@@ -120,7 +131,7 @@ fn expect_model_outputs(job: Job) {
   with_audio(raw(job.samples), () => {
     result = run_command("trim in out {job.options()}")
     expect result.exit_code == 0
-    expect result.stdout == "start,end\n" + expected.map(((from, to)) => "{from},{to}\n").join("")
+    expect result.stdout == cut_list(expected)
     expect read_file_bytes("out") == raw(model.without_cuts(job.samples, expected))
   })
 }
@@ -239,6 +250,124 @@ test "whatever is wrong with either file, bad input gives 2, and otherwise bad o
 
 test "whatever fails, the output is the old file or the whole new one" with scenarios {
   with_audio(one_pause(), () => {
+    write_file("out", "old")
+    check_all_or_nothing("trim in out {settings}")
+  })
+}
+
+fn stereo(left: Str, right: Str) -> List<Frame> {
+  rights = from_runs(right)
+  var frames = List<Frame>()
+  for at, sample in from_runs(left) { frames.push((sample, rights[at])) }
+  frames
+}
+
+fn stereo_wav(frames: [Frame]) -> List<u8> { plain_wav(2, 8000, model.raw_stereo(frames)) }
+
+const short_lengths = "--window 2 {levels} --target 8 --minimum 6"
+
+test "a WAV gets a true header, and its other chunks are left out" with scenarios {
+  input = riff([
+    chunk("fmt ", plain_format(1, 11_025)),
+    chunk("JUNK", ".".repeat(41)),
+    chunk("data", raw(from_runs("z4 .20 z4"))),
+    chunk("note", ".".repeat(120)),
+  ])
+
+  with_audio(input, () => {
+    expect run_command("trim in out {short_lengths}") == CommandResult {
+      stdout: "start,end\n8,19\n",
+      stderr: "found 1 silence, made 1 cut, removed 11 of 28 frames\nleft out 2 other chunks\n",
+    }
+
+    expect read_file_bytes("out") == plain_wav(1, 11_025, raw(from_runs("z4 .9 z4")))
+  })
+}
+
+test "either voice ends a silence, and a trimmed WAV can be trimmed again" with scenarios {
+  frames = stereo("z4 .59 z4", ".16 11 .12 z14 .24")
+  with_audio(stereo_wav(frames), () => {
+    cuts = [(8, 16), (17, 24), (47, 58)]
+    expect run_command("trim in out {short_lengths}").stdout == cut_list(cuts)
+    left = model.without_cuts(frames, cuts)
+    expect read_file_bytes("out") == stereo_wav(left)
+
+    more_cuts = [(6, 8), (9, 11), (30, 34)]
+    expect run_command("trim out again {short_lengths} --target 4 --minimum 4") == CommandResult {
+      stdout: cut_list(more_cuts),
+      stderr: "found 2 silences, made 3 cuts, removed 8 of 41 frames\n"
+        + "kept 1 more frame of silence for noise that peaks above --low\n",
+    }
+
+    expect read_file_bytes("again") == stereo_wav(model.without_cuts(left, more_cuts))
+  })
+}
+
+test "opposite channels don't cancel" with scenarios {
+  input = stereo_wav(List.filled(40, (i16(30_000), i16(-30_000))))
+  with_audio(input, () => {
+    expect run_command("trim in out {short_lengths}").stdout == "start,end\n"
+    expect read_file_bytes("out") == input
+  })
+}
+
+test "a WAV may be trimmed to nothing" with scenarios {
+  with_audio(stereo_wav(stereo(".9", ".9")), () => {
+    expect run_command("trim in out {short_lengths} --target 0 --minimum 0").stdout
+      == cut_list([(0, 9)])
+    expect read_file_bytes("out") == stereo_wav([])
+  })
+}
+
+fn expect_model_wav(job: Job, seed: u64) {
+  cuts = job.expected_cuts()
+  frames = job.in_stereo(seed)
+  (channels, audio, kept) = each(
+    (1, raw(job.samples), raw(model.without_cuts(job.samples, cuts))),
+    (2, model.raw_stereo(frames), model.raw_stereo(model.without_cuts(frames, cuts))),
+  )
+
+  format = chunk("fmt ", extensible_format(channels, 44_100))
+  with_audio(riff([format, chunk("data", audio), chunk("LIST", "odd")]), () => {
+    result = run_command("trim in out {job.options()}")
+    expect result.exit_code == 0 and result.stdout == cut_list(cuts)
+    expect read_file_bytes("out") == plain_wav(channels, 44_100, kept)
+  })
+}
+
+test "a WAV's outputs match the model" (seed: u64) with scenarios {
+  expect_model_wav(Job.generate(seed), seed)
+}
+
+test "a WAV's outputs match the model on an episode that takes several reads" with scenarios {
+  seed = u64(each(1..4))
+  expect_model_wav(Job.generate_long(seed), seed)
+}
+
+test "a WAV that's refused prints no cuts, and leaves the output as it was" with scenarios {
+  audio = raw(from_runs("z8 .120 z8"))
+  whole = plain_wav(2, 8000, audio)
+  (input, message) = each(
+    (riff([chunk("fmt ", plain_format(1, 8192, 24)), chunk("data", audio[..84])]), "16-bit"),
+    (overwritten(whole, 0, "RF64"), "RF64"),
+    (copy whole[..whole.size - 8], "cut short"),
+    (overwritten(whole, 40, field(0, 4)) + [1, 2], "cut short"),
+    (riff([chunk("data", audio)]), "\"fmt \""),
+    (copy whole[..36], "\"data\""),
+    (whole + chunk("data", audio), "\"data\""),
+    (whole + audio, "more audio"),
+  )
+
+  with_audio(input, () => {
+    write_file("out", "old")
+    result = run_command("trim in {each("out", "missing/out")} {short_lengths}")
+    expect result.exit_code == 2 and result.stdout == "" and result.stderr.contains(message)
+    expect read_file_bytes("out") == copy "old".bytes
+  })
+}
+
+test "whatever fails, a WAV is the old file or the whole new one" with scenarios {
+  with_audio(plain_wav(2, 8000, one_pause()), () => {
     write_file("out", "old")
     check_all_or_nothing("trim in out {settings}")
   })

@@ -5,10 +5,9 @@ import cores
 import io
 import queue { Queue, Request, Response }
 import system { Disk, FileId, FsError }
-import ./audio_files { TrimError, read_trimmed }
-import ./rules { without_cuts }
+import ./audio_files { TrimError, Trimmed, read_trimmed }
 import ./splicer { Kept }
-import ./trimming { Outcome, Settings }
+import ./trimming { Settings }
 
 // The system takes writes fastest if they all have one size, which is a power of two.
 pub type BlockSize = Size where it > 0
@@ -26,10 +25,10 @@ fn spare(take request: Request<List<u8>>) -> Response<List<u8>> { Spare.handle(r
 fn syncs(take request: Request<FileId>) -> Response<FileId> { Syncs.handle(request) }
 
 // What the threads leave for their caller.
-type Ending { outcome: Outcome? = none, written: Size = 0, disk_failure: FsError? = none }
+type Ending { trimmed: Trimmed? = none, written: Size = 0, disk_failure: FsError? = none }
   claim every method except [collect] { old @disk_failure is none or @disk_failure is not none }
 
-fn Ending.finish(edit self, take outcome: Outcome) { @outcome = outcome }
+fn Ending.finish(edit self, take trimmed: Trimmed) { @trimmed = trimmed }
 fn Ending.note_written(edit self, size: Size) { @written = size }
 
 fn Ending.note_failure(edit self, reason: FsError) {
@@ -89,27 +88,28 @@ fn Sender.keep(edit self, audio: [u8]) {
   @block.extend(rest)
 }
 
-// Reads the episode, and sends blocks that add up to it less exactly its cuts.
-fn Sender.send_trimmed(edit self, input: Path, settings: Settings) -> Outcome {
+// Reads the episode, and sends blocks that add up to it less exactly its cuts, after room for any
+// header.
+fn Sender.send_trimmed(edit self, input: Path, settings: Settings) -> Trimmed {
   proved require @sent.is_empty() and @block.is_empty()
   claim if succeeds {
-    @sent == without_cuts(result.heard, result.channels, result.cuts.listed)
+    result.header.size <= @sent.size and @sent[result.header.size..] == result.outcome.kept_audio()
   }
 
   claim before read_trimmed(path, given) { path == input and given == settings }
 
   var kept = Kept.new()
-  outcome = read_trimmed(input, settings, edit kept, audio => {
-    invariant @sent + @block == kept.audio
+  trimmed = read_trimmed(input, settings, edit kept, audio => {
+    invariant @sent + @block == kept.header + kept.audio
 
     @keep(audio)
   })
 
   // The first step comes from the closure, and the second from the claims of `read_trimmed`.
-  prove @sent + @block == kept.audio
-  prove kept.audio == without_cuts(outcome.heard, outcome.channels, outcome.cuts.listed)
+  prove @sent + @block == kept.header + kept.audio
+  prove kept.audio == trimmed.outcome.kept_audio()
   @send()
-  outcome
+  trimmed
 }
 
 fn run_reader(input: Path, settings: Settings, block_size: BlockSize) {
@@ -163,15 +163,15 @@ fn run_syncer() {
   }
 }
 
-// Writes the input less its cuts to an empty file, which the caller has yet to sync in full.
-// `output` is the name that a failure gives it.
+// Writes the input less its cuts to an empty file, which the caller has yet to sync in full, and
+// to give its true header. `output` is the name that a failure gives it.
 pub fn write_trimmed(
   input: Path,
   file: FileId,
   output: Path,
   settings: Settings,
   block_size: BlockSize,
-) -> Outcome {
+) -> Trimmed {
   claim if succeeds {
     any Ending.collect(_) returned ending { ending.disk_failure is none }
   }
@@ -188,12 +188,12 @@ pub fn write_trimmed(
       else => run_syncer()
     })
 
-    Ending { outcome, written, disk_failure } = take Ended.collect()
+    Ending { trimmed, written, disk_failure } = take Ended.collect()
     if disk_failure is some(reason) { fail TrimError.unsaved(io.error(output, reason)) }
-    done = take outcome else panic("the reader has finished, or else failed")
+    done = take trimmed else panic("the reader has finished, or else failed")
 
     // No proof follows a block through the queue, so this checks that all of them arrived.
-    if written != 2 * (done.frame_count - done.cuts.removed) { panic("audio was lost on its way") }
+    if written != done.header.size + done.outcome.kept_size() { panic("audio was lost on its way") }
     done
   }
 }

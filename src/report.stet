@@ -1,5 +1,6 @@
 // Words the cut list and the summary.
 import io
+import ./audio_files { Trimmed }
 import ./cut_lists { CutList }
 import ./silences { Span }
 import ./trimming { Outcome }
@@ -33,18 +34,23 @@ pub fn print_cut_list(cuts: CutList) {
   io.write_stdout(piece)
 }
 
-pub fn summary(outcome: Outcome) -> Text {
-  Outcome { frame_count, silence_count, excess, cuts, .. } = outcome
+pub fn summary(trimmed: Trimmed) -> Text {
+  Outcome { frame_count, silence_count, excess, cuts, .. } = trimmed.outcome
+  unit = if trimmed.format is none { "sample" } else { "frame" }
   removed = cuts.removed
   var text = "found {silence_count.with_noun("silence", "silences")}, "
   text.add("made {cuts.count.with_noun("cut", "cuts")}, ")
-  text.add("removed {removed.with_commas()} of {frame_count.with_noun("sample", "samples")}")
+  text.add("removed {removed.with_commas()} of {frame_count.with_noun(unit, "{unit}s")}")
 
   // Without this, a low threshold that's inside the hiss would look like a tool that does nothing.
   spared = excess - removed
   if spared > 0 {
-    text.add("\nkept {spared.with_noun("more sample", "more samples")} of silence ")
+    text.add("\nkept {spared.with_noun("more {unit}", "more {unit}s")} of silence ")
     text.add("for noise that peaks above --low")
+  }
+
+  if trimmed.other_chunks > 0 {
+    text.add("\nleft out {trimmed.other_chunks.with_noun("other chunk", "other chunks")}")
   }
 
   text

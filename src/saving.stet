@@ -1,37 +1,46 @@
 // Saves a trimmed episode. If that fails, the output is the old file, or the whole new one if only
 // its folder couldn't be synced. Bad input is reported ahead of output that couldn't be saved, so
 // all of the input is read either way.
+import file_changes
 import io
-import ./audio_files { TrimError, read_trimmed }
+import ./audio_files { TrimError, Trimmed, read_trimmed }
 import ./drafts { Draft }
 import ./pipeline { BlockSize }
 import ./splicer { Kept }
-import ./trimming { Outcome, Settings }
+import ./trimming { Settings }
 
 // Below this many bytes, starting threads takes longer than they save.
 const worth_threads = 1 << 22
 
+fn read_without_saving(input: Path, settings: Settings) -> Trimmed {
+  var kept = Kept.new()
+  read_trimmed(input, settings, edit kept, _ => {})
+}
+
 // For a save that has failed before the input was read. This reads it, in case it's bad too.
 pub fn failure_to_report(input: Path, settings: Settings, take reason: io.Error) -> TrimError {
-  var kept = Kept.new()
-  _ = read_trimmed(input, settings, edit kept, _ => {}) catch e { return e }
+  _ = read_without_saving(input, settings) catch e { return e }
   :unsaved(reason)
 }
 
-fn save_on_one_thread(input: Path, output: Path, settings: Settings) -> Outcome {
+fn save_on_one_thread(input: Path, output: Path, settings: Settings) -> Trimmed {
   claim before read_trimmed(path, given) { path == input and given == settings }
 
-  var outcome: Outcome? = none
-  io.save_with(output, add => {
+  // A Writer can go back to the header, so it has to have a file.
+  if output.display() == "/dev/null" { return read_without_saving(input, settings) }
+
+  var trimmed: Trimmed? = none
+  file_changes.save_by_writer(output, (edit writer) => {
     var kept = Kept.new()
 
     // Once a write has failed, so does the save.
-    outcome = read_trimmed(input, settings, edit kept, audio => add(audio) catch _ {})
+    trimmed = read_trimmed(input, settings, edit kept, bytes => writer.add(bytes) catch _ {})
+    if trimmed is some(done) and done.format is not none { writer.rewrite(0, done.header) }
   }) catch io.Error(e) {
-    fail if outcome is none { failure_to_report(input, settings, e) } else { TrimError.unsaved(e) }
+    fail if trimmed is none { failure_to_report(input, settings, e) } else { TrimError.unsaved(e) }
   }
 
-  outcome else panic("a save that succeeds has called its function")
+  trimmed else panic("a save that succeeds has called its function")
 }
 
 fn save_on_threads(
@@ -39,14 +48,20 @@ fn save_on_threads(
   output: Path,
   settings: Settings,
   block_size: BlockSize,
-) -> Outcome {
+) -> Trimmed {
   claim before Draft.publish(_, path) { path == output and pipeline.write_trimmed returned _ }
 
   draft = Draft.open(output) else return save_on_one_thread(input, output, settings)
   {
-    outcome = pipeline.write_trimmed(input, draft.id(), output, settings, block_size)
-    draft.publish(output) catch e { fail TrimError.unsaved(e) }
-    outcome
+    trimmed = pipeline.write_trimmed(input, draft.id(), output, settings, block_size)
+    {
+      if trimmed.format is not none { draft.rewrite_start(trimmed.header, output) }
+      draft.publish(output)
+    } catch e {
+      fail TrimError.unsaved(e)
+    }
+
+    trimmed
   } catch e {
     draft.discard()
     fail e
@@ -59,7 +74,7 @@ fn may_be_long(input: Path) -> Bool {
   stat.kind == :pipe or stat.size >= worth_threads
 }
 
-pub fn save_trimmed(input: Path, output: Path, settings: Settings) -> Outcome {
+pub fn save_trimmed(input: Path, output: Path, settings: Settings) -> Trimmed {
   // Either way, it's this input that's read, with these settings.
   claim never uses read_trimmed except [save_on_one_thread, pipeline.run_reader]
   claim before save_on_one_thread(path, _, given) { path == input and given == settings }

@@ -6,6 +6,7 @@ import server/scenarios {
   write_file,
 }
 import ./cuts { Pauses }
+import ./made_up_wavs { plain_wav }
 import ./model { Repeats, Short, Sound, episode, raw }
 import ./silences { Detector }
 
@@ -90,6 +91,32 @@ test "a disk that fills up leaves nothing behind" with scenarios {
   with_audio(one_pause(), () => {
     main_host().edit_disk(disk => { disk.free_bytes = 20 })
     expect run_command("2").exit_code == 3
+    expect_nothing_saved()
+  })
+}
+
+test "the threads save a WAV with its true header, in blocks of any size" (
+  sounds: List<(Sound, Sound, Repeats)>,
+  block_size: Repeats,
+) with scenarios {
+  frames = sounds.flat_map(((left, right, repeats)) => {
+    List.filled(repeats, (left.sample, right.sample))
+  })
+
+  kept = model.without_cuts(frames, model.plain_cuts(model.larger_samples(frames), 4, 6, 4))
+  with_audio(plain_wav(2, 8000, model.raw_stereo(frames)), () => {
+    expect run_command("{block_size * block_size}") == CommandResult {}
+    expect read_file_bytes("out") == plain_wav(2, 8000, model.raw_stereo(kept))
+  })
+}
+
+test "whatever fails on any thread, a WAV is the old file or the whole new one" with scenarios {
+  with_audio(plain_wav(1, 8000, one_pause()), () => check_all_or_nothing("20"))
+}
+
+test "a WAV that's refused after its audio leaves nothing behind" with scenarios {
+  with_audio(plain_wav(1, 8000, one_pause()) + [1], () => {
+    expect run_command("2").exit_code == 2
     expect_nothing_saved()
   })
 }

@@ -4,11 +4,21 @@ import ./pcm { Channels, frame_size }
 import ./rules { are_between, frame_of, without_cuts }
 import ./silences { Span, covers }
 
-// All of the audio that has been passed to a `keep` function. It only exists in proofs, and it's
-// the caller's, so that the function can have an invariant about it.
-pub type Kept { pub readonly audio: ProofOnly<List<u8>> = proof_only([]) }
+// All that has been passed to a `keep` function: any header, and then the audio. It only exists in
+// proofs, and it's the caller's, so that the function can have an invariant about it.
+pub type Kept {
+  pub readonly header: ProofOnly<List<u8>> = proof_only([]),
+  pub readonly audio: ProofOnly<List<u8>> = proof_only([]),
+}
 
 pub fn Kept.new() -> Kept { Kept {} }
+
+pub inline fn Kept.begin(edit self, header: [u8], keep: fn([u8])) {
+  proved require @header.is_empty() and @audio.is_empty()
+
+  keep(header)
+  @header = proof_only(header)
+}
 
 inline fn Kept.pass_on(edit self, audio: [u8], keep: fn([u8])) {
   keep(audio)

@@ -30,6 +30,15 @@ pub type Outcome {
 
 spec fn Outcome.samples(self) -> [i16] { mono_of(@heard, @channels) }
 
+pub spec fn Outcome.kept_audio(self) -> [u8] { without_cuts(@heard, @channels, @cuts.listed) }
+
+// How many bytes of audio are outside the cuts.
+pub fn Outcome.kept_size(self) -> Int {
+  claim result == @kept_audio().size
+
+  frame_size(@channels) * (@frame_count - @cuts.removed)
+}
+
 // The planner hears the mono recording, and the splicer cuts the same frames from every channel.
 pub type Trimmer {
   pub readonly planner: Planner,
@@ -86,8 +95,7 @@ pub fn Trimmer.finish(take self, audio: [u8], edit kept: Kept, keep: fn([u8])) -
   require audio.size % frame_size(@splicer.channels) == 0
   proved require @can_take(audio) and @has_kept(kept)
   claim result.heard == @heard[..@position()] + audio
-  claim kept.audio == without_cuts(result.heard, result.channels, result.cuts.listed)
-  claim result.channels == @splicer.channels
+  claim kept.audio == result.kept_audio() and result.channels == @splicer.channels
   claim result.detector == @planner.detector and result.pauses == @planner.pauses
 
   spec heard = @heard[..@position()] + audio
