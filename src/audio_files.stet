@@ -1,14 +1,31 @@
 // Reads an episode a piece at a time, to trim it or to time it.
 import io
+import ./cuts { Pauses }
+import ./lengths { BadLength, PauseOption, WindowOption, pause_in_frames, window_in_frames }
+import ./loudness { Level }
 import ./pcm { Mono, frame_size }
+import ./silences { Detector }
 import ./sources { BadAudio, Source }
 import ./splicer { Kept }
-import ./trimming { Outcome, Settings, Trimmer }
+import ./trimming { Outcome, Trimmer }
 import ./wav { AudioSize, Format }
 
 const bytes_per_read = 1 << 16
 
-pub type TrimError = unreadable(io.Error) | bad_audio(BadAudio) | too_long | unsaved(io.Error)
+pub data Settings {
+  window: WindowOption,
+  low: Level,
+  high: Level,
+  target: PauseOption,
+  minimum: PauseOption,
+} where low < high
+
+pub type TrimError =
+  | unreadable(io.Error)
+  | bad_audio(BadAudio)
+  | bad_length(BadLength)
+  | too_long
+  | unsaved(io.Error)
 
 // The start of an episode's mono recording, and how long all of it is.
 pub data Opening { samples: List<i16>, frame_count: Size }
@@ -41,14 +58,20 @@ pub type Trimmed {
   pub readonly other_chunks: Size,  // how many were left out
 }
 
+spec fn Trimmed.has_used(self, settings: Settings) -> Bool {
+  @outcome.detector.low == settings.low
+    and @outcome.detector.high == settings.high
+    and settings.window.comes_to(@outcome.detector.window, @format)
+    and settings.target.comes_to(@outcome.pauses.target, @format)
+    and settings.minimum.comes_to(@outcome.pauses.minimum, @format)
+}
+
 // Passes `keep` the output as it reads the episode, which is the audio that's outside the cuts. A
 // WAV's comes after a header with no sizes, which the caller has to overwrite with the result's.
 pub fn read_trimmed(path: Path, settings: Settings, edit kept: Kept, keep: fn([u8])) -> Trimmed {
   proved require kept.header.is_empty() and kept.audio.is_empty()
   claim never uses files except [files.read, keep]
-  claim if succeeds {
-    result.outcome.detector == settings.detector and result.outcome.pauses == settings.pauses
-  }
+  claim if succeeds { result.has_used(settings) }
 
   claim if succeeds {
     kept.header.size == result.header.size and kept.audio == result.outcome.kept_audio()
@@ -57,14 +80,22 @@ pub fn read_trimmed(path: Path, settings: Settings, edit kept: Kept, keep: fn([u
   {
     var source = Source.open(path)
     format = source.format
+    window = window_in_frames(settings.window, format)
+    detector = Detector { window, low: settings.low, high: settings.high }
+    pauses = Pauses {
+      target: pause_in_frames(settings.target, format),
+      minimum: pause_in_frames(settings.minimum, format),
+    }
+
     if format is some(known) { kept.begin(known.header(none), keep) }
-    outcome = trim_audio(edit source, settings, edit kept, keep)
+    outcome = trim_audio(edit source, detector, pauses, edit kept, keep)
     other_chunks = source.finish()
     Trimmed { header: header_for(format, outcome), outcome, format, other_chunks }
   } catch e {
     fail match e {
       io.Error(reason) => TrimError.unreadable(reason)
       BadAudio(reason) => TrimError.bad_audio(reason)
+      BadLength(reason) => TrimError.bad_length(reason)
       TrimError(reason) => reason
     }
   }
@@ -76,11 +107,16 @@ fn header_for(format: Format?, outcome: Outcome) -> List<u8> {
   known.header(size)
 }
 
-fn trim_audio(edit source: Source, settings: Settings, edit kept: Kept, keep: fn([u8])) -> Outcome {
-  var trimmer = Trimmer.new(source.channels(), settings.detector, settings.pauses)
+fn trim_audio(
+  edit source: Source,
+  detector: Detector,
+  pauses: Pauses,
+  edit kept: Kept,
+  keep: fn([u8]),
+) -> Outcome {
+  var trimmer = Trimmer.new(source.channels(), detector, pauses)
   loop {
-    invariant trimmer.planner.detector == settings.detector
-      and trimmer.planner.pauses == settings.pauses
+    invariant trimmer.planner.detector == detector and trimmer.planner.pauses == pauses
     invariant trimmer.has_kept(kept)
 
     // Reading at least as much as is held keeps the work linear, however long the window is.

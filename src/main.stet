@@ -3,16 +3,15 @@ must only panic explicitly
 
 import cli
 import io
-import ./audio_files { TrimError }
+import ./audio_files { Settings, TrimError }
 import ./benchmark
 import ./clashes { Clash, find_clash, is_printed_to }
-import ./cuts { Pauses }
-import ./loudness { Level, WindowLength }
+import ./lengths { PauseOption, WindowOption, window_in_frames }
+import ./loudness { Level }
 import ./report
 import ./saving
-import ./silences { Detector }
 import ./sources { Source }
-import ./trimming { Settings }
+import ./trimming { Trimmer }
 
 // Shortens the silences in a 16-bit WAV, or in raw audio: one channel of signed 16-bit
 // little-endian samples.
@@ -21,20 +20,24 @@ type Command =
   | time(input: cli.File, Time)                    // time recomputed loudness against a running sum
 
 data Trim {
-  window: WindowLength,  // how many frames each measure of loudness covers
+  window: WindowOption,  // how long each measure of loudness is, in frames or as in 20ms
   low: Level,            // a silence begins below this RMS, and no sample above it is cut
   high: Level,           // a silence ends above this RMS
-  target: Size,          // shorten silences toward this many frames
-  minimum: Size,         // never leave a pause shorter than this
+  target: PauseOption,   // shorten silences toward this length, in frames or as in 500ms
+  minimum: PauseOption,  // never leave a pause shorter than this, in frames or as in 250ms
 } where low < high, "--low has to be below --high"
 
 data Time {
-  window: WindowLength,  // how many frames each measure of loudness covers
+  window: WindowOption,  // how long each measure of loudness is, in frames or as in 20ms
 }
 
 Command is cli.Cli
-Trim is cli.Cli
-Time is cli.Cli
+
+Trim is cli.Cli {
+  window as "--window LENGTH", target as "--target LENGTH", minimum as "--minimum LENGTH"
+}
+
+Time is cli.Cli { window as "--window LENGTH" }
 
 const bad_input: u8 = 2
 const lost_output: u8 = 3
@@ -45,6 +48,7 @@ fn report_failure(failure: TrimError) -> u8 {
   match failure {
     :unreadable(reason) => io.report(bad_input, "trimmer: {reason}")
     :bad_audio(reason) => io.report(bad_input, "trimmer: {reason}")
+    :bad_length(reason) => io.report(bad_input, "trimmer: {reason}")
     :too_long =>
       io.report(lost_output, "trimmer: the trimmed audio is too long for a WAV, which holds 4 GiB")
     :unsaved(reason) => io.report(lost_output, "trimmer: {reason}")
@@ -53,15 +57,15 @@ fn report_failure(failure: TrimError) -> u8 {
 
 fn trim(input: Path, output: Path, options: Trim) -> u8 {
   // What's trimmed is this input, with these settings, and nothing else makes an Outcome.
-  claim never uses trimming.Trimmer.new except [audio_files.read_trimmed]
+  claim never uses Trimmer.new except [audio_files.read_trimmed]
   claim before saving.save_trimmed(from, to, given) {
     from == input
       and to == output
-      and given.detector.window == options.window
-      and given.detector.low == options.low
-      and given.detector.high == options.high
-      and given.pauses.target == options.target
-      and given.pauses.minimum == options.minimum
+      and given.window == options.window
+      and given.low == options.low
+      and given.high == options.high
+      and given.target == options.target
+      and given.minimum == options.minimum
   }
 
   // Nothing is saved until the output is known not to be the recording.
@@ -82,9 +86,8 @@ fn trim(input: Path, output: Path, options: Trim) -> u8 {
     }
   }
 
-  detector = Detector { window: options.window, low: options.low, high: options.high }
-  pauses = Pauses { target: options.target, minimum: options.minimum }
-  settings = Settings { detector, pauses }
+  Trim { window, low, high, target, minimum } = options
+  settings = Settings { window, low, high, target, minimum }
   clash = find_clash(input, output) catch e {
     // Either file may be the one that couldn't be looked up. If it's the input, reading it fails.
     return report_failure(saving.failure_to_report(input, settings, e))
@@ -101,23 +104,23 @@ fn trim(input: Path, output: Path, options: Trim) -> u8 {
   0
 }
 
-fn time(input: Path, window: WindowLength) -> u8 {
+fn time(input: Path, window: WindowOption) -> u8 {
   is_clash = is_printed_to(input) catch e { return io.report(bad_input, "trimmer: {e}") }
   if is_clash {
     return io.report(bad_input, "trimmer: {Clash.prints_to_input.message}")
   }
 
-  opening = audio_files.read_opening(
-    Source.open(input),
-    benchmark.samples_to_time(window),
-  ) catch e {
+  comparison = {
+    source = Source.open(input)
+    length = window_in_frames(window, source.format)
+    benchmark.compare(audio_files.read_opening(source, benchmark.samples_to_time(length)), length)
+  } catch e {
     return io.report(bad_input, "trimmer: {e}")
   }
 
-  comparison = benchmark.compare(opening, window)
-    else return io.report(bad_input, "trimmer: the input is shorter than one window")
-
-  io.write_stdout(comparison) catch e { return io.report(lost_output, "trimmer: {e}") }
+  timings =
+    comparison else return io.report(bad_input, "trimmer: the input is shorter than one window")
+  io.write_stdout(timings) catch e { return io.report(lost_output, "trimmer: {e}") }
   0
 }
 

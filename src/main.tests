@@ -303,6 +303,56 @@ test "either voice ends a silence, and a trimmed WAV can be trimmed again" with 
   })
 }
 
+test "lengths may be in milliseconds, at the WAV's rate" with scenarios {
+  frames = stereo("z16 .104 z16", "z16 .48 A8 .64")
+  no_sizes = overwritten(overwritten(stereo_wav(frames), 4, field(0, 4)), 40, field(0, 4))
+  with_audio(no_sizes, () => {
+    cuts = [(24, 53), (83, 107)]
+    result = run_command("trim in out --window 1ms {levels} --target 2ms --minimum 1ms")
+    expect result.exit_code == 0 and result.stdout == cut_list(cuts)
+    expect read_file_bytes("out") == stereo_wav(model.without_cuts(frames, cuts))
+  })
+}
+
+test "milliseconds are rounded up to whole frames" with scenarios {
+  samples = from_runs("z10 .23 z10 .24 z10 .50 z10")
+  with_audio(plain_wav(1, 11_025, raw(samples)), () => {
+    result = run_command("trim in out --window 2 {levels} --target 0 --minimum 2ms")
+    expect result.exit_code == 0 and result.stdout == cut_list([(88, 114)])
+    expect read_file_bytes("out")
+      == plain_wav(1, 11_025, raw(model.without_cuts(samples, [(88, 114)])))
+  })
+}
+
+test "raw audio has no rate for milliseconds" with scenarios {
+  with_audio(one_pause(), () => {
+    message = "raw audio has no rate, so its lengths can't be in milliseconds"
+    option = each("--window 20ms", "--target 500ms", "--minimum 0ms")
+    expect_refusal("trim in {each("out", "missing/out")} {settings} {option}", message)
+    expect_refusal("time in --window 1ms", message)
+  })
+}
+
+test "a length that's out of range, or isn't whole milliseconds, is refused" with scenarios {
+  with_audio(plain_wav(1, 8000, one_pause()), () => {
+    option = each(
+      "--window 0ms",
+      "--window 4294967297",
+      "--window 536870913ms",
+      "--window 1.5ms",
+      "--window ms",
+      "--target=-1ms",
+      "--target 1s",
+      "--target 72057594037927937",
+      "--minimum 9223372036854775807ms",
+    )
+
+    result = run_command("trim in out {settings} {option}")
+    expect result.exit_code == 2 and result.stderr.contains(option[..8])
+    expect result.stdout == "" and read_file_bytes("out") is none
+  })
+}
+
 test "opposite channels don't cancel" with scenarios {
   input = stereo_wav(List.filled(40, (i16(30_000), i16(-30_000))))
   with_audio(input, () => {
@@ -382,7 +432,7 @@ test "time refuses audio that has no window to measure" with scenarios {
 test "time counts a WAV's frames, and refuses one that's cut short" with scenarios {
   wav = plain_wav(2, 8000, one_pause())
   with_audio(wav, () => {
-    expect_refusal("time in --window 16", "the input is shorter than one window")
+    expect_refusal("time in --window {each("16", "2ms")}", "the input is shorter than one window")
     write_file("in", wav[..wav.size - 4])
     expect_refusal(
       "time in --window 2",

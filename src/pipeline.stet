@@ -5,9 +5,8 @@ import cores
 import io
 import queue { Queue, Request, Response }
 import system { Disk, FileId, FsError }
-import ./audio_files { TrimError, Trimmed, read_trimmed }
+import ./audio_files { Settings, TrimError, Trimmed, read_trimmed }
 import ./splicer { Kept }
-import ./trimming { Settings }
 
 // The system takes writes fastest if they all have one size, which is a power of two.
 pub type BlockSize = Size where it > 0

@@ -3,11 +3,10 @@
 // all of the input is read either way.
 import file_changes
 import io
-import ./audio_files { TrimError, Trimmed, read_trimmed }
+import ./audio_files { Settings, TrimError, Trimmed, read_trimmed }
 import ./drafts { Draft }
 import ./pipeline { BlockSize }
 import ./splicer { Kept }
-import ./trimming { Settings }
 
 // Below this many bytes, starting threads takes longer than they save.
 const worth_threads = 1 << 22

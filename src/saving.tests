@@ -5,16 +5,21 @@ import server/scenarios {
   CommandResult, check_all_or_nothing, main_host, read_file, read_file_bytes, run_command,
   write_file,
 }
-import ./cuts { Pauses }
+import ./lengths { Length }
 import ./made_up_wavs { plain_wav }
 import ./model { Repeats, Short, Sound, episode, raw }
-import ./silences { Detector }
 
 // Takes a block size, and trims `in` to `out`.
 fn trim_on_threads() -> u8 {
   block_size = Env.args()[0].to_int() else panic("the tests pass a number")
-  detector = Detector { window: 4, low: model.low, high: model.high }
-  settings = Settings { detector, pauses: Pauses { target: 6, minimum: 4 } }
+  settings = Settings {
+    window: Length { count: 4 },
+    low: model.low,
+    high: model.high,
+    target: Length { count: 6 },
+    minimum: Length { count: 4 },
+  }
+
   _ = save_on_threads("in", "out", settings, block_size) catch e {
     return if e is :unsaved(_) { 3 } else { 2 }
   }

@@ -7,8 +7,6 @@ import ./rules { are_the_cuts, follows_the_rules, spares_each_channel, without_c
 import ./silences { Detector, Span, are_the_silences, covers, find_silences }
 import ./splicer { Kept, Splicer }
 
-pub data Settings { detector: Detector, pauses: Pauses }
-
 // What was done to an episode. Only a Trimmer can make one, and each is proved to follow the rules.
 pub type Outcome {
   pub readonly channels: Channels,
