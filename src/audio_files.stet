@@ -9,6 +9,7 @@ import ./sources { BadAudio, Source }
 import ./splicer { Kept }
 import ./trimming { Outcome, Trimmer }
 import ./wav { AudioSize, Format }
+import ./wav_rules { is_header, is_recording }
 
 const bytes_per_read = 1 << 16
 
@@ -32,9 +33,13 @@ pub data Opening { samples: List<i16>, frame_count: Size }
 
 // Reads and checks the whole episode, but only keeps this many samples.
 pub fn read_opening(take source: Source, length: Size) -> Opening {
+  proved require source.position() == 0
+
   channels = source.channels()
   var samples = List<i16>(), frame_count: Size = 0
   loop {
+    invariant frame_count <= source.position()
+
     has_more = source.fill(bytes_per_read)
     if not has_more { source.check_end() }
 
@@ -57,6 +62,12 @@ pub type Trimmed {
   pub readonly header: List<u8>,    // what goes before the kept audio, which is nothing if it's raw
   pub readonly other_chunks: Size,  // how many were left out
 }
+  claim @outcome.channels == (@format?.channels else 1)
+  claim if @format is some(known) {
+    is_header(@header, known, @outcome.kept_audio().size)
+  } else {
+    @header.is_empty()
+  }
 
 spec fn Trimmed.has_used(self, settings: Settings) -> Bool {
   @outcome.detector.low == settings.low
@@ -75,6 +86,13 @@ pub fn read_trimmed(path: Path, settings: Settings, edit kept: Kept, keep: fn([u
 
   claim if succeeds {
     kept.header.size == result.header.size and kept.audio == result.outcome.kept_audio()
+  }
+
+  // The Outcome's claims are about all of the file's audio, if nothing changes it meanwhile.
+  claim every contents: List<u8> {
+    if succeeds and io.holds(path.display(), contents) {
+      is_recording(contents, result.format, result.outcome.heard)
+    }
   }
 
   {
@@ -114,10 +132,35 @@ fn trim_audio(
   edit kept: Kept,
   keep: fn([u8]),
 ) -> Outcome {
+  proved require kept.audio.is_empty() and source.position() == 0
+  claim source.reads_as(old source) and kept.header == old kept.header
+  claim if succeeds {
+    result.detector == detector and result.pauses == pauses and result.channels == source.channels()
+  }
+
+  claim if succeeds {
+    kept.audio == result.kept_audio() and source.has_stated_size()
+  }
+
+  claim if succeeds and source.size is some(stated) { result.heard.size == stated }
+  claim every contents: List<u8> {
+    if succeeds and io.holds(source.name(), contents) and source.start <= contents.size {
+      result.heard == source.audio_in(contents)
+    }
+  }
+
   var trimmer = Trimmer.new(source.channels(), detector, pauses)
   loop {
     invariant trimmer.planner.detector == detector and trimmer.planner.pauses == pauses
-    invariant trimmer.has_kept(kept)
+    invariant source.reads_as(old source) and trimmer.splicer.channels == source.channels()
+    invariant source.position() == trimmer.position()
+      and trimmer.heard[trimmer.position()..].is_prefix_of(source.buffered())
+    invariant trimmer.has_kept(kept) and kept.header == old kept.header
+    invariant every contents: List<u8> {
+      if io.holds(source.name(), contents) and source.start <= contents.size {
+        trimmer.heard.is_prefix_of(source.audio_in(contents))
+      }
+    }
 
     // Reading at least as much as is held keeps the work linear, however long the window is.
     held = source.buffered().size

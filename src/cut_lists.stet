@@ -42,7 +42,7 @@ pub fn CutList.new() -> CutList {
 pub fn CutList.add(edit self, cut: Span) {
   proved require end_of(@listed) <= cut.start
   claim never panics
-  claim end_of(@listed) == cut.end
+  claim end_of(@listed) == cut.end and @removed == old @removed + cut.size()
   claim every at: Int {
     covers(@listed, at) == (covers(old @listed, at) or cut.start <= at < cut.end)
   }

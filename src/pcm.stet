@@ -53,6 +53,8 @@ simd fn pick_larger(stereo: [u8], edit mono: [u8]) {
   claim samples_of(mono) == mono_of(stereo, 2)
 
   for at in 0..stereo.size / 4 {
+    invariant every done in 0..at { sample_at(mono, done) == mono_of(stereo, 2)[done] }
+
     (left, right) = (sample_at(stereo, 2 * at), sample_at(stereo, 2 * at + 1))
     larger = if i32(right).abs() > i32(left).abs() { right } else { left }
     mono.store_le16(2 * at, u16.wrap(larger))
@@ -99,7 +101,13 @@ pub simd fn encode(samples: [i16]) -> List<u8> {
   claim samples_of(result) == samples
 
   var bytes = List.filled(2 * samples.size, u8(0))
-  for at, sample in samples { bytes.store_le16(2 * at, u16.wrap(sample)) }
+  for at, sample in samples {
+    invariant bytes.size == 2 * samples.size
+    invariant every done in 0..at { sample_at(bytes, done) == samples[done] }
+
+    bytes.store_le16(2 * at, u16.wrap(sample))
+  }
+
   bytes
 }
 

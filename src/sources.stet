@@ -1,7 +1,11 @@
 // Reads a recording's frames a piece at a time, from raw audio or from among a WAV's chunks.
 import io
+import system
 import ./pcm { Channels, frame_size }
 import ./wav { Format, Problem }
+import ./wav_rules {
+  after_chunk, are_other_chunks, body_size, describes, find_chunk, has_format, has_layout, has_name,
+}
 
 pub type BadAudio { name: Text, problem: Problem }
 
@@ -12,13 +16,45 @@ BadAudio is Shown {
 pub type Source {
   reader: io.Reader,
   pub readonly format: Format? = none,  // raw audio has none
-  start: Size = 0,                      // where in the input the audio begins
-  size: Size? = none,                   // its bytes, unless it runs to the end of the input
+  pub readonly start: Size = 0,         // where in the input the audio begins
+  pub readonly size: Size? = none,      // its bytes, unless it runs to the end of the input
   other_chunks: Size = 0,               // how many came before it
+}
+  claim @reader.end == system.no_limit and @start <= @reader.position()
+  claim if @size is some(stated) { @reader.position() <= @start + stated }
+
+pub spec fn Source.name(self) -> Str { @reader.name }
+
+// How many bytes of audio have been skipped.
+pub spec fn Source.position(self) -> Int { @reader.position() - @start }
+
+// The audio that it gives, if the input has these contents.
+pub spec fn Source.audio_in(self, contents: [u8]) -> [u8] {
+  rest = contents[min(@start, contents.size)..]
+  rest[..min(@size else rest.size, rest.size)]
+}
+
+pub spec fn Source.reads_as(self, other: Source) -> Bool {
+  @name() == other.name()
+    and @format == other.format
+    and @start == other.start
+    and @size == other.size
+}
+
+// Whether all that's left of the stated size is buffered.
+pub spec fn Source.has_stated_size(self) -> Bool {
+  if @size is some(stated) { @position() + @buffered().size == stated } else { true }
 }
 
 // Reads the input as far as its first frame.
 pub fn Source.open(path: Path) -> Source {
+  claim if succeeds { result.name() == path.display() and result.position() == 0 }
+  claim every contents: List<u8> {
+    if succeeds and io.holds(path.display(), contents) {
+      has_layout(contents, result.format, result.start, result.size)
+    }
+  }
+
   var reader = io.reader(path)
   if reader.fill(riff_size) < riff_size or reader.buffered()[8..riff_size] != "WAVE".bytes {
     return Source { reader }
@@ -41,18 +77,34 @@ pub fn Source.buffered(self) -> [u8] {
 
 // Reads until this many bytes of audio are buffered, and returns false if it ends first.
 pub fn Source.fill(edit self, wanted: Int) -> Bool {
+  claim @reads_as(old self) and @position() == (old self).position()
+  claim (old self).buffered().is_prefix_of(@buffered())
+  claim @position() + @buffered().size <= 1 << 56
+  claim every contents: List<u8> {
+    if succeeds and io.holds(@name(), contents) and @start + @position() <= contents.size {
+      appears_at(@audio_in(contents), @buffered(), @position())
+        and (result or @position() + @buffered().size == @audio_in(contents).size)
+    }
+  }
+
   _ = @reader.fill(wanted)
   @buffered().size >= wanted
 }
 
 pub fn Source.skip(edit self, size: Size) {
   require size <= @buffered().size
+  claim @reads_as(old self) and @position() == (old self).position() + size
+  claim @buffered() == (old self).buffered()[size..]
 
   @reader.skip(size)
 }
 
 // Once `fill` has found the end, checks that the audio is whole.
 pub fn Source.check_end(self) {
+  claim if succeeds {
+    @has_stated_size() and (@position() + @buffered().size) % frame_size(@channels()) == 0
+  }
+
   size = @reader.position() + @buffered().size - @start
   if size % frame_size(@channels()) != 0 or size != (@size else size) {
     fail refusal(@reader, if @format is none { :half_sample } else { :cut_short })
@@ -62,17 +114,33 @@ pub fn Source.check_end(self) {
 // After that, checks the rest of the input. Returns how many chunks it had besides its format and
 // its audio.
 pub fn Source.finish(take self) -> Size {
-  @reader.skip(@buffered().size)
-  if @size is none { return @other_chunks }
+  proved require @has_stated_size()
+  claim every contents: List<u8> {
+    if succeeds and io.holds(@name(), contents) and @size is some(stated) {
+      are_other_chunks(contents, @start + stated)
+    }
+  }
 
-  var count = @other_chunks
-  while @reader.fill(1) > 0 {
-    chunk = next_chunk(edit @reader) else fail refusal(@reader, :stray_bytes)
+  stated = @size else return @other_chunks
+  spec end = @start + stated
+  spec name = @name()
+  rest = @buffered().size
+  var reader = take @reader, count = @other_chunks
+  reader.skip(rest)
+  while reader.fill(1) > 0 {
+    invariant reader.name == name and reader.end == system.no_limit
+    invariant every contents: List<u8> {
+      if io.holds(name, contents) {
+        are_other_chunks(contents, end) == are_other_chunks(contents, reader.position())
+      }
+    }
+
+    chunk = next_chunk(edit reader) else fail refusal(reader, :stray_bytes)
 
     // A second WAV is a whole chunk too, and silence would pass for empty chunks with no name.
-    if chunk.name is "data" | "RIFF" { fail refusal(@reader, :second_audio) }
-    if not chunk.name.all(byte => byte is ' '..='~') or not skip_body(edit @reader, chunk.size) {
-      fail refusal(@reader, :stray_bytes)
+    if chunk.name is "data" | "RIFF" { fail refusal(reader, :second_audio) }
+    if not chunk.name.all(byte => byte is ' '..='~') or not skip_body(edit reader, chunk.size) {
+      fail refusal(reader, :stray_bytes)
     }
 
     count += 1
@@ -92,6 +160,18 @@ type Chunk { name: [u8; 4], size: u32 }
 
 // Reads a chunk's header, or returns none if the input ends first.
 fn next_chunk(edit reader: io.Reader) -> Chunk? {
+  proved require reader.end == system.no_limit
+  spec at = old reader.position()
+  claim reader.name == old reader.name and reader.end == system.no_limit
+  claim if succeeds and result is not none { reader.position() == at + 8 }
+  claim every contents: List<u8> {
+    if succeeds and result is some(chunk) and io.holds(reader.name, contents) {
+      at + 8 <= contents.size
+        and has_name(contents, at, chunk.name)
+        and chunk.size == body_size(contents, at)
+    }
+  }
+
   if reader.fill(chunk_header_size) < chunk_header_size { return none }
   header = reader.buffered()
   chunk = Chunk { name: [header[0], header[1], header[2], header[3]], size: header.load_le32(4) }
@@ -101,8 +181,26 @@ fn next_chunk(edit reader: io.Reader) -> Chunk? {
 
 // Passes over a chunk's body and its padding. Returns false if the input ends inside the body.
 fn skip_body(edit reader: io.Reader, size: u32) -> Bool {
+  proved require reader.end == system.no_limit
+  spec start = old reader.position()
+  spec end = start + size + size % 2
+  claim reader.name == old reader.name and reader.end == system.no_limit
+  claim every contents: List<u8> {
+    if succeeds and result and io.holds(reader.name, contents) and start <= contents.size {
+      start + size <= contents.size and reader.position() == min(end, contents.size)
+    }
+  }
+
   var left = Int(size) + size % 2
   while left > 0 {
+    invariant reader.name == old reader.name and reader.end == system.no_limit
+    invariant left >= 0 and reader.position() + left == end
+    invariant every contents: List<u8> {
+      if io.holds(reader.name, contents) and start <= contents.size {
+        reader.position() <= contents.size
+      }
+    }
+
     step = min(reader.fill(1), left)
     if step == 0 { return left <= size % 2 }
     reader.skip(step)
@@ -114,6 +212,15 @@ fn skip_body(edit reader: io.Reader, size: u32) -> Bool {
 
 // Reads the format from the body of a `fmt ` chunk, without passing over it.
 fn peek_format(edit reader: io.Reader, size: u32) -> Format {
+  proved require reader.end == system.no_limit
+  spec at = old reader.position()
+  claim reader.name == old reader.name and reader.end == system.no_limit and reader.position() == at
+  claim every contents: List<u8> {
+    if succeeds and io.holds(reader.name, contents) {
+      at <= contents.size and describes(contents[at..min(at + size, contents.size)], result)
+    }
+  }
+
   wanted = min(Int(size), wav.extensible_size)
   if reader.fill(wanted) < wanted { fail refusal(reader, :no_audio) }
   Format.parse(reader.buffered()[..wanted]) catch problem { fail refusal(reader, problem) }
@@ -121,9 +228,36 @@ fn peek_format(edit reader: io.Reader, size: u32) -> Format {
 
 // Goes through a WAV's chunks, as far as the body of its `data` chunk.
 fn find_audio(take reader: io.Reader) -> Source {
+  require reader.buffered().size >= riff_size
+  proved require reader.end == system.no_limit and reader.position() == 0
+  spec name = old reader.name
+  claim if succeeds { result.name() == name and result.position() == 0 }
+  claim every contents: List<u8> {
+    if succeeds
+        and io.holds(name, contents)
+        and has_name(contents, 0, "RIFF")
+        and has_name(contents, 8, "WAVE") {
+      has_layout(contents, result.format, result.start, result.size)
+    }
+  }
+
   reader.skip(riff_size)
   var format: Format? = none, other_chunks = 0
   loop {
+    spec at = reader.position()
+
+    invariant reader.name == name and reader.end == system.no_limit and 0 <= other_chunks <= at
+    invariant every contents: List<u8> {
+      if io.holds(name, contents) {
+        find_chunk(contents, "data", 12) == find_chunk(contents, "data", at)
+          and if format is some(known) {
+            has_format(contents, known, at)
+          } else {
+            find_chunk(contents, "fmt ", 12) == find_chunk(contents, "fmt ", at)
+          }
+      }
+    }
+
     chunk = next_chunk(edit reader) else fail refusal(reader, :no_audio)
     if chunk.name is "data" {
       if format is none { fail refusal(reader, :bad_format) }

@@ -42,7 +42,9 @@ pub spec fn Splicer.is_inside(self, heard: [u8]) -> Bool {
 
 // Whether `kept` is the audio so far, less exactly the listed cuts.
 pub spec fn Splicer.has_spliced(self, heard: [u8], kept: Kept) -> Bool {
-  @is_inside(heard) and kept.audio == without_cuts(heard[..@position()], @channels, @cuts.listed)
+  @is_inside(heard)
+    and kept.audio == without_cuts(heard[..@position()], @channels, @cuts.listed)
+    and kept.audio.size == frame_size(@channels) * (@offset - @cuts.removed)
 }
 
 // Takes audio that begins at `offset`, and all of its cuts as far as the frame `settled`. Returns
@@ -73,6 +75,7 @@ pub fn Splicer.splice(
     invariant @offset == old @offset and @channels == old @channels
     invariant done == frame * (end - @offset) and end_of(@cuts.listed) <= end
     invariant kept.audio == without_cuts(heard[..frame * end], @channels, @cuts.listed)
+    invariant kept.audio.size == frame * (end - @cuts.removed)
     invariant every at: Int {
       covers(@cuts.listed, at) == (covers(old @cuts.listed, at) or covers(cuts[..index], at))
     }

@@ -24,6 +24,7 @@ pub type Outcome {
   claim are_the_cuts(@samples(), @detector, @pauses, @silences, @cuts.listed)
   claim spares_each_channel(@heard, @channels, @detector.low, @cuts.listed)
   claim frame_size(@channels) * @frame_count == @heard.size and @silence_count == @silences.size
+  claim @kept_audio().size == frame_size(@channels) * (@frame_count - @cuts.removed)
   claim @excess == excess_of(@silences, max(@pauses.target, @pauses.minimum))
 
 spec fn Outcome.samples(self) -> [i16] { mono_of(@heard, @channels) }

@@ -1,5 +1,6 @@
 // Reads a WAV's format, and writes its header. Every number in a WAV has its low byte first.
 import ./pcm { Channels, frame_size }
+import ./wav_rules { describes, is_header }
 
 const largest_field = 0xffff_ffff
 
@@ -41,6 +42,8 @@ fn is_pcm(body: [u8]) -> Bool {
 
 // Reads the body of a `fmt ` chunk. Only its first `extensible_size` bytes matter.
 pub fn Format.parse(body: [u8]) -> Format {
+  claim if succeeds { describes(body, result) }
+
   if body.size < plain_size { fail Problem.bad_format }
   if not is_pcm(body) or body.load_le16(14) != 16 { fail Problem.other_format }
   channels = Channels.of(body.load_le16(2)) else fail Problem.other_format
@@ -60,6 +63,9 @@ pub type AudioSize = Int where 0 <= it <= largest_field - rest_of_header
 
 // The plain header for this many bytes of audio. With none, it says that the audio runs to the end.
 pub fn Format.header(self, size: AudioSize?) -> List<u8> {
+  claim result.size == 44
+  claim if size is some(known) { is_header(result, self, known) }
+
   frame = frame_size(@channels)
   var header = copy "RIFF".bytes
   header.put_le32(if size is some(known) { u32(rest_of_header + known) } else { largest_field })
