@@ -24,6 +24,9 @@ pub fn failure_to_report(input: Path, settings: Settings, take reason: io.Error)
 
 fn save_on_one_thread(input: Path, output: Path, settings: Settings) -> Trimmed {
   claim before read_trimmed(path, given) { path == input and given == settings }
+  claim if succeeds and result.format is not none and output.display() != "/dev/null" {
+    any file_changes.Writer.rewrite(_, at, bytes) returned _ { at == 0 and bytes == result.header }
+  }
 
   // A Writer can go back to the header, so it has to have a file.
   if output.display() == "/dev/null" { return read_without_saving(input, settings) }
@@ -49,6 +52,14 @@ fn save_on_threads(
   block_size: BlockSize,
 ) -> Trimmed {
   claim before Draft.publish(_, path) { path == output and pipeline.write_trimmed returned _ }
+
+  // A WAV isn't published until it has its true header.
+  claim before Draft.publish(_, _) {
+    any pipeline.write_trimmed returned trimmed {
+      trimmed.format is none
+        or any Draft.rewrite_start(_, bytes, _) returned _ { bytes == trimmed.header }
+    }
+  }
 
   draft = Draft.open(output) else return save_on_one_thread(input, output, settings)
   {
