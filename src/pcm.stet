@@ -102,7 +102,6 @@ pub simd fn encode(samples: [i16]) -> List<u8> {
 
   var bytes = List.filled(2 * samples.size, u8(0))
   for at, sample in samples {
-    invariant bytes.size == 2 * samples.size
     invariant every done in 0..at { sample_at(bytes, done) == samples[done] }
 
     bytes.store_le16(2 * at, u16.wrap(sample))

@@ -128,7 +128,6 @@ pub fn Source.finish(take self) -> Size {
   var reader = take @reader, count = @other_chunks
   reader.skip(rest)
   while reader.fill(1) > 0 {
-    invariant reader.name == name and reader.end == system.no_limit
     invariant every contents: List<u8> {
       if io.holds(name, contents) {
         are_other_chunks(contents, end) == are_other_chunks(contents, reader.position())

@@ -114,8 +114,4 @@ pub spec fn is_recording(input: [u8], format: Format?, audio: [u8]) -> Bool {
 pub proof fn reads_back(header: [u8], format: Format, audio: [u8]) {
   require is_header(header, format, audio.size)
   claim is_recording(header + audio, format, audio)
-
-  output = header + audio
-  prove output[20..36] == header[20..36]
-  prove after_chunk(output, 12) == 36 and find_chunk(output, "data", 36) == 36
 }
