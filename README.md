@@ -1,5 +1,5 @@
 # trimmer
-Cuts dead air out of a podcast episode, and keeps its natural pauses. It reads and writes raw audio: one channel of signed 16-bit little-endian samples, with no header.
+Cuts dead air out of a podcast episode, and keeps its natural pauses. It takes a 16-bit PCM WAV in mono or stereo, and writes a WAV. It also takes and writes raw audio: one channel of signed 16-bit little-endian samples, with no header.
 
 ## Running it
 This builds the tool, makes up an episode with a two-second pause at 48 kHz, and trims it.
@@ -9,15 +9,20 @@ This builds the tool, makes up an episode with a two-second pause at 48 kHz, and
     tmp/trimmer trim tmp/episode.raw tmp/trimmed.raw \
       --window 960 --low 250 --high 800 --target 24000 --minimum 12000 > tmp/cuts.csv
 
+Lengths count *frames*, and a frame is one sample of each channel. A WAV says its rate, so its lengths may be whole milliseconds too:
+
+    tmp/trimmer trim episode.wav trimmed.wav \
+      --window 20ms --low 250 --high 800 --target 500ms --minimum 250ms > cuts.csv
+
 | Option | Meaning | Above, at 48 kHz |
 |-|-|-|
-| `--window` | How many samples each measure of loudness (RMS) covers | 20 ms |
+| `--window` | How many frames each measure of loudness (RMS) covers | 20 ms |
 | `--low` | A silence begins at a window below this, on a scale of 0 to 32768 | -42 dBFS |
 | `--high` | It lasts until a window above this, which has to be higher | -32 dBFS |
-| `--target` | How many samples a long silence is shortened toward | 0.5 s |
+| `--target` | How many frames a long silence is shortened toward | 0.5 s |
 | `--minimum` | No cut leaves a pause shorter than this | 0.25 s |
 
-The cut list goes to standard output, and a summary to standard error. Each line of the list has a cut's first sample and the first one after it, counting from 0 in the input:
+The cut list goes to standard output, and a summary to standard error. Each line of the list has a cut's first frame and the first one after it, counting from 0 at the input's first frame of audio:
 
     start,end
     66446,137501
@@ -26,25 +31,34 @@ The cut list goes to standard output, and a summary to standard error. Each line
 
 **Soft words keep their pauses.** Speech that stays below `--high` doesn't end a silence. But any window inside a silence whose RMS is above `--low` is a *soft sound*, and it's kept, with half of `--minimum` on each side. The summary counts that with the noise. The tool goes by loudness alone: a breath that's above `--low` counts as a soft sound, and a whisper that never lifts a window above it doesn't.
 
-**Audio from a pipe needs a new name.** The input may be a pipe, such as /dev/stdin after a decoder. The tool can't tell where that audio comes from, so it refuses an output file that already exists. Input from an ordinary file, even through `< file`, replaces the output. A decoder that fails partway can't be told from a short recording, so check its exit code too.
+**Either voice ends a silence.** Stereo is cut by the larger sample of each frame, and both channels lose the same frames.
+
+**A WAV's tags and markers are left out.** The output has the plain header and the audio, and the summary says how many other chunks there were. A WAV is known by its first bytes, and not its name. One that's cut short or may have more audio than it says is refused, and NOTES.md has the details. The trimmed audio has to fit in 4 GiB, which is about six hours of stereo at 48 kHz.
+
+**Audio from a pipe needs a new name.** The input may be a pipe, such as /dev/stdin after a decoder. The tool can't tell where that audio comes from, so it refuses an output file that already exists. Input from an ordinary file, even through `< file`, replaces the output. A decoder that fails partway can't be told from a short recording unless it has given a WAV's size, so check its exit code too.
 
 To time the two ways of measuring loudness:
 
     tmp/trimmer time tmp/episode.raw --window 960
 
-On one server core, the running sum was about 190 times as fast as recomputing, at that window. `time` holds the episode in memory, which is 350 MB for an hour at 48 kHz.
+On one server core, the running sum was about 190 times as fast as recomputing, at that window. `time` takes the same input and windows as `trim`. It reads all of the episode, but only holds the start, which it measures.
 
-`trim` works as it reads. With the settings above, a 12-hour recording (4.1 GB) took 1.7 seconds and about 4 MB of memory, on four cores. That's about as long as the disk took to store the output, and it was 3.7 seconds when the input had to come from the disk too. Memory grows with the window, the target and the minimum, and by a few bytes for each cut.
+`trim` works as it reads. With the settings above, a 12-hour recording (4.1 GB) took 1.7 seconds and about 4 MB of memory, on four cores. That's about as long as the disk took to store the output, and it was 3.7 seconds when the input had to come from the disk too. A WAV of that size, in mono or stereo, takes about the same time and memory. With /dev/null as the output, where no disk hides the extra work, stereo takes about 1.5 times as long as mono of its size. Memory grows with the window, the target and the minimum, and by a few bytes for each cut.
 
-The exit code is 2 for bad settings or input, and 3 if output couldn't be written.
+The exit code is 2 for bad settings or input, and 3 if output couldn't be written or is too long for a WAV.
 
 ## What's proved
 These hold of the code that the tool runs, for any recording and any settings that it accepts, however the audio is divided as it's read. They assume that nothing changes the recording meanwhile.
 
-**Silences and cuts** (src/rules.stet has the rules, and `read_trimmed` is the loop that keeps them):
+**Reading** (src/wav_rules.stet has the rules):
+- If a WAV is trimmed, its audio is the whole of its `data` chunk and nothing else, or runs to the end of the input if no size is stated. That's a whole number of frames, with the rate and channels of the first `fmt ` chunk, which comes before it. Only whole chunks follow it, and none is a `data` chunk.
+- If anything else is trimmed, all of it is taken as raw audio.
+- A length in milliseconds becomes the fewest frames that last as long.
+
+**Silences and cuts** (src/rules.stet has the rules, and `read_trimmed` keeps them). For stereo, they're about the mono recording that has the larger sample of each frame:
 - Each silence begins at a window below the low threshold, and lasts until the first one above the high threshold or the end of the episode. Every window below the low threshold begins inside a silence.
 - Cuts are in order and never overlap, and each lies wholly inside a silence.
-- No cut has a sample above the low threshold in it.
+- No cut has a sample above the low threshold in it, in either channel.
 - No cut leaves less of a silence than the minimum or the target, and a silence that's no longer than either is left alone. That counts all that's left of the silence, including any noises and soft sounds in it.
 - No part of a soft sound is cut.
 - Soft sounds divide a silence into pauses. No cut leaves less of one than the minimum, and one that's no longer than that is left whole. That counts any lone peaks in the pause.
@@ -53,29 +67,32 @@ These hold of the code that the tool runs, for any recording and any settings th
 - The cuts, the audio and the counts are the same as those of a plain version, which holds the whole episode.
 
 **The output:**
-- The audio that's handed over to be saved is the whole recording less exactly the cuts.
-- A pipe or a file of 4 MiB or more is normally saved on threads. There, the blocks that the reader sends add up to that audio, and the writer writes each block that it gets straight after the one before. A write or a sync that fails is noted, and the output isn't replaced if a failure has been noted. **The proof stops at the queue between the threads, and at the disk.**
+- The audio that's handed over to be saved is all of the recording's frames less exactly the cuts, so the channels stay in step.
+- A WAV's header is the plain one, with the input's rate and channels and the true sizes of that audio. By the rules for reading, the two together are a WAV of just that audio. A save to a file doesn't succeed unless that header has been written at the start, where room was left for it.
+- A pipe or a file of 4 MiB or more is normally saved on threads. There, the blocks that the reader sends add up to that room and that audio, and the writer writes each block that it gets straight after the one before. A write or a sync that fails is noted, and the output isn't replaced if a failure has been noted. **The proof stops at the queue between the threads, and at the disk.**
 - If `trim` exits with 0, it has printed exactly those cuts, after the save succeeded.
 - No save begins until the system has said that the output isn't the input, and either that the input is an ordinary file or that the output isn't an existing one.
 
 **Loudness:**
 - The running sum equals the recomputed sum of squares, both for every window that's timed, and wherever the search for silences or soft sounds measures a window.
-- The per-sample loops, which search for a quiet or a loud window, for soft sounds and for samples above the low threshold, never allocate or free memory.
+- The per-sample loops, which search for a quiet or a loud window, for soft sounds and for samples above the low threshold, and which pick each frame's larger sample, never allocate or free memory.
 
 **Crashes,** short of running out of memory:
 - Planning the cuts for each piece of audio always finishes, with no overflow or crash.
 - In the rest of the tool's own code, no index, sum or conversion can fail, apart from a few counts of one at a time. That leaves out Stet's libraries, and the checks below.
 
 ## What's checked on every run
-- On threads, as many bytes were written as the recording has outside the cuts. If not, the tool stops with a panic before it replaces the output.
+- On threads, as many bytes were written as the header and the audio outside the cuts have. If not, the tool stops with a panic before it replaces the output.
 - The threads hand over their work as expected, and each save gives a result. These are the other `panic` calls in pipeline.stet and saving.stet.
 
 ## What's only tested
 - That a valid job is accepted, and that the whole run finishes.
 - That the audio reaches the output file, and no other: through the queue between the threads, in whatever order they run, or through Stet's own save on one thread.
-- That the proved rules are the intended ones. The audio and the cut list are compared with a slow, separate model, at any thresholds, with windows of up to 1,000 samples, and on episodes that take several reads. They're also checked with a window that's longer than a read, on an hour and a day of audio, and on an hour of soft words.
-- Refusing bad settings and input, and which exit code a failure gets.
+- That the proved rules are the intended ones. The audio and the cut list are compared with a slow, separate model, at any thresholds, with windows of up to 1,000 samples, and on episodes that take several reads. They're also checked with a window that's longer than a read, on an hour and a day of audio, on an hour of soft words, and on an hour of stereo.
+- Refusing bad settings and input, and which exit code a failure gets. That includes RF64 and RIFX, the last 12 bytes of an extensible format's id, `fmt ` chunks that disagree, and silence or a second WAV after the audio.
+- That the longest WAV is saved, and that one frame more leaves the output as it was. That's slow/largest_wav.sh, which is run by hand.
+- That what a killed run leaves of a WAV can be trimmed.
 - Recognizing the input under another name, and refusing the other runs that would damage it or lose the cut list: those whose input is an unfinished save, or whose standard output is one of the files.
 - That a crash or a failing disk leaves the old output file or the whole new one.
 - How much audio is held in memory.
-- The summary's wording, and how `time` reads its input and reports.
+- The summary's wording, its count of other chunks, and how `time` reads its input and reports.
