@@ -1,7 +1,7 @@
 # Notes
 
 ## Open questions
-- **Is it right to refuse a rate that no header can be true of?** Any rate above 0 is to be accepted, but a header also gives the bytes per second, in 32 bits. That can't be true from 2^31 Hz in mono, or 2^30 Hz in stereo. Rule 12 wins, so such a WAV is refused as having no valid `fmt ` chunk.
+- **With audio from a pipe, which existing files may the labels replace?** An existing `--labels` file is to be replaced, but it may be the recording that feeds the pipe, as in `cat a.wav | trimmer trim /dev/stdin out.wav --labels a.wav`. Rule 7 wins, so with a pipe the file has to be empty or begin with a line like the tool's labels. Otherwise the run is refused. Rule 8 is taken to be about audio, so an earlier run's labels are still replaced.
 
 ## Rules that must always hold
 1. Nothing that I said is lost: no sample above the low threshold is ever removed, in either channel.
@@ -16,12 +16,15 @@
 10. No part of a soft sound is ever cut.
 11. Stereo gets exactly the cuts of a mono recording that has the larger sample of each frame, and every rule about pauses and saving holds for a WAV too.
 12. Every WAV that's written has a header that's true of its audio.
+13. Each listed cut has exactly one label, at the place in the trimmed audio where it was made.
+14. A run that succeeds with labels gives the same audio and cut list as one without.
 
 ## Other rules
 - Lengths and positions count frames, from 0 at the first frame of audio. A frame is one sample of each channel, and the rules below that speak of samples mean those of the mono recording in rule 11.
 - A length in milliseconds is rounded up to whole frames at the WAV's rate, and then has the same limits as one in frames. Raw audio has no rate, so there even `0ms` is refused.
 - Input that begins with `RIFF`, any four bytes and `WAVE` is a WAV, whatever its name. With `RF64` or `RIFX` in place of `RIFF`, it's refused. Anything else is trimmed with no warning as raw audio, which is one channel of signed little-endian samples.
 - A WAV has to be 16-bit PCM, plain or extensible, with one or two channels, a rate above 0, and a frame size that agrees. Its bytes per second, its speaker positions and the size after `RIFF` are ignored. An extensible one may say that fewer than 16 of the bits are used.
+- No header can give the bytes per second from 2^31 Hz in mono, or 2^30 Hz in stereo. So such a WAV is refused as having no valid `fmt ` chunk.
 - A WAV needs a `fmt ` chunk before its audio, and exactly one `data` chunk. If several `fmt ` chunks come before the audio, they have to agree, and all but the first count as other chunks.
 - Audio whose stated size is 0 or 0xFFFFFFFF runs to the end of the input, even if its last bytes look like chunks. Audio that's shorter than its stated size, or ends partway through a frame, is refused as cut short.
 - Only whole chunks may follow the audio, though the last may lack its padding byte. Their names have to be four printable ASCII characters, so that silence isn't taken for empty chunks. A second WAV that's joined on is refused too.
@@ -45,5 +48,10 @@
 - The cut list is printed only once the audio has been saved.
 - If the last step of a save fails, which is syncing the folder, the output has been replaced, but the exit code is 3 and no cut list is printed.
 - A run is refused if standard output is redirected to the input, the output or a save's hidden file. That's too late for `> INPUT`, since the shell has emptied the file by then. Standard error isn't checked, since the refusal would go there too.
+- A label's time and its length are each rounded from their exact count of frames to the nearest microsecond, with halves going up.
+- The labels are saved after the audio, even if that goes to /dev/null, and before the cut list is printed. So they're saved even if the list is lost, and a kill between the two saves leaves the new audio with the old labels.
+- If only the labels can't be saved, the audio is kept, the cut list is printed, a message says that the labels were lost in place of the summary, and the exit code is 3. Their file is as it was, unless only syncing its folder failed. Like the output, it has to be a file or /dev/null, and one that can't be looked up can't be saved.
+- Raw audio has no rate, so `--labels` is refused there, with exit code 2 and no file changed.
+- So is a run whose labels would go to the input, the output or the file that standard output is redirected to, under any name, or whose output is named like a save's hidden file, which saving the labels might remove. /dev/null may take any of the results together.
 - A window has at most 2^32 samples, so that its sum of squares fits in 64 bits.
 - `time` measures the episode's first 65,536 windows, or fewer if they're longer than 4,096 samples, and says how many.
