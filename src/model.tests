@@ -120,3 +120,26 @@ pub fn larger_samples(frames: [Frame]) -> List<i16> {
 pub fn raw_stereo(frames: [Frame]) -> List<u8> {
   raw(frames.flat_map(((left, right)) => [left, right]))
 }
+
+// Divides as on paper, to one more decimal than is shown. A 5 or more there rounds up.
+fn plain_seconds(frames: Int, rate: Int) -> Text {
+  var digits = frames / rate, rest = frames % rate
+  for _ in 0..7 {
+    digits = 10 * digits + 10 * rest / rate
+    rest = 10 * rest % rate
+  }
+
+  shown = "{digits / 10 + Int(digits % 10 >= 5)}".pad_start(7, '0')
+  "{shown[..shown.size - 6]}.{shown[shown.size - 6..]}"
+}
+
+// Finds each splice by trimming the frames that come before its cut.
+pub fn plain_labels(cuts: [(Int, Int)], rate: Int) -> Text {
+  var track = ""
+  for (start, end) in cuts {
+    time = plain_seconds(without_cuts(List.filled(start, 0), cuts).size, rate)
+    track.add("{time}\t{time}\tremoved {plain_seconds(end - start, rate)} s\n")
+  }
+
+  track
+}

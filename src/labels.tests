@@ -1,0 +1,51 @@
+import io
+import system
+import ./model
+import ./silences { Span }
+
+with Fs, Disk, FileInfo, FileControl = system.FakeDisk.new()
+
+fn track_of(cuts: [(Int, Int)], rate: Rate) -> Text {
+  var list = CutList.new()
+  for (start, end) in cuts { list.add(Span { start, end }) }
+  save_track("labels", list, rate)
+  io.read_text("labels")
+}
+
+test "seconds have six decimals, and are rounded to the nearest with halves going up" {
+  expect seconds_text(0, 8000) == "0.000000"
+  expect seconds_text(1, 3) == "0.333333" and seconds_text(2, 3) == "0.666667"
+  expect seconds_text(4, 12_800) == "0.000313" and seconds_text(12, 12_800) == "0.000938"
+  expect seconds_text(1, 2_000_000) == "0.000001" and seconds_text(1, 2_000_001) == "0.000000"
+}
+
+test "rounding carries into the whole seconds" {
+  expect seconds_text(19_999_999, 2_000_000) == "10.000000"
+}
+
+test "the longest cut is exact at the lowest rate and the highest" {
+  expect seconds_text(1 << 56, 1) == "72057594037927936.000000"
+  expect seconds_text(1 << 56, 0xffff_ffff) == "16777216.003906"
+}
+
+test "a splice comes after the frames that are left before its cut" {
+  expect track_of([(4, 12), (19, 31)], 12_800)
+    == "0.000313\t0.000313\tremoved 0.000625 s\n0.000859\t0.000859\tremoved 0.000938 s\n"
+}
+
+test "with no cuts, an old track is emptied" {
+  io.save("labels", "old")
+  expect track_of([], 8000) == ""
+}
+
+test "a track matches the model, at any rate" (steps: List<(model.Repeats, u8)>, rate: Rate) {
+  var cuts = List<(Int, Int)>(), end = 0
+  for (size, gap) in steps {
+    start = end + gap
+    end = start + size
+    cuts.push((start, end))
+    end += 1
+  }
+
+  expect track_of(cuts, rate) == model.plain_labels(cuts, rate)
+}
