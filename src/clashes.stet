@@ -1,6 +1,7 @@
 // Finds jobs in which one file may have two roles, so that the recording or a result would be lost.
 import io
 import ./drafts { is_draft }
+import ./labels { is_track }
 
 pub table Clash    | message: LogLine {
   output_is_input  | "the output would overwrite the input"
@@ -9,6 +10,11 @@ pub table Clash    | message: LogLine {
   prints_to_input  | "standard output is the same file as the input"
   prints_to_output | "standard output is the same file as the output, so the cut list would be lost"
   prints_to_draft  | "standard output is an unfinished save, which a new save may remove"
+  labels_on_input  | "the labels would overwrite the input"
+  labels_on_output | "the labels would overwrite the output"
+  labels_on_other  | "the --labels file already exists, and with a pipe only labels are replaced"
+  output_is_draft  | "the output is named like an unfinished save, which saving labels may remove"
+  prints_to_labels | "standard output is the same file as the labels, so the cut list would be lost"
 }
 
 const standard_output: Path = "/dev/stdout"
@@ -36,5 +42,29 @@ pub fn find_clash(input: Path, output: Path) -> Clash? {
   if is_printed_to(input) { return :prints_to_input }
   if is_printed_to(output) { return :prints_to_output }
   if is_draft(standard_output) { return :prints_to_draft }
+  none
+}
+
+// Whether saves to these paths would replace one file, which needn't exist yet.
+fn is_one_destination(first: Path, second: Path) -> Bool {
+  if io.stat(first) is some(stat) { return stat.kind == :file and io.is_same_file(first, second) }
+
+  // This misses a link that leads nowhere yet, and names that only the disk takes for the same.
+  (io.is_within(first, second) and io.is_within(second, first)) catch _ { false }
+}
+
+// A pipe's audio may come from any file that holds something other than labels.
+fn may_feed_pipe(input: Path, file: Path) -> Bool {
+  io.stat(file)?.kind == :file and io.stat(input)?.kind != :file and not is_track(file)
+}
+
+// Finds a clash with a job's labels. Until the output exists, one with that may be missed, so ask
+// again once the audio has been saved.
+pub fn find_label_clash(input: Path, output: Path, labels: Path) -> Clash? {
+  if io.is_same_file(input, labels) { return :labels_on_input }
+  if is_one_destination(output, labels) { return :labels_on_output }
+  if is_draft(output) { return :output_is_draft }
+  if is_printed_to(labels) { return :prints_to_labels }
+  if may_feed_pipe(input, labels) { return :labels_on_other }
   none
 }

@@ -1,5 +1,6 @@
 // Writes a label track, which shows an audio editor where the splices are in the trimmed audio.
 import file_changes
+import io
 import ./cut_lists { CutList }
 import ./wav { Rate }
 
@@ -30,4 +31,16 @@ pub fn save_track(path: Path, cuts: CutList, rate: Rate) {
       removed += cut.size()
     }
   })
+}
+
+// No label takes this many bytes.
+const longest_label = 100
+
+// Whether the file is empty or begins with a label, as any that `save_track` wrote does.
+pub fn is_track(path: Path) -> Bool {
+  var reader = io.reader(path)
+  if reader.fill(longest_label) == 0 { return true }
+  line = reader.buffered().cut('\n').0
+  [time, again, text] = line.split('\t').list() else return false
+  time.to_float() is not none and again == time and text.starts_with("removed ")
 }

@@ -49,3 +49,13 @@ test "a track matches the model, at any rate" (steps: List<(model.Repeats, u8)>,
 
   expect track_of(cuts, rate) == model.plain_labels(cuts, rate)
 }
+
+test "any track that's saved is known for one" {
+  _ = track_of(each([], [(4, 12), (19, 31)], [(1 << 55, 1 << 56)]), each(1, 48_000))
+  expect is_track("labels")
+}
+
+test "audio and other text aren't taken for a track" {
+  io.save("labels", each("RIFF", "\0\0\0\0", "zz..zz", "\t\t\t\t", "1\t1\t1\n", "\n"))
+  expect not is_track("labels")
+}

@@ -1,0 +1,38 @@
+import file_details
+import system
+
+with Fs, Disk, FileInfo, FileControl = system.FakeDisk.new()
+
+test "labels may replace a file of their own, or take a new name" {
+  for name in ["in", "out", "old"] { Fs.files[name] = [1, 2] }
+  expect find_label_clash("in", each("out", "new"), each("old", "labels", "new/labels")) is none
+}
+
+test "labels may not replace the input, under any name" {
+  Fs.files["in"] = [1, 2]
+  file_details.make_symlink("in", "link")
+  expect find_label_clash("in", "out", each("in", "./in", "link")) == :labels_on_input
+}
+
+test "labels may not replace the output, under any name" {
+  for name in ["in", "out"] { Fs.files[name] = [1, 2] }
+  file_details.make_symlink("out", "link")
+  expect find_label_clash("in", each("out", "link"), each("out", "./out", "link"))
+    == :labels_on_output
+}
+
+test "nor may they take the name of an output that's yet to be made" {
+  Fs.files["in"] = [1, 2]
+  io.make_folders("folder")
+  file_details.make_symlink("folder", "link")
+  expect find_label_clash("in", "folder/out", each("folder/out", "./folder/out", "link/out"))
+    == :labels_on_output
+}
+
+test "with a pipe, labels only replace labels" {
+  file_details.make_pipe("pipe", 0o600)
+  io.save("recording", "RIFF")
+  io.save("old", each("", "9.000000\t9.000000\tremoved 10.000000 s\n"))
+  expect find_label_clash("pipe", "out", "recording") == :labels_on_other
+  expect find_label_clash("pipe", "out", each("old", "new")) is none
+}
