@@ -19,12 +19,14 @@ pub data Settings {
   high: Level,
   target: PauseOption,
   minimum: PauseOption,
+  needs_rate: Bool = false,  // whether to refuse raw audio
 } where low < high
 
 pub type TrimError =
   | unreadable(io.Error)
   | bad_audio(BadAudio)
   | bad_length(BadLength)
+  | no_rate
   | too_long
   | unsaved(io.Error)
 
@@ -98,6 +100,7 @@ pub fn read_trimmed(path: Path, settings: Settings, edit kept: Kept, keep: fn([u
   {
     var source = Source.open(path)
     format = source.format
+    if settings.needs_rate and format is none { fail TrimError.no_rate }
     window = window_in_frames(settings.window, format)
     detector = Detector { window, low: settings.low, high: settings.high }
     pauses = Pauses {

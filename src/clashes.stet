@@ -17,6 +17,10 @@ pub table Clash    | message: LogLine {
   prints_to_labels | "standard output is the same file as the labels, so the cut list would be lost"
 }
 
+pub Clash is Shown {
+  fn text(self) -> LogLine { @message }
+}
+
 const standard_output: Path = "/dev/stdout"
 
 // Whether what's printed goes into this file. A device doesn't count, so that /dev/null can take

@@ -3,9 +3,10 @@ must only panic explicitly
 
 import cli
 import io
-import ./audio_files { Settings, TrimError }
+import ./audio_files { Settings, TrimError, Trimmed }
 import ./benchmark
-import ./clashes { Clash, find_clash, is_printed_to }
+import ./clashes { Clash, find_clash, find_label_clash, is_printed_to }
+import ./labels
 import ./lengths { PauseOption, WindowOption, window_in_frames }
 import ./loudness { Level }
 import ./report
@@ -25,6 +26,7 @@ data Trim {
   high: Level,           // a silence ends above this RMS
   target: PauseOption,   // shorten silences toward this length, in frames or as in 500ms
   minimum: PauseOption,  // never leave a pause shorter than this, in frames or as in 250ms
+  labels: cli.File?,     // save a label for each splice in a WAV, for an audio editor
 } where low < high, "--low has to be below --high"
 
 data Time {
@@ -49,10 +51,18 @@ fn report_failure(failure: TrimError) -> u8 {
     :unreadable(reason) => io.report(bad_input, "trimmer: {reason}")
     :bad_audio(reason) => io.report(bad_input, "trimmer: {reason}")
     :bad_length(reason) => io.report(bad_input, "trimmer: {reason}")
+    :no_rate => io.report(bad_input, "trimmer: raw audio has no rate, so it can't have --labels")
     :too_long =>
       io.report(lost_output, "trimmer: the trimmed audio is too long for a WAV, which holds 4 GiB")
     :unsaved(reason) => io.report(lost_output, "trimmer: {reason}")
   }
+}
+
+// Saves the labels for audio that has been saved.
+fn save_labels(input: Path, output: Path, track: Path, trimmed: Trimmed) {
+  if find_label_clash(input, output, track) is some(clash) { fail clash }
+  format = trimmed.format else panic("raw audio is refused if there are labels")
+  labels.save_track(track, trimmed.outcome.cuts, format.rate)
 }
 
 fn trim(input: Path, output: Path, options: Trim) -> u8 {
@@ -69,7 +79,7 @@ fn trim(input: Path, output: Path, options: Trim) -> u8 {
   }
 
   // Nothing is saved until the output is known not to be the recording.
-  claim never uses files except [files.read, saving.save_trimmed]
+  claim never uses files except [files.read, saving.save_trimmed, labels.save_track]
   claim before saving.save_trimmed(from, to) { io.is_same_file(from, to) returned false }
 
   // Nor until it's known that the audio comes from an ordinary file, or that it won't replace one.
@@ -86,8 +96,9 @@ fn trim(input: Path, output: Path, options: Trim) -> u8 {
     }
   }
 
-  Trim { window, low, high, target, minimum } = options
-  settings = Settings { window, low, high, target, minimum }
+  Trim { window, low, high, target, minimum, .. } = options
+  track = options.labels?.path()
+  settings = Settings { window, low, high, target, minimum, needs_rate: track is not none }
   clash = find_clash(input, output) catch e {
     // Either file may be the one that couldn't be looked up. If it's the input, reading it fails.
     return report_failure(saving.failure_to_report(input, settings, e))
@@ -95,13 +106,26 @@ fn trim(input: Path, output: Path, options: Trim) -> u8 {
 
   if clash is some(reason) { return io.report(bad_input, "trimmer: {reason.message}") }
 
+  // Labels that can't be looked up don't stop the audio. `save_labels` asks again, and reports it.
+  if track is some(path)
+      and (find_label_clash(input, output, path) catch _ { none }) is some(reason) {
+    return io.report(bad_input, "trimmer: {reason}")
+  }
+
   trimmed = saving.save_trimmed(input, output, settings) catch e { return report_failure(e) }
+  var code: u8 = 0
+  if track is some(path) {
+    save_labels(input, output, path, trimmed) catch e {
+      code = io.report(lost_output, "trimmer: the audio was saved, but the labels were lost: {e}")
+    }
+  }
+
   report.print_cut_list(trimmed.outcome.cuts) catch e {
     return io.report(lost_output, "trimmer: the audio was saved, but the cut list was lost: {e}")
   }
 
-  io.print_error(report.summary(trimmed))
-  0
+  if code == 0 { io.print_error(report.summary(trimmed)) }
+  code
 }
 
 fn time(input: Path, window: WindowOption) -> u8 {

@@ -1,6 +1,7 @@
 // These tests run the real main on a simulated machine.
 import server/scenarios {
-  CommandResult, check_all_or_nothing, main_host, read_file_bytes, run_command, write_file,
+  CommandResult, check_all_or_nothing, main_host, read_file, read_file_bytes, run_command,
+  write_file,
 }
 import ./jobs { Job }
 import ./made_up_wavs {
@@ -382,6 +383,11 @@ fn expect_model_wav(job: Job, seed: u64) {
     result = run_command("trim in out {job.options()}")
     expect result.exit_code == 0 and result.stdout == cut_list(cuts)
     expect read_file_bytes("out") == plain_wav(channels, 44_100, kept)
+
+    // Labels change nothing else.
+    expect run_command("trim in again {job.options()} --labels labels") == result
+    expect read_file_bytes("again") == read_file_bytes("out")
+    expect read_file("labels") == model.plain_labels(cuts, 44_100)
   })
 }
 
@@ -420,6 +426,102 @@ test "whatever fails, a WAV is the old file or the whole new one" with scenarios
   with_audio(plain_wav(2, 8000, one_pause()), () => {
     write_file("out", "old")
     check_all_or_nothing("trim in out {settings}")
+  })
+}
+
+const with_labels = "--window 1 {levels} --target 4 --minimum 2 --labels labels"
+const old_labels = "9.000000\t9.000000\tremoved 10.000000 s\n".repeat(3)
+
+fn two_pauses() -> List<u8> { plain_wav(1, 12_800, raw(from_runs("z2 .12 z3 .16 z2"))) }
+fn two_stereo_pauses() -> List<Frame> { stereo("z2 .7 z2 .9 z1", ".20 z1") }
+
+test "each splice gets a label, at its time in the trimmed audio" with scenarios {
+  with_audio(stereo_wav(two_stereo_pauses()), () => {
+    result = run_command("trim in out {with_labels}")
+    expect result.exit_code == 0 and result.stdout == cut_list([(4, 7), (13, 18)])
+    expect read_file("labels")
+      == "0.000500\t0.000500\tremoved 0.000375 s\n0.001250\t0.001250\tremoved 0.000625 s\n"
+  })
+}
+
+test "old labels are replaced, and halves of a microsecond go up" with scenarios {
+  with_audio(two_pauses(), () => {
+    write_file("labels", old_labels)
+    result = run_command("trim in out {with_labels}")
+    expect result.exit_code == 0 and result.stdout == cut_list([(4, 12), (19, 31)])
+    expect read_file("labels")
+      == "0.000313\t0.000313\tremoved 0.000625 s\n0.000859\t0.000859\tremoved 0.000938 s\n"
+  })
+}
+
+test "with no cuts, the labels are empty" with scenarios {
+  with_audio(two_pauses(), () => {
+    if each(false, true) { write_file("labels", old_labels) }
+    result = run_command("trim in out {with_labels} --target 2ms")
+    expect result.exit_code == 0 and result.stdout == cut_list([])
+    expect read_file("labels") == ""
+  })
+}
+
+test "labels are written for /dev/null, and for cuts at either end" with scenarios {
+  with_audio(plain_wav(1, 11_025, raw(from_runs(".10 z3 .20"))), () => {
+    result = run_command("trim in /dev/null {with_labels} --target 0 --minimum 0")
+    expect result.exit_code == 0 and result.stdout == cut_list([(0, 10), (13, 33)])
+    expect read_file("labels")
+      == "0.000000\t0.000000\tremoved 0.000907 s\n0.000272\t0.000272\tremoved 0.001814 s\n"
+  })
+}
+
+test "if only the labels can't be saved, the audio and the cut list are kept" with scenarios {
+  track = each("nowhere/labels", "folder", "denied", "in/x", "out/x", "n".repeat(256))
+  with_audio(stereo_wav(two_stereo_pauses()), () => {
+    write_file("folder/x", "")
+    main_host().edit_disk(disk => { disk.denied = ["denied"] })
+    cuts = [(4, 7), (13, 18)]
+    result = run_command("trim in out {with_labels} --labels {track}")
+    expect result.exit_code == 3 and result.stdout == cut_list(cuts)
+    expect result.stderr.starts_with("trimmer: the audio was saved, but the labels were lost: ")
+    expect read_file_bytes("out") == stereo_wav(model.without_cuts(two_stereo_pauses(), cuts))
+  })
+}
+
+test "labels aren't saved unless the audio is" with scenarios {
+  (input, output, exit_code) =
+    each((two_pauses(), "missing/out", 3), (two_pauses() + [1], "out", 2))
+  with_audio(input, () => {
+    write_file("labels", old_labels)
+    result = run_command("trim in {output} {with_labels}")
+    expect result.exit_code == exit_code and result.stdout == ""
+    expect read_file("labels") == old_labels
+  })
+}
+
+test "raw audio has no rate for labels" with scenarios {
+  with_audio(raw(from_runs(each("z2 .12 z2", ""))), () => {
+    write_file("old", "old")
+    expect_refusal(
+      "trim in {each("out", "old", "missing/out", "/dev/null")} {with_labels}",
+      "raw audio has no rate, so it can't have --labels",
+    )
+    expect read_file("old") == "old" and read_file("labels") is none
+  })
+}
+
+test "labels never overwrite the recording or the trimmed audio" with scenarios {
+  (track, role) = each(("in", "input"), ("./in", "input"), ("out", "output"), ("./out", "output"))
+  with_audio(two_pauses(), () => {
+    expect_refusal(
+      "trim in out {with_labels} --labels {track}",
+      "the labels would overwrite the {role}",
+    )
+    expect read_file_bytes("in") == two_pauses()
+  })
+}
+
+test "whatever fails, the labels are the old file or the whole new one" with scenarios {
+  with_audio(two_pauses(), () => {
+    write_file("labels", old_labels)
+    check_all_or_nothing("trim in /dev/null {with_labels}")
   })
 }
 
