@@ -485,6 +485,17 @@ test "if only the labels can't be saved, the audio and the cut list are kept" wi
   })
 }
 
+test "a disk that only has room for the audio leaves the old labels" with scenarios {
+  with_audio(two_pauses(), () => {
+    write_file("labels", old_labels)
+    trimmed = plain_wav(1, 12_800, raw(from_runs("z2 .4 z3 .4 z2")))
+    main_host().edit_disk(disk => { disk.free_bytes = trimmed.size + 10 })
+    result = run_command("trim in out {with_labels}")
+    expect result.exit_code == 3 and result.stdout == cut_list([(4, 12), (19, 31)])
+    expect read_file_bytes("out") == trimmed and read_file("labels") == old_labels
+  })
+}
+
 test "labels aren't saved unless the audio is" with scenarios {
   (input, output, exit_code) =
     each((two_pauses(), "missing/out", 3), (two_pauses() + [1], "out", 2))
