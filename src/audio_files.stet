@@ -74,6 +74,7 @@ pub type Trimmed {
 spec fn Trimmed.has_used(self, settings: Settings) -> Bool {
   @outcome.detector.low == settings.low
     and @outcome.detector.high == settings.high
+    and (@format is not none or not settings.needs_rate)
     and settings.window.comes_to(@outcome.detector.window, @format)
     and settings.target.comes_to(@outcome.pauses.target, @format)
     and settings.minimum.comes_to(@outcome.pauses.minimum, @format)

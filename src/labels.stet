@@ -1,36 +1,132 @@
 // Writes a label track, which shows an audio editor where the splices are in the trimmed audio.
-import file_changes
+import file_changes { Writer }
 import io
-import ./cut_lists { CutList }
+import ./cut_lists { CutList, end_of }
+import ./pcm { Channels, frame_size }
+import ./rules { are_apart, without_cuts }
+import ./silences { Span }
+import ./splicer { cut_goes, uncut_stays }
+import ./trimming { Outcome }
 import ./wav { Rate }
 
 const micros_per_second = 1_000_000
 
-// How long this many frames last, to the nearest microsecond, with halves going up.
+// How many microseconds this many frames last: the nearest number, with halves going up.
+spec fn micros_of(frames: Int, rate: Rate) -> Int {
+  claim (2 * result - 1) * rate <= 2_000_000 * frames < (2 * result + 1) * rate
+
+  (2_000_000 * frames + rate).floor_div(2 * rate)
+}
+
+spec fn as_seconds(frames: Int, rate: Rate) -> [u8] {
+  micros = micros_of(frames, rate)
+  signed_decimal(micros / 1_000_000) + ".".bytes + zero_padded(micros % 1_000_000, 6)
+}
+
+// How many frames of trimmed audio come before a cut's splice.
+spec fn splice_of(cuts: [Span], index: Int) -> Int {
+  require 0 <= index < cuts.size
+
+  cuts[index].start - cuts[..index].sum(cut => cut.end - cut.start)
+}
+
+// A splice is where its cut was made: that many frames are kept of those before the cut.
+pub proof fn splice_is_at_its_cut(outcome: Outcome, index: Int) {
+  cuts = outcome.cuts.listed
+  frame = frame_size(outcome.channels)
+
+  require 0 <= index < cuts.size
+
+  claim without_cuts(outcome.heard[..frame * cuts[index].start], outcome.channels, cuts).size
+    == frame * splice_of(cuts, index)
+
+  kept_before_cut(outcome.heard, outcome.channels, cuts, index)
+}
+
+proof fn kept_before_cut(audio: [u8], channels: Channels, cuts: [Span], index: Int) {
+  frame = frame_size(channels)
+
+  require are_apart(cuts, audio.size / frame), 0 <= index < cuts.size
+  decreases index
+
+  claim without_cuts(audio[..frame * cuts[index].start], channels, cuts).size
+    == frame * splice_of(cuts, index)
+
+  if index == 0 {
+    uncut_stays(audio, channels, cuts, 0, frame * cuts[0].start)
+    return
+  }
+
+  earlier = cuts[index - 1]
+  kept_before_cut(audio, channels, cuts, index - 1)
+  cut_goes(audio, channels, cuts, frame * earlier.start, frame * earlier.end)
+  uncut_stays(audio, channels, cuts, frame * earlier.end, frame * cuts[index].start)
+}
+
+spec fn label_text(splice: Int, length: Int, rate: Rate) -> [u8] {
+  time = as_seconds(splice, rate)
+  time + "\t".bytes + time + "\tremoved ".bytes + as_seconds(length, rate) + " s\n".bytes
+}
+
 fn seconds_text(frames: Size, rate: Rate) -> Text {
+  claim result.bytes == as_seconds(frames, rate)
+
   micros = (2 * micros_per_second * i128(frames) + rate) / (2 * rate)
   "{Int(micros / micros_per_second)}.{Int(micros % micros_per_second).zero_pad(6)}"
 }
 
 // The line for a cut of `length` frames, whose splice comes after `splice` frames of trimmed audio.
 fn label(splice: Size, length: Size, rate: Rate) -> Text {
+  claim result.bytes == label_text(splice, length, rate)
+
   time = seconds_text(splice, rate)
   "{time}\t{time}\tremoved {seconds_text(length, rate)} s\n"
 }
 
-// Replaces the file whole or not at all. It's written a line at a time, since its text is many
-// times the size of the cuts.
+// Writes a line at a time, since the text is many times the size of the cuts.
+fn write_track(edit writer: Writer, cuts: CutList, rate: Rate) {
+  // Each line is the next cut's label, and no cut is left out.
+  claim never uses files except [Writer.add]
+  claim if succeeds {
+    Writer.add.calls.size == cuts.listed.size and Writer.add never failed
+  }
+
+  claim before Writer.add(_, line) {
+    cuts.listed.get(Writer.add.calls.size) is some(cut)
+      and line
+        == label_text(splice_of(cuts.listed, Writer.add.calls.size), cut.end - cut.start, rate)
+  }
+
+  var removed = 0
+  spec var done = 0
+  for cut in cuts.iter() {
+    invariant done == Writer.add.calls.size
+    invariant 0 <= done <= cuts.listed.size and _rest.remaining() == cuts.listed[done..]
+    invariant removed == cuts.listed[..done].sum(each => each.end - each.start)
+    invariant 0 <= removed <= end_of(cuts.listed[..done])
+
+    prove cut == cuts.listed[done] and removed <= cut.start
+    writer.add(label(cut.start - removed, cut.size(), rate))
+    removed += cut.size()
+    spec done += 1
+  }
+}
+
+// Replaces the file whole or not at all.
 pub fn save_track(path: Path, cuts: CutList, rate: Rate) {
+  claim never uses Writer.add except [write_track]
+  claim before file_changes.save_by_writer(to) { to == path }
+  claim before write_track(_, given, given_rate) {
+    given.listed == cuts.listed and given_rate == rate
+  }
+
+  claim if succeeds and path.display() != "/dev/null" {
+    write_track.calls.size == 1 and write_track returned _
+  }
+
   // A Writer has to have a file.
   if path.display() == "/dev/null" { return }
-
-  file_changes.save_by_writer(path, (edit writer) => {
-    var removed = 0
-    for cut in cuts.iter() {
-      writer.add(label(cut.start - removed, cut.size(), rate))
-      removed += cut.size()
-    }
-  })
+  file_changes.save_by_writer(path, (edit writer) => write_track(edit writer, cuts, rate))
 }
 
 // No label takes this many bytes.

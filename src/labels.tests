@@ -1,7 +1,6 @@
 import io
 import system
 import ./model
-import ./silences { Span }
 
 with Fs, Disk, FileInfo, FileControl = system.FakeDisk.new()
 

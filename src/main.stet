@@ -60,6 +60,11 @@ fn report_failure(failure: TrimError) -> u8 {
 
 // Saves the labels for audio that has been saved.
 fn save_labels(input: Path, output: Path, track: Path, trimmed: Trimmed) {
+  claim if succeeds { labels.save_track returned _ }
+  claim before labels.save_track(to, cuts, rate) {
+    to == track and cuts.listed == trimmed.outcome.cuts.listed and trimmed.format?.rate == rate
+  }
+
   if find_label_clash(input, output, track) is some(clash) { fail clash }
   format = trimmed.format else panic("raw audio is refused if there are labels")
   labels.save_track(track, trimmed.outcome.cuts, format.rate)
@@ -87,6 +92,26 @@ fn trim(input: Path, output: Path, options: Trim) -> u8 {
     (any io.stat(path) returned found { path == from and found?.kind == :file })
       or any io.stat(path) returned found { path == to and found?.kind != :file }
   }
+
+  // Labels are only saved once the audio is, and they're for the cuts that were made in it.
+  claim before labels.save_track(to, cuts, rate) {
+    options.labels?.path() == to and any saving.save_trimmed(_, _, _) returned trimmed {
+      cuts.listed == trimmed.outcome.cuts.listed and trimmed.format?.rate == rate
+    }
+  }
+
+  claim if result == 0 and options.labels is not none { labels.save_track returned _ }
+
+  // Nor until their file is known not to be the recording, or one that a pipe may be reading.
+  claim before labels.save_track(to) { io.is_same_file(input, to) returned false }
+  claim before labels.save_track(to) {
+    (any io.stat(path) returned found { path == input and found?.kind == :file })
+      or (any io.stat(path) returned found { path == to and found?.kind != :file })
+      or labels.is_track(to) returned true
+  }
+
+  // Nor to be the trimmed audio.
+  claim before labels.save_track(to) { last clashes.is_one_destination(output, to) returned false }
 
   // Nothing is printed until the audio is saved, and then it's exactly the cuts that were made.
   claim before io.write_stdout(_) { saving.save_trimmed returned _ }
