@@ -1,4 +1,6 @@
 // Writes a label track, which shows an audio editor where the splices are in the trimmed audio.
+part proofs/labels
+
 import file_changes { Writer }
 import io
 import ./cut_lists { CutList, end_of }
@@ -28,39 +30,6 @@ spec fn splice_of(cuts: [Span], index: Int) -> Int {
   require 0 <= index < cuts.size
 
   cuts[index].start - cuts[..index].sum(cut => cut.end - cut.start)
-}
-
-// A splice is where its cut was made: that many frames are kept of those before the cut.
-pub proof fn splice_is_at_its_cut(outcome: Outcome, index: Int) {
-  cuts = outcome.cuts.listed
-  frame = frame_size(outcome.channels)
-
-  require 0 <= index < cuts.size
-
-  claim without_cuts(outcome.heard[..frame * cuts[index].start], outcome.channels, cuts).size
-    == frame * splice_of(cuts, index)
-
-  kept_before_cut(outcome.heard, outcome.channels, cuts, index)
-}
-
-proof fn kept_before_cut(audio: [u8], channels: Channels, cuts: [Span], index: Int) {
-  frame = frame_size(channels)
-
-  require are_apart(cuts, audio.size / frame), 0 <= index < cuts.size
-  decreases index
-
-  claim without_cuts(audio[..frame * cuts[index].start], channels, cuts).size
-    == frame * splice_of(cuts, index)
-
-  if index == 0 {
-    uncut_stays(audio, channels, cuts, 0, frame * cuts[0].start)
-    return
-  }
-
-  earlier = cuts[index - 1]
-  kept_before_cut(audio, channels, cuts, index - 1)
-  cut_goes(audio, channels, cuts, frame * earlier.start, frame * earlier.end)
-  uncut_stays(audio, channels, cuts, frame * earlier.end, frame * cuts[index].start)
 }
 
 spec fn label_text(splice: Int, length: Int, rate: Rate) -> [u8] {
@@ -114,6 +83,7 @@ fn write_track(edit writer: Writer, cuts: CutList, rate: Rate) {
 
 // Replaces the file whole or not at all.
 pub fn save_track(path: Path, cuts: CutList, rate: Rate) {
+  claim never uses files except [file_changes.save_by_writer, write_track]
   claim never uses Writer.add except [write_track]
   claim before file_changes.save_by_writer(to) { to == path }
   claim before write_track(_, given, given_rate) {

@@ -100,8 +100,6 @@ fn trim(input: Path, output: Path, options: Trim) -> u8 {
     }
   }
 
-  claim if result == 0 and options.labels is not none { labels.save_track returned _ }
-
   // Nor until their file is known not to be the recording, or one that a pipe may be reading.
   claim before labels.save_track(to) { io.is_same_file(input, to) returned false }
   claim before labels.save_track(to) {
@@ -112,6 +110,9 @@ fn trim(input: Path, output: Path, options: Trim) -> u8 {
 
   // Nor to be the trimmed audio.
   claim before labels.save_track(to) { last clashes.is_one_destination(output, to) returned false }
+
+  // A run that was asked for labels doesn't succeed without them.
+  claim if result == 0 and options.labels is not none { labels.save_track returned _ }
 
   // Nothing is printed until the audio is saved, and then it's exactly the cuts that were made.
   claim before io.write_stdout(_) { saving.save_trimmed returned _ }
