@@ -52,6 +52,7 @@
 - The labels are saved after the audio, even if that goes to /dev/null, and before the cut list is printed. So they're saved even if the list is lost, and a kill between the two saves leaves the new audio with the old labels.
 - If only the labels can't be saved, the audio is kept, the cut list is printed, a message says that the labels were lost in place of the summary, and the exit code is 3. Their file is as it was, unless only syncing its folder failed. Like the output, it has to be a file or /dev/null, and one that can't be looked up can't be saved.
 - Raw audio has no rate, so `--labels` is refused there, with exit code 2 and no file changed.
-- So is a run whose labels would go to the input, the output or the file that standard output is redirected to, under any name, or whose output is named like a save's hidden file, which saving the labels might remove. /dev/null may take any of the results together.
+- A run is refused if its labels would go to the input, the output or the file that standard output is redirected to, under any name, or if it has labels and its output is named like a save's hidden file, which saving the labels might remove. /dev/null may take any of the results together.
+- If the labels' name only turns out to be the output's once the audio is saved, as with a link that led nowhere, the audio is kept and the labels are lost.
 - A window has at most 2^32 samples, so that its sum of squares fits in 64 bits.
 - `time` measures the episode's first 65,536 windows, or fewer if they're longer than 4,096 samples, and says how many.

@@ -27,6 +27,12 @@ The cut list goes to standard output, and a summary to standard error. Each line
     start,end
     66446,137501
 
+**To find the splices in your audio editor,** add `--labels splices.txt`, and import that file as a label track beside the trimmed WAV. It has a line for each cut, which gives the splice's time in the trimmed audio twice and then the cut's length, in seconds and with tabs between:
+
+    1.384292	1.384292	removed 1.480313 s
+
+An existing file is replaced, whole or not at all, once the audio has been saved. If you only want the labels, use /dev/null as the output. Raw audio has no rate, so it can't have labels.
+
 **Set `--low` above the peaks of your background hiss,** and not just its RMS. Cuts go around every sample that's above it, and the summary says how much silence that kept.
 
 **Soft words keep their pauses.** Speech that stays below `--high` doesn't end a silence. But any window inside a silence whose RMS is above `--low` is a *soft sound*, and it's kept, with half of `--minimum` on each side. The summary counts that with the noise. The tool goes by loudness alone: a breath that's above `--low` counts as a soft sound, and a whisper that never lifts a window above it doesn't.
@@ -35,7 +41,7 @@ The cut list goes to standard output, and a summary to standard error. Each line
 
 **A WAV's tags and markers are left out.** The output has the plain header and the audio, and the summary says how many other chunks there were. A WAV is known by its first bytes, and not its name. One that's cut short or may have more audio than it says is refused, and NOTES.md has the details. The trimmed audio has to fit in 4 GiB, which is about six hours of stereo at 48 kHz.
 
-**Audio from a pipe needs a new name.** The input may be a pipe, such as /dev/stdin after a decoder. The tool can't tell where that audio comes from, so it refuses an output file that already exists. Input from an ordinary file, even through `< file`, replaces the output. A decoder that fails partway can't be told from a short recording unless it has given a WAV's size, so check its exit code too.
+**Audio from a pipe needs a new name.** The input may be a pipe, such as /dev/stdin after a decoder. The tool can't tell where that audio comes from, so it refuses an output file that already exists. Input from an ordinary file, even through `< file`, replaces the output. With a pipe, an existing `--labels` file is only replaced if it's empty or begins with one of the tool's labels. A decoder that fails partway can't be told from a short recording unless it has given a WAV's size, so check its exit code too.
 
 To time the two ways of measuring loudness:
 
@@ -43,9 +49,9 @@ To time the two ways of measuring loudness:
 
 On one server core, the running sum was about 190 times as fast as recomputing, at that window. `time` takes the same input and windows as `trim`. It reads all of the episode, but only holds the start, which it measures.
 
-`trim` works as it reads. With the settings above, a 12-hour recording (4.1 GB) took 1.7 seconds and about 4 MB of memory, on four cores. That's about as long as the disk took to store the output, and it was 3.7 seconds when the input had to come from the disk too. A WAV of that size, in mono or stereo, takes about the same time and memory. With /dev/null as the output, where no disk hides the extra work, stereo takes about 1.5 times as long as mono of its size. Memory grows with the window, the target and the minimum, and by a few bytes for each cut.
+`trim` works as it reads. With the settings above, a 12-hour recording (4.1 GB) took 1.7 seconds and about 4 MB of memory, on four cores. That's about as long as the disk took to store the output, and it was 3.7 seconds when the input had to come from the disk too. A WAV of that size, in mono or stereo, takes about the same time and memory. With /dev/null as the output, where no disk hides the extra work, stereo takes about 1.5 times as long as mono of its size. Memory grows with the window, the target and the minimum, and by a few bytes for each cut. Labels take no more memory, and about a second for every 12 million cuts.
 
-The exit code is 2 for bad settings or input, and 3 if output couldn't be written or is too long for a WAV.
+The exit code is 2 for bad settings or input, and 3 if output couldn't be written or is too long for a WAV. If only the labels couldn't be saved, it's 3, but the audio is kept and the cut list is printed.
 
 ## What's proved
 These hold of the code that the tool runs, for any recording and any settings that it accepts, however the audio is divided as it's read. They assume that nothing changes the recording meanwhile.
@@ -73,6 +79,11 @@ These hold of the code that the tool runs, for any recording and any settings th
 - If `trim` exits with 0, it has printed exactly those cuts, after the save succeeded.
 - No save begins until the system has said that the output isn't the input, and either that the input is an ordinary file or that the output isn't an existing one.
 
+**Labels** (src/labels.stet has the rules):
+- The lines that are handed over to be saved are one label for each cut, in order, and nothing else. Each has the time that the kept frames before its cut last, and the cut's length. Both are at the WAV's rate, and rounded to the nearest microsecond, with halves going up.
+- Their save only begins once the audio's has succeeded, and `trim` doesn't exit with 0 unless both have.
+- It doesn't begin until the system has said that their file isn't the input. Nor until the tool's checks have found that it isn't the output, and, if the input is a pipe, that it's not an existing file with something other than labels in it. Those two checks are only tested.
+
 **Loudness:**
 - The running sum equals the recomputed sum of squares, both for every window that's timed, and wherever the search for silences or soft sounds measures a window.
 - The per-sample loops, which search for a quiet or a loud window, for soft sounds and for samples above the low threshold, and which pick each frame's larger sample, never allocate or free memory.
@@ -84,15 +95,18 @@ These hold of the code that the tool runs, for any recording and any settings th
 ## What's checked on every run
 - On threads, as many bytes were written as the header and the audio outside the cuts have. If not, the tool stops with a panic before it replaces the output.
 - The threads hand over their work as expected, and each save gives a result. These are the other `panic` calls in pipeline.stet and saving.stet.
+- Audio that's to have labels comes back from its save with a rate. That's the `panic` in main.stet.
 
 ## What's only tested
 - That a valid job is accepted, and that the whole run finishes.
 - That the audio reaches the output file, and no other: through the queue between the threads, in whatever order they run, or through Stet's own save on one thread.
 - That the proved rules are the intended ones. The audio and the cut list are compared with a slow, separate model, at any thresholds, with windows of up to 1,000 samples, and on episodes that take several reads. They're also checked with a window that's longer than a read, on an hour and a day of audio, on an hour of soft words, and on an hour of stereo.
-- Refusing bad settings and input, and which exit code a failure gets. That includes RF64 and RIFX, the last 12 bytes of an extensible format's id, `fmt ` chunks that disagree, and silence or a second WAV after the audio.
+- That the labels reach their file, and match the model's, and that a run with labels gives the same audio and cut list as one without. A million labels are checked with the built tool.
+- That the audio and the cut list are kept when only the labels are lost.
+- Refusing bad settings and input, and which exit code a failure gets. That includes labels for raw audio, RF64 and RIFX, the last 12 bytes of an extensible format's id, `fmt ` chunks that disagree, and silence or a second WAV after the audio.
 - That the longest WAV is saved, and that one frame more leaves the output as it was. That's slow/largest_wav.sh, which is run by hand.
 - That what a killed run leaves of a WAV can be trimmed.
 - Recognizing the input under another name, and refusing the other runs that would damage it or lose the cut list: those whose input is an unfinished save, or whose standard output is one of the files.
-- That a crash or a failing disk leaves the old output file or the whole new one.
+- That a crash or a failing disk leaves the old output file or the whole new one, and the same for the labels.
 - How much audio is held in memory.
 - The summary's wording, its count of other chunks, and how `time` reads its input and reports.
