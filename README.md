@@ -56,12 +56,16 @@ The exit code is 2 for bad settings or input, and 3 if output couldn't be writte
 ## What's proved
 These hold of the code that the tool runs, for any recording and any settings that it accepts, however the audio is divided as it's read. They assume that nothing changes the recording meanwhile.
 
+**The proofs don't reach the disk.** They cover the audio and the labels that are handed over to be saved. That those arrive whole, and in the right files, is only tested. So is reading the settings from the command line.
+
 **Reading** (src/wav_rules.stet has the rules):
-- If a WAV is trimmed, its audio is the whole of its `data` chunk and nothing else, or runs to the end of the input if no size is stated. That's a whole number of frames, with the rate and channels of the first `fmt ` chunk, which comes before it. Only whole chunks follow it, and none is a `data` chunk.
+- A WAV's audio is the whole of its `data` chunk and nothing else. If that chunk states no size, the audio runs to the end of the input.
+- Its rate and channels are those of the first `fmt ` chunk, which comes before the audio.
+- A WAV is only trimmed if its audio is whole frames, and only whole chunks follow it, with no second `data` chunk.
 - If anything else is trimmed, all of it is taken as raw audio.
 - A length in milliseconds becomes the fewest frames that last as long.
 
-**Silences and cuts** (src/rules.stet has the rules, and `read_trimmed` keeps them). For stereo, they're about the mono recording that has the larger sample of each frame:
+**Silences and cuts** (src/rules.stet has the rules). For stereo, they're about the mono recording that has the larger sample of each frame:
 - Each silence begins at a window below the low threshold, and lasts until the first one above the high threshold or the end of the episode. Every window below the low threshold begins inside a silence.
 - Cuts are in order and never overlap, and each lies wholly inside a silence.
 - No cut has a sample above the low threshold in it, in either channel.
@@ -69,20 +73,22 @@ These hold of the code that the tool runs, for any recording and any settings th
 - No part of a soft sound is cut.
 - Soft sounds divide a silence into pauses. No cut leaves less of one than the minimum, and one that's no longer than that is left whole. That counts any lone peaks in the pause.
 - A silence with no sample above the low threshold ends up no longer than the target, or the minimum if that's longer.
-- In a silence with noise, the cuts are exactly the stretches between its two kept ends that last a window, and have no sample that's above the low threshold, in a soft sound, or within half of the minimum of one. If less than a window lies between the ends, that's cut whole or not at all.
-- The cuts, the audio and the counts are the same as those of a plain version, which holds the whole episode.
+- A silence keeps half of the target at each end, or half of the minimum if that's longer. It also keeps each sample above the low threshold, and each soft sound with half of the minimum on each side.
+- Of what remains, exactly the stretches that last at least a window are cut. But if less than a window lies between the two ends, that's cut whole, unless some of it has to be kept.
+- The cuts, the audio and the counts are the same as if the whole episode had been read at once.
 
 **The output:**
 - The audio that's handed over to be saved is all of the recording's frames less exactly the cuts, so the channels stay in step.
-- A WAV's header is the plain one, with the input's rate and channels and the true sizes of that audio. By the rules for reading, the two together are a WAV of just that audio. A save to a file doesn't succeed unless that header has been written at the start, where room was left for it.
-- A pipe or a file of 4 MiB or more is normally saved on threads. There, the blocks that the reader sends add up to that room and that audio, and the writer writes each block that it gets straight after the one before. A write or a sync that fails is noted, and the output isn't replaced if a failure has been noted. **The proof stops at the queue between the threads, and at the disk.**
+- A WAV's header is the plain one, with the input's rate and channels and the true sizes of that audio. It's written at the start of the new file before that replaces the output.
+- A pipe or a file of 4 MiB or more is normally saved on threads, with a queue between them. All of the audio goes into the queue in order, and what comes out is written in order. If a write or a sync fails there, the output isn't replaced. The queue itself is only tested.
 - If `trim` exits with 0, it has printed exactly those cuts, after the save succeeded.
-- No save begins until the system has said that the output isn't the input, and either that the input is an ordinary file or that the output isn't an existing one.
+- The save doesn't begin if the output is the input, or if the input is a pipe and the output is an existing file. That's checked once, before the audio is read, so a file that takes the output's name later is replaced.
 
 **Labels** (src/labels.stet has the rules):
-- The lines that are handed over to be saved are one label for each cut, in order, and nothing else. Each has the time that the kept frames before its cut last, and the cut's length. Both are at the WAV's rate, and rounded to the nearest microsecond, with halves going up.
+- There's one label for each cut, in order, and nothing else. It gives how long the trimmed audio lasts before the splice, and the cut's length. Both are at the WAV's rate, and rounded to the nearest microsecond, with halves going up.
 - Their save only begins once the audio's has succeeded, and `trim` doesn't exit with 0 unless both have.
-- It doesn't begin until the system has said that their file isn't the input. Nor until the tool's checks have found that it isn't the output, and, if the input is a pipe, that it's not an existing file with something other than labels in it. Those two checks are only tested.
+- Their save doesn't begin if their file is the input.
+- Two more checks have to pass first: that their file isn't the output, and, with a pipe, that an existing file is empty or begins with one of the tool's labels. Whether those checks give the right answers is only tested. The rest of an existing file isn't looked at, so any notes that you've added to it are lost.
 
 **Loudness:**
 - The running sum equals the recomputed sum of squares, both for every window that's timed, and wherever the search for silences or soft sounds measures a window.
@@ -90,7 +96,7 @@ These hold of the code that the tool runs, for any recording and any settings th
 
 **Crashes,** short of running out of memory:
 - Planning the cuts for each piece of audio always finishes, with no overflow or crash.
-- In the rest of the tool's own code, no index, sum or conversion can fail, apart from a few counts of one at a time. That leaves out Stet's libraries, and the checks below.
+- In the rest of the tool's own code, no index, sum or conversion can fail, apart from a few counters that go up by one and would have to pass 2^63. That leaves out Stet's libraries, and the checks below.
 
 ## What's checked on every run
 - On threads, as many bytes were written as the header and the audio outside the cuts have. If not, the tool stops with a panic before it replaces the output.
@@ -99,7 +105,7 @@ These hold of the code that the tool runs, for any recording and any settings th
 
 ## What's only tested
 - That a valid job is accepted, and that the whole run finishes.
-- That the audio reaches the output file, and no other: through the queue between the threads, in whatever order they run, or through Stet's own save on one thread.
+- That the audio reaches the output file, and no other: through the queue between the threads, in whatever order they run, or through the save on one thread.
 - That the proved rules are the intended ones. The audio and the cut list are compared with a slow, separate model, at any thresholds, with windows of up to 1,000 samples, and on episodes that take several reads. They're also checked with a window that's longer than a read, on an hour and a day of audio, on an hour of soft words, and on an hour of stereo.
 - That the labels reach their file, and match the model's, and that a run with labels gives the same audio and cut list as one without. A million labels are checked with the built tool.
 - That the audio and the cut list are kept when only the labels are lost.
