@@ -422,6 +422,32 @@ test "a WAV that's refused prints no cuts, and leaves the output as it was" with
   })
 }
 
+const finest_lengths = "--window 1 {levels} --target 4 --minimum 2"
+
+test "another format is refused, and isn't taken for raw audio" with scenarios {
+  wav = stereo_wav(stereo("z2 .9 z2", ".13"))
+  input = each(
+    concat(["ID3", [3, 0, 0, 0, 0, 0, 20], List.filled(20, u8(0)), wav]),
+    overwritten(wav, 0, "BW64"),
+    concat(["fLaC", one_pause()]),
+    concat([[0, 0, 0, 20], "ftypM4A ", field(0, 4), "M4A ", ".".repeat(40)]),
+  )
+
+  with_audio(input, () => {
+    expect_refusal(
+      each("trim in out {finest_lengths}", "time in --window 2"),
+      "\"in\" is in another format: a WAV or raw 16-bit audio is needed",
+    )
+  })
+}
+
+test "raw audio may begin nearly as another format does" with scenarios {
+  with_audio(concat(["IDzzfLaC", raw(from_runs(".12 z2"))]), () => {
+    result = run_command("trim in out {finest_lengths}")
+    expect result.exit_code == 0 and result.stdout == cut_list([(6, 14)])
+  })
+}
+
 test "whatever fails, a WAV is the old file or the whole new one" with scenarios {
   with_audio(plain_wav(2, 8000, one_pause()), () => {
     write_file("out", "old")
@@ -429,7 +455,7 @@ test "whatever fails, a WAV is the old file or the whole new one" with scenarios
   })
 }
 
-const with_labels = "--window 1 {levels} --target 4 --minimum 2 --labels labels"
+const with_labels = "{finest_lengths} --labels labels"
 const old_labels = "9.000000\t9.000000\tremoved 10.000000 s\n".repeat(3)
 
 fn two_pauses() -> List<u8> { plain_wav(1, 12_800, raw(from_runs("z2 .12 z3 .16 z2"))) }
