@@ -5,6 +5,7 @@ import ./pcm { Channels, frame_size }
 import ./wav { Format, Problem }
 import ./wav_rules {
   after_chunk, are_other_chunks, body_size, describes, find_chunk, has_format, has_layout, has_name,
+  is_raw,
 }
 
 pub type BadAudio { name: Text, problem: Problem }
@@ -53,6 +54,11 @@ pub fn Source.open(path: Path) -> Source {
     if succeeds and io.holds(path.display(), contents) {
       has_layout(contents, result.format, result.start, result.size)
     }
+  }
+
+  // Raw audio is never refused for how it begins.
+  claim every contents: List<u8> {
+    if fails BadAudio and io.holds(path.display(), contents) { not is_raw(contents) }
   }
 
   var reader = io.reader(path)

@@ -16,6 +16,19 @@ pub spec fn has_name(bytes: [u8], at: Int, name: [u8]) -> Bool {
   0 <= at <= bytes.size - 4 and bytes[at..at + 4] == name
 }
 
+// Whether the input may be taken for raw audio: it doesn't begin as a WAV or another format does.
+pub spec fn is_raw(input: [u8]) -> Bool {
+  not ((has_name(input, 8, "WAVE")
+      and (has_name(input, 0, "RIFF") or has_name(input, 0, "RF64") or has_name(input, 0, "RIFX")))
+    or (input.size >= 3 and input[..3] == "ID3".bytes)
+    or has_name(input, 0, "BW64")
+    or has_name(input, 0, "fLaC")
+    or has_name(input, 0, "OggS")
+    or has_name(input, 0, "FORM")
+    or has_name(input, 0, "caff")
+    or has_name(input, 4, "ftyp"))
+}
+
 // Whether this is the body of a `fmt ` chunk for 16-bit PCM, with the format's channels and rate.
 pub spec fn describes(body: [u8], format: Format) -> Bool {
   (has_number(body, 0, 2, 1) or (has_number(body, 0, 2, 0xfffe) and has_number(body, 24, 4, 1)))
@@ -81,10 +94,10 @@ pub spec fn has_format(input: [u8], format: Format, limit: Int) -> Bool {
 // Whether the input says that it has this format, and that its audio begins at `start` and has
 // `size` bytes. Raw audio has no format, and audio with no size runs to the end of the input.
 pub spec fn has_layout(input: [u8], format: Format?, start: Int, size: Size?) -> Bool {
-  is_wav = has_name(input, 0, "RIFF") and has_name(input, 8, "WAVE")
-  known = format else return not is_wav and start == 0 and size is none
+  known = format else return is_raw(input) and start == 0 and size is none
   stated = body_size(input, start - 8)
-  is_wav
+  has_name(input, 0, "RIFF")
+    and has_name(input, 8, "WAVE")
     and find_chunk(input, "data", 12) == start - 8
     and has_format(input, known, start - 8)
     and if stated == 0 or stated == 0xffff_ffff {
@@ -97,7 +110,7 @@ pub spec fn has_layout(input: [u8], format: Format?, start: Int, size: Size?) ->
 // Whether this is all of the input's audio, in this format, with nothing after it that may be more.
 pub spec fn is_recording(input: [u8], format: Format?, audio: [u8]) -> Bool {
   if not (has_name(input, 0, "RIFF") and has_name(input, 8, "WAVE")) {
-    return format is none and audio == input
+    return is_raw(input) and format is none and audio == input
   }
 
   chunk = find_chunk(input, "data", 12) else return false
