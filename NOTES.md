@@ -22,7 +22,7 @@
 ## Other rules
 - Lengths and positions count frames, from 0 at the first frame of audio. A frame is one sample of each channel, and the rules below that speak of samples mean those of the mono recording in rule 11.
 - A length in milliseconds is rounded up to whole frames at the WAV's rate, and then has the same limits as one in frames. Raw audio has no rate, so there even `0ms` is refused.
-- Input that begins with `RIFF`, any four bytes and `WAVE` is a WAV, whatever its name. With `RF64` or `RIFX` in place of `RIFF`, it's refused. Anything else is trimmed with no warning as raw audio, which is one channel of signed little-endian samples.
+- Input that begins with `RIFF`, any four bytes and `WAVE` is a WAV, whatever its name. With `RF64` or `RIFX` in place of `RIFF`, it's refused, and so are the other formats that README.md lists. Anything else is trimmed with no warning as raw audio, which is one channel of signed little-endian samples.
 - A WAV has to be 16-bit PCM, plain or extensible, with one or two channels, a rate above 0, and a frame size that agrees. Its bytes per second, its speaker positions and the size after `RIFF` are ignored. An extensible one may say that fewer than 16 of the bits are used.
 - No header can give the bytes per second from 2^31 Hz in mono, or 2^30 Hz in stereo. So such a WAV is refused as having no valid `fmt ` chunk.
 - A WAV needs a `fmt ` chunk before its audio, and exactly one `data` chunk. If several `fmt ` chunks come before the audio, they have to agree, and all but the first count as other chunks.

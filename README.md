@@ -41,6 +41,8 @@ An existing file is replaced, whole or not at all, once the audio has been saved
 
 **A WAV's tags and markers are left out.** The output has the plain header and the audio, and the summary says how many other chunks there were. A WAV is known by its first bytes, and not its name. One that's cut short or may have more audio than it says is refused, and NOTES.md has the details. The trimmed audio has to fit in 4 GiB, which is about six hours of stereo at 48 kHz.
 
+**Other formats are refused,** by `trim` and by `time`. That's input that isn't a WAV, and that begins with `ID3`, `BW64`, `fLaC`, `OggS`, `FORM` or `caff`, or has `ftyp` as its fifth to eighth bytes. Raw audio that happens to begin so is refused too. A WAV that begins with `RF64` or `RIFX` is also refused. Everything else is taken for raw audio, even an MP3 with no tag, so decode it first.
+
 **Audio from a pipe needs a new name.** The input may be a pipe, such as /dev/stdin after a decoder. The tool can't tell where that audio comes from, so it refuses an output file that already exists. Input from an ordinary file, even through `< file`, replaces the output. With a pipe, an existing `--labels` file is only replaced if it's empty or begins with one of the tool's labels. A decoder that fails partway can't be told from a short recording unless it has given a WAV's size, so check its exit code too.
 
 To time the two ways of measuring loudness:
@@ -62,7 +64,7 @@ These hold of the code that the tool runs, for any recording and any settings th
 - A WAV's audio is the whole of its `data` chunk and nothing else. If that chunk states no size, the audio runs to the end of the input.
 - Its rate and channels are those of the first `fmt ` chunk, which comes before the audio.
 - A WAV is only trimmed if its audio is whole frames, and only whole chunks follow it, with no second `data` chunk.
-- If anything else is trimmed, all of it is taken as raw audio.
+- If anything else is trimmed, it has none of the beginnings listed above, and all of it is taken as raw audio. Input that isn't a WAV and has none of them is never refused for how it begins.
 - A length in milliseconds becomes the fewest frames that last as long.
 
 **Silences and cuts** (src/rules.stet has the rules). For stereo, they're about the mono recording that has the larger sample of each frame:
@@ -109,7 +111,7 @@ These hold of the code that the tool runs, for any recording and any settings th
 - That the proved rules are the intended ones. The audio and the cut list are compared with a slow, separate model, at any thresholds, with windows of up to 1,000 samples, and on episodes that take several reads. They're also checked with a window that's longer than a read, on an hour and a day of audio, on an hour of soft words, and on an hour of stereo.
 - That the labels reach their file, and match the model's, and that a run with labels gives the same audio and cut list as one without. A million labels are checked with the built tool.
 - That the audio and the cut list are kept when only the labels are lost.
-- Refusing bad settings and input, and which exit code a failure gets. That includes labels for raw audio, RF64 and RIFX, the last 12 bytes of an extensible format's id, `fmt ` chunks that disagree, and silence or a second WAV after the audio.
+- Refusing bad settings and input, and which exit code a failure gets. That includes labels for raw audio, the last 12 bytes of an extensible format's id, `fmt ` chunks that disagree, and silence or a second WAV after the audio.
 - That the longest WAV is saved, and that one frame more leaves the output as it was. That's slow/largest_wav.sh, which is run by hand.
 - That what a killed run leaves of a WAV can be trimmed.
 - Recognizing the input under another name, and refusing the other runs that would damage it or lose the cut list: those whose input is an unfinished save, or whose standard output is one of the files.

@@ -62,15 +62,19 @@ pub fn Source.open(path: Path) -> Source {
   }
 
   var reader = io.reader(path)
-  if reader.fill(riff_size) < riff_size or reader.buffered()[8..riff_size] != "WAVE".bytes {
-    return Source { reader }
-  }
+  is_wave = reader.fill(riff_size) >= riff_size and reader.buffered()[8..riff_size] == "WAVE".bytes
+  head = reader.buffered()
+  if is_wave and head[..4] is "RIFF" { return find_audio(reader) }
+  if has_signature(head) { fail refusal(reader, :not_wav) }
+  if is_wave and head[..4] is "RF64" | "RIFX" { fail refusal(reader, :other_container) }
+  Source { reader }
+}
 
-  match reader.buffered()[..4] {
-    "RIFF" => find_audio(reader)
-    "RF64" | "RIFX" => fail refusal(reader, :other_container)
-    else => Source { reader }
-  }
+// Whether these first bytes are those of an ID3 tag, BW64, FLAC, Ogg, AIFF, CAF or MP4.
+fn has_signature(head: [u8]) -> Bool {
+  head.starts_with("ID3")
+    or head.first_items(4) is "BW64" | "fLaC" | "OggS" | "FORM" | "caff"
+    or (head.size >= 8 and head[4..8] is "ftyp")
 }
 
 pub fn Source.channels(self) -> Channels { @format?.channels else 1 }

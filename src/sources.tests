@@ -33,6 +33,24 @@ test "input that doesn't begin as a WAV does is raw" {
   expect read(input) == Contents { format: none, audio: input.bytes }
 }
 
+test "another format's signature is refused, however little follows it" {
+  signature = each("ID3", "BW64", "fLaC", "OggS", "FORM", "caff", "....ftyp", "RIFFftyp")
+  expect read(concat([signature, frames[..each(0, 1, 12)]])) fails BadAudio {
+    problem: :not_wav,
+    ..,
+  }
+}
+
+test "a signature that's partial or out of place is raw" {
+  input = each("ID", "id3.", ".ID3", "fLa.", "....fLaC", "ftyp....", "....ft", "..ftyp..")
+  expect read(input) == Contents { format: none, audio: input.bytes }
+}
+
+test "a WAV's size may spell a signature" {
+  expect read(overwritten(plain_wav(2, 8000, frames), 4, "ftyp"))
+    == Contents { format: stereo, audio: frames }
+}
+
 test "RF64 and RIFX are refused" {
   input = overwritten(plain_wav(2, 8000, frames), 0, each("RF64", "RIFX"))
   expect read(input) fails BadAudio { problem: :other_container, .. }

@@ -12,6 +12,7 @@ pub data Format { channels: Channels, rate: Rate }
 
 // Why an input is refused. Each message follows the name of the input.
 pub table Problem | message: LogLine {
+  not_wav         | "is in another format: a WAV or raw 16-bit audio is needed"
   other_format    | "is in another format: 16-bit PCM is needed, with one or two channels"
   bad_format      | "has no valid \"fmt \" chunk before its audio: 16-bit PCM is needed"
   two_formats     | "has \"fmt \" chunks that disagree"
