@@ -480,6 +480,33 @@ test "old labels are replaced, and halves of a microsecond go up" with scenarios
   })
 }
 
+const labels_exist = "the --labels file already exists, and holds more than this tool's labels"
+
+fn one_long_pause() -> List<u8> { plain_wav(1, 12_800, raw(from_runs("z2 .12 z2"))) }
+
+test "labels don't replace another recording" with scenarios {
+  with_audio(one_long_pause(), () => {
+    write_file("labels", plain_wav(1, 12_800, raw(from_runs("z3 .9 z2 .7 z1"))))
+    expect_refusal("trim in out {with_labels}", labels_exist)
+    result = run_command("trim labels /dev/null {finest_lengths}")
+    expect result.exit_code == 0 and result.stdout == cut_list([(5, 10), (16, 19)])
+  })
+}
+
+test "labels don't replace a track of my own, or a note below the tool's" with scenarios {
+  mine = each(
+    "12.500000\t12.500000\tremoved a cough here\n",
+    "0.000313\t0.000313\tremoved 0.000625 s\n12.500000\t12.500000\tremoved 10.000000 s\n"
+      + "15.000000\t15.000000\tcheck this laugh\n",
+  )
+
+  with_audio(one_long_pause(), () => {
+    write_file("labels", mine)
+    expect_refusal("trim in out {with_labels}", labels_exist)
+    expect read_file("labels") == mine
+  })
+}
+
 test "with no cuts, the labels are empty" with scenarios {
   with_audio(two_pauses(), () => {
     if each(false, true) { write_file("labels", old_labels) }

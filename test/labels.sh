@@ -19,6 +19,8 @@ mkdir start
 wav 100 > start/in
 echo old > start/old
 printf '9.000000\t9.000000\tremoved 10.000000 s\n' > start/labels
+printf '12.500000\t12.500000\tremoved a cough here\n' > start/mine
+{ cat start/labels; printf '15.000000\t15.000000\tcheck this laugh\n'; } > start/noted
 : > start/empty
 for name in in old labels out; do ln -s $name start/soft-$name; done
 ln start/in start/hard-in
@@ -43,7 +45,7 @@ expect_audio() {
 
 expect_labels() { cmp -s expected_labels "work/$2" || problem "$1: wrong labels"; }
 
-contents() { (cd "$1" && ls -AF && cksum old labels empty); }
+contents() { (cd "$1" && ls -AF && cksum old labels mine noted empty); }
 
 expect_refusal() {
   run 2 "$1"
@@ -82,10 +84,18 @@ for file in in soft-in hard-in; do
   expect_refusal "piped out $file" 'already exists'
 done
 
-# Only a pipe is kept from replacing a file that holds something else.
-expect_refusal 'piped out old' 'already exists'
-run 0 'trim in out old'
-expect_labels 'trim in out old' old
+for way in 'trim in' 'trim /dev/stdin < in' piped; do
+  for file in old soft-old mine noted; do expect_refusal "$way out $file" 'already exists'; done
+done
+
+# Two of the tool's labels give way to one, and this WAV's size isn't taken for a signature.
+printf '0.000313\t0.000313\tremoved 0.000625 s\n12.500000\t12.500000\tremoved 10.000000 s\n' > two
+{ printf 'RIFFftypWAVEfmt '; field 16 4; field 1 2; field 1 2; field 12800 4; field 25600 4
+  field 2 2; field 16 2; printf data; field 32 4; printf zzzz........................zzzz; } |
+  "$PROGRAM" trim /dev/stdin piped --window 1 --low 12500 --high 20000 --target 4 --minimum 2 \
+    --labels two > cuts 2> err
+printf 'start,end\n4,12\n' | cmp - cuts
+printf '0.000313\t0.000313\tremoved 0.000625 s\n' | cmp - two
 
 expect_refusal 'trim in old soft-old' 'the output'
 expect_refusal 'trim in .labels.4bc513f856980a8a.saving~ labels' 'unfinished save'
