@@ -94,6 +94,10 @@ pub fn save_track(path: Path, cuts: CutList, rate: Rate) {
     write_track.calls.size == 1 and write_track returned _
   }
 
+  // Once the new labels are on the disk, what they would replace has to be found to be a track.
+  claim if succeeds and path.display() != "/dev/null" { last is_track(path) returned true }
+  claim before is_track(_) { write_track returned _ and Writer.sync returned _ }
+
   // A Writer has to have a file.
   if path.display() == "/dev/null" { return }
   file_changes.save_by_writer(path, (edit writer) => write_track(edit writer, cuts, rate))

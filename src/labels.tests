@@ -58,3 +58,24 @@ test "audio and other text aren't taken for a track" {
   io.save("labels", each("RIFF", "\0\0\0\0", "zz..zz", "\t\t\t\t", "1\t1\t1\n", "\n"))
   expect not is_track("labels")
 }
+
+test "after any one edit, a track is only taken for one if the tool could have written each line" {
+  track = "0.000313\t0.000313\tremoved 0.000625 s\n12.500000\t12.500000\tremoved 10.000000 s\n"
+  at = each(0..=track.size)
+  rest = track[min(at + each(0, 1, track.size), track.size)..]
+  edited =
+    track[..at] + each("", "0", "7", ".", "-", "+", "e", " ", "\t", "\r", "\n", "\u{feff}") + rest
+  io.save("labels", edited)
+  expect is_track("labels") == model.is_plain_track(edited)
+}
+
+test "a time is only the tool's if it's spelled as the tool would" {
+  time = each("1", "1.5", "1.5000000", "01.500000", ".500000", "+1.500000", "-1.500000", "1,500000")
+  io.save("labels", "{time}\t{time}\tremoved 1.500000 s\n")
+  expect not is_track("labels")
+}
+
+test "a note is found however many labels come before it" {
+  io.save("labels", "9.000000\t9.000000\tremoved 10.000000 s\n".repeat(5000) + "a note\n")
+  expect not is_track("labels")
+}

@@ -100,15 +100,8 @@ fn trim(input: Path, output: Path, options: Trim) -> u8 {
     }
   }
 
-  // Nor until their file is known not to be the recording, or one that a pipe may be reading.
+  // Nor until their file is known not to be the recording, or the trimmed audio.
   claim before labels.save_track(to) { io.is_same_file(input, to) returned false }
-  claim before labels.save_track(to) {
-    (any io.stat(path) returned found { path == input and found?.kind == :file })
-      or (any io.stat(path) returned found { path == to and found?.kind != :file })
-      or labels.is_track(to) returned true
-  }
-
-  // Nor to be the trimmed audio.
   claim before labels.save_track(to) { last clashes.is_one_destination(output, to) returned false }
 
   // A run that was asked for labels doesn't succeed without them.

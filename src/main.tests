@@ -1,8 +1,10 @@
 // These tests run the real main on a simulated machine.
+import file_details
 import server/scenarios {
-  CommandResult, check_all_or_nothing, main_host, read_file, read_file_bytes, run_command,
-  write_file,
+  CommandResult, check_all_or_nothing, main_host, read_file, read_file_bytes, remove_file,
+  run_command, write_file,
 }
+import sim
 import ./jobs { Job }
 import ./made_up_wavs {
   chunk, extensible_format, field, overwritten, plain_format, plain_wav, riff,
@@ -504,6 +506,61 @@ test "labels don't replace a track of my own, or a note below the tool's" with s
     write_file("labels", mine)
     expect_refusal("trim in out {with_labels}", labels_exist)
     expect read_file("labels") == mine
+  })
+}
+
+// Saves "mine" under this name just before one of a run's file operations, for each of them in
+// turn. Returns how the runs ended, or none for those that replaced it.
+fn intrude_at_each_operation(name: Str, arguments: Str, prepare: fn()) -> List<CommandResult?> {
+  var endings = List<CommandResult?>()
+  loop {
+    prepare()
+    (result, intrusion) = sim.pause_at_file_operation(
+      endings.size + 1,
+      1m,
+      () => run_command(arguments),
+      _ => write_file(name, "mine"),
+    )
+
+    if intrusion is none { return endings }
+    endings.push(if read_file_bytes(name) == copy "mine".bytes { result } else { none })
+  }
+}
+
+test "a file that becomes mine during the run isn't replaced by labels" with scenarios {
+  had_labels = each(false, true)
+  with_audio(one_long_pause(), () => {
+    endings = intrude_at_each_operation("labels", "trim in out {with_labels}", () => {
+      if had_labels { write_file("labels", old_labels) } else { remove_file("labels") }
+    })
+
+    // At first it's refused, and then the labels are lost. After the last look come only the
+    // library's sync and its rename.
+    codes = endings.map(ending => ending?.exit_code)
+    expect codes.count(code => code is none) == 2
+    var stages = copy codes
+    stages.dedup()
+    expect stages == [2, 3, none, 0]
+    for ending in endings {
+      if ending is some(result) and result.exit_code == 3 {
+        expect result.stdout == cut_list([(4, 12)]) and result.stderr.contains("labels were lost")
+      }
+    }
+  })
+}
+
+test "labels that can't be read are left, and the new ones are lost" with scenarios {
+  with_audio(one_long_pause(), () => {
+    write_file("labels", old_labels)
+    main_host().edit_disk(disk => {
+      with Fs, Disk, FileInfo, FileControl = edit disk {
+        file_details.chmod("labels", 0o200) catch e { panic("{e}") }
+      }
+    })
+
+    result = run_command("trim in out {with_labels}")
+    expect result.exit_code == 3 and result.stdout == cut_list([(4, 12)])
+    expect result.stderr.contains("labels were lost") and read_file("labels") == old_labels
   })
 }
 

@@ -143,3 +143,20 @@ pub fn plain_labels(cuts: [(Int, Int)], rate: Int) -> Text {
 
   track
 }
+
+// Writes a time again from just its digits.
+fn respelled(seconds: Str) -> Text {
+  digits = seconds.bytes.filter(byte => byte.is_digit())
+  plain_seconds(digits.to_int() else 0, 1_000_000)
+}
+
+// Whether the text stays the same when each line is written again as a label, from its numbers.
+pub fn is_plain_track(text: Str) -> Bool {
+  var again = ""
+  for line in text.lines() {
+    [time, _, _, length, _] = line.words().list() else return false
+    again.add("{respelled(time)}\t{respelled(time)}\tremoved {respelled(length)} s\n")
+  }
+
+  again == text
+}
