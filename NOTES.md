@@ -1,7 +1,7 @@
 # Notes
 
 ## Open questions
-- **With audio from a pipe, which existing files may the labels replace?** An existing `--labels` file is to be replaced, but it may be the recording that feeds the pipe, as in `cat a.wav | trimmer trim /dev/stdin out.wav --labels a.wav`. Rule 7 wins, so with a pipe the file has to be empty or begin with a line like the tool's labels. Otherwise the run is refused. Rule 8 is taken to be about audio, so an earlier run's labels are still replaced.
+None.
 
 ## Rules that must always hold
 1. Nothing that I said is lost: no sample above the low threshold is ever removed, in either channel.
@@ -18,6 +18,7 @@
 12. Every WAV that's written has a header that's true of its audio.
 13. Each listed cut has exactly one label, at the place in the trimmed audio where it was made.
 14. A run that succeeds with labels gives the same audio and cut list as one without.
+15. Labels never replace anything but the tool's own labels or an empty file.
 
 ## Other rules
 - Lengths and positions count frames, from 0 at the first frame of audio. A frame is one sample of each channel, and the rules below that speak of samples mean those of the mono recording in rule 11.
@@ -51,6 +52,7 @@
 - A label's time and its length are each rounded from their exact count of frames to the nearest microsecond, with halves going up.
 - The labels are saved after the audio, even if that goes to /dev/null, and before the cut list is printed. So they're saved even if the list is lost, and a kill between the two saves leaves the new audio with the old labels.
 - If only the labels can't be saved, the audio is kept, the cut list is printed, a message says that the labels were lost in place of the summary, and the exit code is 3. Their file is as it was, unless only syncing its folder failed. Like the output, it has to be a file or /dev/null, and one that can't be looked up can't be saved.
+- A line only counts as one of the tool's labels if its numbers have no sign or leading zero, it ends with a plain newline, and it has at most 100 bytes, which is more than the tool ever writes. The order of the lines doesn't matter. A `--labels` file that holds anything else is reported ahead of bad input.
 - Raw audio has no rate, so `--labels` is refused there, with exit code 2 and no file changed.
 - A run is refused if its labels would go to the input, the output or the file that standard output is redirected to, under any name, or if it has labels and its output is named like a save's hidden file, which saving the labels might remove. /dev/null may take any of the results together.
 - If the labels' name only turns out to be the output's once the audio is saved, as with a link that led nowhere, the audio is kept and the labels are lost.

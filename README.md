@@ -31,7 +31,7 @@ The cut list goes to standard output, and a summary to standard error. Each line
 
     1.384292	1.384292	removed 1.480313 s
 
-An existing file is replaced, whole or not at all, once the audio has been saved. If you only want the labels, use /dev/null as the output. Raw audio has no rate, so it can't have labels.
+The file is saved whole or not at all, once the audio has been. An existing one is only replaced if it's empty, or every line has exactly that form. So if you've added a note to it, the run is refused and changes nothing. If the file can't be read, or becomes something else during the run, it's left alone and the labels are lost. If you only want the labels, use /dev/null as the output. Raw audio has no rate, so it can't have labels.
 
 **Set `--low` above the peaks of your background hiss,** and not just its RMS. Cuts go around every sample that's above it, and the summary says how much silence that kept.
 
@@ -43,7 +43,7 @@ An existing file is replaced, whole or not at all, once the audio has been saved
 
 **Other formats are refused,** by `trim` and by `time`. That's input that isn't a WAV, and that begins with `ID3`, `BW64`, `fLaC`, `OggS`, `FORM` or `caff`, or has `ftyp` as its fifth to eighth bytes. Raw audio that happens to begin so is refused too. A WAV that begins with `RF64` or `RIFX` is also refused. Everything else is taken for raw audio, even an MP3 with no tag, so decode it first.
 
-**Audio from a pipe needs a new name.** The input may be a pipe, such as /dev/stdin after a decoder. The tool can't tell where that audio comes from, so it refuses an output file that already exists. Input from an ordinary file, even through `< file`, replaces the output. With a pipe, an existing `--labels` file is only replaced if it's empty or begins with one of the tool's labels. A decoder that fails partway can't be told from a short recording unless it has given a WAV's size, so check its exit code too.
+**Audio from a pipe needs a new name.** The input may be a pipe, such as /dev/stdin after a decoder. The tool can't tell where that audio comes from, so it refuses an output file that already exists. Input from an ordinary file, even through `< file`, replaces the output. A decoder that fails partway can't be told from a short recording unless it has given a WAV's size, so check its exit code too.
 
 To time the two ways of measuring loudness:
 
@@ -90,7 +90,7 @@ These hold of the code that the tool runs, for any recording and any settings th
 - There's one label for each cut, in order, and nothing else. It gives how long the trimmed audio lasts before the splice, and the cut's length. Both are at the WAV's rate, and rounded to the nearest microsecond, with halves going up.
 - Their save only begins once the audio's has succeeded, and `trim` doesn't exit with 0 unless both have.
 - Their save doesn't begin if their file is the input.
-- Two more checks have to pass first: that their file isn't the output, and, with a pipe, that an existing file is empty or begins with one of the tool's labels. Whether those checks give the right answers is only tested. The rest of an existing file isn't looked at, so any notes that you've added to it are lost.
+- Two more checks have to pass. Before the save, their file mustn't be the output. Once the new labels are on the disk, it has to be missing or empty, or hold only the tool's labels. Whether those checks give the right answers is only tested, and so is that a save which fails one leaves the file alone.
 
 **Loudness:**
 - The running sum equals the recomputed sum of squares, both for every window that's timed, and wherever the search for silences or soft sounds measures a window.

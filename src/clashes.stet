@@ -12,7 +12,7 @@ pub table Clash    | message: LogLine {
   prints_to_draft  | "standard output is an unfinished save, which a new save may remove"
   labels_on_input  | "the labels would overwrite the input"
   labels_on_output | "the labels would overwrite the output"
-  labels_on_other  | "the --labels file already exists, and with a pipe only labels are replaced"
+  labels_on_other  | "the --labels file already exists, and holds more than this tool's labels"
   output_is_draft  | "the output is named like an unfinished save, which saving labels may remove"
   prints_to_labels | "standard output is the same file as the labels, so the cut list would be lost"
 }
@@ -57,18 +57,19 @@ fn is_one_destination(first: Path, second: Path) -> Bool {
   (io.is_within(first, second) and io.is_within(second, first)) catch _ { false }
 }
 
-// A pipe's audio may come from any file that holds something other than labels.
-fn may_feed_pipe(input: Path, file: Path) -> Bool {
-  io.stat(file)?.kind == :file and io.stat(input)?.kind != :file and not is_track(file)
-}
-
-// Finds a clash with a job's labels. Until the output exists, one with that may be missed, so ask
-// again once the audio has been saved.
-pub fn find_label_clash(input: Path, output: Path, labels: Path) -> Clash? {
+// Finds another role that the labels' file has. Until the output exists, a clash with that may be
+// missed, so ask again once the audio has been saved.
+pub fn find_shared_labels(input: Path, output: Path, labels: Path) -> Clash? {
   if io.is_same_file(input, labels) { return :labels_on_input }
   if is_one_destination(output, labels) { return :labels_on_output }
   if is_draft(output) { return :output_is_draft }
   if is_printed_to(labels) { return :prints_to_labels }
-  if may_feed_pipe(input, labels) { return :labels_on_other }
+  none
+}
+
+// Finds a reason to refuse a job's labels before it starts.
+pub fn find_label_clash(input: Path, output: Path, labels: Path) -> Clash? {
+  if find_shared_labels(input, output, labels) is some(clash) { return clash }
+  if io.stat(labels)?.kind == :file and not is_track(labels) { return :labels_on_other }
   none
 }

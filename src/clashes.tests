@@ -4,7 +4,8 @@ import system
 with Fs, Disk, FileInfo, FileControl = system.FakeDisk.new()
 
 test "labels may replace a file of their own, or take a new name" {
-  for name in ["in", "out", "old"] { Fs.files[name] = [1, 2] }
+  for name in ["in", "out"] { Fs.files[name] = [1, 2] }
+  Fs.files["old"] = []
   expect find_label_clash("in", each("out", "new"), each("old", "labels", "new/labels")) is none
 }
 
@@ -29,10 +30,12 @@ test "nor may they take the name of an output that's yet to be made" {
     == :labels_on_output
 }
 
-test "with a pipe, labels only replace labels" {
+test "with any input, labels only replace labels" {
+  Fs.files["in"] = [1, 2]
   file_details.make_pipe("pipe", 0o600)
   io.save("recording", "RIFF")
   io.save("old", each("", "9.000000\t9.000000\tremoved 10.000000 s\n"))
-  expect find_label_clash("pipe", "out", "recording") == :labels_on_other
-  expect find_label_clash("pipe", "out", each("old", "new")) is none
+  input: Path = each("in", "pipe")
+  expect find_label_clash(input, "out", "recording") == :labels_on_other
+  expect find_label_clash(input, "out", each("old", "new")) is none
 }

@@ -81,9 +81,9 @@ fn write_track(edit writer: Writer, cuts: CutList, rate: Rate) {
   }
 }
 
-// Replaces the file whole or not at all.
+// Replaces the file whole or not at all, and only if it's still a track by then.
 pub fn save_track(path: Path, cuts: CutList, rate: Rate) {
-  claim never uses files except [file_changes.save_by_writer, write_track]
+  claim never uses files except [files.read, file_changes.save_by_writer, write_track, Writer.sync]
   claim never uses Writer.add except [write_track]
   claim before file_changes.save_by_writer(to) { to == path }
   claim before write_track(_, given, given_rate) {
@@ -100,17 +100,44 @@ pub fn save_track(path: Path, cuts: CutList, rate: Rate) {
 
   // A Writer has to have a file.
   if path.display() == "/dev/null" { return }
-  file_changes.save_by_writer(path, (edit writer) => write_track(edit writer, cuts, rate))
+  file_changes.save_by_writer(path, (edit writer) => {
+    write_track(edit writer, cuts, rate)
+    writer.sync()  // This is the slow step, so the look comes after it.
+    if not is_track(path) { fail io.error(path, :exists) }
+  })
 }
 
 // No label takes this many bytes.
 const longest_label = 100
 
-// Whether the file is empty or begins with a label, as any that `save_track` wrote does.
+fn is_seconds(text: [u8]) -> Bool {
+  (whole, some(decimals)) = text.cut('.') else return false
+  (whole.size == 1 or (whole.size > 1 and whole[0] != '0'))
+    and whole.all(byte => byte.is_digit())
+    and decimals.size == 6
+    and decimals.all(byte => byte.is_digit())
+}
+
+// Whether `label` could have written this line, which comes without its newline.
+fn is_label(line: [u8]) -> Bool {
+  (time, some(rest)) = line.cut('\t') else return false
+  length = rest.strip_prefix(time)?.strip_prefix("\tremoved ")?.strip_suffix(" s") else return false
+  is_seconds(time) and is_seconds(length)
+}
+
+// Whether the path has nothing but the tool's own labels, as a missing or empty file does. Fails if
+// the file changes while it's read.
 pub fn is_track(path: Path) -> Bool {
+  found = io.stat(path) else return true
+  if found.kind != :file { return false }
+
   var reader = io.reader(path)
-  if reader.fill(longest_label) == 0 { return true }
-  line = reader.buffered().cut('\n').0
-  [time, again, text] = line.split('\t').list() else return false
-  time.to_float() is not none and again == time and text.starts_with("removed ")
+  while reader.fill(longest_label) > 0 {
+    (line, some(_)) = reader.buffered().first_items(longest_label).cut('\n') else return false
+    if not is_label(line) { return false }
+    reader.skip(line.size + 1)
+  }
+
+  if io.stat(path) != found { fail io.error(path, :changed) }
+  true
 }

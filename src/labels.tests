@@ -33,7 +33,7 @@ test "a splice comes after the frames that are left before its cut" {
 }
 
 test "with no cuts, an old track is emptied" {
-  io.save("labels", "old")
+  _ = track_of([(4, 12)], 8000)
   expect track_of([], 8000) == ""
 }
 

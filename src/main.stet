@@ -5,7 +5,7 @@ import cli
 import io
 import ./audio_files { Settings, TrimError, Trimmed }
 import ./benchmark
-import ./clashes { Clash, find_clash, find_label_clash, is_printed_to }
+import ./clashes { Clash, find_clash, find_label_clash, find_shared_labels, is_printed_to }
 import ./labels
 import ./lengths { PauseOption, WindowOption, window_in_frames }
 import ./loudness { Level }
@@ -65,7 +65,7 @@ fn save_labels(input: Path, output: Path, track: Path, trimmed: Trimmed) {
     to == track and cuts.listed == trimmed.outcome.cuts.listed and trimmed.format?.rate == rate
   }
 
-  if find_label_clash(input, output, track) is some(clash) { fail clash }
+  if find_shared_labels(input, output, track) is some(clash) { fail clash }
   format = trimmed.format else panic("raw audio is refused if there are labels")
   labels.save_track(track, trimmed.outcome.cuts, format.rate)
 }
@@ -125,7 +125,7 @@ fn trim(input: Path, output: Path, options: Trim) -> u8 {
 
   if clash is some(reason) { return io.report(bad_input, "trimmer: {reason.message}") }
 
-  // Labels that can't be looked up don't stop the audio. `save_labels` asks again, and reports it.
+  // Labels that can't be read don't stop the audio. `save_labels` looks again, and reports it.
   if track is some(path)
       and (find_label_clash(input, output, path) catch _ { none }) is some(reason) {
     return io.report(bad_input, "trimmer: {reason}")
