@@ -646,6 +646,51 @@ test "whatever fails, the labels are the old file or the whole new one" with sce
   })
 }
 
+// What an interrupted save of `out` leaves.
+const leftover = ".out.19f79b1921bbcfff.saving~"
+
+fn expect_no_trace(input: [u8], arguments: Str) {
+  with_audio(input, () => {
+    write_file(leftover, "my only copy")
+    write_file("folder/x", "")
+    files = main_host().edit_disk(disk => copy disk.files)
+    expect run_command("trim {arguments}").exit_code == 2
+    expect main_host().edit_disk(disk => copy disk.files) == files
+
+    // That's the right name, since a run that does reach its audio removes it.
+    write_file("in", one_pause())
+    expect run_command("trim in out {settings}").exit_code == 0 and read_file(leftover) is none
+  })
+}
+
+test "a WAV that ends anywhere before its first whole frame changes no file" with scenarios {
+  wav = riff([chunk("JUNK", "odd"), chunk("fmt ", plain_format(2, 8000)), chunk("data", "LLRR")])
+  expect_no_trace(wav[..each(12..wav.size)], "in out {settings}")
+}
+
+test "nor does any other input that's refused before its first frame" with scenarios {
+  input = each(
+    copy "x".bytes,
+    copy "fLaC".bytes,
+    overwritten(two_pauses(), 0, "RF64"),
+    riff([chunk("fmt ", plain_format(1, 8000, 24)), chunk("data", "zzzzzz")]),
+    plain_wav(2, 8000, "zz") + chunk("note", "more"),
+    plain_wav(2, 8000, []) + [1, 2, 3],
+  )
+
+  expect_no_trace(input, "{each("in", "missing", "folder")} out {settings}")
+}
+
+test "nor do settings that are refused, even if that depends on the input" with scenarios {
+  (input, option) = each(
+    (one_pause(), each("--window 1ms", "--target 1ms", "--minimum 1ms", "--labels labels")),
+    (two_pauses(), each("--low 20", "--window 999999999ms", "--target 9007199254740992ms")),
+    (two_pauses(), "--labels {each("in", "out")}"),
+  )
+
+  expect_no_trace(input, "in out {settings} {option}")
+}
+
 test "time refuses audio that has no window to measure" with scenarios {
   with_audio(one_pause(), () => {
     expect_refusal("time in --window 31", "the input is shorter than one window")

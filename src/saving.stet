@@ -5,7 +5,9 @@ import file_changes
 import io
 import ./audio_files { Settings, TrimError, Trimmed, read_trimmed }
 import ./drafts { Draft }
+import ./pcm { frame_size }
 import ./pipeline { BlockSize }
+import ./sources { Source }
 import ./splicer { Kept }
 
 // Below this many bytes, starting threads takes longer than they save.
@@ -84,7 +86,17 @@ fn may_be_long(input: Path) -> Bool {
   stat.kind == :pipe or stat.size >= worth_threads
 }
 
+// Whether a whole frame has been read, or the audio has been found to end properly.
+spec fn has_reached_audio() -> Bool {
+  (any Source.fill(source, wanted) returned true { wanted >= frame_size(source.channels()) })
+    or Source.check_end returned _
+}
+
 pub fn save_trimmed(input: Path, output: Path, settings: Settings) -> Trimmed {
+  // Beginning a save removes what an interrupted one left, so that waits for the audio.
+  claim before Draft.open(_) { has_reached_audio() }
+  claim before file_changes.save_by_writer(_) { has_reached_audio() }
+
   // Either way, it's this input that's read, with these settings.
   claim never uses read_trimmed except [save_on_one_thread, pipeline.run_reader]
   claim before save_on_one_thread(path, _, given) { path == input and given == settings }
