@@ -1,7 +1,7 @@
 # Notes
 
 ## Open questions
-None.
+- **Should empty input spare an interrupted run's hidden file too?** A decoder that fails at once gives empty audio. With lengths in frames that isn't refused, so the run saves an empty output, and like any save it removes that file.
 
 ## Rules that must always hold
 1. Nothing that I said is lost: no sample above the low threshold is ever removed, in either channel.
@@ -19,6 +19,7 @@ None.
 13. Each listed cut has exactly one label, at the place in the trimmed audio where it was made.
 14. A run that succeeds with labels gives the same audio and cut list as one without.
 15. Labels never replace anything but the tool's own labels or an empty file.
+16. A run that's refused before its first frame of audio changes and removes no file.
 
 ## Other rules
 - Lengths and positions count frames, from 0 at the first frame of audio. A frame is one sample of each channel, and the rules below that speak of samples mean those of the mono recording in rule 11.
@@ -44,7 +45,7 @@ None.
 - A recording that grows or is rewritten during a run isn't refused. One that grows is read as far as it went at the start, and one that's rewritten in place gives a mix of old and new audio. One that shrinks is refused.
 - Any input that isn't an ordinary file counts as a pipe, including a device or a folder. Its output is checked when the run begins, so a file that takes that name during the run is replaced.
 - If the input is bad and the output can't be saved either, it's the input that's reported.
-- The output is written to a hidden file beside it while the input is read. A kill can leave that file behind, until the next run with the same output. So such a file is refused as input until it has been renamed. A pipe that reads it is accepted, and a run with the same output then removes it.
+- The output is written to a hidden file beside it, from the first frame of audio on. A kill can leave that file behind, until the next save of the same output begins. So such a file is refused as input until it has been renamed. A pipe that reads it is accepted, and a run with the same output then removes it.
 - Until a WAV is finished, its hidden file's header says that the audio runs to the end, so what a kill leaves can still be read.
 - The cut list is printed only once the audio has been saved.
 - If the last step of a save fails, which is syncing the folder, the output has been replaced, but the exit code is 3 and no cut list is printed.

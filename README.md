@@ -45,6 +45,12 @@ The file is saved whole or not at all, once the audio has been. An existing one 
 
 **Audio from a pipe needs a new name.** The input may be a pipe, such as /dev/stdin after a decoder. The tool can't tell where that audio comes from, so it refuses an output file that already exists. Input from an ordinary file, even through `< file`, replaces the output. A decoder that fails partway can't be told from a short recording unless it has given a WAV's size, so check its exit code too.
 
+**An interrupted run leaves its audio in a hidden file** beside the output, with a name like `.out.wav.0123456789abcdef.saving~`. It has the trimmed audio so far, except for the last megabyte or so. To rescue it, rename it before you run the tool again:
+
+    mv .out.wav.*.saving~ rescued.wav
+
+A rescued WAV's header gives no size, so trim it once more to get a true one. A run that's refused for its settings, for input that can't be opened, or for anything before the first frame of audio leaves that file as it was. But a run with the same output that reaches its audio may remove it, even if that audio is empty or is refused later.
+
 To time the two ways of measuring loudness:
 
     tmp/trimmer time tmp/episode.raw --window 960
@@ -83,6 +89,7 @@ These hold of the code that the tool runs, for any recording and any settings th
 - The audio that's handed over to be saved is all of the recording's frames less exactly the cuts, so the channels stay in step.
 - A WAV's header is the plain one, with the input's rate and channels and the true sizes of that audio. It's written at the start of the new file before that replaces the output.
 - A pipe or a file of 4 MiB or more is normally saved on threads, with a queue between them. All of the audio goes into the queue in order, and what comes out is written in order. If a write or a sync fails there, the output isn't replaced. The queue itself is only tested.
+- No save begins until a whole frame of audio has been read, or the audio has been found to be empty, and nothing but a save changes a file.
 - If `trim` exits with 0, it has printed exactly those cuts, after the save succeeded.
 - The save doesn't begin if the output is the input, or if the input is a pipe and the output is an existing file. That's checked once, before the audio is read, so a file that takes the output's name later is replaced.
 
@@ -113,7 +120,7 @@ These hold of the code that the tool runs, for any recording and any settings th
 - That the audio and the cut list are kept when only the labels are lost.
 - Refusing bad settings and input, and which exit code a failure gets. That includes labels for raw audio, the last 12 bytes of an extensible format's id, `fmt ` chunks that disagree, and silence or a second WAV after the audio.
 - That the longest WAV is saved, and that one frame more leaves the output as it was. That's slow/largest_wav.sh, which is run by hand.
-- That what a killed run leaves of a WAV can be trimmed.
+- That what a killed run leaves of a WAV can be trimmed, and that each early refusal comes before the save, and so leaves it alone.
 - Recognizing the input under another name, and refusing the other runs that would damage it or lose the cut list: those whose input is an unfinished save, or whose standard output is one of the files.
 - That a crash or a failing disk leaves the old output file or the whole new one, and the same for the labels.
 - How much audio is held in memory.

@@ -9,7 +9,7 @@ import ./sources { BadAudio, Source }
 import ./splicer { Kept }
 import ./trimming { Outcome, Trimmer }
 import ./wav { AudioSize, Format }
-import ./wav_rules { is_header, is_recording }
+import ./wav_rules { has_layout, is_header, is_recording }
 
 const bytes_per_read = 1 << 16
 
@@ -71,31 +71,38 @@ pub type Trimmed {
     @header.is_empty()
   }
 
-spec fn Trimmed.has_used(self, settings: Settings) -> Bool {
-  @outcome.detector.low == settings.low
-    and @outcome.detector.high == settings.high
-    and (@format is not none or not settings.needs_rate)
-    and settings.window.comes_to(@outcome.detector.window, @format)
-    and settings.target.comes_to(@outcome.pauses.target, @format)
-    and settings.minimum.comes_to(@outcome.pauses.minimum, @format)
+// Whether the settings accept audio in this format, and come to this detector and these pauses.
+spec fn Settings.come_to(self, detector: Detector, pauses: Pauses, format: Format?) -> Bool {
+  detector.low == @low
+    and detector.high == @high
+    and (format is not none or not @needs_rate)
+    and @window.comes_to(detector.window, format)
+    and @target.comes_to(pauses.target, format)
+    and @minimum.comes_to(pauses.minimum, format)
 }
 
-// Passes `keep` the output as it reads the episode, which is the audio that's outside the cuts. A
-// WAV's comes after a header with no sizes, which the caller has to overwrite with the result's.
-pub fn read_trimmed(path: Path, settings: Settings, edit kept: Kept, keep: fn([u8])) -> Trimmed {
-  proved require kept.header.is_empty() and kept.audio.is_empty()
-  claim never uses files except [files.read, keep]
-  claim if succeeds { result.has_used(settings) }
+// An input that has been read as far as its first frame, with no reason found to refuse the job.
+pub type Episode {
+  pub readonly source: Source,
+  pub readonly settings: Settings,
+  detector: Detector,
+  pauses: Pauses,
+}
+  claim @source.position() == 0 and @settings.come_to(@detector, @pauses, @source.format)
 
+// Whether it has found the format and the audio of an input with these contents.
+spec fn Episode.has_layout_of(self, contents: [u8]) -> Bool {
+  has_layout(contents, @source.format, @source.start, @source.size)
+}
+
+pub fn Episode.open(path: Path, settings: Settings) -> Episode {
+  claim never uses files except [files.read]
   claim if succeeds {
-    kept.header.size == result.header.size and kept.audio == result.outcome.kept_audio()
+    result.settings == settings and result.source.name() == path.display()
   }
 
-  // The Outcome's claims are about all of the file's audio, if nothing changes it meanwhile.
   claim every contents: List<u8> {
-    if succeeds and io.holds(path.display(), contents) {
-      is_recording(contents, result.format, result.outcome.heard)
-    }
+    if succeeds and io.holds(result.source.name(), contents) { result.has_layout_of(contents) }
   }
 
   {
@@ -109,6 +116,44 @@ pub fn read_trimmed(path: Path, settings: Settings, edit kept: Kept, keep: fn([u
       minimum: pause_in_frames(settings.minimum, format),
     }
 
+    if not source.fill(frame_size(source.channels())) { source.check_end() }
+    Episode { source, settings, detector, pauses }
+  } catch e {
+    fail match e {
+      io.Error(reason) => TrimError.unreadable(reason)
+      BadAudio(reason) => TrimError.bad_audio(reason)
+      BadLength(reason) => TrimError.bad_length(reason)
+      TrimError(reason) => reason
+    }
+  }
+}
+
+// Passes `keep` the output as it reads the episode, which is the audio that's outside the cuts. A
+// WAV's comes after a header with no sizes, which the caller has to overwrite with the result's.
+pub fn read_trimmed(take episode: Episode, edit kept: Kept, keep: fn([u8])) -> Trimmed {
+  proved require kept.header.is_empty() and kept.audio.is_empty()
+  claim never uses files except [files.read, keep]
+  claim if succeeds {
+    (old episode).settings.come_to(result.outcome.detector, result.outcome.pauses, result.format)
+  }
+
+  claim if succeeds {
+    kept.header.size == result.header.size and kept.audio == result.outcome.kept_audio()
+  }
+
+  // The Outcome's claims are about all of the file's audio, if nothing changes it meanwhile.
+  claim every contents: List<u8> {
+    if succeeds
+        and (old episode).has_layout_of(contents)
+        and io.holds((old episode).source.name(), contents) {
+      is_recording(contents, result.format, result.outcome.heard)
+    }
+  }
+
+  {
+    Episode { source: opened, detector, pauses, .. } = take episode
+    var source = opened
+    format = source.format
     if format is some(known) { kept.begin(known.header(none), keep) }
     outcome = trim_audio(edit source, detector, pauses, edit kept, keep)
     other_chunks = source.finish()
@@ -117,7 +162,6 @@ pub fn read_trimmed(path: Path, settings: Settings, edit kept: Kept, keep: fn([u
     fail match e {
       io.Error(reason) => TrimError.unreadable(reason)
       BadAudio(reason) => TrimError.bad_audio(reason)
-      BadLength(reason) => TrimError.bad_length(reason)
       TrimError(reason) => reason
     }
   }

@@ -3,7 +3,7 @@ must only panic explicitly
 
 import cli
 import io
-import ./audio_files { Settings, TrimError, Trimmed }
+import ./audio_files { Episode, Settings, TrimError, Trimmed }
 import ./benchmark
 import ./clashes { Clash, find_clash, find_label_clash, find_shared_labels, is_printed_to }
 import ./labels
@@ -120,7 +120,8 @@ fn trim(input: Path, output: Path, options: Trim) -> u8 {
   settings = Settings { window, low, high, target, minimum, needs_rate: track is not none }
   clash = find_clash(input, output) catch e {
     // Either file may be the one that couldn't be looked up. If it's the input, reading it fails.
-    return report_failure(saving.failure_to_report(input, settings, e))
+    episode = Episode.open(input, settings) catch refusal { return report_failure(refusal) }
+    return report_failure(saving.failure_to_report(episode, e))
   }
 
   if clash is some(reason) { return io.report(bad_input, "trimmer: {reason.message}") }

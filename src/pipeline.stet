@@ -5,7 +5,7 @@ import cores
 import io
 import queue { Queue, Request, Response }
 import system { Disk, FileId, FsError }
-import ./audio_files { Settings, TrimError, Trimmed, read_trimmed }
+import ./audio_files { Episode, TrimError, Trimmed, read_trimmed }
 import ./splicer { Kept }
 
 // The system takes writes fastest if they all have one size, which is a power of two.
@@ -22,6 +22,13 @@ locked port Syncs = Queue<FileId> { handle }    // a request for a sync, if one 
 fn full(take request: Request<List<u8>>) -> Response<List<u8>> { Full.handle(request) }
 fn spare(take request: Request<List<u8>>) -> Response<List<u8>> { Spare.handle(request) }
 fn syncs(take request: Request<FileId>) -> Response<FileId> { Syncs.handle(request) }
+
+// The episode, until the reader takes it to its thread.
+type Handover { episode: Episode? }
+
+fn Handover.hand_over(edit self) -> Episode? { @episode.take() }
+
+locked port Opened = Handover { hand_over }
 
 // What the threads leave for their caller.
 type Ending { trimmed: Trimmed? = none, written: Size = 0, disk_failure: FsError? = none }
@@ -89,16 +96,14 @@ fn Sender.keep(edit self, audio: [u8]) {
 
 // Reads the episode, and sends blocks that add up to it less exactly its cuts, after room for any
 // header.
-fn Sender.send_trimmed(edit self, input: Path, settings: Settings) -> Trimmed {
+fn Sender.send_trimmed(edit self, take episode: Episode) -> Trimmed {
   proved require @sent.is_empty() and @block.is_empty()
   claim if succeeds {
     result.header.size <= @sent.size and @sent[result.header.size..] == result.outcome.kept_audio()
   }
 
-  claim before read_trimmed(path, given) { path == input and given == settings }
-
   var kept = Kept.new()
-  trimmed = read_trimmed(input, settings, edit kept, audio => {
+  trimmed = read_trimmed(episode, edit kept, audio => {
     invariant @sent + @block == kept.header + kept.audio
 
     @keep(audio)
@@ -111,12 +116,11 @@ fn Sender.send_trimmed(edit self, input: Path, settings: Settings) -> Trimmed {
   trimmed
 }
 
-fn run_reader(input: Path, settings: Settings, block_size: BlockSize) {
-  claim before Sender.send_trimmed(_, path, given) { path == input and given == settings }
-
+fn run_reader(block_size: BlockSize) {
+  episode = take Opened.hand_over() else panic("there's one reader")
   var sender = Sender { block_size }
   sender.block.reserve(block_size)
-  Ended.finish(sender.send_trimmed(input, settings))
+  Ended.finish(sender.send_trimmed(episode))
   queue.close(full)
 }
 
@@ -165,10 +169,9 @@ fn run_syncer() {
 // Writes the input less its cuts to an empty file, which the caller has yet to sync in full, and
 // to give its true header. `output` is the name that a failure gives it.
 pub fn write_trimmed(
-  input: Path,
+  take episode: Episode,
   file: FileId,
   output: Path,
-  settings: Settings,
   block_size: BlockSize,
 ) -> Trimmed {
   claim if succeeds {
@@ -178,11 +181,12 @@ pub fn write_trimmed(
   with Full = Queue<List<u8>>.new(block_count),
       Spare = Queue<List<u8>>.new(block_count),
       Syncs = Queue<FileId>.new(1),
+      Opened = Handover { episode },
       Ended = Ending {} {
     for _ in 1..block_count { _ = queue.try_put(spare, List<u8>()) }  // The reader starts with one.
 
     cores.each(3, core => match core {
-      0 => run_reader(input, settings, block_size)
+      0 => run_reader(block_size)
       1 => run_writer(file)
       else => run_syncer()
     })

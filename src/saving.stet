@@ -3,7 +3,7 @@
 // all of the input is read either way.
 import file_changes
 import io
-import ./audio_files { Settings, TrimError, Trimmed, read_trimmed }
+import ./audio_files { Episode, Settings, TrimError, Trimmed, read_trimmed }
 import ./drafts { Draft }
 import ./pcm { frame_size }
 import ./pipeline { BlockSize }
@@ -13,46 +13,42 @@ import ./splicer { Kept }
 // Below this many bytes, starting threads takes longer than they save.
 const worth_threads = 1 << 22
 
-fn read_without_saving(input: Path, settings: Settings) -> Trimmed {
+fn read_without_saving(take episode: Episode) -> Trimmed {
   var kept = Kept.new()
-  read_trimmed(input, settings, edit kept, _ => {})
+  read_trimmed(episode, edit kept, _ => {})
 }
 
-// For a save that has failed before the input was read. This reads it, in case it's bad too.
-pub fn failure_to_report(input: Path, settings: Settings, take reason: io.Error) -> TrimError {
-  _ = read_without_saving(input, settings) catch e { return e }
+// For a save that has failed before the audio was read. This reads it, in case it's bad too.
+pub fn failure_to_report(take episode: Episode, take reason: io.Error) -> TrimError {
+  _ = read_without_saving(episode) catch e { return e }
   :unsaved(reason)
 }
 
-fn save_on_one_thread(input: Path, output: Path, settings: Settings) -> Trimmed {
-  claim before read_trimmed(path, given) { path == input and given == settings }
+fn save_on_one_thread(take episode: Episode, output: Path) -> Trimmed {
   claim if succeeds and result.format is not none and output.display() != "/dev/null" {
     any file_changes.Writer.rewrite(_, at, bytes) returned _ { at == 0 and bytes == result.header }
   }
 
   // A Writer can go back to the header, so it has to have a file.
-  if output.display() == "/dev/null" { return read_without_saving(input, settings) }
+  if output.display() == "/dev/null" { return read_without_saving(episode) }
 
-  var trimmed: Trimmed? = none
+  var unread: Episode? = episode, trimmed: Trimmed? = none
   file_changes.save_by_writer(output, (edit writer) => {
+    opened = unread.take() else panic("a save calls its function once")
     var kept = Kept.new()
 
     // Once a write has failed, so does the save.
-    trimmed = read_trimmed(input, settings, edit kept, bytes => writer.add(bytes) catch _ {})
+    trimmed = read_trimmed(opened, edit kept, bytes => writer.add(bytes) catch _ {})
     if trimmed is some(done) and done.format is not none { writer.rewrite(0, done.header) }
   }) catch io.Error(e) {
-    fail if trimmed is none { failure_to_report(input, settings, e) } else { TrimError.unsaved(e) }
+    opened = unread.take() else fail TrimError.unsaved(e)
+    fail failure_to_report(opened, e)
   }
 
   trimmed else panic("a save that succeeds has called its function")
 }
 
-fn save_on_threads(
-  input: Path,
-  output: Path,
-  settings: Settings,
-  block_size: BlockSize,
-) -> Trimmed {
+fn save_on_threads(take episode: Episode, output: Path, block_size: BlockSize) -> Trimmed {
   claim before Draft.publish(_, path) { path == output and pipeline.write_trimmed returned _ }
 
   // A WAV isn't published until it has its true header.
@@ -63,9 +59,9 @@ fn save_on_threads(
     }
   }
 
-  draft = Draft.open(output) else return save_on_one_thread(input, output, settings)
+  draft = Draft.open(output) else return save_on_one_thread(episode, output)
   {
-    trimmed = pipeline.write_trimmed(input, draft.id(), output, settings, block_size)
+    trimmed = pipeline.write_trimmed(episode, draft.id(), output, block_size)
     {
       if trimmed.format is not none { draft.rewrite_start(trimmed.header, output) }
       draft.publish(output)
@@ -80,7 +76,7 @@ fn save_on_threads(
   }
 }
 
-// A pipe doesn't say how long it is. If the input can't be looked up, reading it will say why.
+// A pipe doesn't say how long it is.
 fn may_be_long(input: Path) -> Bool {
   stat = (io.stat(input) catch _ { none }) else return false
   stat.kind == :pipe or stat.size >= worth_threads
@@ -97,14 +93,14 @@ pub fn save_trimmed(input: Path, output: Path, settings: Settings) -> Trimmed {
   claim before Draft.open(_) { has_reached_audio() }
   claim before file_changes.save_by_writer(_) { has_reached_audio() }
 
-  // Either way, it's this input that's read, with these settings.
-  claim never uses read_trimmed except [save_on_one_thread, pipeline.run_reader]
-  claim before save_on_one_thread(path, _, given) { path == input and given == settings }
-  claim before pipeline.run_reader(path, given) { path == input and given == settings }
+  // There's only one episode to read, and it's this input, with these settings.
+  claim Episode.open.calls.size <= 1
+  claim before Episode.open(path, given) { path == input and given == settings }
 
+  episode = Episode.open(input, settings)
   if may_be_long(input) {
-    save_on_threads(input, output, settings, pipeline.usual_block_size)
+    save_on_threads(episode, output, pipeline.usual_block_size)
   } else {
-    save_on_one_thread(input, output, settings)
+    save_on_one_thread(episode, output)
   }
 }

@@ -20,7 +20,7 @@ fn trim_on_threads() -> u8 {
     minimum: Length { count: 4 },
   }
 
-  _ = save_on_threads("in", "out", settings, block_size) catch e {
+  _ = save_on_threads(Episode.open("in", settings), "out", block_size) catch e {
     return if e is :unsaved(_) { 3 } else { 2 }
   }
 

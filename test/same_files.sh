@@ -17,6 +17,8 @@ printf 'start,end\n4,99\n' > expected_cuts
 mkdir killed
 mkfifo live
 "$PROGRAM" trim live killed/out $options &
+exec 3> live
+cat recording >&3
 for _ in $(seq 300); do
   leftover=$(ls -A killed)
   if [ -n "$leftover" ]; then break; fi
@@ -24,6 +26,7 @@ for _ in $(seq 300); do
 done
 kill -KILL $!
 wait $! 2> /dev/null || true
+exec 3>&-
 [ -n "$leftover" ] || { echo "the run made no hidden file"; exit 1; }
 
 # After a live recording, that file may be the only copy.
