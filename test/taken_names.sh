@@ -1,0 +1,70 @@
+#!/bin/sh
+# Gives the output's name to a file of mine while the built program, $PROGRAM, is running. It runs
+# in an empty folder.
+set -eu
+. "$(dirname "$0")/wav_helpers.sh"
+
+options='--window 2 --low 10 --high 20 --target 4 --minimum 2'
+problems=0
+problem() { echo "$*" >&2; problems=$((problems + 1)); }
+
+hidden_files() { find work -name '*.saving~'; }
+
+# Starts to trim $1 to $2, in the folder `work`.
+start() {
+  (cd work && exec "$PROGRAM" trim "$1" "$2" $options --labels labels) > cuts 2> err &
+}
+
+await_save() {
+  for _ in $(seq 3000); do
+    if [ -n "$(hidden_files)" ]; then return; fi
+    sleep 0.01
+  done
+  echo "the save never began: $(cat err)"
+  exit 1
+}
+
+expect_refusal() {
+  code=0
+  wait $! || code=$?
+  [ "$code" = 3 ] && [ ! -s cuts ] && grep -q exists err || problem "$1: exit code $code: $(cat err)"
+  [ ! -e work/labels ] && [ -z "$(hidden_files)" ] || problem "$1: it left a file"
+}
+
+reset() {
+  rm -rf work
+  mkdir -p work/folder
+  ln -s folder/out work/link
+}
+
+# The recording is 2 GB of silence, which takes no room on the disk and a while to read. The command
+# $2 leaves it at $3.
+moved_recording() {
+  reset
+  header 1 $unknown_size > work/in
+  truncate -s 2000000044 work/in
+  start in "$1"
+  await_save
+  (cd work && eval "$2")
+  expect_refusal "$2"
+  [ "$(wc -c < "work/$3")" = 2000000044 ] || problem "$2: the recording was replaced"
+}
+
+# The command $2 saves a file of mine at $3, while the pipe is still open.
+mkfifo live
+saved_beside_pipe() {
+  reset
+  start ../live "$1"
+  exec 3> live
+  { header 1 0; printf talk; } >&3
+  await_save
+  (cd work && eval "$2")
+  exec 3>&-
+  expect_refusal "$2"
+  [ "$(cat "work/$3")" = mine ] || problem "$2: my file was replaced"
+}
+
+moved_recording out 'mv in out' out
+saved_beside_pipe out 'echo mine > out' out
+
+[ "$problems" = 0 ]
