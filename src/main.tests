@@ -4,7 +4,7 @@ import server/scenarios {
   CommandResult, check_all_or_nothing, main_host, read_file, read_file_bytes, remove_file,
   run_command, write_file,
 }
-import sim
+import ./intruders { at_each_operation, stages }
 import ./jobs { Job }
 import ./made_up_wavs {
   chunk, extensible_format, field, overwritten, plain_format, plain_wav, riff,
@@ -209,6 +209,37 @@ test "the recording is never overwritten" with scenarios {
       "the output would overwrite the input",
     )
     expect read_file_bytes("in") == one_pause()
+  })
+}
+
+test "nor is it once it's been renamed to the output, at any point in the run" with scenarios {
+  had_output = each(false, true)
+  with_audio([], () => {
+    endings = at_each_operation("trim in out {with_labels}", "out", :rename_input, () => {
+      write_file("in", one_long_pause())
+      if had_output { write_file("out", "old") } else { remove_file("out") }
+      remove_file("labels")
+    })
+
+    // At first there's no input. After the last look come only the library's sync and its rename.
+    expect endings.count(ending => ending is none) == 2
+    expect stages(endings)[..3] == [2, 3, none]
+    for ending in endings {
+      if ending is some(result) and result.exit_code == 3 and result.stdout == "" {
+        expect result.stderr.contains("exists")
+      }
+    }
+  })
+}
+
+test "a recording may be renamed to anything else once it's open" with scenarios {
+  with_audio([], () => {
+    endings = at_each_operation("trim in out {with_labels}", "done", :rename_input, () => {
+      write_file("in", one_long_pause())
+      for name in ["out", "labels"] { remove_file(name) }
+    })
+
+    expect stages(endings) == [2, 0]
   })
 }
 
@@ -509,38 +540,18 @@ test "labels don't replace a track of my own, or a note below the tool's" with s
   })
 }
 
-// Saves "mine" under this name just before one of a run's file operations, for each of them in
-// turn. Returns how the runs ended, or none for those that replaced it.
-fn intrude_at_each_operation(name: Str, arguments: Str, prepare: fn()) -> List<CommandResult?> {
-  var endings = List<CommandResult?>()
-  loop {
-    prepare()
-    (result, intrusion) = sim.pause_at_file_operation(
-      endings.size + 1,
-      1m,
-      () => run_command(arguments),
-      _ => write_file(name, "mine"),
-    )
-
-    if intrusion is none { return endings }
-    endings.push(if read_file_bytes(name) == copy "mine".bytes { result } else { none })
-  }
-}
-
 test "a file that becomes mine during the run isn't replaced by labels" with scenarios {
   had_labels = each(false, true)
   with_audio(one_long_pause(), () => {
-    endings = intrude_at_each_operation("labels", "trim in out {with_labels}", () => {
+    endings = at_each_operation("trim in out {with_labels}", "labels", :save_note, () => {
       if had_labels { write_file("labels", old_labels) } else { remove_file("labels") }
+      remove_file("out")
     })
 
     // At first it's refused, and then the labels are lost. After the last look come only the
     // library's sync and its rename.
-    codes = endings.map(ending => ending?.exit_code)
-    expect codes.count(code => code is none) == 2
-    var stages = copy codes
-    stages.dedup()
-    expect stages == [2, 3, none, 0]
+    expect endings.count(ending => ending is none) == 2
+    expect stages(endings) == [2, 3, none, 0]
     for ending in endings {
       if ending is some(result) and result.exit_code == 3 {
         expect result.stdout == cut_list([(4, 12)]) and result.stderr.contains("labels were lost")

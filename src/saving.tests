@@ -5,6 +5,7 @@ import server/scenarios {
   CommandResult, check_all_or_nothing, main_host, read_file, read_file_bytes, run_command,
   write_file,
 }
+import ./intruders { at_each_operation, stages }
 import ./lengths { Length }
 import ./made_up_wavs { plain_wav }
 import ./model { Repeats, Short, Sound, episode, raw }
@@ -83,6 +84,14 @@ test "the threads save an episode that takes several reads" (seed: u64) with sce
 test "whatever fails on any thread, the output is the old file or the whole new one"
     with scenarios {
   with_audio(one_pause(), () => check_all_or_nothing("2"))
+}
+
+test "a recording that's renamed to the output is only lost to the very last step" with scenarios {
+  with_audio([], () => {
+    endings = at_each_operation("20", "out", :rename_input, () => write_file("in", one_pause()))
+    expect endings.count(ending => ending is none) == 1
+    expect stages(endings) == [2, 3, none, 0]
+  })
 }
 
 test "input that ends in half a sample leaves nothing behind" with scenarios {

@@ -37,17 +37,17 @@ reset() {
   ln -s folder/out work/link
 }
 
-# The recording is 2 GB of silence, which takes no room on the disk and a while to read. The command
+# The recording is 4 GB of silence, which takes no room on the disk and a while to read. The command
 # $2 leaves it at $3.
 moved_recording() {
   reset
   header 1 $unknown_size > work/in
-  truncate -s 2000000044 work/in
+  truncate -s 4000000044 work/in
   start in "$1"
   await_save
   (cd work && eval "$2")
   expect_refusal "$2"
-  [ "$(wc -c < "work/$3")" = 2000000044 ] || problem "$2: the recording was replaced"
+  [ "$(wc -c < "work/$3")" = 4000000044 ] || problem "$2: the recording was replaced"
 }
 
 # The command $2 saves a file of mine at $3, while the pipe is still open.
@@ -65,6 +65,29 @@ saved_beside_pipe() {
 }
 
 moved_recording out 'mv in out' out
+moved_recording link 'mv in folder/out' folder/out
+moved_recording out 'ln -s in out' out
+
 saved_beside_pipe out 'echo mine > out' out
+saved_beside_pipe out 'echo mine > other; ln -s other out' out
+saved_beside_pipe link 'echo mine > link' link
+
+# The save keeps to the place where it began, even if the output's name no longer leads there.
+saved_beside_pipe link 'echo mine > link; rm link' folder/out
+for output in folder/out link; do
+  saved_beside_pipe $output 'mv folder moved; echo mine > moved/out' moved/out
+done
+
+# Refusing everything isn't an answer. The name only has to be free when the audio is ready.
+reset
+start ../live out
+exec 3> live
+{ header 1 0; printf talk; } >&3
+await_save
+echo mine > work/out
+mv work/out work/mine
+exec 3>&-
+wait $! || problem "a name that's free again was refused: $(cat err)"
+{ header 1 4; printf talk; } | cmp - work/out
 
 [ "$problems" = 0 ]
