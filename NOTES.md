@@ -43,7 +43,8 @@
 - Cuts are plain splices with no fade, so every sample that's kept is unchanged.
 - Raw input with an odd number of bytes is refused. Any input may be a pipe, but the output has to be a file or /dev/null.
 - A recording that grows or is rewritten during a run isn't refused. One that grows is read as far as it went at the start, and one that's rewritten in place gives a mix of old and new audio. One that shrinks is refused.
-- Any input that isn't an ordinary file counts as a pipe, including a device or a folder. Its output is checked when the run begins, so a file that takes that name during the run is replaced.
+- Any input that isn't an ordinary file counts as a pipe, including a device or a folder.
+- The output is checked again when the audio is ready, and only what's there by then counts. With a pipe, anything that has taken its name is left alone, even a link that leads nowhere. The trimmed audio is then thrown away.
 - If the input is bad and the output can't be saved either, it's the input that's reported.
 - The output is written to a hidden file beside it, from the first frame of audio on. A kill can leave that file behind, until the next save of the same output begins. So such a file is refused as input until it has been renamed. A pipe that reads it is accepted, and a run with the same output then removes it.
 - Until a WAV is finished, its hidden file's header says that the audio runs to the end, so what a kill leaves can still be read.

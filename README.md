@@ -45,6 +45,8 @@ The file is saved whole or not at all, once the audio has been. An existing one 
 
 **Audio from a pipe needs a new name.** The input may be a pipe, such as /dev/stdin after a decoder. The tool can't tell where that audio comes from, so it refuses an output file that already exists. Input from an ordinary file, even through `< file`, replaces the output. A decoder that fails partway can't be told from a short recording unless it has given a WAV's size, so check its exit code too.
 
+**A file that takes the output's name during a run is left alone,** if it's the recording that was read, or if the input is a pipe. Then nothing is saved or printed, and the exit code is 3. The tool looks once the new audio is on the disk, so it only misses a file that arrives in the last instant before the replacing. The labels have the same limit.
+
 **An interrupted run leaves its audio in a hidden file** beside the output, with a name like `.out.wav.0123456789abcdef.saving~`. It has the trimmed audio so far, except for the last megabyte or so. To rescue it, rename it before you run the tool again:
 
     mv .out.wav.*.saving~ rescued.wav
@@ -91,7 +93,8 @@ These hold of the code that the tool runs, for any recording and any settings th
 - A pipe or a file of 4 MiB or more is normally saved on threads, with a queue between them. All of the audio goes into the queue in order, and what comes out is written in order. If a write or a sync fails there, the output isn't replaced. The queue itself is only tested.
 - No save begins until a whole frame of audio has been read, or the audio has been found to be empty, and nothing but a save changes a file.
 - If `trim` exits with 0, it has printed exactly those cuts, after the save succeeded.
-- The save doesn't begin if the output is the input, or if the input is a pipe and the output is an existing file. That's checked once, before the audio is read, so a file that takes the output's name later is replaced.
+- The save doesn't begin if the output is the input, or if the input is a pipe and the output is an existing file.
+- Once the audio is on the disk, the output is looked up again. The save doesn't succeed unless the name is free, or the input was an ordinary file and this is another one. On threads, it's also proved that nothing is replaced otherwise. On one thread, that's only tested.
 
 **Labels** (src/labels.stet has the rules):
 - There's one label for each cut, in order, and nothing else. It gives how long the trimmed audio lasts before the splice, and the cut's length. Both are at the WAV's rate, and rounded to the nearest microsecond, with halves going up.

@@ -54,6 +54,10 @@ fn report_failure(failure: TrimError) -> u8 {
     :no_rate => io.report(bad_input, "trimmer: raw audio has no rate, so it can't have --labels")
     :too_long =>
       io.report(lost_output, "trimmer: the trimmed audio is too long for a WAV, which holds 4 GiB")
+    :unsaved(reason) if reason.reason is :exists => io.report(
+      lost_output,
+      "trimmer: a file of yours now exists at the output, so nothing was saved",
+    )
     :unsaved(reason) => io.report(lost_output, "trimmer: {reason}")
   }
 }

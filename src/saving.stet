@@ -4,7 +4,7 @@
 import file_changes
 import io
 import ./audio_files { Episode, Settings, TrimError, Trimmed, read_trimmed }
-import ./drafts { Draft }
+import ./drafts { Draft, check_replaceable, is_replaceable }
 import ./pcm { frame_size }
 import ./pipeline { BlockSize }
 import ./sources { Source }
@@ -29,9 +29,18 @@ fn save_on_one_thread(take episode: Episode, output: Path) -> Trimmed {
     any file_changes.Writer.rewrite(_, at, bytes) returned _ { at == 0 and bytes == result.header }
   }
 
+  // Once the audio is on the disk, the output has to be found to be something that it may replace.
+  claim before io.stat(_) { file_changes.Writer.sync returned _ }
+  claim if succeeds and output.display() != "/dev/null" {
+    any io.stat(path) returned found {
+      path == output and is_replaceable(found, (old episode).source.origin)
+    }
+  }
+
   // A Writer can go back to the header, so it has to have a file.
   if output.display() == "/dev/null" { return read_without_saving(episode) }
 
+  origin = episode.source.origin
   var unread: Episode? = episode, trimmed: Trimmed? = none
   file_changes.save_by_writer(output, (edit writer) => {
     opened = unread.take() else panic("a save calls its function once")
@@ -40,6 +49,8 @@ fn save_on_one_thread(take episode: Episode, output: Path) -> Trimmed {
     // Once a write has failed, so does the save.
     trimmed = read_trimmed(opened, edit kept, bytes => writer.add(bytes) catch _ {})
     if trimmed is some(done) and done.format is not none { writer.rewrite(0, done.header) }
+    writer.sync()
+    check_replaceable(output, io.stat(output), origin)
   }) catch io.Error(e) {
     opened = unread.take() else fail TrimError.unsaved(e)
     fail failure_to_report(opened, e)
@@ -49,22 +60,25 @@ fn save_on_one_thread(take episode: Episode, output: Path) -> Trimmed {
 }
 
 fn save_on_threads(take episode: Episode, output: Path, block_size: BlockSize) -> Trimmed {
-  claim before Draft.publish(_, path) { path == output and pipeline.write_trimmed returned _ }
+  claim before Draft.publish(_, path, origin) {
+    path == output and origin == (old episode).source.origin and pipeline.write_trimmed returned _
+  }
 
   // A WAV isn't published until it has its true header.
-  claim before Draft.publish(_, _) {
+  claim before Draft.publish(_, _, _) {
     any pipeline.write_trimmed returned trimmed {
       trimmed.format is none
         or any Draft.rewrite_start(_, bytes, _) returned _ { bytes == trimmed.header }
     }
   }
 
+  opened = episode.source.origin
   draft = Draft.open(output) else return save_on_one_thread(episode, output)
   {
     trimmed = pipeline.write_trimmed(episode, draft.id(), output, block_size)
     {
       if trimmed.format is not none { draft.rewrite_start(trimmed.header, output) }
-      draft.publish(output)
+      draft.publish(output, opened)
     } catch e {
       fail TrimError.unsaved(e)
     }
@@ -74,12 +88,6 @@ fn save_on_threads(take episode: Episode, output: Path, block_size: BlockSize) -
     draft.discard()
     fail e
   }
-}
-
-// A pipe doesn't say how long it is.
-fn may_be_long(input: Path) -> Bool {
-  stat = (io.stat(input) catch _ { none }) else return false
-  stat.kind == :pipe or stat.size >= worth_threads
 }
 
 // Whether a whole frame has been read, or the audio has been found to end properly.
@@ -98,7 +106,17 @@ pub fn save_trimmed(input: Path, output: Path, settings: Settings) -> Trimmed {
   claim before Episode.open(path, given) { path == input and given == settings }
 
   episode = Episode.open(input, settings)
-  if may_be_long(input) {
+  origin = episode.source.origin
+
+  // Empty audio is ready already, so if it's to be refused, that comes before the save.
+  if episode.source.buffered().is_empty()
+      and (io.stat(output) catch _ { none }) is some(found)
+      and found.kind == :file {
+    check_replaceable(output, found, origin) catch e { fail TrimError.unsaved(e) }
+  }
+
+  // A pipe doesn't say how long it is.
+  if origin.kind != :file or origin.size >= worth_threads {
     save_on_threads(episode, output, pipeline.usual_block_size)
   } else {
     save_on_one_thread(episode, output)

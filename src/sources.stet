@@ -16,10 +16,11 @@ BadAudio is Shown {
 
 pub type Source {
   reader: io.Reader,
+  pub readonly origin: io.Stat,  // the file or pipe that was opened, whatever its name is now
   pub readonly format: Format? = none,  // raw audio has none
-  pub readonly start: Size = 0,         // where in the input the audio begins
-  pub readonly size: Size? = none,      // its bytes, unless it runs to the end of the input
-  other_chunks: Size = 0,               // how many came before it
+  pub readonly start: Size = 0,  // where in the input the audio begins
+  pub readonly size: Size? = none,  // its bytes, unless it runs to the end of the input
+  other_chunks: Size = 0,  // how many came before it
 }
   claim @reader.end == system.no_limit and @start <= @reader.position()
   claim if @size is some(stated) { @reader.position() <= @start + stated }
@@ -37,6 +38,7 @@ pub spec fn Source.audio_in(self, contents: [u8]) -> [u8] {
 
 pub spec fn Source.reads_as(self, other: Source) -> Bool {
   @name() == other.name()
+    and @origin == other.origin
     and @format == other.format
     and @start == other.start
     and @size == other.size
@@ -61,13 +63,15 @@ pub fn Source.open(path: Path) -> Source {
     if fails BadAudio and io.holds(path.display(), contents) { not is_raw(contents) }
   }
 
-  var reader = io.reader(path)
+  file = io.open(path)
+  origin = file.stat()
+  var reader = file.into_reader()
   is_wave = reader.fill(riff_size) >= riff_size and reader.buffered()[8..riff_size] == "WAVE".bytes
   head = reader.buffered()
-  if is_wave and head[..4] is "RIFF" { return find_audio(reader) }
+  if is_wave and head[..4] is "RIFF" { return find_audio(reader, origin) }
   if has_signature(head) { fail refusal(reader, :not_wav) }
   if is_wave and head[..4] is "RF64" | "RIFX" { fail refusal(reader, :other_container) }
-  Source { reader }
+  Source { reader, origin }
 }
 
 // Whether these first bytes are those of an ID3 tag, BW64, FLAC, Ogg, AIFF, CAF or MP4.
@@ -236,7 +240,7 @@ fn peek_format(edit reader: io.Reader, size: u32) -> Format {
 }
 
 // Goes through a WAV's chunks, as far as the body of its `data` chunk.
-fn find_audio(take reader: io.Reader) -> Source {
+fn find_audio(take reader: io.Reader, origin: io.Stat) -> Source {
   require reader.buffered().size >= riff_size
   proved require reader.end == system.no_limit and reader.position() == 0
   spec name = old reader.name
@@ -272,7 +276,7 @@ fn find_audio(take reader: io.Reader) -> Source {
       if format is none { fail refusal(reader, :bad_format) }
       start = reader.position()
       size = if chunk.size is 0 | 0xffff_ffff { none } else { some(Int(chunk.size)) }
-      return Source { reader, format, start, size, other_chunks }
+      return Source { reader, origin, format, start, size, other_chunks }
     }
 
     if chunk.name is not "fmt " {

@@ -78,6 +78,18 @@ for output in folder/out link; do
   saved_beside_pipe $output 'mv folder moved; echo mine > moved/out' moved/out
 done
 
+# With no audio, the refusal comes before any save, and so spares what an interrupted one left.
+reset
+echo mine > work/.out.19f79b1921bbcfff.saving~
+start ../live out
+exec 3> live
+header 1 0 >&3
+echo mine > work/out
+exec 3>&-
+code=0
+wait $! || code=$?
+[ "$code" = 3 ] && [ -n "$(hidden_files)" ] || problem "no audio: exit code $code: $(cat err)"
+
 # Refusing everything isn't an answer. The name only has to be free when the audio is ready.
 reset
 start ../live out

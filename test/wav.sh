@@ -16,7 +16,7 @@ printf 'start,end\n4,99\n' > expected_cuts
 { wav 100; printf note; field 3 4; printf odd; } > short
 wav 2000000 > long
 
-# A short file or a link is saved on one thread, and a long file or a pipe on several.
+# A short file is saved on one thread, and a long file or a pipe on several.
 ln -s linked link
 for output in out link; do
   for input in short long; do
