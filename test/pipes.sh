@@ -1,6 +1,6 @@
 #!/bin/sh
-# Checks that audio from a pipe never replaces a file, with the built program, $PROGRAM. It runs in
-# an empty folder.
+# Checks that audio from a pipe never replaces a file, and that its end is noticed, with the built
+# program, $PROGRAM. It runs in an empty folder.
 set -eu
 
 options='--window 2 --low 12500 --high 20000 --target 8 --minimum 6'
@@ -93,5 +93,30 @@ done
 for output in new dangling /dev/null; do
   for way in by_pipe by_descriptor by_fifo by_fifo_link; do expect_trimmed "$way" "$output"; done
 done
+
+# Standard input may be a named pipe whose writer has gone before the run begins. Under any name,
+# that ends as the same bytes do after `|`.
+ending() {
+  rm -f new
+  code=0
+  timeout 10 "$PROGRAM" "$@" 2>&1 || code=$?
+  echo "exit code $code"
+  if [ -e new ]; then cksum new; fi
+}
+
+ln -s /dev/stdin soft-stdin
+for decoder in false 'printf odd' 'cat recording'; do
+  for name in /dev/stdin /dev/fd/0 soft-stdin; do
+    for job in "trim $name new $options" "time $name --window 100"; do
+      $decoder | ending $job > expected
+      mkfifo gone
+      $decoder > gone &
+      { wait; rm gone; ending $job > got; } < gone
+      cmp -s expected got || problem "$decoder, then $job: $(cat got)"
+    done
+  done
+done
+
+printf odd | ending time /dev/stdin --window 1 | grep -q '"/dev/stdin" isn.t 16-bit'
 
 [ "$problems" = 0 ]
