@@ -2,6 +2,7 @@
 
 ## Open questions
 - **Should empty input spare an interrupted run's hidden file too?** A decoder that fails at once gives empty audio. With lengths in frames that isn't refused, so the run saves an empty output, and like any save it removes that file.
+- **Is it enough that the hang on a named pipe is gone for standard input?** With another descriptor, as in `trim /dev/fd/3 … 3< p`, the tool still waits for a new writer if the first wrote nothing and has gone. Stet's file readers can't take over such a descriptor. `trim /dev/stdin … <&3` ends.
 
 ## Rules that must always hold
 1. Nothing that I said is lost: no sample above the low threshold is ever removed, in either channel.
@@ -43,6 +44,7 @@
 - Cuts are plain splices with no fade, so every sample that's kept is unchanged.
 - Raw input with an odd number of bytes is refused. Any input may be a pipe, but the output has to be a file or /dev/null.
 - A recording that grows or is rewritten during a run isn't refused. One that grows is read as far as it went at the start, and one that's rewritten in place gives a mix of old and new audio. One that shrinks is refused.
+- A named pipe that's given by its own name is waited on until a writer comes, unless it's standard input too.
 - Any input that isn't an ordinary file counts as a pipe, including a device or a folder.
 - The output is checked again when the audio is ready, and only what's there by then counts. With a pipe, anything that has taken its name is left alone, even a link that leads nowhere. The trimmed audio is then thrown away.
 - If the input is bad and the output can't be saved either, it's the input that's reported.

@@ -98,7 +98,7 @@ spec fn Episode.has_layout_of(self, contents: [u8]) -> Bool {
 pub fn Episode.open(path: Path, settings: Settings) -> Episode {
   claim never uses files except [files.read]
   claim if succeeds {
-    result.settings == settings and result.source.name() == path.display()
+    result.settings == settings and result.source.comes_from(path)
   }
 
   claim every contents: List<u8> {

@@ -27,6 +27,15 @@ pub type Source {
 
 pub spec fn Source.name(self) -> Str { @reader.name }
 
+// Whether it reads this path, or else standard input, which is the pipe that the path led to.
+pub spec fn Source.comes_from(self, path: Path) -> Bool {
+  @name() == path.display() or (is_piped_in returned true and @origin.kind == :pipe)
+}
+
+spec fn holds_piped(contents: [u8]) -> Bool {
+  every io.stdin() returned reader { io.holds(reader.name, contents) }
+}
+
 // How many bytes of audio have been skipped.
 pub spec fn Source.position(self) -> Int { @reader.position() - @start }
 
@@ -49,23 +58,35 @@ pub spec fn Source.has_stated_size(self) -> Bool {
   if @size is some(stated) { @position() + @buffered().size == stated } else { true }
 }
 
+const standard_input: Path = "/dev/stdin"
+
+fn is_piped_in(origin: io.Stat) -> Bool {
+  origin.kind == :pipe
+    and (io.stat(standard_input) catch _ { none }) is some(piped)
+    and piped.is_same_file(origin)
+}
+
 // Reads the input as far as its first frame.
 pub fn Source.open(path: Path) -> Source {
-  claim if succeeds { result.name() == path.display() and result.position() == 0 }
+  claim if succeeds { result.comes_from(path) and result.position() == 0 }
   claim every contents: List<u8> {
-    if succeeds and io.holds(path.display(), contents) {
+    if succeeds and io.holds(result.name(), contents) {
       has_layout(contents, result.format, result.start, result.size)
     }
   }
 
   // Raw audio is never refused for how it begins.
   claim every contents: List<u8> {
-    if fails BadAudio and io.holds(path.display(), contents) { not is_raw(contents) }
+    if fails BadAudio and io.holds(path.display(), contents) and holds_piped(contents) {
+      not is_raw(contents)
+    }
   }
 
   file = io.open(path)
   origin = file.stat()
-  var reader = file.into_reader()
+
+  // A named pipe that's opened anew waits for a new writer, even if the shell's has come and gone.
+  var reader = if is_piped_in(origin) { io.stdin() } else { file.into_reader() }
   is_wave = reader.fill(riff_size) >= riff_size and reader.buffered()[8..riff_size] == "WAVE".bytes
   head = reader.buffered()
   if is_wave and head[..4] is "RIFF" { return find_audio(reader, origin) }
@@ -163,7 +184,9 @@ pub fn Source.finish(take self) -> Size {
 }
 
 fn refusal(reader: io.Reader, problem: Problem) -> BadAudio {
-  BadAudio { name: reader.name, problem }
+  // `io.stdin` doesn't go by the name that the command line gave it.
+  is_stdin = reader.size() is none and reader.name == "standard input"
+  BadAudio { name: if is_stdin { standard_input.display() } else { reader.name }, problem }
 }
 
 const riff_size = 12  // "RIFF", a size that's ignored, and "WAVE"
