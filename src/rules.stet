@@ -3,7 +3,7 @@ part proofs/rules
 
 import ./cuts { Pauses }
 import ./loudness { energy_at }
-import ./pcm { Channels, samples_of }
+import ./pcm { Channels, mono_of, samples_of }
 import ./silences { Detector, Span, are_in_order, are_the_silences, covers, is_loud, is_quiet }
 
 // What an editor relies on, whichever cuts are chosen.

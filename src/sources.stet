@@ -29,7 +29,7 @@ pub spec fn Source.name(self) -> Str { @reader.name }
 
 // Whether it reads this path, or else standard input, which is the pipe that the path led to.
 pub spec fn Source.comes_from(self, path: Path) -> Bool {
-  @name() == path.display() or (is_piped_in returned true and @origin.kind == :pipe)
+  @name() == path.display() or is_piped_in returned true
 }
 
 spec fn holds_piped(contents: [u8]) -> Bool {
@@ -69,6 +69,10 @@ fn is_piped_in(origin: io.Stat) -> Bool {
 // Reads the input as far as its first frame.
 pub fn Source.open(path: Path) -> Source {
   claim if succeeds { result.comes_from(path) and result.position() == 0 }
+  claim if succeeds {
+    any io.File.stat(file) returned stat { file.name == path.display() and stat == result.origin }
+  }
+
   claim every contents: List<u8> {
     if succeeds and io.holds(result.name(), contents) {
       has_layout(contents, result.format, result.start, result.size)
@@ -267,7 +271,10 @@ fn find_audio(take reader: io.Reader, origin: io.Stat) -> Source {
   require reader.buffered().size >= riff_size
   proved require reader.end == system.no_limit and reader.position() == 0
   spec name = old reader.name
-  claim if succeeds { result.name() == name and result.position() == 0 }
+  claim if succeeds {
+    result.name() == name and result.origin == origin and result.position() == 0
+  }
+
   claim every contents: List<u8> {
     if succeeds
         and io.holds(name, contents)

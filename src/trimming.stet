@@ -108,6 +108,10 @@ pub fn Trimmer.finish(take self, audio: [u8], edit kept: Kept, keep: fn([u8])) -
   proof rules.the_cuts_follow_the_rules(
     samples, planner.detector, planner.pauses, planner.silences, splicer.cuts.listed,
   )
+  proof rules.each_channel_is_spared(
+    heard, splicer.channels, planner.detector, planner.pauses, planner.silences,
+    splicer.cuts.listed,
+  )
   Outcome {
     channels: splicer.channels,
     frame_count: splicer.offset,

@@ -216,3 +216,24 @@ proof fn left_at_most(from: Int, to: Int, cuts: [Span], start: Int, end: Int) {
 
   if from < to { left_at_most(from, to - 1, cuts, start, end) }
 }
+
+// A frame's other sample is no larger than the one that decides its cut.
+pub proof fn each_channel_is_spared(
+  audio: [u8],
+  channels: Channels,
+  detector: Detector,
+  pauses: Pauses,
+  silences: [Span],
+  cuts: [Span],
+) {
+  samples = mono_of(audio, channels)
+
+  require follows_the_rules(samples, detector, pauses, silences, cuts)
+  require audio.size % (2 * channels) == 0
+
+  claim spares_each_channel(audio, channels, detector.low, cuts)
+
+  prove every at, sample in samples {
+    if covers(cuts, at) { -detector.low <= sample <= detector.low }
+  }
+}
