@@ -98,8 +98,9 @@ spec fn has_reached_audio() -> Bool {
 
 pub fn save_trimmed(input: Path, output: Path, settings: Settings) -> Trimmed {
   // Beginning a save removes what an interrupted one left, so that waits for the audio.
-  claim before Draft.open(_) { has_reached_audio() }
-  claim before file_changes.save_by_writer(_) { has_reached_audio() }
+  claim never uses files except [files.read, save_on_threads, save_on_one_thread]
+  claim before save_on_threads(_, to, _) { to == output and has_reached_audio() }
+  claim before save_on_one_thread(_, to) { to == output and has_reached_audio() }
 
   // There's only one episode to read, and it's this input, with these settings.
   claim Episode.open.calls.size <= 1
