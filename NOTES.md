@@ -12,7 +12,7 @@
 5. The fast way of measuring loudness is exact: for every window, the running sum equals the recomputed sum of squares.
 6. Settings whose low threshold isn't below the high one are refused.
 7. The trimmed audio is my recording's frames less exactly the listed cuts, so the channels stay in step. My recording is never overwritten or removed.
-8. Audio from a pipe never replaces a file that I already had.
+8. Audio from a pipe never replaces a file of mine, even one that arrives during the run.
 9. Soft sounds divide a silence into pauses. No cut leaves any of those shorter than the minimum, and one that's at or below the minimum is left whole.
 10. No part of a soft sound is ever cut.
 11. Stereo gets exactly the cuts of a mono recording that has the larger sample of each frame, and every rule about pauses and saving holds for a WAV too.

@@ -45,7 +45,7 @@ The file is saved whole or not at all, once the audio has been. An existing one 
 
 **Audio from a pipe needs a new name.** The input may be a pipe, such as /dev/stdin after a decoder. The tool can't tell where that audio comes from, so it refuses an output file that already exists. Input from an ordinary file, even through `< file`, replaces the output. A decoder that fails partway can't be told from a short recording unless it has given a WAV's size, so check its exit code too.
 
-**A file that takes the output's name during a run is left alone,** if it's the recording that was read, or if the input is a pipe. Then nothing is saved or printed, and the exit code is 3. The tool looks once the new audio is on the disk, so it only misses a file that arrives in the last instant before the replacing. The labels have the same limit.
+**A file that takes the output's name during a run is left alone,** if it's the recording that was read, or if the input is a pipe. Then no audio or labels are saved, no cut list is printed, and the exit code is 3. The tool looks once the new audio is on the disk, so it only misses a file that arrives in the last instant before the replacing. The labels have the same limit.
 
 **An interrupted run leaves its audio in a hidden file** beside the output, with a name like `.out.wav.0123456789abcdef.saving~`. It has the trimmed audio so far, except for the last megabyte or so. To rescue it, rename it before you run the tool again:
 
@@ -59,14 +59,14 @@ To time the two ways of measuring loudness:
 
 On one server core, the running sum was about 190 times as fast as recomputing, at that window. `time` takes the same input and windows as `trim`. It reads all of the episode, but only holds the start, which it measures.
 
-`trim` works as it reads. With the settings above, a 12-hour recording (4.1 GB) took 1.7 seconds and about 4 MB of memory, on four cores. That's about as long as the disk took to store the output, and it was 3.7 seconds when the input had to come from the disk too. A WAV of that size, in mono or stereo, takes about the same time and memory. With /dev/null as the output, where no disk hides the extra work, stereo takes about 1.5 times as long as mono of its size. Memory grows with the window, the target and the minimum, and by a few bytes for each cut. Labels take no more memory, and about a second for every 12 million cuts.
+`trim` works as it reads. With the settings above, a 12-hour recording (4.1 GB) took 1.7 seconds and about 4 MB of memory, on four cores. That's about as long as the disk took to store the output, and it was 3.7 seconds when the input had to come from the disk too. A WAV of that size, in mono or stereo, takes about the same time and memory. With /dev/null as the output, where no disk hides the extra work, stereo takes about 1.5 times as long as mono of its size. Memory grows with the window, the target and the minimum, and by a few bytes for each cut. Labels take no more memory, and about a second for every 12 million cuts, or half as long again if they replace as many.
 
 The exit code is 2 for bad settings or input, and 3 if output couldn't be written or is too long for a WAV. If only the labels couldn't be saved, it's 3, but the audio is kept and the cut list is printed.
 
 ## What's proved
 These hold of the code that the tool runs, for any recording and any settings that it accepts, however the audio is divided as it's read. They assume that nothing changes the recording meanwhile.
 
-**The proofs don't reach the disk.** They cover the audio and the labels that are handed over to be saved. That those arrive whole, and in the right files, is only tested. So is reading the settings from the command line.
+**The proofs don't reach the disk.** They cover the audio and the labels that are handed over to be saved. That those arrive whole, and in the right files, is only tested. So is reading the settings from the command line. The input's header and its audio are read in two steps, each with its own proof, and that the first hands the open input to the second is only tested.
 
 **Reading** (src/wav_rules.stet has the rules):
 - A WAV's audio is the whole of its `data` chunk and nothing else. If that chunk states no size, the audio runs to the end of the input.
@@ -94,7 +94,7 @@ These hold of the code that the tool runs, for any recording and any settings th
 - No save begins until a whole frame of audio has been read, or the audio has been found to be empty, and nothing but a save changes a file.
 - If `trim` exits with 0, it has printed exactly those cuts, after the save succeeded.
 - The save doesn't begin if the output is the input, or if the input is a pipe and the output is an existing file.
-- Once the audio is on the disk, the output is looked up again. The save doesn't succeed unless the name is free, or the input was an ordinary file and this is another one. On threads, it's also proved that nothing is replaced otherwise. On one thread, that's only tested.
+- Once the audio is on the disk, any output but /dev/null is looked up again. The save doesn't succeed unless the name is free, or the input was an ordinary file and this is another one. On threads, the output isn't replaced until that's known. On one thread, that's only tested.
 
 **Labels** (src/labels.stet has the rules):
 - There's one label for each cut, in order, and nothing else. It gives how long the trimmed audio lasts before the splice, and the cut's length. Both are at the WAV's rate, and rounded to the nearest microsecond, with halves going up.
@@ -124,6 +124,7 @@ These hold of the code that the tool runs, for any recording and any settings th
 - Refusing bad settings and input, and which exit code a failure gets. That includes labels for raw audio, the last 12 bytes of an extensible format's id, `fmt ` chunks that disagree, and silence or a second WAV after the audio.
 - That the longest WAV is saved, and that one frame more leaves the output as it was. That's slow/largest_wav.sh, which is run by hand.
 - That what a killed run leaves of a WAV can be trimmed, and that each early refusal comes before the save, and so leaves it alone.
+- That a pipe which is standard input is recognized, and ends even if its writer went before the run began.
 - Recognizing the input under another name, and refusing the other runs that would damage it or lose the cut list: those whose input is an unfinished save, or whose standard output is one of the files.
 - That a crash or a failing disk leaves the old output file or the whole new one, and the same for the labels.
 - How much audio is held in memory.

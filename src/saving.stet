@@ -60,8 +60,8 @@ fn save_on_one_thread(take episode: Episode, output: Path) -> Trimmed {
 }
 
 fn save_on_threads(take episode: Episode, output: Path, block_size: BlockSize) -> Trimmed {
-  claim before Draft.publish(_, path, origin) {
-    path == output and origin == (old episode).source.origin and pipeline.write_trimmed returned _
+  claim before Draft.publish(_, path, from) {
+    path == output and from == (old episode).source.origin and pipeline.write_trimmed returned _
   }
 
   // A WAV isn't published until it has its true header.
@@ -72,13 +72,13 @@ fn save_on_threads(take episode: Episode, output: Path, block_size: BlockSize) -
     }
   }
 
-  opened = episode.source.origin
+  origin = episode.source.origin
   draft = Draft.open(output) else return save_on_one_thread(episode, output)
   {
     trimmed = pipeline.write_trimmed(episode, draft.id(), output, block_size)
     {
       if trimmed.format is not none { draft.rewrite_start(trimmed.header, output) }
-      draft.publish(output, opened)
+      draft.publish(output, origin)
     } catch e {
       fail TrimError.unsaved(e)
     }

@@ -16,11 +16,11 @@ BadAudio is Shown {
 
 pub type Source {
   reader: io.Reader,
-  pub readonly origin: io.Stat,  // the file or pipe that was opened, whatever its name is now
+  pub readonly origin: io.Stat,         // what was opened, whatever its name is now
   pub readonly format: Format? = none,  // raw audio has none
-  pub readonly start: Size = 0,  // where in the input the audio begins
-  pub readonly size: Size? = none,  // its bytes, unless it runs to the end of the input
-  other_chunks: Size = 0,  // how many came before it
+  pub readonly start: Size = 0,         // where in the input the audio begins
+  pub readonly size: Size? = none,      // its bytes, unless it runs to the end of the input
+  other_chunks: Size = 0,               // how many came before it
 }
   claim @reader.end == system.no_limit and @start <= @reader.position()
   claim if @size is some(stated) { @reader.position() <= @start + stated }
@@ -32,6 +32,7 @@ pub spec fn Source.comes_from(self, path: Path) -> Bool {
   @name() == path.display() or is_piped_in returned true
 }
 
+// Like `io.holds`, for standard input.
 spec fn holds_piped(contents: [u8]) -> Bool {
   every io.stdin() returned reader { io.holds(reader.name, contents) }
 }
@@ -60,6 +61,7 @@ pub spec fn Source.has_stated_size(self) -> Bool {
 
 const standard_input: Path = "/dev/stdin"
 
+// Whether this is the pipe that the tool has as its standard input.
 fn is_piped_in(origin: io.Stat) -> Bool {
   origin.kind == :pipe
     and (io.stat(standard_input) catch _ { none }) is some(piped)
