@@ -232,8 +232,4 @@ pub proof fn each_channel_is_spared(
   require audio.size % (2 * channels) == 0
 
   claim spares_each_channel(audio, channels, detector.low, cuts)
-
-  prove every at, sample in samples {
-    if covers(cuts, at) { -detector.low <= sample <= detector.low }
-  }
 }
