@@ -1,9 +1,5 @@
 # Notes
 
-## Open questions
-- **Should empty input spare an interrupted run's hidden file too?** A decoder that fails at once gives empty audio. With lengths in frames that isn't refused, so the run saves an empty output, and like any save it removes that file.
-- **Is it enough that the hang on a named pipe is gone for standard input?** With another descriptor, as in `trim /dev/fd/3 … 3< p`, the tool still waits for a new writer if the first wrote nothing and has gone. Stet's file readers can't take over such a descriptor. `trim /dev/stdin … <&3` ends.
-
 ## Rules that must always hold
 1. Nothing that I said is lost: no sample above the low threshold is ever removed, in either channel.
 2. My pauses are never rushed: no cut leaves a pause shorter than the minimum, and a silence at or below the minimum is left alone.

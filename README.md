@@ -53,6 +53,8 @@ The file is saved whole or not at all, once the audio has been. An existing one 
 
 A rescued WAV's header gives no size, so trim it once more to get a true one. A run that's refused for its settings, for input that can't be opened, or for anything before the first frame of audio leaves that file as it was. But a run with the same output that reaches its audio may remove it, even if that audio is empty or is refused later.
 
+**A named pipe on another descriptor may wait for a new writer.** That happens with `trim /dev/fd/3 … 3< p` if the first writer wrote nothing and has gone. `trim /dev/stdin … <&3` ends.
+
 To time the two ways of measuring loudness:
 
     tmp/trimmer time tmp/episode.raw --window 960
