@@ -74,10 +74,10 @@ fn cut_list(cuts: [(Int, Int)]) -> Text {
   "start,end\n" + cuts.map(((from, to)) => "{from},{to}\n").join("")
 }
 
-fn expect_cuts(runs: Str, pauses: Str, cuts: [(Int, Int)]) {
-  samples = from_runs(runs)
+// Checks both results of trimming raw audio: the cut list, and the audio that's left.
+fn expect_cuts(samples: [i16], options: Str, cuts: [(Int, Int)]) {
   with_audio(raw(samples), () => {
-    result = run_command("trim in out --window 2 {levels} {pauses}")
+    result = run_command("trim in out {options}")
     expect result.exit_code == 0
     expect result.stdout == cut_list(cuts)
     expect read_file_bytes("out") == raw(model.without_cuts(samples, cuts))
@@ -85,23 +85,27 @@ fn expect_cuts(runs: Str, pauses: Str, cuts: [(Int, Int)]) {
 }
 
 test "a short pause between soft words is left whole" with scenarios {
-  expect_cuts("z4 .20 A3 .5 A3 .20 z4", "--target 8 --minimum 6", [(8, 20), (39, 50)])
+  expect_cuts(from_runs("z4 .20 A3 .5 A3 .20 z4"), short_lengths, [(8, 20), (39, 50)])
 }
 
 test "the extra sample of an odd minimum goes before a soft word" with scenarios {
-  expect_cuts("z4 .20 A3 .20 A3 .20 z4", "--target 8 --minimum 5", [(8, 20), (30, 43), (53, 65)])
+  expect_cuts(from_runs("z4 .20 A3 .20 A3 .20 z4"), "{short_lengths} --minimum 5", [
+    (8, 20),
+    (30, 43),
+    (53, 65),
+  ])
 }
 
 test "a soft word in a kept end has its pause too" with scenarios {
-  expect_cuts("z4 .2 A2 .20 A2 .9 A2 .20", "--target 8 --minimum 6", [(12, 24), (45, 57)])
+  expect_cuts(from_runs("z4 .2 A2 .20 A2 .9 A2 .20"), short_lengths, [(12, 24), (45, 57)])
 }
 
 test "a lone peak of hiss doesn't hold dead air open" with scenarios {
-  expect_cuts("z4 .15 11 .15 z4", "--target 8 --minimum 6", [(8, 19), (20, 30)])
+  expect_cuts(from_runs("z4 .15 11 .15 z4"), short_lengths, [(8, 19), (20, 30)])
 }
 
 test "a window that runs past the silence isn't a soft sound" with scenarios {
-  expect_cuts("z4 .20 A1 z4", "--target 6 --minimum 6", [(7, 21)])
+  expect_cuts(from_runs("z4 .20 A1 z4"), "{short_lengths} --target 6", [(7, 21)])
 }
 
 test "an empty episode stays empty" with scenarios {
@@ -111,42 +115,26 @@ test "an empty episode stays empty" with scenarios {
   })
 }
 
-test "both outputs match the plain version" (
+test "both outputs match the model" (
   sounds: List<(Sound, Repeats)>,
   window: Short,
   target: Short,
   minimum: Short,
 ) with scenarios {
-  samples = episode(sounds)
-  expected = model.plain_cuts(samples, window, target, minimum)
-  with_audio(raw(samples), () => {
-    result = run_command(
-      "trim in out --window {window} --low 10 --high 20 --target {target} --minimum {minimum}"
-    )
-    expect result.exit_code == 0
-    expect result.stdout == cut_list(expected)
-    expect read_file_bytes("out") == raw(model.without_cuts(samples, expected))
-  })
-}
-
-fn expect_model_outputs(job: Job) {
-  expected = job.expected_cuts()
-  with_audio(raw(job.samples), () => {
-    result = run_command("trim in out {job.options()}")
-    expect result.exit_code == 0
-    expect result.stdout == cut_list(expected)
-    expect read_file_bytes("out") == raw(model.without_cuts(job.samples, expected))
-  })
+  job = Job { window, thresholds: model.Thresholds {}, target, minimum, samples: episode(sounds) }
+  expect_cuts(job.samples, job.options(), job.expected_cuts())
 }
 
 test "both outputs match the model at any thresholds, and with long windows" (seed: u64)
     with scenarios {
-  expect_model_outputs(Job.generate(seed))
+  job = Job.generate(seed)
+  expect_cuts(job.samples, job.options(), job.expected_cuts())
 }
 
 test "both outputs match the model on an episode that takes several reads" (seed: u64)
     with scenarios {
-  expect_model_outputs(Job.generate_long(seed))
+  job = Job.generate_long(seed)
+  expect_cuts(job.samples, job.options(), job.expected_cuts())
 }
 
 test "a window and a target may each be longer than a read" with scenarios {

@@ -28,7 +28,8 @@ fn trim_on_threads() -> u8 {
   0
 }
 
-fn with_audio(audio: [u8], scene: fn()) {
+// Runs that on a machine whose file `in` has this audio, and whose file `out` is there already.
+fn with_old_output(audio: [u8], scene: fn()) {
   scenarios.run(trim_on_threads, autostart: false, () => {
     write_file("in", audio)
     write_file("out", "old")
@@ -45,14 +46,14 @@ fn expect_nothing_saved() {
 }
 
 // In blocks of two bytes, this is enough for a sync while the writer is still at work.
-fn one_pause() -> List<u8> { raw(episode([(:speech, 15), (:hiss, 20), (:speech, 15)])) }
+fn many_blocks() -> List<u8> { raw(episode([(:speech, 15), (:hiss, 20), (:speech, 15)])) }
 
 test "the threads save what the plain version keeps" (
   sounds: List<(Sound, Repeats)>,
   block_size: Short,
 ) with scenarios {
   samples = episode(sounds)
-  with_audio(raw(samples), () => {
+  with_old_output(raw(samples), () => {
     expect run_command("{block_size}") == CommandResult {}
     expect read_file_bytes("out")
       == raw(model.without_cuts(samples, model.plain_cuts(samples, 4, 6, 4)))
@@ -61,7 +62,7 @@ test "the threads save what the plain version keeps" (
 
 test "the threads save the same audio in whatever order they run" with scenarios {
   samples = episode([(:speech, 9), (:hiss, 20), (:full_scale, 7), (:zero, 14), (:above_high, 6)])
-  with_audio(raw(samples), () => {
+  with_old_output(raw(samples), () => {
     simulate(only: [], () => { expect run_command("3") == CommandResult {} })
     expect read_file_bytes("out")
       == raw(model.without_cuts(samples, model.plain_cuts(samples, 4, 6, 4)))
@@ -74,7 +75,7 @@ test "the threads save an episode that takes several reads" (seed: u64) with sce
     samples.append(List.filled(rng.below(2000), Sound.all[rng.below(Sound.all.size)].sample))
   }
 
-  with_audio(raw(samples), () => {
+  with_old_output(raw(samples), () => {
     expect run_command("{1000 + rng.below(9000)}") == CommandResult {}
     expect read_file_bytes("out")
       == raw(model.without_cuts(samples, model.plain_cuts(samples, 4, 6, 4)))
@@ -83,26 +84,26 @@ test "the threads save an episode that takes several reads" (seed: u64) with sce
 
 test "whatever fails on any thread, the output is the old file or the whole new one"
     with scenarios {
-  with_audio(one_pause(), () => check_all_or_nothing("2"))
+  with_old_output(many_blocks(), () => check_all_or_nothing("2"))
 }
 
 test "a recording that's renamed to the output is only lost to the very last step" with scenarios {
-  with_audio([], () => {
-    endings = at_each_operation("20", "out", :rename_input, () => write_file("in", one_pause()))
+  with_old_output([], () => {
+    endings = at_each_operation("20", "out", :rename_input, () => write_file("in", many_blocks()))
     expect endings.count(ending => ending is none) == 1
     expect stages(endings) == [2, 3, none, 0]
   })
 }
 
 test "input that ends in half a sample leaves nothing behind" with scenarios {
-  with_audio(one_pause() + [1], () => {
+  with_old_output(many_blocks() + [1], () => {
     expect run_command("2").exit_code == 2
     expect_nothing_saved()
   })
 }
 
 test "a disk that fills up leaves nothing behind" with scenarios {
-  with_audio(one_pause(), () => {
+  with_old_output(many_blocks(), () => {
     main_host().edit_disk(disk => { disk.free_bytes = 20 })
     expect run_command("2").exit_code == 3
     expect_nothing_saved()
@@ -118,18 +119,18 @@ test "the threads save a WAV with its true header, in blocks of any size" (
   })
 
   kept = model.without_cuts(frames, model.plain_cuts(model.larger_samples(frames), 4, 6, 4))
-  with_audio(plain_wav(2, 8000, model.raw_stereo(frames)), () => {
+  with_old_output(plain_wav(2, 8000, model.raw_stereo(frames)), () => {
     expect run_command("{block_size * block_size}") == CommandResult {}
     expect read_file_bytes("out") == plain_wav(2, 8000, model.raw_stereo(kept))
   })
 }
 
 test "whatever fails on any thread, a WAV is the old file or the whole new one" with scenarios {
-  with_audio(plain_wav(1, 8000, one_pause()), () => check_all_or_nothing("20"))
+  with_old_output(plain_wav(1, 8000, many_blocks()), () => check_all_or_nothing("20"))
 }
 
 test "a WAV that's refused after its audio leaves nothing behind" with scenarios {
-  with_audio(plain_wav(1, 8000, one_pause()) + [1], () => {
+  with_old_output(plain_wav(1, 8000, many_blocks()) + [1], () => {
     expect run_command("2").exit_code == 2
     expect_nothing_saved()
   })

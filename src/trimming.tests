@@ -90,27 +90,17 @@ test "no soft sound is cut, and no pause beside one is left shorter than the min
   }
 }
 
-test "no more is held than two windows and half of the goal, however long a sound lasts" {
+test "no more is held than a few windows and half of the goal, however long a sound lasts" {
+  (pauses, windows) =
+    each((Pauses { target: 30, minimum: 0 }, 2), (Pauses { target: 0, minimum: 30 }, 3))
   sound = each(Sound.all)
   audio = pcm.encode(episode([(:zero, 20)]) + List.filled(300, sound.sample))
   detector = Detector { window: 8, low: model.low, high: model.high }
-  var trimmer = Trimmer.new(1, detector, Pauses { target: 30, minimum: 0 }), start = 0
+  var trimmer = Trimmer.new(1, detector, pauses), start = 0
   var kept = Kept.new()
   for end in 0..audio.size by 2 {
     start += trimmer.add(audio[start..end], edit kept, _ => {})
-    expect (end - start) / 2 <= 2 * 8 + 15
-  }
-}
-
-test "no more is held than three windows and half of the minimum, when that's the goal" {
-  sound = each(Sound.all)
-  audio = pcm.encode(episode([(:zero, 20)]) + List.filled(300, sound.sample))
-  detector = Detector { window: 8, low: model.low, high: model.high }
-  var trimmer = Trimmer.new(1, detector, Pauses { target: 0, minimum: 30 }), start = 0
-  var kept = Kept.new()
-  for end in 0..audio.size by 2 {
-    start += trimmer.add(audio[start..end], edit kept, _ => {})
-    expect (end - start) / 2 <= 3 * 8 + 15
+    expect (end - start) / 2 <= windows * 8 + 15
   }
 }
 
