@@ -4,16 +4,16 @@ import server/scenarios {
   CommandResult, check_all_or_nothing, main_host, read_file, read_file_bytes, remove_file,
   run_command, write_file,
 }
+import ./commands/fixtures {
+  finest_lengths, from_runs, levels, one_long_pause, one_pause, settings, short_lengths, stereo,
+  stereo_wav, two_pauses, two_stereo_pauses, with_labels,
+}
 import ./intruders { at_each_operation, stages }
 import ./jobs { Job }
 import ./made_up_wavs {
   chunk, extensible_format, field, overwritten, plain_format, plain_wav, riff,
 }
-import ./model { Frame, Repeats, Short, Sound, episode, raw }
-
-const settings = "--window 4 --low 10 --high 20 --target 6 --minimum 4"
-
-fn one_pause() -> List<u8> { raw(episode([(:speech, 5), (:hiss, 20), (:speech, 5)])) }
+import ./model { Repeats, Short, Sound, episode, raw }
 
 // Runs a test's commands on a machine whose file `in` has this audio.
 fn with_audio(audio: [u8], scene: fn()) {
@@ -59,16 +59,6 @@ test "the summary counts a soft sound and its pauses with the noise" with scenar
     ]
   })
 }
-
-// Reads audio that's written as runs, such as "z4 .20" for 4 samples of "zz" and 20 of "..". That's
-// speech and hiss, while "AA" is a soft word, and "11" is just above --low.
-fn from_runs(runs: Str) -> List<i16> {
-  runs.words().list().flat_map(run => {
-    List.filled(run[1..].to_int() else panic("a run has a length"), i16(257 * Int(run[0])))
-  })
-}
-
-const levels = "--low 12500 --high 20000"
 
 fn cut_list(cuts: [(Int, Int)]) -> Text {
   "start,end\n" + cuts.map(((from, to)) => "{from},{to}\n").join("")
@@ -277,17 +267,6 @@ test "whatever fails, the output is the old file or the whole new one" with scen
   })
 }
 
-fn stereo(left: Str, right: Str) -> List<Frame> {
-  rights = from_runs(right)
-  var frames = List<Frame>()
-  for at, sample in from_runs(left) { frames.push((sample, rights[at])) }
-  frames
-}
-
-fn stereo_wav(frames: [Frame]) -> List<u8> { plain_wav(2, 8000, model.raw_stereo(frames)) }
-
-const short_lengths = "--window 2 {levels} --target 8 --minimum 6"
-
 test "a WAV gets a true header, and its other chunks are left out" with scenarios {
   input = riff([
     chunk("fmt ", plain_format(1, 11_025)),
@@ -443,8 +422,6 @@ test "a WAV that's refused prints no cuts, and leaves the output as it was" with
   })
 }
 
-const finest_lengths = "--window 1 {levels} --target 4 --minimum 2"
-
 test "another format is refused, and isn't taken for raw audio" with scenarios {
   wav = stereo_wav(stereo("z2 .9 z2", ".13"))
   input = each(
@@ -476,11 +453,7 @@ test "whatever fails, a WAV is the old file or the whole new one" with scenarios
   })
 }
 
-const with_labels = "{finest_lengths} --labels labels"
 const old_labels = "9.000000\t9.000000\tremoved 10.000000 s\n".repeat(3)
-
-fn two_pauses() -> List<u8> { plain_wav(1, 12_800, raw(from_runs("z2 .12 z3 .16 z2"))) }
-fn two_stereo_pauses() -> List<Frame> { stereo("z2 .7 z2 .9 z1", ".20 z1") }
 
 test "each splice gets a label, at its time in the trimmed audio" with scenarios {
   with_audio(stereo_wav(two_stereo_pauses()), () => {
@@ -502,8 +475,6 @@ test "old labels are replaced, and halves of a microsecond go up" with scenarios
 }
 
 const labels_exist = "the --labels file already exists, and holds more than this tool's labels"
-
-fn one_long_pause() -> List<u8> { plain_wav(1, 12_800, raw(from_runs("z2 .12 z2"))) }
 
 test "labels don't replace another recording" with scenarios {
   with_audio(one_long_pause(), () => {
