@@ -5,25 +5,22 @@ import server/scenarios {
   run_command, write_file,
 }
 import ./commands/fixtures {
-  finest_lengths, from_runs, levels, one_long_pause, one_pause, settings, short_lengths, stereo,
-  stereo_wav, two_pauses, two_stereo_pauses, with_labels,
+  finest_lengths, from_runs, one_long_pause, one_pause, settings, short_lengths, stereo, stereo_wav,
+  two_pauses, two_stereo_pauses, with_labels,
 }
 import ./intruders { at_each_operation, stages }
-import ./jobs { Job }
-import ./made_up_wavs {
-  chunk, extensible_format, field, overwritten, plain_format, plain_wav, riff,
-}
-import ./model { Repeats, Short, Sound, episode, raw }
+import ./made_up_wavs { chunk, field, overwritten, plain_format, plain_wav, riff }
+import ./model { episode, raw }
 
 // Runs a test's commands on a machine whose file `in` has this audio.
-fn with_audio(audio: [u8], scene: fn()) {
+pub fn with_audio(audio: [u8], scene: fn()) {
   scenarios.run(main, autostart: false, () => {
     write_file("in", audio)
     scene()
   })
 }
 
-fn expect_refusal(arguments: Str, message: Str) {
+pub fn expect_refusal(arguments: Str, message: Str) {
   result = run_command(arguments)
   expect result.exit_code == 2 and result.stdout == ""
   expect result.stderr.lines().first() == "trimmer: {message}"
@@ -42,100 +39,8 @@ test "trim saves the audio, and prints the cut list and a summary" with scenario
   })
 }
 
-test "the summary says when noise kept a silence long" with scenarios {
-  with_audio(raw(episode([(:zero, 10), (:above_low, 3), (:zero, 10)])), () => {
-    expect run_command("trim in out {settings}").stderr.lines() == [
-      "found 1 silence, made 2 cuts, removed 14 of 23 samples",
-      "kept 3 more samples of silence for noise that peaks above --low",
-    ]
-  })
-}
-
-test "the summary counts a soft sound and its pauses with the noise" with scenarios {
-  with_audio(raw(episode([(:zero, 20), (:noise, 3), (:zero, 20)])), () => {
-    expect run_command("trim in out {settings}").stderr.lines() == [
-      "found 1 silence, made 2 cuts, removed 26 of 43 samples",
-      "kept 11 more samples of silence for noise that peaks above --low",
-    ]
-  })
-}
-
-fn cut_list(cuts: [(Int, Int)]) -> Text {
+pub fn cut_list(cuts: [(Int, Int)]) -> Text {
   "start,end\n" + cuts.map(((from, to)) => "{from},{to}\n").join("")
-}
-
-// Checks both results of trimming raw audio: the cut list, and the audio that's left.
-fn expect_cuts(samples: [i16], options: Str, cuts: [(Int, Int)]) {
-  with_audio(raw(samples), () => {
-    result = run_command("trim in out {options}")
-    expect result.exit_code == 0
-    expect result.stdout == cut_list(cuts)
-    expect read_file_bytes("out") == raw(model.without_cuts(samples, cuts))
-  })
-}
-
-test "a short pause between soft words is left whole" with scenarios {
-  expect_cuts(from_runs("z4 .20 A3 .5 A3 .20 z4"), short_lengths, [(8, 20), (39, 50)])
-}
-
-test "the extra sample of an odd minimum goes before a soft word" with scenarios {
-  expect_cuts(from_runs("z4 .20 A3 .20 A3 .20 z4"), "{short_lengths} --minimum 5", [
-    (8, 20),
-    (30, 43),
-    (53, 65),
-  ])
-}
-
-test "a soft word in a kept end has its pause too" with scenarios {
-  expect_cuts(from_runs("z4 .2 A2 .20 A2 .9 A2 .20"), short_lengths, [(12, 24), (45, 57)])
-}
-
-test "a lone peak of hiss doesn't hold dead air open" with scenarios {
-  expect_cuts(from_runs("z4 .15 11 .15 z4"), short_lengths, [(8, 19), (20, 30)])
-}
-
-test "a window that runs past the silence isn't a soft sound" with scenarios {
-  expect_cuts(from_runs("z4 .20 A1 z4"), "{short_lengths} --target 6", [(7, 21)])
-}
-
-test "an empty episode stays empty" with scenarios {
-  with_audio([], () => {
-    expect run_command("trim in out {settings}").stdout == "start,end\n"
-    expect read_file_bytes("out") == raw([])
-  })
-}
-
-test "both outputs match the model" (
-  sounds: List<(Sound, Repeats)>,
-  window: Short,
-  target: Short,
-  minimum: Short,
-) with scenarios {
-  job = Job { window, thresholds: model.Thresholds {}, target, minimum, samples: episode(sounds) }
-  expect_cuts(job.samples, job.options(), job.expected_cuts())
-}
-
-test "both outputs match the model at any thresholds, and with long windows" (seed: u64)
-    with scenarios {
-  job = Job.generate(seed)
-  expect_cuts(job.samples, job.options(), job.expected_cuts())
-}
-
-test "both outputs match the model on an episode that takes several reads" (seed: u64)
-    with scenarios {
-  job = Job.generate_long(seed)
-  expect_cuts(job.samples, job.options(), job.expected_cuts())
-}
-
-test "a window and a target may each be longer than a read" with scenarios {
-  speech = List.filled(50_000, i16(30_000))
-  with_audio(raw(speech + List.filled(300_000, i16(-3)) + speech), () => {
-    result = run_command("trim in out {settings} --window 40000 --target 100000")
-
-    // One sample of this speech makes a window loud, so the silence is 50,000 to 310,001.
-    expect result.stdout == "start,end\n100000,260001\n"
-    expect read_file_bytes("out") == raw(speech + List.filled(139_999, i16(-3)) + speech)
-  })
 }
 
 test "the low threshold has to be below the high one" with scenarios {
@@ -267,64 +172,6 @@ test "whatever fails, the output is the old file or the whole new one" with scen
   })
 }
 
-test "a WAV gets a true header, and its other chunks are left out" with scenarios {
-  input = riff([
-    chunk("fmt ", plain_format(1, 11_025)),
-    chunk("JUNK", ".".repeat(41)),
-    chunk("data", raw(from_runs("z4 .20 z4"))),
-    chunk("note", ".".repeat(120)),
-  ])
-
-  with_audio(input, () => {
-    expect run_command("trim in out {short_lengths}") == CommandResult {
-      stdout: "start,end\n8,19\n",
-      stderr: "found 1 silence, made 1 cut, removed 11 of 28 frames\nleft out 2 other chunks\n",
-    }
-
-    expect read_file_bytes("out") == plain_wav(1, 11_025, raw(from_runs("z4 .9 z4")))
-  })
-}
-
-test "either voice ends a silence, and a trimmed WAV can be trimmed again" with scenarios {
-  frames = stereo("z4 .59 z4", ".16 11 .12 z14 .24")
-  with_audio(stereo_wav(frames), () => {
-    cuts = [(8, 16), (17, 24), (47, 58)]
-    expect run_command("trim in out {short_lengths}").stdout == cut_list(cuts)
-    left = model.without_cuts(frames, cuts)
-    expect read_file_bytes("out") == stereo_wav(left)
-
-    more_cuts = [(6, 8), (9, 11), (30, 34)]
-    expect run_command("trim out again {short_lengths} --target 4 --minimum 4") == CommandResult {
-      stdout: cut_list(more_cuts),
-      stderr: "found 2 silences, made 3 cuts, removed 8 of 41 frames\n"
-        + "kept 1 more frame of silence for noise that peaks above --low\n",
-    }
-
-    expect read_file_bytes("again") == stereo_wav(model.without_cuts(left, more_cuts))
-  })
-}
-
-test "lengths may be in milliseconds, at the WAV's rate" with scenarios {
-  frames = stereo("z16 .104 z16", "z16 .48 A8 .64")
-  no_sizes = overwritten(overwritten(stereo_wav(frames), 4, field(0, 4)), 40, field(0, 4))
-  with_audio(no_sizes, () => {
-    cuts = [(24, 53), (83, 107)]
-    result = run_command("trim in out --window 1ms {levels} --target 2ms --minimum 1ms")
-    expect result.exit_code == 0 and result.stdout == cut_list(cuts)
-    expect read_file_bytes("out") == stereo_wav(model.without_cuts(frames, cuts))
-  })
-}
-
-test "milliseconds are rounded up to whole frames" with scenarios {
-  samples = from_runs("z10 .23 z10 .24 z10 .50 z10")
-  with_audio(plain_wav(1, 11_025, raw(samples)), () => {
-    result = run_command("trim in out --window 2 {levels} --target 0 --minimum 2ms")
-    expect result.exit_code == 0 and result.stdout == cut_list([(88, 114)])
-    expect read_file_bytes("out")
-      == plain_wav(1, 11_025, raw(model.without_cuts(samples, [(88, 114)])))
-  })
-}
-
 test "raw audio has no rate for milliseconds" with scenarios {
   with_audio(one_pause(), () => {
     message = "raw audio has no rate, so its lengths can't be in milliseconds"
@@ -352,52 +199,6 @@ test "a length that's out of range, or isn't whole milliseconds, is refused" wit
     expect result.exit_code == 2 and result.stderr.contains(option[..8])
     expect result.stdout == "" and read_file_bytes("out") is none
   })
-}
-
-test "opposite channels don't cancel" with scenarios {
-  input = stereo_wav(List.filled(40, (i16(30_000), i16(-30_000))))
-  with_audio(input, () => {
-    expect run_command("trim in out {short_lengths}").stdout == "start,end\n"
-    expect read_file_bytes("out") == input
-  })
-}
-
-test "a WAV may be trimmed to nothing" with scenarios {
-  with_audio(stereo_wav(stereo(".9", ".9")), () => {
-    expect run_command("trim in out {short_lengths} --target 0 --minimum 0").stdout
-      == cut_list([(0, 9)])
-    expect read_file_bytes("out") == stereo_wav([])
-  })
-}
-
-fn expect_model_wav(job: Job, seed: u64) {
-  cuts = job.expected_cuts()
-  frames = job.in_stereo(seed)
-  (channels, audio, kept) = each(
-    (1, raw(job.samples), raw(model.without_cuts(job.samples, cuts))),
-    (2, model.raw_stereo(frames), model.raw_stereo(model.without_cuts(frames, cuts))),
-  )
-
-  format = chunk("fmt ", extensible_format(channels, 44_100))
-  with_audio(riff([format, chunk("data", audio), chunk("LIST", "odd")]), () => {
-    result = run_command("trim in out {job.options()}")
-    expect result.exit_code == 0 and result.stdout == cut_list(cuts)
-    expect read_file_bytes("out") == plain_wav(channels, 44_100, kept)
-
-    // Labels change nothing else.
-    expect run_command("trim in again {job.options()} --labels labels") == result
-    expect read_file_bytes("again") == read_file_bytes("out")
-    expect read_file("labels") == model.plain_labels(cuts, 44_100)
-  })
-}
-
-test "a WAV's outputs match the model" (seed: u64) with scenarios {
-  expect_model_wav(Job.generate(seed), seed)
-}
-
-test "a WAV's outputs match the model on an episode that takes several reads" with scenarios {
-  seed = u64(each(1..4))
-  expect_model_wav(Job.generate_long(seed), seed)
 }
 
 test "a WAV that's refused prints no cuts, and leaves the output as it was" with scenarios {
