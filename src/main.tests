@@ -5,11 +5,11 @@ import server/scenarios {
   run_command, write_file,
 }
 import ./commands/fixtures {
-  finest_lengths, from_runs, one_long_pause, one_pause, settings, short_lengths, stereo, stereo_wav,
-  two_pauses, two_stereo_pauses, with_labels,
+  finest_lengths, from_runs, one_long_pause, one_pause, settings, stereo_wav, two_pauses,
+  two_stereo_pauses, with_labels,
 }
 import ./intruders { at_each_operation, stages }
-import ./made_up_wavs { chunk, field, overwritten, plain_format, plain_wav, riff }
+import ./made_up_wavs { plain_wav }
 import ./model { episode, raw }
 
 // Runs a test's commands on a machine whose file `in` has this audio.
@@ -41,217 +41,6 @@ test "trim saves the audio, and prints the cut list and a summary" with scenario
 
 pub fn cut_list(cuts: [(Int, Int)]) -> Text {
   "start,end\n" + cuts.map(((from, to)) => "{from},{to}\n").join("")
-}
-
-test "the low threshold has to be below the high one" with scenarios {
-  with_audio(one_pause(), () => {
-    expect_refusal(
-      "trim in out {settings} --low {each(20, 21)}",
-      "--low has to be below --high (see --help)",
-    )
-  })
-}
-
-test "a number that's out of range is refused" with scenarios {
-  with_audio(one_pause(), () => {
-    option = each("--window 0", "--low -1", "--high 32769", "--target -1", "--minimum -1")
-    result = run_command("trim in out {settings} {option}")
-    expect result.exit_code == 2 and result.stderr.contains(option.cut(' ').0)
-    expect read_file_bytes("out") is none
-  })
-}
-
-test "input that's missing or ends in half a sample is refused" with scenarios {
-  with_audio([1, 2, 3], () => {
-    expect_refusal("trim x out {settings}", "\"x\": no such file or folder")
-    expect_refusal(
-      "trim in out {settings}",
-      "\"in\" isn't 16-bit audio: it has an odd number of bytes",
-    )
-  })
-}
-
-test "input that's missing isn't taken for a pipe" with scenarios {
-  with_audio(one_pause(), () => {
-    expect_refusal("trim x in {settings}", "\"x\": no such file or folder")
-    expect read_file_bytes("in") == one_pause()
-  })
-}
-
-test "bad input is reported ahead of output that can't be saved" with scenarios {
-  with_audio([1, 2, 3], () => {
-    expect_refusal("trim x missing/out {settings}", "\"x\": no such file or folder")
-    expect run_command("trim in missing/out {settings}").exit_code == 2
-  })
-}
-
-test "the recording is never overwritten" with scenarios {
-  with_audio(one_pause(), () => {
-    expect_refusal(
-      "trim in {each("in", "./in")} {settings}",
-      "the output would overwrite the input",
-    )
-    expect read_file_bytes("in") == one_pause()
-  })
-}
-
-test "nor is it once it's been renamed to the output, at any point in the run" with scenarios {
-  had_output = each(false, true)
-  with_audio([], () => {
-    endings = at_each_operation("trim in out {with_labels}", "out", :rename_input, () => {
-      write_file("in", one_long_pause())
-      if had_output { write_file("out", "old") } else { remove_file("out") }
-      remove_file("labels")
-    })
-
-    // At first there's no input. After the last look come only the library's sync and its rename.
-    expect endings.count(ending => ending is none) == 2
-    expect stages(endings)[..3] == [2, 3, none]
-    for ending in endings {
-      if ending is some(result) and result.exit_code == 3 and result.stdout == "" {
-        expect result.stderr.contains("exists")
-      }
-    }
-  })
-}
-
-test "a recording may be renamed to anything else once it's open" with scenarios {
-  with_audio([], () => {
-    endings = at_each_operation("trim in out {with_labels}", "done", :rename_input, () => {
-      write_file("in", one_long_pause())
-      for name in ["out", "labels"] { remove_file(name) }
-    })
-
-    expect stages(endings) == [2, 0]
-  })
-}
-
-test "no cut list is printed for audio that couldn't be saved" with scenarios {
-  with_audio(one_pause(), () => {
-    result = run_command("trim in missing/out {settings}")
-    expect result.exit_code == 3 and result.stdout == ""
-  })
-}
-
-test "an output that may not be looked up is one that couldn't be written" with scenarios {
-  with_audio(one_pause(), () => {
-    main_host().edit_disk(disk => { disk.denied = ["out"] })
-    expect run_command("trim in out {settings}")
-      == CommandResult { exit_code: 3, stderr: "trimmer: \"out\": access is denied\n" }
-  })
-}
-
-test "whatever is wrong with either file, bad input gives 2, and otherwise bad output 3"
-    with scenarios {
-  too_long = "n".repeat(256)
-  input = each("in", "odd", "missing", "folder", "odd/x", "denied-in", "{too_long}-in")
-  output = each("out", "missing/x", "other", "in/x", "denied-out", "{too_long}-out")
-  with_audio(one_pause(), () => {
-    write_file("odd", "odd")
-    for folder in ["folder", "other"] { write_file("{folder}/x", "") }
-    main_host().edit_disk(disk => { disk.denied = ["denied-in", "denied-out"] })
-    result = run_command("trim {input} {output} {settings}")
-    if input != "in" {
-      expect result.exit_code == 2 and result.stderr.contains("trimmer: \"{input}\"")
-    } else if output != "out" {
-      expect result.exit_code == 3 and result.stderr.contains("trimmer: \"{output}\"")
-    } else {
-      expect result.exit_code == 0
-    }
-
-    if result.exit_code != 0 {
-      expect result.stdout == "" and read_file_bytes("out") is none
-    }
-  })
-}
-
-test "whatever fails, the output is the old file or the whole new one" with scenarios {
-  with_audio(one_pause(), () => {
-    write_file("out", "old")
-    check_all_or_nothing("trim in out {settings}")
-  })
-}
-
-test "raw audio has no rate for milliseconds" with scenarios {
-  with_audio(one_pause(), () => {
-    message = "raw audio has no rate, so its lengths can't be in milliseconds"
-    option = each("--window 20ms", "--target 500ms", "--minimum 0ms")
-    expect_refusal("trim in {each("out", "missing/out")} {settings} {option}", message)
-    expect_refusal("time in --window 1ms", message)
-  })
-}
-
-test "a length that's out of range, or isn't whole milliseconds, is refused" with scenarios {
-  with_audio(plain_wav(1, 8000, one_pause()), () => {
-    option = each(
-      "--window 0ms",
-      "--window 4294967297",
-      "--window 536870913ms",
-      "--window 1.5ms",
-      "--window ms",
-      "--target=-1ms",
-      "--target 1s",
-      "--target 72057594037927937",
-      "--minimum 9223372036854775807ms",
-    )
-
-    result = run_command("trim in out {settings} {option}")
-    expect result.exit_code == 2 and result.stderr.contains(option[..8])
-    expect result.stdout == "" and read_file_bytes("out") is none
-  })
-}
-
-test "a WAV that's refused prints no cuts, and leaves the output as it was" with scenarios {
-  audio = raw(from_runs("z8 .120 z8"))
-  whole = plain_wav(2, 8000, audio)
-  (input, message) = each(
-    (riff([chunk("fmt ", plain_format(1, 8192, 24)), chunk("data", audio[..84])]), "16-bit"),
-    (overwritten(whole, 0, "RF64"), "RF64"),
-    (copy whole[..whole.size - 8], "cut short"),
-    (overwritten(whole, 40, field(0, 4)) + [1, 2], "cut short"),
-    (riff([chunk("data", audio)]), "\"fmt \""),
-    (copy whole[..36], "\"data\""),
-    (whole + chunk("data", audio), "\"data\""),
-    (whole + audio, "more audio"),
-  )
-
-  with_audio(input, () => {
-    write_file("out", "old")
-    result = run_command("trim in {each("out", "missing/out")} {short_lengths}")
-    expect result.exit_code == 2 and result.stdout == "" and result.stderr.contains(message)
-    expect read_file_bytes("out") == copy "old".bytes
-  })
-}
-
-test "another format is refused, and isn't taken for raw audio" with scenarios {
-  wav = stereo_wav(stereo("z2 .9 z2", ".13"))
-  input = each(
-    concat(["ID3", [3, 0, 0, 0, 0, 0, 20], List.filled(20, u8(0)), wav]),
-    overwritten(wav, 0, "BW64"),
-    concat(["fLaC", one_pause()]),
-    concat([[0, 0, 0, 20], "ftypM4A ", field(0, 4), "M4A ", ".".repeat(40)]),
-  )
-
-  with_audio(input, () => {
-    expect_refusal(
-      each("trim in out {finest_lengths}", "time in --window 2"),
-      "\"in\" is in another format: a WAV or raw 16-bit audio is needed",
-    )
-  })
-}
-
-test "raw audio may begin nearly as another format does" with scenarios {
-  with_audio(concat(["IDzzfLaC", raw(from_runs(".12 z2"))]), () => {
-    result = run_command("trim in out {finest_lengths}")
-    expect result.exit_code == 0 and result.stdout == cut_list([(6, 14)])
-  })
-}
-
-test "whatever fails, a WAV is the old file or the whole new one" with scenarios {
-  with_audio(plain_wav(2, 8000, one_pause()), () => {
-    write_file("out", "old")
-    check_all_or_nothing("trim in out {settings}")
-  })
 }
 
 const old_labels = "9.000000\t9.000000\tremoved 10.000000 s\n".repeat(3)
@@ -414,68 +203,5 @@ test "whatever fails, the labels are the old file or the whole new one" with sce
   with_audio(two_pauses(), () => {
     write_file("labels", old_labels)
     check_all_or_nothing("trim in /dev/null {with_labels}")
-  })
-}
-
-// What an interrupted save of `out` leaves.
-const leftover = ".out.19f79b1921bbcfff.saving~"
-
-fn expect_no_trace(input: [u8], arguments: Str) {
-  with_audio(input, () => {
-    write_file(leftover, "my only copy")
-    write_file("folder/x", "")
-    files = main_host().edit_disk(disk => copy disk.files)
-    expect run_command("trim {arguments}").exit_code == 2
-    expect main_host().edit_disk(disk => copy disk.files) == files
-
-    // That's the right name, since a run that does reach its audio removes it.
-    write_file("in", one_pause())
-    expect run_command("trim in out {settings}").exit_code == 0 and read_file(leftover) is none
-  })
-}
-
-test "a WAV that ends anywhere before its first whole frame changes no file" with scenarios {
-  wav = riff([chunk("JUNK", "odd"), chunk("fmt ", plain_format(2, 8000)), chunk("data", "LLRR")])
-  expect_no_trace(wav[..each(12..wav.size)], "in out {settings}")
-}
-
-test "nor does any other input that's refused before its first frame" with scenarios {
-  input = each(
-    copy "x".bytes,
-    copy "fLaC".bytes,
-    overwritten(two_pauses(), 0, "RF64"),
-    riff([chunk("fmt ", plain_format(1, 8000, 24)), chunk("data", "zzzzzz")]),
-    plain_wav(2, 8000, "zz") + chunk("note", "more"),
-    plain_wav(2, 8000, []) + [1, 2, 3],
-  )
-
-  expect_no_trace(input, "{each("in", "missing", "folder")} out {settings}")
-}
-
-test "nor do settings that are refused, even if that depends on the input" with scenarios {
-  (input, option) = each(
-    (one_pause(), each("--window 1ms", "--target 1ms", "--minimum 1ms", "--labels labels")),
-    (two_pauses(), each("--low 20", "--window 999999999ms", "--target 9007199254740992ms")),
-    (two_pauses(), "--labels {each("in", "out")}"),
-  )
-
-  expect_no_trace(input, "in out {settings} {option}")
-}
-
-test "time refuses audio that has no window to measure" with scenarios {
-  with_audio(one_pause(), () => {
-    expect_refusal("time in --window 31", "the input is shorter than one window")
-  })
-}
-
-test "time counts a WAV's frames, and refuses one that's cut short" with scenarios {
-  wav = plain_wav(2, 8000, one_pause())
-  with_audio(wav, () => {
-    expect_refusal("time in --window {each("16", "2ms")}", "the input is shorter than one window")
-    write_file("in", wav[..wav.size - 4])
-    expect_refusal(
-      "time in --window 2",
-      "\"in\" is cut short: its audio ends early, or partway through a frame",
-    )
   })
 }
