@@ -27,7 +27,6 @@ pub fn stereo_wav(frames: [Frame]) -> List<u8> { plain_wav(2, 8000, model.raw_st
 pub fn one_long_pause() -> List<u8> { plain_wav(1, 12_800, raw(from_runs("z2 .12 z2"))) }
 
 pub fn two_pauses() -> List<u8> { plain_wav(1, 12_800, raw(from_runs("z2 .12 z3 .16 z2"))) }
-pub fn two_stereo_pauses() -> List<Frame> { stereo("z2 .7 z2 .9 z1", ".20 z1") }
 
 // These thresholds suit audio that's written as runs.
 pub const levels = "--low 12500 --high 20000"
