@@ -32,6 +32,11 @@ cmp expected_cuts cuts
 cmp expected_audio piped
 cmp expected_cuts cuts
 
+# An empty pipe gives an empty output.
+: | "$PROGRAM" trim /dev/stdin empty --window 1 --low 12500 --high 20000 --target 4 --minimum 2 > cuts
+cmp /dev/null empty
+echo start,end | cmp - cuts
+
 # A pipe or a long file is trimmed on several threads, and a short file on one. All treat the output
 # alike, except that a pipe may not replace it.
 trim_file() { trim "$@"; }

@@ -39,6 +39,14 @@ test "a window that runs past the silence isn't a soft sound" with scenarios {
   expect_cuts(from_runs("z4 .20 A1 z4"), "{short_lengths} --target 6", [(7, 21)])
 }
 
+test "a level that equals a threshold hasn't crossed it" with scenarios {
+  expect_cuts(
+    from_runs("z2 .10 z2 !8 .6 A6 !10 z2"),
+    "--window 2 --low 11822 --high 16705 --target 4 --minimum 2",
+    [(16, 26), (36, 41)],
+  )
+}
+
 test "an empty episode stays empty" with scenarios {
   with_audio([], () => {
     expect run_command("trim in out {settings}").stdout == "start,end\n"

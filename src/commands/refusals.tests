@@ -120,7 +120,10 @@ test "raw audio may begin nearly as another format does" with scenarios {
 test "bad input is reported ahead of output that can't be saved" with scenarios {
   with_audio([1, 2, 3], () => {
     expect_refusal("trim x missing/out {settings}", "\"x\": no such file or folder")
-    expect run_command("trim in missing/out {settings}").exit_code == 2
+    expect_refusal(
+      "trim in missing/out {settings}",
+      "\"in\" isn't 16-bit audio: it has an odd number of bytes",
+    )
   })
 }
 
@@ -160,5 +163,34 @@ test "whatever is wrong with either file, bad input gives 2, and otherwise bad o
     if result.exit_code != 0 {
       expect result.stdout == "" and read_file_bytes("out") is none
     }
+  })
+}
+
+// The fake disk lists a file that has lost its name under a key that no path can be.
+fn named_files() -> Map<Text, List<u8>> {
+  var files = main_host().edit_disk(disk => copy disk.files)
+  files.retain((name, _) => name[0] != 0)
+  files
+}
+
+test "a run that fails says why, and changes no file" with scenarios {
+  audio = raw(from_runs("z2 .12 z2"))
+  two_audios =
+    riff([chunk("fmt ", plain_format(1, 12_800)), chunk("data", audio), chunk("data", "zzzzzzzz")])
+  (input, arguments, exit_code, message) = each(
+    (copy audio, "out --high 12500", 2, "below"),
+    (copy audio, "./in", 2, "overwrite"),
+    (plain_wav(1, 12_800, audio), "out --labels ./out", 2, "overwrite"),
+    (copy audio, "nowhere/out", 3, "nowhere"),
+    (audio + ['z'], "nowhere/out", 2, "odd"),
+    (two_audios, "old", 2, "chunk"),
+  )
+
+  with_audio(input, () => {
+    write_file("old", "old")
+    files = named_files()
+    result = run_command("trim {finest_lengths} in {arguments}")
+    expect result.exit_code == exit_code and result.stdout == "" and result.stderr.contains(message)
+    expect named_files() == files
   })
 }
