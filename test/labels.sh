@@ -2,11 +2,10 @@
 # Saves labels with the built program, $PROGRAM, through real pipes and links. It runs in an empty
 # folder.
 set -eu
+. "$(dirname "$0")/helpers.sh"
 . "$(dirname "$0")/wav_helpers.sh"
 
 options='--window 1 --low 10 --high 20 --target 4 --minimum 2'
-problems=0
-problem() { echo "$*" >&2; problems=$((problems + 1)); }
 
 # Two frames of speech on each side of this many frames of silence.
 wav() { header 1 $((2 * $1 + 8)); printf talk; head -c $((2 * $1)) /dev/zero; printf more; }
@@ -31,10 +30,7 @@ piped() { cat in | trim /dev/stdin "$@"; }
 
 # Runs a command in a fresh copy of that folder, and checks its exit code.
 run() {
-  rm -rf work
-  cp -a start work
-  code=0
-  (cd work && eval "$2") > cuts 2> err || code=$?
+  run_in_copy "$2"
   [ "$code" = "$1" ] || problem "$2: exit code $code: $(cat err)"
   cmp -s start/in work/in || problem "$2: the recording was damaged"
 }

@@ -2,10 +2,9 @@
 # Checks that audio from a pipe never replaces a file, and that its end is noticed, with the built
 # program, $PROGRAM. It runs in an empty folder.
 set -eu
+. "$(dirname "$0")/helpers.sh"
 
 options='--window 2 --low 12500 --high 20000 --target 8 --minimum 6'
-problems=0
-problem() { echo "$*" >&2; problems=$((problems + 1)); }
 
 # Speech, with this many samples of silence in the middle.
 episode() { printf zzzzzzzz; for _ in $(seq "$1"); do printf ..; done; printf zzzzzzzz; }
@@ -61,12 +60,7 @@ through() {
   return "$status"
 }
 
-run() {
-  rm -rf work
-  cp -a start work
-  code=0
-  (cd work && "$1" "$2") > cuts 2> err || code=$?
-}
+run() { run_in_copy "$1 '$2'"; }
 
 expect_trimmed() {
   run "$1" "$2"

@@ -1,10 +1,9 @@
 #!/bin/sh
 # Gives the built program, $PROGRAM, one file in two roles. It runs in an empty folder.
 set -eu
+. "$(dirname "$0")/helpers.sh"
 
 options='--window 2 --low 10 --high 20 --target 4 --minimum 2'
-problems=0
-problem() { echo "$*" >&2; problems=$((problems + 1)); }
 
 # Speech, with this many bytes of silence in the middle.
 episode() { printf 'talk'; head -c "$1" /dev/zero; printf 'more'; }
@@ -14,20 +13,8 @@ episode 10 > trimmed
 printf 'start,end\n4,99\n' > expected_cuts
 
 # Kills a run that's saving to `out`, and finds the hidden file that it leaves.
-mkdir killed
-mkfifo live
-"$PROGRAM" trim live killed/out $options &
-exec 3> live
-cat recording >&3
-for _ in $(seq 300); do
-  leftover=$(ls -A killed)
-  if [ -n "$leftover" ]; then break; fi
-  sleep 0.1
-done
-kill -KILL $!
-wait $! 2> /dev/null || true
-exec 3>&-
-[ -n "$leftover" ] || { echo "the run made no hidden file"; exit 1; }
+seq 200000 > speech
+interrupt_run KILL killed < speech
 
 # After a live recording, that file may be the only copy.
 cp recording "killed/$leftover"
@@ -53,10 +40,7 @@ names=$(ls -A start)
 # Runs the command $2, which reads the file $1, in a fresh copy of that folder. Whatever it decides,
 # the recording has to survive.
 run() {
-  rm -rf work
-  cp -a start work
-  code=0
-  (cd work && eval "\"\$PROGRAM\" $2") 2> err || code=$?
+  run_in_copy "\"\$PROGRAM\" $2"
   cmp -s recording "work/$1" || problem "$2: the recording was damaged"
   [ "$code" = 0 ] || [ "$code" = 2 ] || problem "$2: exit code $code: $(cat err)"
 }

@@ -2,33 +2,21 @@
 # Gives the output's name to a file of mine while the built program, $PROGRAM, is running. It runs
 # in an empty folder.
 set -eu
+. "$(dirname "$0")/helpers.sh"
 . "$(dirname "$0")/wav_helpers.sh"
 
 options='--window 2 --low 10 --high 20 --target 4 --minimum 2'
-problems=0
-problem() { echo "$*" >&2; problems=$((problems + 1)); }
-
-hidden_files() { find work -name '*.saving~'; }
 
 # Starts to trim $1 to $2, in the folder `work`.
 start() {
   (cd work && exec "$PROGRAM" trim "$1" "$2" $options --labels labels) > cuts 2> err &
 }
 
-await_save() {
-  for _ in $(seq 3000); do
-    if [ -n "$(hidden_files)" ]; then return; fi
-    sleep 0.01
-  done
-  echo "the save never began: $(cat err)"
-  exit 1
-}
-
 expect_refusal() {
   code=0
   wait $! || code=$?
   [ "$code" = 3 ] && [ ! -s cuts ] && grep -q exists err || problem "$1: exit code $code: $(cat err)"
-  [ ! -e work/labels ] && [ -z "$(hidden_files)" ] || problem "$1: it left a file"
+  [ ! -e work/labels ] && [ -z "$(hidden_files work)" ] || problem "$1: it left a file"
 }
 
 reset() {
@@ -44,7 +32,7 @@ moved_recording() {
   header 1 $unknown_size > work/in
   truncate -s 4000000044 work/in
   start in "$1"
-  await_save
+  await_save work
   (cd work && eval "$2")
   expect_refusal "$2"
   [ "$(wc -c < "work/$3")" = 4000000044 ] || problem "$2: the recording was replaced"
@@ -57,7 +45,7 @@ saved_beside_pipe() {
   start ../live "$1"
   exec 3> live
   { header 1 0; printf talk; } >&3
-  await_save
+  await_save work
   (cd work && eval "$2")
   exec 3>&-
   expect_refusal "$2"
@@ -88,14 +76,14 @@ echo mine > work/out
 exec 3>&-
 code=0
 wait $! || code=$?
-[ "$code" = 3 ] && [ -n "$(hidden_files)" ] || problem "no audio: exit code $code: $(cat err)"
+[ "$code" = 3 ] && [ -n "$(hidden_files work)" ] || problem "no audio: exit code $code: $(cat err)"
 
 # Refusing everything isn't an answer. The name only has to be free when the audio is ready.
 reset
 start ../live out
 exec 3> live
 { header 1 0; printf talk; } >&3
-await_save
+await_save work
 echo mine > work/out
 mv work/out work/mine
 exec 3>&-

@@ -2,6 +2,7 @@
 # Trims WAVs with the built program, $PROGRAM, through real pipes and links. It runs in an empty
 # folder.
 set -eu
+. "$(dirname "$0")/helpers.sh"
 . "$(dirname "$0")/wav_helpers.sh"
 
 options='--window 2 --low 10 --high 20 --target 4 --minimum 2'
@@ -51,19 +52,9 @@ cat short | refuse out 'already exists'
 cmp expected out
 
 # What a killed run leaves is a WAV, and can be trimmed once it's renamed.
-mkdir killed
-mkfifo live
-"$PROGRAM" trim live killed/out $options &
-exec 3> live
-{ header 2 0; seq 200000; } >&3
-for _ in $(seq 300); do
-  if [ -s "killed/$(ls -A killed)" ] && [ -n "$(ls -A killed)" ]; then break; fi
-  sleep 0.1
-done
-kill -KILL $!
-wait $! 2> /dev/null || true
-exec 3>&-
-mv "killed/$(ls -A killed)" rescued
+{ header 2 0; seq 200000; } > speech
+interrupt_run KILL killed < speech
+mv "killed/$leftover" rescued
 trim rescued out > cuts
 size=$(($(wc -c < rescued) - 44))
 { header 2 $size; seq 200000 | head -c $size; } | cmp - out
