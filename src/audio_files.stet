@@ -1,11 +1,12 @@
 // Reads an episode a piece at a time, to trim it or to time it.
 import io
 import ./cuts { Pauses }
+import ./inputs { BadAudio }
 import ./lengths { BadLength, PauseOption, WindowOption, pause_in_frames, window_in_frames }
 import ./loudness { Level }
 import ./pcm { Mono, frame_size }
 import ./silences { Detector }
-import ./sources { BadAudio, Source }
+import ./sources { Source }
 import ./splicer { Kept }
 import ./trimming { Outcome, Trimmer }
 import ./wav { AudioSize, Format }
@@ -98,7 +99,7 @@ spec fn Episode.has_layout_of(self, contents: [u8]) -> Bool {
 pub fn Episode.open(path: Path, settings: Settings) -> Episode {
   claim never uses files except [files.read]
   claim if succeeds {
-    result.settings == settings and result.source.comes_from(path)
+    result.settings == settings and result.source.input.comes_from(path)
   }
 
   claim every contents: List<u8> {

@@ -33,14 +33,14 @@ fn save_on_one_thread(take episode: Episode, output: Path) -> Trimmed {
   claim before io.stat(_) { file_changes.Writer.sync returned _ }
   claim if succeeds and output.display() != "/dev/null" {
     any io.stat(path) returned found {
-      path == output and is_replaceable(found, (old episode).source.origin)
+      path == output and is_replaceable(found, (old episode).source.input.origin)
     }
   }
 
   // A Writer can go back to the header, so it has to have a file.
   if output.display() == "/dev/null" { return read_without_saving(episode) }
 
-  origin = episode.source.origin
+  origin = episode.source.input.origin
   var unread: Episode? = episode, trimmed: Trimmed? = none
   file_changes.save_by_writer(output, (edit writer) => {
     opened = unread.take() else panic("a save calls its function once")
@@ -61,7 +61,9 @@ fn save_on_one_thread(take episode: Episode, output: Path) -> Trimmed {
 
 fn save_on_threads(take episode: Episode, output: Path, block_size: BlockSize) -> Trimmed {
   claim before Draft.publish(_, path, from) {
-    path == output and from == (old episode).source.origin and pipeline.write_trimmed returned _
+    path == output
+      and from == (old episode).source.input.origin
+      and pipeline.write_trimmed returned _
   }
 
   // A WAV isn't published until it has its true header.
@@ -72,7 +74,7 @@ fn save_on_threads(take episode: Episode, output: Path, block_size: BlockSize) -
     }
   }
 
-  origin = episode.source.origin
+  origin = episode.source.input.origin
   draft = Draft.open(output) else return save_on_one_thread(episode, output)
   {
     trimmed = pipeline.write_trimmed(episode, draft.id(), output, block_size)
@@ -107,7 +109,7 @@ pub fn save_trimmed(input: Path, output: Path, settings: Settings) -> Trimmed {
   claim before Episode.open(path, given) { path == input and given == settings }
 
   episode = Episode.open(input, settings)
-  origin = episode.source.origin
+  origin = episode.source.input.origin
 
   // Empty audio is ready already, so if it's to be refused, that comes before the save.
   if episode.source.buffered().is_empty()

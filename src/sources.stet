@@ -1,6 +1,6 @@
 // Reads a recording's frames a piece at a time, from raw audio or from among a WAV's chunks.
 import io
-import system
+import ./inputs { BadAudio, Input, holds_piped }
 import ./pcm { Channels, frame_size }
 import ./wav { Format, Problem }
 import ./wav_rules {
@@ -8,37 +8,20 @@ import ./wav_rules {
   is_raw,
 }
 
-pub type BadAudio { name: Text, problem: Problem }
-
-BadAudio is Shown {
-  fn text(self) -> LogLine { "{@name} {@problem.message}" }
-}
-
 pub type Source {
-  reader: io.Reader,
-  pub readonly origin: io.Stat,         // what was opened, whatever its name is now
+  pub readonly input: Input,
   pub readonly format: Format? = none,  // raw audio has none
   pub readonly start: Size = 0,         // where in the input the audio begins
   pub readonly size: Size? = none,      // its bytes, unless it runs to the end of the input
   other_chunks: Size = 0,               // how many came before it
 }
-  claim @reader.end == system.no_limit and @start <= @reader.position()
-  claim if @size is some(stated) { @reader.position() <= @start + stated }
+  claim @start <= @input.position()
+  claim if @size is some(stated) { @input.position() <= @start + stated }
 
-pub spec fn Source.name(self) -> Str { @reader.name }
-
-// Whether it reads this path, or else standard input, which is the pipe that the path led to.
-pub spec fn Source.comes_from(self, path: Path) -> Bool {
-  @name() == path.display() or is_piped_in returned true
-}
-
-// Like `io.holds`, for standard input.
-spec fn holds_piped(contents: [u8]) -> Bool {
-  every io.stdin() returned reader { io.holds(reader.name, contents) }
-}
+pub spec fn Source.name(self) -> Str { @input.name() }
 
 // How many bytes of audio have been skipped.
-pub spec fn Source.position(self) -> Int { @reader.position() - @start }
+pub spec fn Source.position(self) -> Int { @input.position() - @start }
 
 // The audio that it gives, if the input has these contents.
 pub spec fn Source.audio_in(self, contents: [u8]) -> [u8] {
@@ -48,7 +31,7 @@ pub spec fn Source.audio_in(self, contents: [u8]) -> [u8] {
 
 pub spec fn Source.reads_as(self, other: Source) -> Bool {
   @name() == other.name()
-    and @origin == other.origin
+    and @input.origin == other.input.origin
     and @format == other.format
     and @start == other.start
     and @size == other.size
@@ -59,20 +42,13 @@ pub spec fn Source.has_stated_size(self) -> Bool {
   if @size is some(stated) { @position() + @buffered().size == stated } else { true }
 }
 
-const standard_input: Path = "/dev/stdin"
-
-// Whether this is the pipe that the tool has as its standard input.
-fn is_piped_in(origin: io.Stat) -> Bool {
-  origin.kind == :pipe
-    and (io.stat(standard_input) catch _ { none }) is some(piped)
-    and piped.is_same_file(origin)
-}
-
-// Reads the input as far as its first frame.
+// Reads any header, and stops where the audio begins. There may yet turn out to be none.
 pub fn Source.open(path: Path) -> Source {
-  claim if succeeds { result.comes_from(path) and result.position() == 0 }
+  claim if succeeds { result.input.comes_from(path) and result.position() == 0 }
   claim if succeeds {
-    any io.File.stat(file) returned stat { file.name == path.display() and stat == result.origin }
+    any io.File.stat(file) returned stat {
+      file.name == path.display() and stat == result.input.origin
+    }
   }
 
   claim every contents: List<u8> {
@@ -88,17 +64,13 @@ pub fn Source.open(path: Path) -> Source {
     }
   }
 
-  file = io.open(path)
-  origin = file.stat()
-
-  // A named pipe that's opened anew waits for a new writer, even if the shell's has come and gone.
-  var reader = if is_piped_in(origin) { io.stdin() } else { file.into_reader() }
-  is_wave = reader.fill(riff_size) >= riff_size and reader.buffered()[8..riff_size] == "WAVE".bytes
-  head = reader.buffered()
-  if is_wave and head[..4] is "RIFF" { return find_audio(reader, origin) }
-  if has_signature(head) { fail refusal(reader, :not_wav) }
-  if is_wave and head[..4] is "RF64" | "RIFX" { fail refusal(reader, :other_container) }
-  Source { reader, origin }
+  var input = Input.open(path)
+  is_wave = input.fill(riff_size) >= riff_size and input.buffered()[8..riff_size] == "WAVE".bytes
+  head = input.buffered()
+  if is_wave and head[..4] is "RIFF" { return find_audio(input) }
+  if has_signature(head) { fail input.refusal(:not_wav) }
+  if is_wave and head[..4] is "RF64" | "RIFX" { fail input.refusal(:other_container) }
+  Source { input }
 }
 
 // Whether these first bytes are those of an ID3 tag, BW64, FLAC, Ogg, AIFF, CAF or MP4.
@@ -112,8 +84,8 @@ pub fn Source.channels(self) -> Channels { @format?.channels else 1 }
 
 // The audio that has been read, and not yet skipped.
 pub fn Source.buffered(self) -> [u8] {
-  size = @size else return @reader.buffered()
-  @reader.buffered().first_items(@start + size - @reader.position())
+  size = @size else return @input.buffered()
+  @input.buffered().first_items(@start + size - @input.position())
 }
 
 // Reads until this many bytes of audio are buffered, and returns false if it ends first.
@@ -128,7 +100,7 @@ pub fn Source.fill(edit self, wanted: Int) -> Bool {
     }
   }
 
-  _ = @reader.fill(wanted)
+  _ = @input.fill(wanted)
   @buffered().size >= wanted
 }
 
@@ -137,7 +109,7 @@ pub fn Source.skip(edit self, size: Size) {
   claim @reads_as(old self) and @position() == (old self).position() + size
   claim @buffered() == (old self).buffered()[size..]
 
-  @reader.skip(size)
+  @input.skip(size)
 }
 
 // Once `fill` has found the end, checks that the audio is whole.
@@ -146,9 +118,9 @@ pub fn Source.check_end(self) {
     @has_stated_size() and (@position() + @buffered().size) % frame_size(@channels()) == 0
   }
 
-  size = @reader.position() + @buffered().size - @start
+  size = @input.position() + @buffered().size - @start
   if size % frame_size(@channels()) != 0 or size != (@size else size) {
-    fail refusal(@reader, if @format is none { :half_sample } else { :cut_short })
+    fail @input.refusal(if @format is none { :half_sample } else { :cut_short })
   }
 }
 
@@ -166,21 +138,21 @@ pub fn Source.finish(take self) -> Size {
   spec end = @start + stated
   spec name = @name()
   rest = @buffered().size
-  var reader = take @reader, count = @other_chunks
-  reader.skip(rest)
-  while reader.fill(1) > 0 {
+  var input = take @input, count = @other_chunks
+  input.skip(rest)
+  while input.fill(1) > 0 {
     invariant every contents: List<u8> {
       if io.holds(name, contents) {
-        are_other_chunks(contents, end) == are_other_chunks(contents, reader.position())
+        are_other_chunks(contents, end) == are_other_chunks(contents, input.position())
       }
     }
 
-    chunk = next_chunk(edit reader) else fail refusal(reader, :stray_bytes)
+    chunk = next_chunk(edit input) else fail input.refusal(:stray_bytes)
 
     // A second WAV is a whole chunk too, and silence would pass for empty chunks with no name.
-    if chunk.name is "data" | "RIFF" { fail refusal(reader, :second_audio) }
-    if not chunk.name.all(byte => byte is ' '..='~') or not skip_body(edit reader, chunk.size) {
-      fail refusal(reader, :stray_bytes)
+    if chunk.name is "data" | "RIFF" { fail input.refusal(:second_audio) }
+    if not chunk.name.all(byte => byte is ' '..='~') or not skip_body(edit input, chunk.size) {
+      fail input.refusal(:stray_bytes)
     }
 
     count += 1
@@ -189,63 +161,55 @@ pub fn Source.finish(take self) -> Size {
   count
 }
 
-fn refusal(reader: io.Reader, problem: Problem) -> BadAudio {
-  // `io.stdin` doesn't go by the name that the command line gave it.
-  is_stdin = reader.size() is none and reader.name == "standard input"
-  BadAudio { name: if is_stdin { standard_input.display() } else { reader.name }, problem }
-}
-
 const riff_size = 12  // "RIFF", a size that's ignored, and "WAVE"
 const chunk_header_size = 8
 
 type Chunk { name: [u8; 4], size: u32 }
 
 // Reads a chunk's header, or returns none if the input ends first.
-fn next_chunk(edit reader: io.Reader) -> Chunk? {
-  proved require reader.end == system.no_limit
-  spec at = old reader.position()
-  claim reader.name == old reader.name and reader.end == system.no_limit
-  claim if succeeds and result is not none { reader.position() == at + 8 }
+fn next_chunk(edit input: Input) -> Chunk? {
+  spec at = old input.position()
+  claim input.name() == (old input).name()
+  claim if succeeds and result is not none { input.position() == at + 8 }
   claim every contents: List<u8> {
-    if succeeds and result is some(chunk) and io.holds(reader.name, contents) {
+    if succeeds and result is some(chunk) and io.holds(input.name(), contents) {
       at + 8 <= contents.size
         and has_name(contents, at, chunk.name)
         and chunk.size == body_size(contents, at)
     }
   }
 
-  if reader.fill(chunk_header_size) < chunk_header_size { return none }
-  header = reader.buffered()
+  if input.fill(chunk_header_size) < chunk_header_size { return none }
+  header = input.buffered()
   chunk = Chunk { name: [header[0], header[1], header[2], header[3]], size: header.load_le32(4) }
-  reader.skip(chunk_header_size)
+  input.skip(chunk_header_size)
   chunk
 }
 
 // Passes over a chunk's body and its padding. Returns false if the input ends inside the body.
-fn skip_body(edit reader: io.Reader, size: u32) -> Bool {
-  proved require reader.end == system.no_limit
-  spec start = old reader.position()
+fn skip_body(edit input: Input, size: u32) -> Bool {
+  spec start = old input.position()
   spec end = start + size + size % 2
-  claim reader.name == old reader.name and reader.end == system.no_limit
+  claim input.name() == (old input).name()
   claim every contents: List<u8> {
-    if succeeds and result and io.holds(reader.name, contents) and start <= contents.size {
-      start + size <= contents.size and reader.position() == min(end, contents.size)
+    if succeeds and result and io.holds(input.name(), contents) and start <= contents.size {
+      start + size <= contents.size and input.position() == min(end, contents.size)
     }
   }
 
   var left = Int(size) + size % 2
   while left > 0 {
-    invariant reader.name == old reader.name and reader.end == system.no_limit
-    invariant left >= 0 and reader.position() + left == end
+    invariant input.name() == (old input).name()
+    invariant left >= 0 and input.position() + left == end
     invariant every contents: List<u8> {
-      if io.holds(reader.name, contents) and start <= contents.size {
-        reader.position() <= contents.size
+      if io.holds(input.name(), contents) and start <= contents.size {
+        input.position() <= contents.size
       }
     }
 
-    step = min(reader.fill(1), left)
+    step = min(input.fill(1), left)
     if step == 0 { return left <= size % 2 }
-    reader.skip(step)
+    input.skip(step)
     left -= step
   }
 
@@ -253,28 +217,27 @@ fn skip_body(edit reader: io.Reader, size: u32) -> Bool {
 }
 
 // Reads the format from the body of a `fmt ` chunk, without passing over it.
-fn peek_format(edit reader: io.Reader, size: u32) -> Format {
-  proved require reader.end == system.no_limit
-  spec at = old reader.position()
-  claim reader.name == old reader.name and reader.end == system.no_limit and reader.position() == at
+fn peek_format(edit input: Input, size: u32) -> Format {
+  spec at = old input.position()
+  claim input.name() == (old input).name() and input.position() == at
   claim every contents: List<u8> {
-    if succeeds and io.holds(reader.name, contents) {
+    if succeeds and io.holds(input.name(), contents) {
       at <= contents.size and describes(contents[at..min(at + size, contents.size)], result)
     }
   }
 
   wanted = min(Int(size), wav.extensible_size)
-  if reader.fill(wanted) < wanted { fail refusal(reader, :no_audio) }
-  Format.parse(reader.buffered()[..wanted]) catch problem { fail refusal(reader, problem) }
+  if input.fill(wanted) < wanted { fail input.refusal(:no_audio) }
+  Format.parse(input.buffered()[..wanted]) catch problem { fail input.refusal(problem) }
 }
 
 // Goes through a WAV's chunks, as far as the body of its `data` chunk.
-fn find_audio(take reader: io.Reader, origin: io.Stat) -> Source {
-  require reader.buffered().size >= riff_size
-  proved require reader.end == system.no_limit and reader.position() == 0
-  spec name = old reader.name
+fn find_audio(take input: Input) -> Source {
+  require input.buffered().size >= riff_size
+  proved require input.position() == 0
+  spec name = (old input).name()
   claim if succeeds {
-    result.name() == name and result.origin == origin and result.position() == 0
+    result.name() == name and result.input.origin == (old input).origin and result.position() == 0
   }
 
   claim every contents: List<u8> {
@@ -286,12 +249,12 @@ fn find_audio(take reader: io.Reader, origin: io.Stat) -> Source {
     }
   }
 
-  reader.skip(riff_size)
+  input.skip(riff_size)
   var format: Format? = none, other_chunks = 0
   loop {
-    spec at = reader.position()
+    spec at = input.position()
 
-    invariant reader.name == name and reader.end == system.no_limit and 0 <= other_chunks <= at
+    invariant input.name() == name and 0 <= other_chunks <= at
     invariant every contents: List<u8> {
       if io.holds(name, contents) {
         find_chunk(contents, "data", 12) == find_chunk(contents, "data", at)
@@ -303,24 +266,24 @@ fn find_audio(take reader: io.Reader, origin: io.Stat) -> Source {
       }
     }
 
-    chunk = next_chunk(edit reader) else fail refusal(reader, :no_audio)
+    chunk = next_chunk(edit input) else fail input.refusal(:no_audio)
     if chunk.name is "data" {
-      if format is none { fail refusal(reader, :bad_format) }
-      start = reader.position()
+      if format is none { fail input.refusal(:bad_format) }
+      start = input.position()
       size = if chunk.size is 0 | 0xffff_ffff { none } else { some(Int(chunk.size)) }
-      return Source { reader, origin, format, start, size, other_chunks }
+      return Source { input, format, start, size, other_chunks }
     }
 
     if chunk.name is not "fmt " {
       other_chunks += 1
     } else if format is none {
-      format = peek_format(edit reader, chunk.size)
-    } else if format == peek_format(edit reader, chunk.size) {
+      format = peek_format(edit input, chunk.size)
+    } else if format == peek_format(edit input, chunk.size) {
       other_chunks += 1
     } else {
-      fail refusal(reader, :two_formats)
+      fail input.refusal(:two_formats)
     }
 
-    if not skip_body(edit reader, chunk.size) { fail refusal(reader, :no_audio) }
+    if not skip_body(edit input, chunk.size) { fail input.refusal(:no_audio) }
   }
 }
