@@ -1,12 +1,11 @@
 // Reads a recording's frames a piece at a time, from raw audio or from among a WAV's chunks.
 import io
+import ./chunks { Header }
 import ./inputs { BadAudio, Input, holds_piped }
 import ./pcm { Channels, frame_size }
-import ./wav { Format, Problem }
-import ./wav_rules {
-  after_chunk, are_other_chunks, body_size, describes, find_chunk, has_format, has_layout, has_name,
-  is_raw,
-}
+import ./signatures
+import ./wav { Format }
+import ./wav_rules { are_other_chunks, has_layout, is_raw }
 
 pub type Source {
   pub readonly input: Input,
@@ -65,19 +64,12 @@ pub fn Source.open(path: Path) -> Source {
   }
 
   var input = Input.open(path)
-  is_wave = input.fill(riff_size) >= riff_size and input.buffered()[8..riff_size] == "WAVE".bytes
-  head = input.buffered()
-  if is_wave and head[..4] is "RIFF" { return find_audio(input) }
-  if has_signature(head) { fail input.refusal(:not_wav) }
-  if is_wave and head[..4] is "RF64" | "RIFX" { fail input.refusal(:other_container) }
-  Source { input }
-}
+  _ = input.fill(wav.riff_header_size)
+  kind = signatures.recognize(input.buffered()) catch problem { fail input.refusal(problem) }
+  if kind == :raw { return Source { input } }
 
-// Whether these first bytes are those of an ID3 tag, BW64, FLAC, Ogg, AIFF, CAF or MP4.
-fn has_signature(head: [u8]) -> Bool {
-  head.starts_with("ID3")
-    or head.first_items(4) is "BW64" | "fLaC" | "OggS" | "FORM" | "caff"
-    or (head.size >= 8 and head[4..8] is "ftyp")
+  Header { format, size, other_chunks } = chunks.read_header(edit input)
+  Source { start: input.position(), input, format, size, other_chunks }
 }
 
 pub fn Source.channels(self) -> Channels { @format?.channels else 1 }
@@ -135,155 +127,9 @@ pub fn Source.finish(take self) -> Size {
   }
 
   stated = @size else return @other_chunks
-  spec end = @start + stated
-  spec name = @name()
   rest = @buffered().size
   var input = take @input, count = @other_chunks
   input.skip(rest)
-  while input.fill(1) > 0 {
-    invariant every contents: List<u8> {
-      if io.holds(name, contents) {
-        are_other_chunks(contents, end) == are_other_chunks(contents, input.position())
-      }
-    }
-
-    chunk = next_chunk(edit input) else fail input.refusal(:stray_bytes)
-
-    // A second WAV is a whole chunk too, and silence would pass for empty chunks with no name.
-    if chunk.name is "data" | "RIFF" { fail input.refusal(:second_audio) }
-    if not chunk.name.all(byte => byte is ' '..='~') or not skip_body(edit input, chunk.size) {
-      fail input.refusal(:stray_bytes)
-    }
-
-    count += 1
-  }
-
+  chunks.read_ending(edit input, edit count)
   count
-}
-
-const riff_size = 12  // "RIFF", a size that's ignored, and "WAVE"
-const chunk_header_size = 8
-
-type Chunk { name: [u8; 4], size: u32 }
-
-// Reads a chunk's header, or returns none if the input ends first.
-fn next_chunk(edit input: Input) -> Chunk? {
-  spec at = old input.position()
-  claim input.name() == (old input).name()
-  claim if succeeds and result is not none { input.position() == at + 8 }
-  claim every contents: List<u8> {
-    if succeeds and result is some(chunk) and io.holds(input.name(), contents) {
-      at + 8 <= contents.size
-        and has_name(contents, at, chunk.name)
-        and chunk.size == body_size(contents, at)
-    }
-  }
-
-  if input.fill(chunk_header_size) < chunk_header_size { return none }
-  header = input.buffered()
-  chunk = Chunk { name: [header[0], header[1], header[2], header[3]], size: header.load_le32(4) }
-  input.skip(chunk_header_size)
-  chunk
-}
-
-// Passes over a chunk's body and its padding. Returns false if the input ends inside the body.
-fn skip_body(edit input: Input, size: u32) -> Bool {
-  spec start = old input.position()
-  spec end = start + size + size % 2
-  claim input.name() == (old input).name()
-  claim every contents: List<u8> {
-    if succeeds and result and io.holds(input.name(), contents) and start <= contents.size {
-      start + size <= contents.size and input.position() == min(end, contents.size)
-    }
-  }
-
-  var left = Int(size) + size % 2
-  while left > 0 {
-    invariant input.name() == (old input).name()
-    invariant left >= 0 and input.position() + left == end
-    invariant every contents: List<u8> {
-      if io.holds(input.name(), contents) and start <= contents.size {
-        input.position() <= contents.size
-      }
-    }
-
-    step = min(input.fill(1), left)
-    if step == 0 { return left <= size % 2 }
-    input.skip(step)
-    left -= step
-  }
-
-  true
-}
-
-// Reads the format from the body of a `fmt ` chunk, without passing over it.
-fn peek_format(edit input: Input, size: u32) -> Format {
-  spec at = old input.position()
-  claim input.name() == (old input).name() and input.position() == at
-  claim every contents: List<u8> {
-    if succeeds and io.holds(input.name(), contents) {
-      at <= contents.size and describes(contents[at..min(at + size, contents.size)], result)
-    }
-  }
-
-  wanted = min(Int(size), wav.extensible_size)
-  if input.fill(wanted) < wanted { fail input.refusal(:no_audio) }
-  Format.parse(input.buffered()[..wanted]) catch problem { fail input.refusal(problem) }
-}
-
-// Goes through a WAV's chunks, as far as the body of its `data` chunk.
-fn find_audio(take input: Input) -> Source {
-  require input.buffered().size >= riff_size
-  proved require input.position() == 0
-  spec name = (old input).name()
-  claim if succeeds {
-    result.name() == name and result.input.origin == (old input).origin and result.position() == 0
-  }
-
-  claim every contents: List<u8> {
-    if succeeds
-        and io.holds(name, contents)
-        and has_name(contents, 0, "RIFF")
-        and has_name(contents, 8, "WAVE") {
-      has_layout(contents, result.format, result.start, result.size)
-    }
-  }
-
-  input.skip(riff_size)
-  var format: Format? = none, other_chunks = 0
-  loop {
-    spec at = input.position()
-
-    invariant input.name() == name and 0 <= other_chunks <= at
-    invariant every contents: List<u8> {
-      if io.holds(name, contents) {
-        find_chunk(contents, "data", 12) == find_chunk(contents, "data", at)
-          and if format is some(known) {
-            has_format(contents, known, at)
-          } else {
-            find_chunk(contents, "fmt ", 12) == find_chunk(contents, "fmt ", at)
-          }
-      }
-    }
-
-    chunk = next_chunk(edit input) else fail input.refusal(:no_audio)
-    if chunk.name is "data" {
-      if format is none { fail input.refusal(:bad_format) }
-      start = input.position()
-      size = if chunk.size is 0 | 0xffff_ffff { none } else { some(Int(chunk.size)) }
-      return Source { input, format, start, size, other_chunks }
-    }
-
-    if chunk.name is not "fmt " {
-      other_chunks += 1
-    } else if format is none {
-      format = peek_format(edit input, chunk.size)
-    } else if format == peek_format(edit input, chunk.size) {
-      other_chunks += 1
-    } else {
-      fail input.refusal(:two_formats)
-    }
-
-    if not skip_body(edit input, chunk.size) { fail input.refusal(:no_audio) }
-  }
 }

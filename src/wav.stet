@@ -2,6 +2,7 @@
 import ./pcm { Channels, frame_size }
 import ./wav_rules { describes, is_header }
 
+pub const riff_header_size = 12  // "RIFF", a size that's ignored, and "WAVE"
 const largest_field = 0xffff_ffff
 
 pub type Rate = Int where 1 <= it <= largest_field  // in frames per second
