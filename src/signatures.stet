@@ -7,8 +7,8 @@ pub type FileKind = wav | raw
 pub fn recognize(head: [u8]) -> FileKind {
   is_wave = head.size >= riff_header_size and head[8..riff_header_size] == "WAVE".bytes
   if is_wave and head[..4] is "RIFF" { return :wav }
-  if has_foreign_signature(head) { fail Problem.not_wav }
-  if is_wave and head[..4] is "RF64" | "RIFX" { fail Problem.other_container }
+  if has_foreign_signature(head) { fail Problem.foreign_signature }
+  if is_wave and head[..4] is "RF64" | "RIFX" { fail Problem.rf64_or_rifx }
   :raw
 }
 

@@ -36,7 +36,7 @@ test "input that doesn't begin as a WAV does is raw" {
 test "another format's signature is refused, however little follows it" {
   signature = each("ID3", "BW64", "fLaC", "OggS", "FORM", "caff", "....ftyp", "RIFFftyp")
   expect read(concat([signature, frames[..each(0, 1, 12)]])) fails BadAudio {
-    problem: :not_wav,
+    problem: :foreign_signature,
     ..,
   }
 }
@@ -53,7 +53,7 @@ test "a WAV's size may spell a signature" {
 
 test "RF64 and RIFX are refused" {
   input = overwritten(plain_wav(2, 8000, frames), 0, each("RF64", "RIFX"))
-  expect read(input) fails BadAudio { problem: :other_container, .. }
+  expect read(input) fails BadAudio { problem: :rf64_or_rifx, .. }
 }
 
 test "only the data chunk is audio, whatever the size after RIFF is" (

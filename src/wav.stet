@@ -12,17 +12,17 @@ pub data Format { channels: Channels, rate: Rate }
   where frame_size(channels) * rate <= largest_field
 
 // Why an input is refused. Each message follows the name of the input.
-pub table Problem | message: LogLine {
-  not_wav         | "is in another format: a WAV or raw 16-bit audio is needed"
-  other_format    | "is in another format: 16-bit PCM is needed, with one or two channels"
-  bad_format      | "has no valid \"fmt \" chunk before its audio: 16-bit PCM is needed"
-  two_formats     | "has \"fmt \" chunks that disagree"
-  other_container | "is RF64 or RIFX: a RIFF WAV of 16-bit PCM is needed"
-  no_audio        | "has no \"data\" chunk, or is cut short before it"
-  second_audio    | "has more than one \"data\" chunk, or another WAV joined on"
-  cut_short       | "is cut short: its audio ends early, or partway through a frame"
-  stray_bytes     | "has something other than whole chunks after its audio, which may be more audio"
-  half_sample     | "isn't 16-bit audio: it has an odd number of bytes"
+pub table Problem      | message: LogLine {
+  foreign_signature    | "is in another format: a WAV or raw 16-bit audio is needed"
+  unsupported_encoding | "is in another format: 16-bit PCM is needed, with one or two channels"
+  bad_format           | "has no valid \"fmt \" chunk before its audio: 16-bit PCM is needed"
+  two_formats          | "has \"fmt \" chunks that disagree"
+  rf64_or_rifx         | "is RF64 or RIFX: a RIFF WAV of 16-bit PCM is needed"
+  no_audio             | "has no \"data\" chunk, or is cut short before it"
+  second_audio         | "has more than one \"data\" chunk, or another WAV joined on"
+  cut_short            | "is cut short: its audio ends early, or partway through a frame"
+  stray_bytes          | "has something other than whole chunks after its audio, which may be more audio"
+  half_sample          | "isn't 16-bit audio: it has an odd number of bytes"
 }
 
 const plain_pcm = 1
@@ -47,8 +47,8 @@ pub fn Format.parse(body: [u8]) -> Format {
   claim if succeeds { describes(body, result) }
 
   if body.size < plain_size { fail Problem.bad_format }
-  if not is_pcm(body) or body.load_le16(14) != 16 { fail Problem.other_format }
-  channels = Channels.of(body.load_le16(2)) else fail Problem.other_format
+  if not is_pcm(body) or body.load_le16(14) != 16 { fail Problem.unsupported_encoding }
+  channels = Channels.of(body.load_le16(2)) else fail Problem.unsupported_encoding
 
   rate = Int(body.load_le32(4))
   frame = frame_size(channels)

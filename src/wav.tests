@@ -18,12 +18,12 @@ test "other formats are refused" {
   (channels, bits, tag) =
     each((1, 8, 1), (2, 24, 1), (1, 32, 3), (1, 16, 3), (0, 16, 1), (3, 16, 1))
   body = each(plain_format(channels, 8000, bits, tag), extensible_format(channels, 8000, bits, tag))
-  expect Format.parse(body) fails :other_format
+  expect Format.parse(body) fails :unsupported_encoding
 }
 
 test "an extensible format needs the whole id of PCM, and no more than 16 bits" {
   body = overwritten(extensible_format(1, 8000), each(18, 26, 39), [24])
-  expect Format.parse(body) fails :other_format
+  expect Format.parse(body) fails :unsupported_encoding
 }
 
 test "a format that's incomplete or makes no sense is refused" {
