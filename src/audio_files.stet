@@ -1,18 +1,16 @@
-// Reads an episode a piece at a time, to trim it or to time it.
+// Reads an episode a piece at a time, to trim it.
 import io
 import ./cuts { Pauses }
 import ./inputs { BadAudio }
 import ./lengths { BadLength, PauseOption, WindowOption, pause_in_frames, window_in_frames }
 import ./loudness { Level }
-import ./pcm { Mono, frame_size }
+import ./pcm { frame_size }
 import ./silences { Detector }
-import ./sources { Source }
+import ./sources { Source, bytes_per_read }
 import ./splicer { Kept }
 import ./trimming { Outcome, Trimmer }
 import ./wav { AudioSize, Format }
 import ./wav_rules { has_layout, is_header, is_recording }
-
-const bytes_per_read = 1 << 16
 
 pub data Settings {
   window: WindowOption,
@@ -30,33 +28,6 @@ pub type TrimError =
   | no_rate
   | too_long
   | unsaved(io.Error)
-
-// The start of an episode's mono recording, and how long all of it is.
-pub data Opening { samples: List<i16>, frame_count: Size }
-
-// Reads and checks the whole episode, but only keeps this many samples.
-pub fn read_opening(take source: Source, length: Size) -> Opening {
-  proved require source.position() == 0
-
-  channels = source.channels()
-  var samples = List<i16>(), frame_count: Size = 0
-  loop {
-    invariant frame_count <= source.position()
-
-    has_more = source.fill(bytes_per_read)
-    if not has_more { source.check_end() }
-
-    count = source.buffered().size / frame_size(channels)
-    wanted = source.buffered()[..frame_size(channels) * min(count, length - samples.size)]
-    pcm.decode(Mono(wanted, channels).audio(), edit samples)
-    frame_count += count
-    if not has_more { break }
-    source.skip(frame_size(channels) * count)
-  }
-
-  _ = source.finish()
-  Opening { samples, frame_count }
-}
 
 // What was done to an input.
 pub type Trimmed {

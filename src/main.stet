@@ -161,7 +161,7 @@ fn time(input: Path, window: WindowOption) -> u8 {
   comparison = {
     source = Source.open(input)
     length = window_in_frames(window, source.format)
-    benchmark.compare(audio_files.read_opening(source, benchmark.samples_to_time(length)), length)
+    benchmark.compare(benchmark.read_excerpt(source, benchmark.samples_to_time(length)), length)
   } catch e {
     return io.report(bad_input, "trimmer: {e}")
   }

@@ -7,6 +7,8 @@ import ./signatures
 import ./wav { Format }
 import ./wav_rules { are_other_chunks, has_layout, is_raw }
 
+pub const bytes_per_read = 1 << 16
+
 pub type Source {
   pub readonly input: Input,
   pub readonly format: Format? = none,  // raw audio has none

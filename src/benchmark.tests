@@ -5,7 +5,7 @@ import ./model
 
 with Fs, Disk, FileInfo, FileControl = system.FakeDisk.new()
 
-test "an opening is the start of the mono recording, however the episode is stored" {
+test "an excerpt is the start of the mono recording, however the episode is stored" {
   job = Job.generate_long(1)
   frames = job.in_stereo(1)
   (input, mono) = each(
@@ -19,6 +19,6 @@ test "an opening is the start of the mono recording, however the episode is stor
 
   Fs.files["in"] = input
   length = each(5, 70_001, 1 << 32)
-  expect read_opening(Source.open("in"), length)
-    == Opening { samples: mono.first_items(length), frame_count: mono.size }
+  expect read_excerpt(Source.open("in"), length)
+    == Excerpt { samples: mono.first_items(length), frame_count: mono.size }
 }
