@@ -1,8 +1,7 @@
 // Reads an episode a piece at a time, to trim it.
 import io
 import ./cuts { Pauses }
-import ./inputs { BadAudio }
-import ./lengths { BadLength, PauseOption, WindowOption, pause_in_frames, window_in_frames }
+import ./lengths { PauseOption, WindowOption, pause_in_frames, window_in_frames }
 import ./loudness { Level }
 import ./pcm { frame_size }
 import ./silences { Detector }
@@ -21,13 +20,17 @@ pub data Settings {
   needs_rate: Bool = false,  // whether to refuse raw audio
 } where low < high
 
-pub type TrimError =
-  | unreadable(io.Error)
-  | bad_audio(BadAudio)
-  | bad_length(BadLength)
-  | no_rate
-  | too_long
-  | unsaved(io.Error)
+pub type RawLabels {}
+
+pub RawLabels is Shown {
+  fn text(self) -> LogLine { "raw audio has no rate, so it can't have --labels" }
+}
+
+pub type TooLong {}
+
+pub TooLong is Shown {
+  fn text(self) -> LogLine { "the trimmed audio is too long for a WAV, which holds 4 GiB" }
+}
 
 // What was done to an input.
 pub type Trimmed {
@@ -77,27 +80,18 @@ pub fn Episode.open(path: Path, settings: Settings) -> Episode {
     if succeeds and io.holds(result.source.name(), contents) { result.has_layout_of(contents) }
   }
 
-  {
-    var source = Source.open(path)
-    format = source.format
-    if settings.needs_rate and format is none { fail TrimError.no_rate }
-    window = window_in_frames(settings.window, format)
-    detector = Detector { window, low: settings.low, high: settings.high }
-    pauses = Pauses {
-      target: pause_in_frames(settings.target, format),
-      minimum: pause_in_frames(settings.minimum, format),
-    }
-
-    if not source.fill(frame_size(source.channels())) { source.check_end() }
-    Episode { source, settings, detector, pauses }
-  } catch e {
-    fail match e {
-      io.Error(reason) => TrimError.unreadable(reason)
-      BadAudio(reason) => TrimError.bad_audio(reason)
-      BadLength(reason) => TrimError.bad_length(reason)
-      TrimError(reason) => reason
-    }
+  var source = Source.open(path)
+  format = source.format
+  if settings.needs_rate and format is none { fail RawLabels {} }
+  window = window_in_frames(settings.window, format)
+  detector = Detector { window, low: settings.low, high: settings.high }
+  pauses = Pauses {
+    target: pause_in_frames(settings.target, format),
+    minimum: pause_in_frames(settings.minimum, format),
   }
+
+  if not source.fill(frame_size(source.channels())) { source.check_end() }
+  Episode { source, settings, detector, pauses }
 }
 
 // Passes `keep` the output as it reads the episode, which is the audio that's outside the cuts. A
@@ -122,26 +116,18 @@ pub fn read_trimmed(take episode: Episode, edit kept: Kept, keep: fn([u8])) -> T
     }
   }
 
-  {
-    Episode { source: opened, detector, pauses, .. } = take episode
-    var source = opened
-    format = source.format
-    if format is some(known) { kept.begin(known.header(none), keep) }
-    outcome = trim_audio(edit source, detector, pauses, edit kept, keep)
-    other_chunks = source.finish()
-    Trimmed { header: header_for(format, outcome), outcome, format, other_chunks }
-  } catch e {
-    fail match e {
-      io.Error(reason) => TrimError.unreadable(reason)
-      BadAudio(reason) => TrimError.bad_audio(reason)
-      TrimError(reason) => reason
-    }
-  }
+  Episode { source: opened, detector, pauses, .. } = take episode
+  var source = opened
+  format = source.format
+  if format is some(known) { kept.begin(known.header(none), keep) }
+  outcome = trim_audio(edit source, detector, pauses, edit kept, keep)
+  other_chunks = source.finish()
+  Trimmed { header: header_for(format, outcome), outcome, format, other_chunks }
 }
 
 fn header_for(format: Format?, outcome: Outcome) -> List<u8> {
   known = format else return []
-  size = AudioSize.of(outcome.kept_size()) else fail TrimError.too_long
+  size = AudioSize.of(outcome.kept_size()) else fail TooLong {}
   known.header(size)
 }
 

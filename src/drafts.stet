@@ -12,11 +12,19 @@ pub spec fn is_replaceable(found: io.Stat?, origin: io.Stat) -> Bool {
   origin.kind == :file and (taken.device, taken.inode) != (origin.device, origin.inode)
 }
 
-pub fn check_replaceable(output: Path, found: io.Stat?, origin: io.Stat) {
+pub type OutputTaken {}
+
+pub OutputTaken is Shown {
+  fn text(self) -> LogLine {
+    "a file of yours now exists at the output, so nothing was saved"
+  }
+}
+
+pub fn check_replaceable(found: io.Stat?, origin: io.Stat) {
   claim succeeds == is_replaceable(found, origin)
 
   if found is some(taken) and (origin.kind != :file or taken.is_same_file(origin)) {
-    fail io.error(output, :exists)
+    fail OutputTaken {}
   }
 }
 
@@ -76,8 +84,8 @@ pub fn Draft.publish(self, path: Path, origin: io.Stat) {
   }
 
   if Disk.sync(@file, true) is :failed(reason) { fail io.error(path, reason) }
-  check_replaceable(path, io.stat(path), origin)
-  check_replaceable(path, @replaced(path), origin)
+  check_replaceable(io.stat(path), origin)
+  check_replaceable(@replaced(path), origin)
   match Disk.publish(@file, false, false) {
     :done => io.sync_parent(@target)
     :failed(reason) => fail io.error(path, reason)

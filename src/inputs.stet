@@ -3,6 +3,13 @@ import io
 import system
 import ./wav { Problem }
 
+// This has its own type, so that it can't be taken for a failure of the output.
+pub type Unreadable { reason: io.Error }
+
+pub Unreadable is Shown {
+  fn text(self) -> LogLine { "{@reason}" }
+}
+
 pub type BadAudio { name: Text, pub readonly problem: Problem }
 
 pub BadAudio is Shown {
@@ -39,8 +46,8 @@ fn is_piped_in(origin: io.Stat) -> Bool {
 }
 
 pub fn Input.open(path: Path) -> Input {
-  file = io.open(path)
-  origin = file.stat()
+  file = io.open(path) catch reason { fail Unreadable { reason } }
+  origin = file.stat() catch reason { fail Unreadable { reason } }
 
   // A named pipe that's opened anew waits for a new writer, even if the shell's has come and gone.
   is_standard_input = is_piped_in(origin)
@@ -51,7 +58,10 @@ pub fn Input.open(path: Path) -> Input {
 // These four are as for an `io.Reader`.
 pub inline fn Input.position(self) -> Int { @reader.position() }
 pub inline fn Input.buffered(self) -> [u8] { @reader.buffered() }
-pub inline fn Input.fill(edit self, wanted: Int) -> Int { @reader.fill(wanted) }
+
+pub inline fn Input.fill(edit self, wanted: Int) -> Int {
+  @reader.fill(wanted) catch reason { fail Unreadable { reason } }
+}
 
 pub inline fn Input.skip(edit self, size: Int) {
   require 0 <= size <= @buffered().size

@@ -32,7 +32,7 @@ pub type PauseOption = Length
     "must be at least 0, and not too large"
 
 pub table BadLength | message: LogLine {
-  no_rate           | "raw audio has no rate, so its lengths can't be in milliseconds"
+  raw_milliseconds  | "raw audio has no rate, so its lengths can't be in milliseconds"
   long_window       | "--window must be 1 to 4294967296 frames, at this WAV's rate"
   long_pause        | "--target or --minimum is too large, at this WAV's rate"
 }
@@ -53,7 +53,7 @@ fn Length.in_frames(self, format: Format?) -> i128 {
   claim fails == (@unit == :milliseconds and format is none)
 
   if @unit == :frames { return @count }
-  rate = format?.rate else fail BadLength.no_rate
+  rate = format?.rate else fail BadLength.raw_milliseconds
   (i128(@count) * rate + 999) / 1000
 }
 

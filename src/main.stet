@@ -3,11 +3,13 @@ must only panic explicitly
 
 import cli
 import io
-import ./audio_files { Episode, Settings, TrimError, Trimmed }
+import ./audio_files { Episode, RawLabels, Settings, TooLong, Trimmed }
 import ./benchmark
 import ./clashes { Clash, find_clash, find_label_clash, find_shared_labels, is_printed_to }
+import ./drafts { OutputTaken }
+import ./inputs { BadAudio, Unreadable }
 import ./labels
-import ./lengths { PauseOption, WindowOption, window_in_frames }
+import ./lengths { BadLength, PauseOption, WindowOption, window_in_frames }
 import ./loudness { Level }
 import ./report
 import ./saving
@@ -44,22 +46,22 @@ Time is cli.Cli { window as "--window LENGTH" }
 const bad_input: u8 = 2
 const lost_output: u8 = 3
 
-fn report_failure(failure: TrimError) -> u8 {
-  claim result != 0
-
-  match failure {
-    :unreadable(reason) => io.report(bad_input, "trimmer: {reason}")
-    :bad_audio(reason) => io.report(bad_input, "trimmer: {reason}")
-    :bad_length(reason) => io.report(bad_input, "trimmer: {reason}")
-    :no_rate => io.report(bad_input, "trimmer: raw audio has no rate, so it can't have --labels")
-    :too_long =>
-      io.report(lost_output, "trimmer: the trimmed audio is too long for a WAV, which holds 4 GiB")
-    :unsaved(reason) if reason.reason is :exists => io.report(
-      lost_output,
-      "trimmer: a file of yours now exists at the output, so nothing was saved",
-    )
-    :unsaved(reason) => io.report(lost_output, "trimmer: {reason}")
+fn save_audio(input: Path, output: Path, track: Path?, settings: Settings) -> Trimmed {
+  clash = find_clash(input, output) catch e {
+    // Either file may be the one that couldn't be looked up. If it's the input, reading it fails.
+    _ = saving.read_without_saving(Episode.open(input, settings))
+    fail e
   }
+
+  if clash is some(reason) { fail reason }
+
+  // Labels that can't be read don't stop the audio. `save_labels` looks again, and reports it.
+  if track is some(path)
+      and (find_label_clash(input, output, path) catch _ { none }) is some(reason) {
+    fail reason
+  }
+
+  saving.save_trimmed(input, output, settings)
 }
 
 // Saves the labels for audio that has been saved.
@@ -122,21 +124,15 @@ fn trim(input: Path, output: Path, options: Trim) -> u8 {
   Trim { window, low, high, target, minimum, .. } = options
   track = options.labels?.path()
   settings = Settings { window, low, high, target, minimum, needs_rate: track is not none }
-  clash = find_clash(input, output) catch e {
-    // Either file may be the one that couldn't be looked up. If it's the input, reading it fails.
-    episode = Episode.open(input, settings) catch refusal { return report_failure(refusal) }
-    return report_failure(saving.failure_to_report(episode, e))
+  trimmed = save_audio(input, output, track, settings) catch e {
+    code = match e {
+      Clash(_) | Unreadable(_) | BadAudio(_) | BadLength(_) | RawLabels(_) => bad_input
+      OutputTaken(_) | TooLong(_) | io.Error(_) => lost_output
+    }
+
+    return io.report(code, "trimmer: {e}")
   }
 
-  if clash is some(reason) { return io.report(bad_input, "trimmer: {reason.message}") }
-
-  // Labels that can't be read don't stop the audio. `save_labels` looks again, and reports it.
-  if track is some(path)
-      and (find_label_clash(input, output, path) catch _ { none }) is some(reason) {
-    return io.report(bad_input, "trimmer: {reason}")
-  }
-
-  trimmed = saving.save_trimmed(input, output, settings) catch e { return report_failure(e) }
   var code: u8 = 0
   if track is some(path) {
     save_labels(input, output, path, trimmed) catch e {

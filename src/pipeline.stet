@@ -5,7 +5,7 @@ import cores
 import io
 import queue { Queue, Request, Response }
 import system { Disk, FileId, FsError }
-import ./audio_files { Episode, TrimError, Trimmed, read_trimmed }
+import ./audio_files { Episode, Trimmed, read_trimmed }
 import ./splicer { Kept }
 
 // The system takes writes fastest if they all have one size, which is a power of two.
@@ -192,7 +192,7 @@ pub fn write_trimmed(
     })
 
     Ending { trimmed, written, disk_failure } = take Ended.collect()
-    if disk_failure is some(reason) { fail TrimError.unsaved(io.error(output, reason)) }
+    if disk_failure is some(reason) { fail io.error(output, reason) }
     done = take trimmed else panic("the reader has finished, or else failed")
 
     // No proof follows a block through the queue, so this checks that all of them arrived.

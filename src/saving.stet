@@ -3,7 +3,7 @@
 // all of the input is read either way.
 import file_changes
 import io
-import ./audio_files { Episode, Settings, TrimError, Trimmed, read_trimmed }
+import ./audio_files { Episode, Settings, Trimmed, read_trimmed }
 import ./drafts { Draft, check_replaceable, is_replaceable }
 import ./pcm { frame_size }
 import ./pipeline { BlockSize }
@@ -13,15 +13,9 @@ import ./splicer { Kept }
 // Below this many bytes, starting threads takes longer than they save.
 const worth_threads = 1 << 22
 
-fn read_without_saving(take episode: Episode) -> Trimmed {
+pub fn read_without_saving(take episode: Episode) -> Trimmed {
   var kept = Kept.new()
   read_trimmed(episode, edit kept, _ => {})
-}
-
-// For a save that has failed before the audio was read. This reads it, in case it's bad too.
-pub fn failure_to_report(take episode: Episode, take reason: io.Error) -> TrimError {
-  _ = read_without_saving(episode) catch e { return e }
-  :unsaved(reason)
 }
 
 fn save_on_one_thread(take episode: Episode, output: Path) -> Trimmed {
@@ -50,10 +44,11 @@ fn save_on_one_thread(take episode: Episode, output: Path) -> Trimmed {
     trimmed = read_trimmed(opened, edit kept, bytes => writer.add(bytes) catch _ {})
     if trimmed is some(done) and done.format is not none { writer.rewrite(0, done.header) }
     writer.sync()
-    check_replaceable(output, io.stat(output), origin)
+    check_replaceable(io.stat(output), origin)
   }) catch io.Error(e) {
-    opened = unread.take() else fail TrimError.unsaved(e)
-    fail failure_to_report(opened, e)
+    // If the save couldn't begin, the input has yet to be read, in case it's bad too.
+    if take unread.take() is some(opened) { _ = read_without_saving(opened) }
+    fail e
   }
 
   trimmed else panic("a save that succeeds has called its function")
@@ -78,13 +73,8 @@ fn save_on_threads(take episode: Episode, output: Path, block_size: BlockSize) -
   draft = Draft.open(output) else return save_on_one_thread(episode, output)
   {
     trimmed = pipeline.write_trimmed(episode, draft.id(), output, block_size)
-    {
-      if trimmed.format is not none { draft.rewrite_start(trimmed.header, output) }
-      draft.publish(output, origin)
-    } catch e {
-      fail TrimError.unsaved(e)
-    }
-
+    if trimmed.format is not none { draft.rewrite_start(trimmed.header, output) }
+    draft.publish(output, origin)
     trimmed
   } catch e {
     draft.discard()
@@ -115,7 +105,7 @@ pub fn save_trimmed(input: Path, output: Path, settings: Settings) -> Trimmed {
   if episode.source.buffered().is_empty()
       and (io.stat(output) catch _ { none }) is some(found)
       and found.kind == :file {
-    check_replaceable(output, found, origin) catch e { fail TrimError.unsaved(e) }
+    check_replaceable(found, origin)
   }
 
   // A pipe doesn't say how long it is.
