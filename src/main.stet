@@ -3,16 +3,18 @@ must only panic explicitly
 
 import cli
 import io
-import ./audio_files { Episode, RawLabels, Settings, TooLong, Trimmed }
 import ./benchmark
 import ./clashes { Clash, find_clash, find_label_clash, find_shared_labels, is_printed_to }
 import ./drafts { OutputTaken }
+import ./episodes { Episode }
 import ./inputs { BadAudio, Unreadable }
 import ./labels
 import ./lengths { BadLength, PauseOption, WindowOption, window_in_frames }
 import ./loudness { Level }
+import ./reading { TooLong, Trimmed }
 import ./report
 import ./saving
+import ./settings { RawLabels, Settings }
 import ./sources { Source }
 import ./trimming { Trimmer }
 
@@ -78,7 +80,7 @@ fn save_labels(input: Path, output: Path, track: Path, trimmed: Trimmed) {
 
 fn trim(input: Path, output: Path, options: Trim) -> u8 {
   // What's trimmed is this input, with these settings, and nothing else makes an Outcome.
-  claim never uses Trimmer.new except [audio_files.read_trimmed]
+  claim never uses Trimmer.new except [reading.read_trimmed]
   claim before saving.save_trimmed(from, to, given) {
     from == input
       and to == output
@@ -123,7 +125,7 @@ fn trim(input: Path, output: Path, options: Trim) -> u8 {
 
   Trim { window, low, high, target, minimum, .. } = options
   track = options.labels?.path()
-  settings = Settings { window, low, high, target, minimum, needs_rate: track is not none }
+  settings = Settings { window, low, high, target, minimum, has_labels: track is not none }
   trimmed = save_audio(input, output, track, settings) catch e {
     code = match e {
       Clash(_) | Unreadable(_) | BadAudio(_) | BadLength(_) | RawLabels(_) => bad_input

@@ -5,7 +5,8 @@ import cores
 import io
 import queue { Queue, Request, Response }
 import system { Disk, FileId, FsError }
-import ./audio_files { Episode, Trimmed, read_trimmed }
+import ./episodes { Episode }
+import ./reading { Trimmed, read_trimmed }
 import ./splicer { Kept }
 
 // The system takes writes fastest if they all have one size, which is a power of two.

@@ -1,7 +1,7 @@
 // Words the cut list and the summary.
 import io
-import ./audio_files { Trimmed }
 import ./cut_lists { CutList }
+import ./reading { Trimmed }
 import ./silences { Span }
 import ./trimming { Outcome }
 

@@ -3,10 +3,12 @@
 // all of the input is read either way.
 import file_changes
 import io
-import ./audio_files { Episode, Settings, Trimmed, read_trimmed }
 import ./drafts { Draft, check_replaceable, is_replaceable }
+import ./episodes { Episode }
 import ./pcm { frame_size }
 import ./pipeline { BlockSize }
+import ./reading { Trimmed, read_trimmed }
+import ./settings { Settings }
 import ./sources { Source }
 import ./splicer { Kept }
 

@@ -1,30 +1,13 @@
-// Reads an episode a piece at a time, to trim it.
+// Reads an episode a piece at a time, and trims it as it goes.
 import io
 import ./cuts { Pauses }
-import ./lengths { PauseOption, WindowOption, pause_in_frames, window_in_frames }
-import ./loudness { Level }
-import ./pcm { frame_size }
+import ./episodes { Episode }
 import ./silences { Detector }
 import ./sources { Source, bytes_per_read }
 import ./splicer { Kept }
 import ./trimming { Outcome, Trimmer }
 import ./wav { AudioSize, Format }
-import ./wav_rules { has_layout, is_header, is_recording }
-
-pub data Settings {
-  window: WindowOption,
-  low: Level,
-  high: Level,
-  target: PauseOption,
-  minimum: PauseOption,
-  needs_rate: Bool = false,  // whether to refuse raw audio
-} where low < high
-
-pub type RawLabels {}
-
-pub RawLabels is Shown {
-  fn text(self) -> LogLine { "raw audio has no rate, so it can't have --labels" }
-}
+import ./wav_rules { is_header, is_recording }
 
 pub type TooLong {}
 
@@ -45,54 +28,6 @@ pub type Trimmed {
   } else {
     @header.is_empty()
   }
-
-// Whether the settings accept audio in this format, and come to this detector and these pauses.
-spec fn Settings.come_to(self, detector: Detector, pauses: Pauses, format: Format?) -> Bool {
-  detector.low == @low
-    and detector.high == @high
-    and (format is not none or not @needs_rate)
-    and @window.comes_to(detector.window, format)
-    and @target.comes_to(pauses.target, format)
-    and @minimum.comes_to(pauses.minimum, format)
-}
-
-// An input that has been read as far as its first frame, with no reason found to refuse the job.
-pub type Episode {
-  pub readonly source: Source,
-  pub readonly settings: Settings,
-  detector: Detector,
-  pauses: Pauses,
-}
-  claim @source.position() == 0 and @settings.come_to(@detector, @pauses, @source.format)
-
-// Whether it has found the format and the audio of an input with these contents.
-spec fn Episode.has_layout_of(self, contents: [u8]) -> Bool {
-  has_layout(contents, @source.format, @source.start, @source.size)
-}
-
-pub fn Episode.open(path: Path, settings: Settings) -> Episode {
-  claim never uses files except [files.read]
-  claim if succeeds {
-    result.settings == settings and result.source.input.comes_from(path)
-  }
-
-  claim every contents: List<u8> {
-    if succeeds and io.holds(result.source.name(), contents) { result.has_layout_of(contents) }
-  }
-
-  var source = Source.open(path)
-  format = source.format
-  if settings.needs_rate and format is none { fail RawLabels {} }
-  window = window_in_frames(settings.window, format)
-  detector = Detector { window, low: settings.low, high: settings.high }
-  pauses = Pauses {
-    target: pause_in_frames(settings.target, format),
-    minimum: pause_in_frames(settings.minimum, format),
-  }
-
-  if not source.fill(frame_size(source.channels())) { source.check_end() }
-  Episode { source, settings, detector, pauses }
-}
 
 // Passes `keep` the output as it reads the episode, which is the audio that's outside the cuts. A
 // WAV's comes after a header with no sizes, which the caller has to overwrite with the result's.
@@ -116,8 +51,8 @@ pub fn read_trimmed(take episode: Episode, edit kept: Kept, keep: fn([u8])) -> T
     }
   }
 
-  Episode { source: opened, detector, pauses, .. } = take episode
-  var source = opened
+  (detector, pauses) = (episode.detector, episode.pauses)
+  var source = episode.into_source()
   format = source.format
   if format is some(known) { kept.begin(known.header(none), keep) }
   outcome = trim_audio(edit source, detector, pauses, edit kept, keep)
