@@ -6,28 +6,34 @@ with Fs, Disk, FileInfo, FileControl = system.FakeDisk.new()
 test "labels may replace a file of their own, or take a new name" {
   for name in ["in", "out"] { Fs.files[name] = [1, 2] }
   Fs.files["old"] = []
-  expect find_label_clash("in", each("out", "new"), each("old", "labels", "new/labels")) is none
+  expect check_label_file("in", each("out", "new"), each("old", "labels", "new/labels")) succeeds
 }
 
 test "labels may not replace the input, under any name" {
   Fs.files["in"] = [1, 2]
   file_details.make_symlink("in", "link")
-  expect find_label_clash("in", "out", each("in", "./in", "link")) == :labels_on_input
+  expect check_label_file("in", "out", each("in", "./in", "link")) fails :labels_on_input
 }
 
 test "labels may not replace the output, under any name" {
   for name in ["in", "out"] { Fs.files[name] = [1, 2] }
   file_details.make_symlink("out", "link")
-  expect find_label_clash("in", each("out", "link"), each("out", "./out", "link"))
-    == :labels_on_output
+  expect check_label_file(
+    "in",
+    each("out", "link"),
+    each("out", "./out", "link"),
+  ) fails :labels_on_output
 }
 
 test "nor may they take the name of an output that's yet to be made" {
   Fs.files["in"] = [1, 2]
   io.make_folders("folder")
   file_details.make_symlink("folder", "link")
-  expect find_label_clash("in", "folder/out", each("folder/out", "./folder/out", "link/out"))
-    == :labels_on_output
+  expect check_label_file(
+    "in",
+    "folder/out",
+    each("folder/out", "./folder/out", "link/out"),
+  ) fails :labels_on_output
 }
 
 test "with any input, labels only replace labels" {
@@ -36,6 +42,6 @@ test "with any input, labels only replace labels" {
   io.save("recording", "RIFF")
   io.save("old", each("", "9.000000\t9.000000\tremoved 10.000000 s\n"))
   input: Path = each("in", "pipe")
-  expect find_label_clash(input, "out", "recording") == :labels_on_other
-  expect find_label_clash(input, "out", each("old", "new")) is none
+  expect check_label_file(input, "out", "recording") fails :labels_on_other
+  expect check_label_file(input, "out", each("old", "new")) succeeds
 }

@@ -1,32 +1,9 @@
 // Saves a file by the same steps as `file_changes.save_by_writer`, but lets several threads work on
 // it meanwhile.
 import file_details
-import file_trees
 import io
 import system { Disk, FileId, Fs, FsError, OpenFile }
-
-// Audio that was read from `origin` may take a free name. Only an ordinary file's may replace
-// anything, and never that file itself.
-pub spec fn is_replaceable(found: io.Stat?, origin: io.Stat) -> Bool {
-  taken = found else return true
-  origin.kind == :file and (taken.device, taken.inode) != (origin.device, origin.inode)
-}
-
-pub type OutputTaken {}
-
-pub OutputTaken is Shown {
-  fn text(self) -> LogLine {
-    "a file of yours now exists at the output, so nothing was saved"
-  }
-}
-
-pub fn check_replaceable(found: io.Stat?, origin: io.Stat) {
-  claim succeeds == is_replaceable(found, origin)
-
-  if found is some(taken) and (origin.kind != :file or taken.is_same_file(origin)) {
-    fail OutputTaken {}
-  }
-}
+import ./clashes { check_output_replaceable, is_replaceable }
 
 // A hidden file beside the one that it's to replace, which has to be published or discarded.
 pub type Draft { folder: OpenFile, file: OpenFile, target: Path }
@@ -84,8 +61,8 @@ pub fn Draft.publish(self, path: Path, origin: io.Stat) {
   }
 
   if Disk.sync(@file, true) is :failed(reason) { fail io.error(path, reason) }
-  check_replaceable(io.stat(path), origin)
-  check_replaceable(@replaced(path), origin)
+  check_output_replaceable(io.stat(path), origin)
+  check_output_replaceable(@replaced(path), origin)
   match Disk.publish(@file, false, false) {
     :done => io.sync_parent(@target)
     :failed(reason) => fail io.error(path, reason)
@@ -95,12 +72,3 @@ pub fn Draft.publish(self, path: Path, origin: io.Stat) {
 
 // If this fails too, the next save of the file removes what's left.
 pub fn Draft.discard(self) { _ = Disk.unlink(@file) }
-
-// Whether the path leads to a draft, which may be one that a killed run has left. Any save of its
-// file removes that.
-pub fn is_draft(path: Path) -> Bool {
-  // A pipe or a deleted file has no real path, and nor has one whose folders can't all be searched.
-  real = io.real_path(path) catch _ { path.display() }
-  (before, after) = real.cut_last('/')
-  file_trees.is_unfinished(after else before)
-}

@@ -53,7 +53,7 @@ fn label(splice: Size, length: Size, rate: Rate) -> Text {
 }
 
 // Writes a line at a time, since the text is many times the size of the cuts.
-fn write_track(edit writer: Writer, cuts: CutList, rate: Rate) {
+pub fn write_track(edit writer: Writer, cuts: CutList, rate: Rate) {
   // Each line is the next cut's label, and no cut is left out.
   claim never uses files except [Writer.add]
   claim if succeeds {
@@ -79,32 +79,6 @@ fn write_track(edit writer: Writer, cuts: CutList, rate: Rate) {
     removed += cut.size()
     spec done += 1
   }
-}
-
-// Replaces the file whole or not at all, and only if it's still a track by then.
-pub fn save_track(path: Path, cuts: CutList, rate: Rate) {
-  claim never uses files except [files.read, file_changes.save_by_writer, write_track, Writer.sync]
-  claim never uses Writer.add except [write_track]
-  claim before file_changes.save_by_writer(to) { to == path }
-  claim before write_track(_, given, given_rate) {
-    given.listed == cuts.listed and given_rate == rate
-  }
-
-  claim if succeeds and path.display() != "/dev/null" {
-    write_track.calls.size == 1 and write_track returned _
-  }
-
-  // Once the new labels are on the disk, what they would replace has to be found to be a track.
-  claim if succeeds and path.display() != "/dev/null" { last is_track(path) returned true }
-  claim before is_track(_) { write_track returned _ and Writer.sync returned _ }
-
-  // A Writer has to have a file.
-  if path.display() == "/dev/null" { return }
-  file_changes.save_by_writer(path, (edit writer) => {
-    write_track(edit writer, cuts, rate)
-    writer.sync()  // This is the slow step, so the look comes after it.
-    if not is_track(path) { fail io.error(path, :exists) }
-  })
 }
 
 // No label takes this many bytes.

@@ -1,6 +1,7 @@
 import io
 import system
 import ./model
+import ./saving { save_track }
 
 with Fs, Disk, FileInfo, FileControl = system.FakeDisk.new()
 

@@ -4,11 +4,9 @@ must only panic explicitly
 import cli
 import io
 import ./benchmark
-import ./clashes { Clash, find_clash, find_label_clash, find_shared_labels, is_printed_to }
-import ./drafts { OutputTaken }
+import ./clashes { Clash, OutputTaken }
 import ./episodes { Episode }
 import ./inputs { BadAudio, Unreadable }
-import ./labels
 import ./lengths { BadLength, PauseOption, WindowOption, window_in_frames }
 import ./loudness { Level }
 import ./reading { TooLong, Trimmed }
@@ -49,18 +47,10 @@ const bad_input: u8 = 2
 const lost_output: u8 = 3
 
 fn save_audio(input: Path, output: Path, track: Path?, settings: Settings) -> Trimmed {
-  clash = find_clash(input, output) catch e {
+  if clashes.check_job(input, output, track) is some(failed_lookup) {
     // Either file may be the one that couldn't be looked up. If it's the input, reading it fails.
     _ = saving.read_without_saving(Episode.open(input, settings))
-    fail e
-  }
-
-  if clash is some(reason) { fail reason }
-
-  // Labels that can't be read don't stop the audio. `save_labels` looks again, and reports it.
-  if track is some(path)
-      and (find_label_clash(input, output, path) catch _ { none }) is some(reason) {
-    fail reason
+    fail failed_lookup
   }
 
   saving.save_trimmed(input, output, settings)
@@ -68,14 +58,14 @@ fn save_audio(input: Path, output: Path, track: Path?, settings: Settings) -> Tr
 
 // Saves the labels for audio that has been saved.
 fn save_labels(input: Path, output: Path, track: Path, trimmed: Trimmed) {
-  claim if succeeds { labels.save_track returned _ }
-  claim before labels.save_track(to, cuts, rate) {
+  claim if succeeds { saving.save_track returned _ }
+  claim before saving.save_track(to, cuts, rate) {
     to == track and cuts.listed == trimmed.outcome.cuts.listed and trimmed.format?.rate == rate
   }
 
-  if find_shared_labels(input, output, track) is some(clash) { fail clash }
+  clashes.check_labels_apart(input, output, track)
   format = trimmed.format else panic("raw audio is refused if there are labels")
-  labels.save_track(track, trimmed.outcome.cuts, format.rate)
+  saving.save_track(track, trimmed.outcome.cuts, format.rate)
 }
 
 fn trim(input: Path, output: Path, options: Trim) -> u8 {
@@ -92,7 +82,7 @@ fn trim(input: Path, output: Path, options: Trim) -> u8 {
   }
 
   // Nothing is saved until the output is known not to be the recording.
-  claim never uses files except [files.read, saving.save_trimmed, labels.save_track]
+  claim never uses files except [files.read, saving.save_trimmed, saving.save_track]
   claim before saving.save_trimmed(from, to) { io.is_same_file(from, to) returned false }
 
   // Nor until it's known that the audio comes from an ordinary file, or that it won't replace one.
@@ -102,18 +92,18 @@ fn trim(input: Path, output: Path, options: Trim) -> u8 {
   }
 
   // Labels are only saved once the audio is, and they're for the cuts that were made in it.
-  claim before labels.save_track(to, cuts, rate) {
+  claim before saving.save_track(to, cuts, rate) {
     options.labels?.path() == to and any saving.save_trimmed(_, _, _) returned trimmed {
       cuts.listed == trimmed.outcome.cuts.listed and trimmed.format?.rate == rate
     }
   }
 
   // Nor until their file is known not to be the recording, or the trimmed audio.
-  claim before labels.save_track(to) { io.is_same_file(input, to) returned false }
-  claim before labels.save_track(to) { last clashes.is_one_destination(output, to) returned false }
+  claim before saving.save_track(to) { io.is_same_file(input, to) returned false }
+  claim before saving.save_track(to) { last clashes.is_one_destination(output, to) returned false }
 
   // A run that was asked for labels doesn't succeed without them.
-  claim if result == 0 and options.labels is not none { labels.save_track returned _ }
+  claim if result == 0 and options.labels is not none { saving.save_track returned _ }
 
   // Nothing is printed until the audio is saved, and then it's exactly the cuts that were made.
   claim before io.write_stdout(_) { saving.save_trimmed returned _ }
@@ -151,12 +141,8 @@ fn trim(input: Path, output: Path, options: Trim) -> u8 {
 }
 
 fn time(input: Path, window: WindowOption) -> u8 {
-  is_clash = is_printed_to(input) catch e { return io.report(bad_input, "trimmer: {e}") }
-  if is_clash {
-    return io.report(bad_input, "trimmer: {Clash.prints_to_input.message}")
-  }
-
   comparison = {
+    clashes.check_input_not_printed_to(input)
     source = Source.open(input)
     length = window_in_frames(window, source.format)
     benchmark.compare(benchmark.read_excerpt(source, benchmark.samples_to_time(length)), length)

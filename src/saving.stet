@@ -1,16 +1,20 @@
-// Saves a trimmed episode. If that fails, the output is the old file, or the whole new one if only
-// its folder couldn't be synced. Bad input is reported ahead of output that couldn't be saved, so
-// all of the input is read either way.
-import file_changes
+// Saves a trimmed episode, and its labels. A save that fails leaves the old file, or the whole new
+// one if only its folder couldn't be synced. Bad input is reported ahead of output that couldn't be
+// saved, so all of the input is read either way.
+import file_changes { Writer }
 import io
-import ./drafts { Draft, check_replaceable, is_replaceable }
+import ./clashes { is_replaceable }
+import ./cut_lists { CutList }
+import ./drafts { Draft }
 import ./episodes { Episode }
+import ./labels { is_track, write_track }
 import ./pcm { frame_size }
 import ./pipeline { BlockSize }
 import ./reading { Trimmed, read_trimmed }
 import ./settings { Settings }
 import ./sources { Source }
 import ./splicer { Kept }
+import ./wav { Rate }
 
 // Below this many bytes, starting threads takes longer than they save.
 const worth_threads = 1 << 22
@@ -22,11 +26,11 @@ pub fn read_without_saving(take episode: Episode) -> Trimmed {
 
 fn save_on_one_thread(take episode: Episode, output: Path) -> Trimmed {
   claim if succeeds and result.format is not none and output.display() != "/dev/null" {
-    any file_changes.Writer.rewrite(_, at, bytes) returned _ { at == 0 and bytes == result.header }
+    any Writer.rewrite(_, at, bytes) returned _ { at == 0 and bytes == result.header }
   }
 
   // Once the audio is on the disk, the output has to be found to be something that it may replace.
-  claim before io.stat(_) { file_changes.Writer.sync returned _ }
+  claim before io.stat(_) { Writer.sync returned _ }
   claim if succeeds and output.display() != "/dev/null" {
     any io.stat(path) returned found {
       path == output and is_replaceable(found, (old episode).source.input.origin)
@@ -46,7 +50,7 @@ fn save_on_one_thread(take episode: Episode, output: Path) -> Trimmed {
     trimmed = read_trimmed(opened, edit kept, bytes => writer.add(bytes) catch _ {})
     if trimmed is some(done) and done.format is not none { writer.rewrite(0, done.header) }
     writer.sync()
-    check_replaceable(io.stat(output), origin)
+    clashes.check_output_replaceable(io.stat(output), origin)
   }) catch io.Error(e) {
     // If the save couldn't begin, the input has yet to be read, in case it's bad too.
     if take unread.take() is some(opened) { _ = read_without_saving(opened) }
@@ -102,13 +106,7 @@ pub fn save_trimmed(input: Path, output: Path, settings: Settings) -> Trimmed {
 
   episode = Episode.open(input, settings)
   origin = episode.source.input.origin
-
-  // Empty audio is ready already, so if it's to be refused, that comes before the save.
-  if episode.source.buffered().is_empty()
-      and (io.stat(output) catch _ { none }) is some(found)
-      and found.kind == :file {
-    check_replaceable(found, origin)
-  }
+  clashes.check_before_audio(episode.source, output)
 
   // A pipe doesn't say how long it is.
   if origin.kind != :file or origin.size >= worth_threads {
@@ -116,4 +114,30 @@ pub fn save_trimmed(input: Path, output: Path, settings: Settings) -> Trimmed {
   } else {
     save_on_one_thread(episode, output)
   }
+}
+
+// Replaces the labels' file whole or not at all, and only if it's still a track by then.
+pub fn save_track(path: Path, cuts: CutList, rate: Rate) {
+  claim never uses files except [files.read, file_changes.save_by_writer, write_track, Writer.sync]
+  claim never uses Writer.add except [write_track]
+  claim before file_changes.save_by_writer(to) { to == path }
+  claim before write_track(_, given, given_rate) {
+    given.listed == cuts.listed and given_rate == rate
+  }
+
+  claim if succeeds and path.display() != "/dev/null" {
+    write_track.calls.size == 1 and write_track returned _
+  }
+
+  // Once the new labels are on the disk, what they would replace has to be found to be a track.
+  claim if succeeds and path.display() != "/dev/null" { last is_track(path) returned true }
+  claim before is_track(_) { write_track returned _ and Writer.sync returned _ }
+
+  // A Writer has to have a file.
+  if path.display() == "/dev/null" { return }
+  file_changes.save_by_writer(path, (edit writer) => {
+    write_track(edit writer, cuts, rate)
+    writer.sync()  // This is the slow step, so the look comes after it.
+    clashes.check_labels_replaceable(path)
+  })
 }

@@ -22,7 +22,7 @@ fn trim_on_threads() -> u8 {
   }
 
   _ = save_on_threads(Episode.open("in", settings), "out", block_size) catch e {
-    return if e is io.Error(_) | drafts.OutputTaken(_) { 3 } else { 2 }
+    return if e is io.Error(_) | clashes.OutputTaken(_) { 3 } else { 2 }
   }
 
   0
