@@ -9,6 +9,7 @@ import ./episodes { Episode }
 import ./inputs { BadAudio, Unreadable }
 import ./lengths { BadLength, PauseOption, WindowOption, window_in_frames }
 import ./loudness { Level }
+import ./pcm { frame_size }
 import ./reading { TooLong, Trimmed }
 import ./report
 import ./saving
@@ -46,14 +47,37 @@ Time is cli.Cli { window as "--window LENGTH" }
 const bad_input: u8 = 2
 const lost_output: u8 = 3
 
+// Whether a whole frame has been read, or the audio has been found to end properly.
+spec fn has_reached_audio() -> Bool {
+  (any Source.fill(source, wanted) returned true { wanted >= frame_size(source.channels()) })
+    or Source.check_end returned _
+}
+
 fn save_audio(input: Path, output: Path, track: Path?, settings: Settings) -> Trimmed {
-  if clashes.check_job(input, output, track) is some(failed_lookup) {
-    // Either file may be the one that couldn't be looked up. If it's the input, reading it fails.
-    _ = saving.read_without_saving(Episode.open(input, settings))
-    fail failed_lookup
+  // There's only one episode to read, and it's this input, with these settings.
+  claim Episode.open.calls.size <= 1
+  claim before Episode.open(path, given) { path == input and given == settings }
+
+  // Nothing is saved until the output is known not to be the recording.
+  claim before saving.save_trimmed(_, to) {
+    to == output and io.is_same_file(input, to) returned false
   }
 
-  saving.save_trimmed(input, output, settings)
+  // Nor until it's known that the audio comes from an ordinary file, or that it won't replace one.
+  claim before saving.save_trimmed(_, to) {
+    (any io.stat(path) returned found { path == input and found?.kind == :file })
+      or any io.stat(path) returned found { path == to and found?.kind != :file }
+  }
+
+  // Beginning a save removes what an interrupted one left, so that waits for the audio.
+  claim never uses files except [files.read, saving.save_trimmed]
+  claim before saving.save_on_threads(_, to, _) { to == output and has_reached_audio() }
+  claim before saving.save_on_one_thread(_, to) { to == output and has_reached_audio() }
+
+  failed_lookup = clashes.check_job(input, output, track)
+  episode = Episode.open(input, settings)
+  if failed_lookup is some(reason) { saving.give_up(episode, reason) }
+  saving.save_trimmed(episode, output)
 }
 
 // Saves the labels for audio that has been saved.
@@ -71,7 +95,7 @@ fn save_labels(input: Path, output: Path, track: Path, trimmed: Trimmed) {
 fn trim(input: Path, output: Path, options: Trim) -> u8 {
   // What's trimmed is this input, with these settings, and nothing else makes an Outcome.
   claim never uses Trimmer.new except [reading.read_trimmed]
-  claim before saving.save_trimmed(from, to, given) {
+  claim before save_audio(from, to, _, given) {
     from == input
       and to == output
       and given.window == options.window
@@ -81,19 +105,11 @@ fn trim(input: Path, output: Path, options: Trim) -> u8 {
       and given.minimum == options.minimum
   }
 
-  // Nothing is saved until the output is known not to be the recording.
-  claim never uses files except [files.read, saving.save_trimmed, saving.save_track]
-  claim before saving.save_trimmed(from, to) { io.is_same_file(from, to) returned false }
-
-  // Nor until it's known that the audio comes from an ordinary file, or that it won't replace one.
-  claim before saving.save_trimmed(from, to) {
-    (any io.stat(path) returned found { path == from and found?.kind == :file })
-      or any io.stat(path) returned found { path == to and found?.kind != :file }
-  }
+  claim never uses files except [files.read, save_audio, saving.save_track]
 
   // Labels are only saved once the audio is, and they're for the cuts that were made in it.
   claim before saving.save_track(to, cuts, rate) {
-    options.labels?.path() == to and any saving.save_trimmed(_, _, _) returned trimmed {
+    options.labels?.path() == to and any saving.save_trimmed(_, _) returned trimmed {
       cuts.listed == trimmed.outcome.cuts.listed and trimmed.format?.rate == rate
     }
   }
@@ -108,7 +124,7 @@ fn trim(input: Path, output: Path, options: Trim) -> u8 {
   // Nothing is printed until the audio is saved, and then it's exactly the cuts that were made.
   claim before io.write_stdout(_) { saving.save_trimmed returned _ }
   claim if result == 0 {
-    any saving.save_trimmed(_, _, _) returned trimmed {
+    any saving.save_trimmed(_, _) returned trimmed {
       io.printed() == report.cut_list_text(trimmed.outcome.cuts.listed)
     }
   }

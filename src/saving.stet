@@ -8,20 +8,23 @@ import ./cut_lists { CutList }
 import ./drafts { Draft }
 import ./episodes { Episode }
 import ./labels { is_track, write_track }
-import ./pcm { frame_size }
 import ./pipeline { BlockSize }
 import ./reading { Trimmed, read_trimmed }
-import ./settings { Settings }
-import ./sources { Source }
 import ./splicer { Kept }
 import ./wav { Rate }
 
 // Below this many bytes, starting threads takes longer than they save.
 const worth_threads = 1 << 22
 
-pub fn read_without_saving(take episode: Episode) -> Trimmed {
+fn read_without_saving(take episode: Episode) -> Trimmed {
   var kept = Kept.new()
   read_trimmed(episode, edit kept, _ => {})
+}
+
+// For output that has failed before the audio was read. This reads it first, in case it's bad too.
+pub fn give_up(take episode: Episode, take reason: io.Error) -> never {
+  _ = read_without_saving(episode)
+  fail reason
 }
 
 fn save_on_one_thread(take episode: Episode, output: Path) -> Trimmed {
@@ -52,9 +55,8 @@ fn save_on_one_thread(take episode: Episode, output: Path) -> Trimmed {
     writer.sync()
     clashes.check_output_replaceable(io.stat(output), origin)
   }) catch io.Error(e) {
-    // If the save couldn't begin, the input has yet to be read, in case it's bad too.
-    if take unread.take() is some(opened) { _ = read_without_saving(opened) }
-    fail e
+    opened = unread.take() else fail e
+    give_up(opened, e)
   }
 
   trimmed else panic("a save that succeeds has called its function")
@@ -88,27 +90,13 @@ fn save_on_threads(take episode: Episode, output: Path, block_size: BlockSize) -
   }
 }
 
-// Whether a whole frame has been read, or the audio has been found to end properly.
-spec fn has_reached_audio() -> Bool {
-  (any Source.fill(source, wanted) returned true { wanted >= frame_size(source.channels()) })
-    or Source.check_end returned _
-}
-
-pub fn save_trimmed(input: Path, output: Path, settings: Settings) -> Trimmed {
-  // Beginning a save removes what an interrupted one left, so that waits for the audio.
+pub fn save_trimmed(take episode: Episode, output: Path) -> Trimmed {
   claim never uses files except [files.read, save_on_threads, save_on_one_thread]
-  claim before save_on_threads(_, to, _) { to == output and has_reached_audio() }
-  claim before save_on_one_thread(_, to) { to == output and has_reached_audio() }
 
-  // There's only one episode to read, and it's this input, with these settings.
-  claim Episode.open.calls.size <= 1
-  claim before Episode.open(path, given) { path == input and given == settings }
-
-  episode = Episode.open(input, settings)
-  origin = episode.source.input.origin
   clashes.check_before_audio(episode.source, output)
 
   // A pipe doesn't say how long it is.
+  origin = episode.source.input.origin
   if origin.kind != :file or origin.size >= worth_threads {
     save_on_threads(episode, output, pipeline.usual_block_size)
   } else {

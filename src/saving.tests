@@ -9,6 +9,7 @@ import ./intruders { at_each_operation, stages }
 import ./lengths { Length }
 import ./made_up_wavs { plain_wav }
 import ./model { Repeats, Short, Sound, episode, raw }
+import ./settings { Settings }
 
 // Takes a block size, and trims `in` to `out`.
 fn trim_on_threads() -> u8 {
