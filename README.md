@@ -68,7 +68,7 @@ The exit code is 2 for bad settings or input, and 3 if output couldn't be writte
 ## What's proved
 These hold of the code that the tool runs, for any recording and any settings that it accepts, however the audio is divided as it's read. They assume that nothing changes the recording meanwhile.
 
-**The proofs don't reach the disk.** They cover the audio and the labels that are handed over to be saved. That those arrive whole, and in the right files, is only tested. So is reading the settings from the command line. The input's header and its audio are read in two steps, each with its own proof, and that the first hands the open input to the second is only tested.
+**The proofs don't reach the disk.** They cover the audio and the labels that are handed over to be saved. That those arrive whole, and in the right files, is only tested. So is reading the settings from the command line. What's trimmed is proved to be the named input's audio, with the given settings, except for the step that takes the open input to the reader's thread and brings its result back.
 
 **Reading** (src/wav_rules.stet has the rules):
 - A WAV's audio is the whole of its `data` chunk and nothing else. If that chunk states no size, the audio runs to the end of the input.

@@ -28,7 +28,8 @@ pub spec fn Input.name(self) -> Str { @reader.name }
 
 // Whether it reads this path, or else standard input, which is the pipe that the path led to.
 pub spec fn Input.comes_from(self, path: Path) -> Bool {
-  @name() == path.display() or is_piped_in returned true
+  @name() == path.display()
+    or (is_piped_in returned true and any io.stdin() returned reader { reader.name == @name() })
 }
 
 // Like `io.holds`, for standard input.

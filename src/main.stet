@@ -6,16 +6,18 @@ import io
 import ./benchmark
 import ./clashes { Clash, OutputTaken }
 import ./episodes { Episode }
-import ./inputs { BadAudio, Unreadable }
+import ./inputs { BadAudio, Unreadable, holds_piped }
 import ./lengths { BadLength, PauseOption, WindowOption, window_in_frames }
 import ./loudness { Level }
 import ./pcm { frame_size }
+import ./pipeline { crosses_intact }
 import ./reading { TooLong, Trimmed }
 import ./report
 import ./saving
 import ./settings { RawLabels, Settings }
 import ./sources { Source }
 import ./trimming { Trimmer }
+import ./wav_rules { is_recording }
 
 // Shortens the silences in a 16-bit WAV, or in raw audio: one channel of signed 16-bit
 // little-endian samples.
@@ -54,6 +56,20 @@ spec fn has_reached_audio() -> Bool {
 }
 
 fn save_audio(input: Path, output: Path, track: Path?, settings: Settings) -> Trimmed {
+  // What's trimmed is all of this input's audio, with these settings.
+  claim if succeeds and crosses_intact() {
+    settings.come_to(result.outcome.detector, result.outcome.pauses, result.format)
+  }
+
+  claim every contents: List<u8> {
+    if succeeds
+        and crosses_intact()
+        and io.holds(input.display(), contents)
+        and holds_piped(contents) {
+      is_recording(contents, result.format, result.outcome.heard)
+    }
+  }
+
   // There's only one episode to read, and it's this input, with these settings.
   claim Episode.open.calls.size <= 1
   claim before Episode.open(path, given) { path == input and given == settings }

@@ -99,6 +99,7 @@ fn Sender.keep(edit self, audio: [u8]) {
 // header.
 fn Sender.send_trimmed(edit self, take episode: Episode) -> Trimmed {
   proved require @sent.is_empty() and @block.is_empty()
+  claim if succeeds { result.is_of(old episode) }
   claim if succeeds {
     result.header.size <= @sent.size and @sent[result.header.size..] == result.outcome.kept_audio()
   }
@@ -164,6 +165,16 @@ fn run_syncer() {
 
   while queue.pop(syncs) is :ok(file) {
     if Disk.sync(file, false) is :failed(reason) { Ended.note_failure(reason) }
+  }
+}
+
+// Whether each episode reached the reader's thread as it was given, and its result came back as it
+// was made. No proof can follow a value through a locked port, so claims have this as a condition.
+pub spec fn crosses_intact() -> Bool {
+  not any write_trimmed(given, _, _, _) returned got {
+    not any Sender.send_trimmed(_, taken) returned made {
+      identical(taken, given) and identical(made, got)
+    }
   }
 }
 

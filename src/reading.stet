@@ -29,26 +29,25 @@ pub type Trimmed {
     @header.is_empty()
   }
 
+// Whether the Outcome's claims are about this episode's settings and all of its input's audio, if
+// nothing has changed that input meanwhile.
+pub spec fn Trimmed.is_of(self, episode: Episode) -> Bool {
+  episode.settings.come_to(@outcome.detector, @outcome.pauses, @format)
+    and every contents: List<u8> {
+      if episode.has_layout_of(contents) and io.holds(episode.source.name(), contents) {
+        is_recording(contents, @format, @outcome.heard)
+      }
+    }
+}
+
 // Passes `keep` the output as it reads the episode, which is the audio that's outside the cuts. A
 // WAV's comes after a header with no sizes, which the caller has to overwrite with the result's.
 pub fn read_trimmed(take episode: Episode, edit kept: Kept, keep: fn([u8])) -> Trimmed {
   proved require kept.header.is_empty() and kept.audio.is_empty()
   claim never uses files except [files.read, keep]
-  claim if succeeds {
-    (old episode).settings.come_to(result.outcome.detector, result.outcome.pauses, result.format)
-  }
-
+  claim if succeeds { result.is_of(old episode) }
   claim if succeeds {
     kept.header.size == result.header.size and kept.audio == result.outcome.kept_audio()
-  }
-
-  // The Outcome's claims are about all of the file's audio, if nothing changes it meanwhile.
-  claim every contents: List<u8> {
-    if succeeds
-        and (old episode).has_layout_of(contents)
-        and io.holds((old episode).source.name(), contents) {
-      is_recording(contents, result.format, result.outcome.heard)
-    }
   }
 
   (detector, pauses) = (episode.detector, episode.pauses)

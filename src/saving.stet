@@ -28,6 +28,7 @@ pub fn give_up(take episode: Episode, take reason: io.Error) -> never {
 }
 
 fn save_on_one_thread(take episode: Episode, output: Path) -> Trimmed {
+  claim if succeeds { result.is_of(old episode) }
   claim if succeeds and result.format is not none and output.display() != "/dev/null" {
     any Writer.rewrite(_, at, bytes) returned _ { at == 0 and bytes == result.header }
   }
@@ -63,6 +64,7 @@ fn save_on_one_thread(take episode: Episode, output: Path) -> Trimmed {
 }
 
 fn save_on_threads(take episode: Episode, output: Path, block_size: BlockSize) -> Trimmed {
+  claim if succeeds and pipeline.crosses_intact() { result.is_of(old episode) }
   claim before Draft.publish(_, path, from) {
     path == output
       and from == (old episode).source.input.origin
@@ -91,6 +93,7 @@ fn save_on_threads(take episode: Episode, output: Path, block_size: BlockSize) -
 }
 
 pub fn save_trimmed(take episode: Episode, output: Path) -> Trimmed {
+  claim if succeeds and pipeline.crosses_intact() { result.is_of(old episode) }
   claim never uses files except [files.read, save_on_threads, save_on_one_thread]
 
   clashes.check_before_audio(episode.source, output)
