@@ -2,7 +2,7 @@
 // each takes a few bytes: how far it is from the one before, and how long it is.
 import leb128
 import ./rules { are_apart }
-import ./silences { Span, covers }
+import ./spans { Span, covers }
 
 pub type CutList {
   packed: List<u8> = [],

@@ -4,19 +4,11 @@
 // both are proved to make the cuts that rules.stet describes.
 import ./loudness { Level, Window, energy_at, energy_of_level }
 import ./rules {
-  are_apart, are_the_cuts, follows_the_rules, has_none_above, is_clean, is_cut, is_in_clean,
+  are_apart, are_the_cuts, are_the_silences, follows_the_rules, has_none_above, is_clean, is_cut,
+  is_in_clean,
 }
-import ./silences { Detector, Span, are_the_silences, covers }
-
-// Pause lengths, in samples.
-pub data Pauses { target: Size, minimum: Size }
-
-// The length that silences are shortened toward.
-pub fn Pauses.goal(self) -> Size { max(@target, @minimum) }
-
-// Half of the minimum is kept on each side of a soft sound, so two of them have all of it between.
-pub fn Pauses.before_sound(self) -> Size { @minimum - @minimum / 2 }
-pub fn Pauses.after_sound(self) -> Size { @minimum / 2 }
+import ./settings { Detector, Pauses }
+import ./spans { Span, covers }
 
 // Returns the part of a silence that may be cut, if it's longer than the goal. Half of the goal is
 // kept at each end, so that speech fades out and comes in as it was recorded.

@@ -1,9 +1,7 @@
 // Accepts or refuses a job before any save begins, by its settings and the start of its input.
 import io
-import ./cuts { Pauses }
 import ./pcm { frame_size }
-import ./settings { Settings }
-import ./silences { Detector }
+import ./settings { Detector, Pauses, Settings }
 import ./sources { Source }
 import ./wav_rules { has_layout }
 

@@ -6,7 +6,7 @@ import io
 import ./cut_lists { CutList, end_of }
 import ./pcm { Channels, frame_size }
 import ./rules { are_apart, without_cuts }
-import ./silences { Span }
+import ./spans { Span }
 import ./splicer { cut_goes, uncut_stays }
 import ./trimming { Outcome }
 import ./wav { Rate }

@@ -5,12 +5,13 @@
 part proofs/planner
 
 import ./crossings { Seeker, after_last_above, first_above, first_window_above, last_window_above }
-import ./cuts { Pauses }
 import ./pcm { is_tail, sample_count }
-import ./rules { are_between, has_none_above, is_cut, is_in_clean, is_soft }
-import ./silences {
-  Detector, Span, are_in_order, are_the_silences, covers, is_loud, is_quiet, is_silence,
+import ./rules {
+  are_between, are_the_silences, has_none_above, is_cut, is_in_clean, is_loud, is_quiet, is_silence,
+  is_soft,
 }
+import ./settings { Detector, Pauses }
+import ./spans { Span, are_in_order, covers }
 
 // A silence whose end hasn't been found yet. Its middle has been searched up to `checked`, and the
 // samples from `clean_from` to there make up a stretch with none that has to be kept. Its windows

@@ -1,8 +1,7 @@
 // Reads an episode a piece at a time, and trims it as it goes.
 import io
-import ./cuts { Pauses }
 import ./episodes { Episode }
-import ./silences { Detector }
+import ./settings { Detector, Pauses }
 import ./sources { Source, bytes_per_read }
 import ./splicer { Kept }
 import ./trimming { Outcome, Trimmer }

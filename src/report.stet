@@ -2,7 +2,7 @@
 import io
 import ./cut_lists { CutList }
 import ./reading { Trimmed }
-import ./silences { Span }
+import ./spans { Span }
 import ./trimming { Outcome }
 
 // A pipe can take this much at once, so that `| head` only makes a longer list fail.

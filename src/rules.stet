@@ -1,10 +1,10 @@
-// Says what has to be cut from an episode, in words that only claims use.
+// Says what the silences are and what has to be cut from them, in words that only claims use.
 part proofs/rules
 
-import ./cuts { Pauses }
 import ./loudness { energy_at }
 import ./pcm { Channels, mono_of, samples_of }
-import ./silences { Detector, Span, are_in_order, are_the_silences, covers, is_loud, is_quiet }
+import ./settings { Detector, Pauses }
+import ./spans { Span, are_in_order, covers }
 
 // What an editor relies on, whichever cuts are chosen.
 pub spec fn follows_the_rules(
@@ -51,6 +51,35 @@ pub spec fn spares_each_channel(audio: [u8], channels: Channels, level: Int, cut
   every at, sample in samples_of(audio) {
     if covers(cuts, frame_of(2 * at, channels)) { -level <= sample <= level }
   }
+}
+
+// Whether a window begins at `start`, and its RMS is below the low threshold.
+pub spec fn is_quiet(samples: [i16], detector: Detector, start: Int) -> Bool {
+  0 <= start <= samples.size - detector.window
+    and energy_at(samples, detector.window, start) < detector.low * detector.low * detector.window
+}
+
+// Whether a window begins at `start`, and its RMS is above the high threshold.
+pub spec fn is_loud(samples: [i16], detector: Detector, start: Int) -> Bool {
+  0 <= start <= samples.size - detector.window
+    and energy_at(samples, detector.window, start) > detector.high * detector.high * detector.window
+}
+
+// A silence begins where a quiet window does. It lasts until the next loud window begins, or else
+// until the episode ends.
+pub spec fn is_silence(samples: [i16], detector: Detector, span: Span) -> Bool {
+  is_quiet(samples, detector, span.start)
+    and (every at in span.start..span.end { not is_loud(samples, detector, at) })
+    and (span.end == samples.size or is_loud(samples, detector, span.end))
+}
+
+// Whether these are the episode's silences, in order. None is missed, or begins late.
+pub spec fn are_the_silences(samples: [i16], detector: Detector, silences: [Span]) -> Bool {
+  are_in_order(silences, samples.size)
+    and (every silence in silences { is_silence(samples, detector, silence) })
+    and every at in 0..samples.size {
+      if is_quiet(samples, detector, at) { covers(silences, at) }
+    }
 }
 
 // Whether a soft sound begins at `at`, in the silence `start..end`: a window that's wholly inside

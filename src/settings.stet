@@ -1,8 +1,6 @@
 // The settings of `trim`, and what they come to once the input's rate is known.
-import ./cuts { Pauses }
 import ./lengths { PauseOption, WindowOption, pause_in_frames, window_in_frames }
-import ./loudness { Level }
-import ./silences { Detector }
+import ./loudness { Level, WindowLength }
 import ./wav { Format }
 
 pub data Settings {
@@ -13,6 +11,19 @@ pub data Settings {
   minimum: PauseOption,
   has_labels: Bool = false,
 } where low < high
+
+// What finds silences: a window, in frames, and the two thresholds.
+pub data Detector { window: WindowLength, low: Level, high: Level } where low < high
+
+// Pause lengths, in frames.
+pub data Pauses { target: Size, minimum: Size }
+
+// The length that silences are shortened toward.
+pub fn Pauses.goal(self) -> Size { max(@target, @minimum) }
+
+// Half of the minimum is kept on each side of a soft sound, so two of them have all of it between.
+pub fn Pauses.before_sound(self) -> Size { @minimum - @minimum / 2 }
+pub fn Pauses.after_sound(self) -> Size { @minimum / 2 }
 
 pub type RawLabels {}
 

@@ -2,7 +2,7 @@
 import ./cut_lists { CutList, end_of }
 import ./pcm { Channels, frame_size }
 import ./rules { are_between, frame_of, without_cuts }
-import ./silences { Span, covers }
+import ./spans { Span, covers }
 
 // All that has been passed to a `keep` function: any header, and then the audio. It only exists in
 // proofs, and it's the caller's, so that the function can have an invariant about it.

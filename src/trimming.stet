@@ -1,10 +1,14 @@
 // Trims an episode as it arrives, and only holds on to the audio whose fate isn't known yet.
 import ./cut_lists { CutList }
-import ./cuts { Pauses, plan_cuts }
+import ./cuts { plan_cuts }
 import ./pcm { Channels, Mono, frame_size, mono_of }
 import ./planner { Planner, excess_of, stays_planned }
-import ./rules { are_the_cuts, follows_the_rules, spares_each_channel, without_cuts }
-import ./silences { Detector, Span, are_the_silences, covers, find_silences }
+import ./rules {
+  are_the_cuts, are_the_silences, follows_the_rules, spares_each_channel, without_cuts,
+}
+import ./settings { Detector, Pauses }
+import ./silences { find_silences }
+import ./spans { Span, covers }
 import ./splicer { Kept, Splicer }
 
 // What was done to an episode. Only a Trimmer can make one, and each is proved to follow the rules.
