@@ -63,7 +63,7 @@ inline fn Window.slide(edit self) {
 }
 
 // Slides to the first window, from this one on, whose energy is outside `floor..=ceiling`. Returns
-// false if there's none.
+// false if there's none. Only the plain version seeks like this, and the tool uses crossings.stet.
 pub fn Window.seek_outside(edit self, floor: Int, ceiling: Int) -> Bool {
   claim never allocates
   claim never frees

@@ -1,6 +1,8 @@
 import sim
 import ./jobs { Job }
 import ./model { Repeats, Short, Sound, episode, raw }
+import ./plain/pieces { trim_in_pieces }
+import ./plain/whole { plain_trim }
 
 test "matches the model, in pieces as small as a byte" (
   sounds: List<(Sound, Repeats)>,

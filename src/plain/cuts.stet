@@ -1,14 +1,14 @@
-// Chooses what to cut out of each silence.
-//
-// `plan_cuts` is the plain version, which needs the whole episode. The tool runs planner.stet, and
-// both are proved to make the cuts that rules.stet describes.
-import ./loudness { Level, Window, energy_at, energy_of_level }
-import ./rules {
+// The plain version of choosing the cuts, which is only for checking. The tool runs planner.stet,
+// and both are proved to make the cuts that rules.stet describes.
+must only panic explicitly
+
+import ../loudness { Level, Window, energy_at, energy_of_level }
+import ../rules {
   are_apart, are_the_cuts, are_the_silences, follows_the_rules, has_none_above, is_clean, is_cut,
   is_in_clean,
 }
-import ./settings { Detector, Pauses }
-import ./spans { Span, covers }
+import ../settings { Detector, Pauses }
+import ../spans { Span, covers }
 
 // Returns the part of a silence that may be cut, if it's longer than the goal. Half of the goal is
 // kept at each end, so that speech fades out and comes in as it was recorded.

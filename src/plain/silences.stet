@@ -1,11 +1,11 @@
-// Finds an episode's silences, with hysteresis.
-//
-// `find_silences` is the plain version, which needs the whole episode. The tool runs planner.stet,
-// and both are proved to find the silences that `are_the_silences` describes.
-import ./loudness { Window, energy_of_level }
-import ./rules { are_the_silences, is_quiet, is_silence }
-import ./settings { Detector }
-import ./spans { Span, are_in_order, covers }
+// The plain version of finding the silences, which is only for checking. The tool runs
+// planner.stet, and both are proved to find the silences that rules.stet describes.
+must only panic explicitly
+
+import ../loudness { Window, energy_of_level }
+import ../rules { are_the_silences, is_quiet, is_silence }
+import ../settings { Detector }
+import ../spans { Span, are_in_order, covers }
 
 pub fn find_silences(samples: [i16], detector: Detector) -> List<Span> {
   claim never panics

@@ -1,4 +1,4 @@
-import ./model { Repeats, Short, Sound, episode }
+import ../model { Repeats, Short, Sound, episode }
 
 fn silences_in(sounds: [(Sound, Repeats)], window: loudness.WindowLength = 4) -> List<(Int, Int)> {
   detector = Detector { window, low: model.low, high: model.high }

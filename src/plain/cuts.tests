@@ -1,4 +1,4 @@
-import ./model { Repeats, Short, Sound, episode }
+import ../model { Repeats, Short, Sound, episode }
 import ./silences { find_silences }
 
 fn cuts_in(samples: [i16], window: Short, target: Size, minimum: Size) -> List<(Int, Int)> {

@@ -1,0 +1,56 @@
+// The plain version of trimming, which needs the whole episode at once. The tool never runs it.
+must only panic explicitly
+
+import ../pcm { Channels, Mono, frame_size, mono_of }
+import ../planner { excess_of }
+import ../rules { are_the_cuts, without_cuts }
+import ../settings { Detector, Pauses }
+import ../spans { Span }
+import ../splicer
+import ./cuts { plan_cuts }
+import ./silences { find_silences }
+
+// The trimmed audio and an Outcome, in a form that the two versions can be compared by.
+pub data Answer {
+  kept: List<u8>,
+  cuts: List<Span>,
+  frame_count: Size,
+  silence_count: Size,
+  excess: Size,
+}
+
+pub fn plain_trim(audio: [u8], channels: Channels, detector: Detector, pauses: Pauses) -> Answer {
+  require audio.size % frame_size(channels) == 0
+  spec goal = max(pauses.target, pauses.minimum)
+  spec mono = mono_of(audio, channels)
+  spec found = find_silences(mono, detector)
+  claim are_the_cuts(mono, detector, pauses, found, result.cuts)
+  claim result.kept == without_cuts(audio, channels, result.cuts)
+  claim result.frame_count == mono.size and result.silence_count == found.size
+  claim result.excess == excess_of(found, goal)
+
+  var samples = List<i16>()
+  pcm.decode(Mono(audio, channels).audio(), edit samples)
+  silences = find_silences(samples, detector)
+  cuts = plan_cuts(samples, silences, detector, pauses)
+  frame = frame_size(channels)
+  var kept = List<u8>(), start = 0
+  for index, cut in cuts {
+    invariant start == if index == 0 { 0 } else { frame * cuts[index - 1].end }
+    invariant kept == without_cuts(audio[..start], channels, cuts)
+
+    proof {
+      splicer.uncut_stays(audio, channels, cuts, start, frame * cut.start)
+      splicer.cut_goes(audio, channels, cuts, frame * cut.start, frame * cut.end)
+    }
+
+    kept.extend(audio[start..frame * cut.start])
+    start = frame * cut.end
+  }
+
+  proof splicer.uncut_stays(audio, channels, cuts, start, audio.size)
+  kept.extend(audio[start..])
+  proof planner.excess_fits(silences, goal, samples.size)
+  excess = silences.sum(silence => max(silence.size() - pauses.goal(), 0))
+  Answer { kept, cuts, frame_count: samples.size, silence_count: silences.size, excess }
+}
