@@ -13,7 +13,7 @@ const block = 32
 // skips, which keeps the work linear. With a short window, it covers this many.
 const shortest_slide = 4 * block
 
-// The energy of the `length` samples from `start`, by the plain version's definition.
+// The energy of the `length` samples from `start`, as loudness.stet defines it.
 spec fn energy_in(audio: [u8], length: Int, start: Int) -> Int {
   require 0 <= start, 0 <= length, start + length <= audio.size / 2
 

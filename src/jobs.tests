@@ -72,7 +72,7 @@ pub fn Job.options(self) -> Text {
 }
 
 pub fn Job.expected_cuts(self) -> List<(Int, Int)> {
-  model.plain_cuts(@samples, @window, @target, @minimum, @thresholds)
+  model.cuts_of(@samples, @window, @target, @minimum, @thresholds)
 }
 
 test "most jobs have something to cut, and many have a silence that takes several cuts" {
@@ -81,7 +81,7 @@ test "most jobs have something to cut, and many have a silence that takes severa
     job = Job.generate(u64(seed))
     cuts = job.expected_cuts().size
     with_cuts += Int(cuts > 0)
-    with_noise += Int(cuts > model.plain_silences(job.samples, job.window, job.thresholds).size)
+    with_noise += Int(cuts > model.silences_of(job.samples, job.window, job.thresholds).size)
   }
 
   expect with_cuts > 30 and with_noise > 10

@@ -47,7 +47,7 @@ test "a track matches the model, at any rate" (steps: List<(model.Repeats, u8)>,
     end += 1
   }
 
-  expect track_of(cuts, rate) == model.plain_labels(cuts, rate)
+  expect track_of(cuts, rate) == model.labels_of(cuts, rate)
 }
 
 test "any track that's saved is known for one" {
@@ -67,7 +67,7 @@ test "after any one edit, a track is only taken for one if the tool could have w
   edited =
     track[..at] + each("", "0", "7", ".", "-", "+", "e", " ", "\t", "\r", "\n", "\u{feff}") + rest
   io.save("labels", edited)
-  expect is_track("labels") == model.is_plain_track(edited)
+  expect is_track("labels") == model.is_track(edited)
 }
 
 test "a time is only the tool's if it's spelled as the tool would" {

@@ -1,4 +1,5 @@
-// Made-up episodes, and a slow, plain version of the tool that calls none of its code.
+// Made-up episodes, and the model: a slow imitation of the tool. Unlike the plain version in
+// plain/, it calls none of the tool's code, and has no proofs.
 
 // The sounds are chosen to fall on and around these thresholds.
 pub const low = 10
@@ -40,7 +41,7 @@ pub fn runs(flags: [Bool]) -> List<(Int, Int)> {
 
 pub data Thresholds { low: Int = low, high: Int = high }
 
-pub fn plain_silences(
+pub fn silences_of(
   samples: [i16],
   window: Int,
   thresholds: Thresholds = Thresholds {},
@@ -69,7 +70,7 @@ pub fn soft_sounds(samples: [i16], window: Int, level: Int, start: Int, end: Int
   found
 }
 
-pub fn plain_cuts(
+pub fn cuts_of(
   samples: [i16],
   window: Int,
   target: Int,
@@ -77,7 +78,7 @@ pub fn plain_cuts(
   thresholds: Thresholds = Thresholds {},
 ) -> List<(Int, Int)> {
   pause = max(target, minimum)
-  plain_silences(samples, window, thresholds).flat_map(((start, end)) => {
+  silences_of(samples, window, thresholds).flat_map(((start, end)) => {
     var may_go = List.filled_by(samples.size, at => {
       at - start >= pause / 2
         and end - at > (pause + 1) / 2
@@ -122,7 +123,7 @@ pub fn raw_stereo(frames: [Frame]) -> List<u8> {
 }
 
 // Divides as on paper, to one more decimal than is shown. A 5 or more there rounds up.
-fn plain_seconds(frames: Int, rate: Int) -> Text {
+fn seconds_of(frames: Int, rate: Int) -> Text {
   var digits = frames / rate, rest = frames % rate
   for _ in 0..7 {
     digits = 10 * digits + 10 * rest / rate
@@ -134,11 +135,11 @@ fn plain_seconds(frames: Int, rate: Int) -> Text {
 }
 
 // Finds each splice by trimming the frames that come before its cut.
-pub fn plain_labels(cuts: [(Int, Int)], rate: Int) -> Text {
+pub fn labels_of(cuts: [(Int, Int)], rate: Int) -> Text {
   var track = ""
   for (start, end) in cuts {
-    time = plain_seconds(without_cuts(List.filled(start, 0), cuts).size, rate)
-    track.add("{time}\t{time}\tremoved {plain_seconds(end - start, rate)} s\n")
+    time = seconds_of(without_cuts(List.filled(start, 0), cuts).size, rate)
+    track.add("{time}\t{time}\tremoved {seconds_of(end - start, rate)} s\n")
   }
 
   track
@@ -147,11 +148,11 @@ pub fn plain_labels(cuts: [(Int, Int)], rate: Int) -> Text {
 // Writes a time again from just its digits.
 fn respelled(seconds: Str) -> Text {
   digits = seconds.bytes.filter(byte => byte.is_digit())
-  plain_seconds(digits.to_int() else 0, 1_000_000)
+  seconds_of(digits.to_int() else 0, 1_000_000)
 }
 
 // Whether the text stays the same when each line is written again as a label, from its numbers.
-pub fn is_plain_track(text: Str) -> Bool {
+pub fn is_track(text: Str) -> Bool {
   var again = ""
   for line in text.lines() {
     [time, _, _, length, _] = line.words().list() else return false

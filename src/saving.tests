@@ -49,15 +49,13 @@ fn expect_nothing_saved() {
 // In blocks of two bytes, this is enough for a sync while the writer is still at work.
 fn many_blocks() -> List<u8> { raw(episode([(:speech, 15), (:hiss, 20), (:speech, 15)])) }
 
-test "the threads save what the plain version keeps" (
-  sounds: List<(Sound, Repeats)>,
-  block_size: Short,
-) with scenarios {
+test "the threads save what the model keeps" (sounds: List<(Sound, Repeats)>, block_size: Short)
+    with scenarios {
   samples = episode(sounds)
   with_old_output(raw(samples), () => {
     expect run_command("{block_size}") == CommandResult {}
     expect read_file_bytes("out")
-      == raw(model.without_cuts(samples, model.plain_cuts(samples, 4, 6, 4)))
+      == raw(model.without_cuts(samples, model.cuts_of(samples, 4, 6, 4)))
   })
 }
 
@@ -66,7 +64,7 @@ test "the threads save the same audio in whatever order they run" with scenarios
   with_old_output(raw(samples), () => {
     simulate(only: [], () => { expect run_command("3") == CommandResult {} })
     expect read_file_bytes("out")
-      == raw(model.without_cuts(samples, model.plain_cuts(samples, 4, 6, 4)))
+      == raw(model.without_cuts(samples, model.cuts_of(samples, 4, 6, 4)))
   })
 }
 
@@ -79,7 +77,7 @@ test "the threads save an episode that takes several reads" (seed: u64) with sce
   with_old_output(raw(samples), () => {
     expect run_command("{1000 + rng.below(9000)}") == CommandResult {}
     expect read_file_bytes("out")
-      == raw(model.without_cuts(samples, model.plain_cuts(samples, 4, 6, 4)))
+      == raw(model.without_cuts(samples, model.cuts_of(samples, 4, 6, 4)))
   })
 }
 
@@ -119,7 +117,7 @@ test "the threads save a WAV with its true header, in blocks of any size" (
     List.filled(repeats, (left.sample, right.sample))
   })
 
-  kept = model.without_cuts(frames, model.plain_cuts(model.larger_samples(frames), 4, 6, 4))
+  kept = model.without_cuts(frames, model.cuts_of(model.larger_samples(frames), 4, 6, 4))
   with_old_output(plain_wav(2, 8000, model.raw_stereo(frames)), () => {
     expect run_command("{block_size * block_size}") == CommandResult {}
     expect read_file_bytes("out") == plain_wav(2, 8000, model.raw_stereo(kept))

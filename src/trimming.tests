@@ -17,7 +17,7 @@ test "matches the model, in pieces as small as a byte" (
   sizes = List<Size>.filled(2 * samples.size / piece_size, piece_size)
   answer = trim_in_pieces(raw(samples), 1, detector, pauses, sizes)
 
-  expected = model.plain_cuts(samples, window, target - 1, minimum - 1)
+  expected = model.cuts_of(samples, window, target - 1, minimum - 1)
   expect answer.cuts.map(cut => (Int(cut.start), Int(cut.end))) == expected
   expect answer.kept == raw(model.without_cuts(samples, expected))
   expect answer == plain_trim(raw(samples), 1, detector, pauses)
@@ -33,7 +33,7 @@ test "matches the model at any thresholds, with long windows and uneven pieces" 
   expected = job.expected_cuts()
   expect answer.cuts.map(cut => (Int(cut.start), Int(cut.end))) == expected
   expect answer.kept == raw(model.without_cuts(job.samples, expected))
-  expect answer.silence_count == model.plain_silences(job.samples, job.window, job.thresholds).size
+  expect answer.silence_count == model.silences_of(job.samples, job.window, job.thresholds).size
 }
 
 test "stereo gets the cuts of its larger samples, in pieces that split its frames" (
@@ -52,7 +52,7 @@ test "stereo gets the cuts of its larger samples, in pieces that split its frame
   sizes = List<Size>.filled(audio.size / piece_size, piece_size)
   answer = trim_in_pieces(audio, 2, detector, pauses, sizes)
 
-  expected = model.plain_cuts(model.larger_samples(frames), window, target, 2)
+  expected = model.cuts_of(model.larger_samples(frames), window, target, 2)
   expect answer.cuts.map(cut => (Int(cut.start), Int(cut.end))) == expected
   expect answer.kept == model.raw_stereo(model.without_cuts(frames, expected))
   expect answer == plain_trim(audio, 2, detector, pauses)
@@ -79,7 +79,7 @@ test "no soft sound is cut, and no pause beside one is left shorter than the min
     is_left[cut.start..cut.end].fill(false)
   }
 
-  for (start, end) in model.plain_silences(samples, window, thresholds) {
+  for (start, end) in model.silences_of(samples, window, thresholds) {
     var is_pause = List.filled_by(samples.size, at => start <= at < end)
     for sound in model.soft_sounds(samples, window, thresholds.low, start, end) {
       expect not is_left[sound..sound + window].has(false)

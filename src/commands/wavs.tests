@@ -99,7 +99,7 @@ fn expect_model_wav(job: Job, seed: u64) {
     // Labels change nothing else.
     expect run_command("trim in again {job.options()} --labels labels") == result
     expect read_file_bytes("again") == read_file_bytes("out")
-    expect read_file("labels") == model.plain_labels(cuts, 44_100)
+    expect read_file("labels") == model.labels_of(cuts, 44_100)
   })
 }
 

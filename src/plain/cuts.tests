@@ -49,7 +49,7 @@ test "a window that's exactly at the low threshold isn't a soft sound" {
   expect cuts_in(episode([(:zero, 10), (:above_high, 1), (:zero, 10)]), 4, 4, 4).is_empty()
 }
 
-test "matches the plain version" (
+test "matches the model" (
   sounds: List<(Sound, Repeats)>,
   window: Short,
   target: Repeats,
@@ -57,5 +57,5 @@ test "matches the plain version" (
 ) {
   samples = episode(sounds)
   expect cuts_in(samples, window, target - 1, minimum - 1)
-    == model.plain_cuts(samples, window, target - 1, minimum - 1)
+    == model.cuts_of(samples, window, target - 1, minimum - 1)
 }

@@ -30,16 +30,16 @@ test "audio that's shorter than a window has no silence" {
   expect silences_in([]).is_empty()
 }
 
-test "matches the plain version" (sounds: List<(Sound, Repeats)>, window: Short) {
-  expect silences_in(sounds, window) == model.plain_silences(episode(sounds), window)
+test "matches the model" (sounds: List<(Sound, Repeats)>, window: Short) {
+  expect silences_in(sounds, window) == model.silences_of(episode(sounds), window)
 }
 
-test "matches the plain version on long sounds and windows" (
+test "matches the model on long sounds and windows" (
   sounds: [(Sound, Repeats); 6],
   window: Repeats,
 ) {
   samples = sounds.flat_map(((sound, repeats)) => List.filled(repeats * repeats, sound.sample))
   detector = Detector { window: 7 * window, low: model.low, high: model.high }
   expect find_silences(samples, detector).map(silence => (Int(silence.start), Int(silence.end)))
-    == model.plain_silences(samples, 7 * window)
+    == model.silences_of(samples, 7 * window)
 }
