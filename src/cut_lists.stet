@@ -9,7 +9,7 @@ pub type CutList {
   packed_end: Size = 0,  // where the last packed cut ends
   last: Span? = none,    // the cut after those, which may yet grow
   pub readonly count: Size = 0,
-  pub readonly removed: Size = 0,  // how many samples the cuts hold
+  pub readonly removed: Size = 0,  // how many frames the cuts hold
   pub readonly listed: ProofOnly<List<Span>> = proof_only([]),
 }
   claim are_apart(@listed, end_of(@listed))

@@ -15,10 +15,11 @@ import ./spans { Span, are_in_order, covers }
 
 // A silence whose end hasn't been found yet. Its middle has been searched up to `checked`, and the
 // samples from `clean_from` to there make up a stretch with none that has to be kept. Its windows
-// have been searched for soft sounds up to `next_window`.
-type Silence { start: Size, next_window: Size, clean_from: Size, checked: Size }
+// have been searched for soft sounds up to `sounds_checked`.
+type Silence { start: Size, sounds_checked: Size, clean_from: Size, checked: Size }
 
-// Every position is counted in samples from the start of the episode.
+// Every position is counted in frames from the start of the episode. The planner hears the mono
+// recording, which has one sample for each.
 pub type Planner {
   pub readonly detector: Detector,
   pub readonly pauses: Pauses,
@@ -43,7 +44,7 @@ pub fn Planner.settled(self) -> Size {
 
   silence = @silence else return @next_window
   is_being_cut = silence.checked - silence.clean_from >= @detector.window
-  min(silence.next_window, if is_being_cut { silence.checked } else { silence.clean_from })
+  min(silence.sounds_checked, if is_being_cut { silence.checked } else { silence.clean_from })
 }
 
 // Adds the cuts that this audio decides. A cut may come in several pieces.
@@ -126,7 +127,7 @@ fn middle_end(silence_end: Size, pauses: Pauses) -> Int {
 
 fn Planner.begin_silence(edit self, start: Size) {
   middle = middle_start(start, @pauses)
-  @silence = Silence { start, next_window: start, clean_from: middle, checked: middle }
+  @silence = Silence { start, sounds_checked: start, clean_from: middle, checked: middle }
   @silence_count += 1
 }
 
@@ -198,29 +199,29 @@ fn Silence.pass_sounds(
   edit cuts: List<Span>,
 ) {
   spec searched = min(end + 1 - detector.window, limit + pauses.before_sound())
-  proved require is_tail(audio, offset, samples) and offset <= min(@checked, @next_window)
+  proved require is_tail(audio, offset, samples) and offset <= min(@checked, @sounds_checked)
   proved require limit <= end <= samples.size
     and @is_right(samples, detector, pauses)
     and @is_behind(samples, detector, pauses)
   claim never panics
   claim terminates
   claim @is_right(samples, detector, pauses) and @is_behind(samples, detector, pauses)
-  claim @next_window == max(old @next_window, searched) and @checked >= old @checked
+  claim @sounds_checked == max(old @sounds_checked, searched) and @checked >= old @checked
   claim @has_added(old self, samples, detector, pauses, searched, old cuts, cuts)
 
   Detector { window, low, .. } = detector
   stop = min(end + 1 - window, limit + pauses.before_sound())
   proof same_windows(audio, offset, samples, detector)
-  while @next_window < stop {
+  while @sounds_checked < stop {
     invariant @is_right(samples, detector, pauses) and @is_behind(samples, detector, pauses)
 
     // The pieces so far cover just the clean windows that no sound still to be found can reach.
     invariant @has_added(old self, samples, detector, pauses, stop, old cuts, cuts)
-    decreases stop - @next_window
+    decreases stop - @sounds_checked
 
     spec unsearched = self
-    first = offset + first_window_above(audio, window, @next_window - offset, stop - offset, low)
-    @next_window = first
+    first = offset + first_window_above(audio, window, @sounds_checked - offset, stop - offset, low)
+    @sounds_checked = first
     proof found_no_sound(unsearched, self, samples, detector, pauses)
     if first == stop { return }
     @cut_until(
@@ -235,8 +236,8 @@ fn Silence.pass_sounds(
 
     // All is kept between sounds that are at most the minimum apart, so only the last one matters.
     spec before = self
-    @next_window = min(first + window + pauses.minimum + 1, stop)
-    last = offset + last_window_above(audio, window, first - offset, @next_window - offset, low)
+    @sounds_checked = min(first + window + pauses.minimum + 1, stop)
+    last = offset + last_window_above(audio, window, first - offset, @sounds_checked - offset, low)
     kept_to = last + window + pauses.after_sound()
     if kept_to > @checked {
       @clean_from = kept_to
@@ -264,7 +265,7 @@ fn Silence.cut_until(
   claim never panics
   claim terminates
   claim @is_right(samples, detector, pauses) and @checked == max(old @checked, limit)
-  claim @next_window == old @next_window and (@checked > old @checked or self == old self)
+  claim @sounds_checked == old @sounds_checked and (@checked > old @checked or self == old self)
   claim @has_added(old self, samples, detector, pauses, limit, old cuts, cuts)
 
   while @checked < limit {

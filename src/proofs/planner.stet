@@ -15,7 +15,9 @@ pub proof fn excess_fits(silences: [Span], goal: Int, limit: Int) {
 }
 
 // Where the last window that has been searched for a soft sound ends.
-spec fn Silence.searched_end(self, detector: Detector) -> Int { @next_window + detector.window - 1 }
+spec fn Silence.searched_end(self, detector: Detector) -> Int {
+  @sounds_checked + detector.window - 1
+}
 
 spec fn Silence.has_sound(self, samples: [i16], detector: Detector, at: Int) -> Bool {
   is_soft(samples, detector, @start, @searched_end(detector), at)
@@ -29,10 +31,10 @@ spec fn Silence.follows_sound(self, samples: [i16], detector: Detector, pauses: 
 // Whether the silence's fields mean what they say.
 spec fn Silence.is_right(self, samples: [i16], detector: Detector, pauses: Pauses) -> Bool {
   middle = @start + pauses.goal() / 2
-  @start <= @next_window
+  @start <= @sounds_checked
     and middle <= @clean_from <= @checked
     and (@checked == @clean_from or has_none_above(samples, @clean_from, @checked, detector.low))
-    and (every sound in @start..@next_window {
+    and (every sound in @start..@sounds_checked {
       if @has_sound(samples, detector, sound) {
         sound + detector.window + pauses.after_sound() <= @clean_from
       }
@@ -45,7 +47,7 @@ spec fn Silence.is_right(self, samples: [i16], detector: Detector, pauses: Pause
 // Whether the middle has been searched no further than is safe, whatever sounds are still to be
 // found.
 spec fn Silence.is_behind(self, samples: [i16], detector: Detector, pauses: Pauses) -> Bool {
-  @checked + pauses.before_sound() <= @next_window
+  @checked + pauses.before_sound() <= @sounds_checked
     or @checked == @start + pauses.goal() / 2
     or (@checked == @clean_from and @follows_sound(samples, detector, pauses))
 }
@@ -110,9 +112,9 @@ spec fn Planner.is_right(self, samples: [i16], next: Int) -> Bool {
         and (every at in open.start..next { not is_loud(samples, @detector, at) })
         and open.is_right(samples, @detector, @pauses)
         and open.is_behind(samples, @detector, @pauses)
-        and (open.next_window == open.start
+        and (open.sounds_checked == open.start
           or (open.searched_end(@detector) <= next
-            and open.next_window - @pauses.before_sound()
+            and open.sounds_checked - @pauses.before_sound()
               <= next - (@pauses.goal() - @pauses.goal() / 2)))
     } else {
       true
@@ -138,7 +140,7 @@ pub spec fn Planner.has_cut(self, samples: [i16], at: Int) -> Bool {
 }
 
 spec fn Planner.settled_by(self, next: Int) -> Int {
-  if @silence is some(open) { min(open.next_window, open.settled(@detector)) } else { next }
+  if @silence is some(open) { min(open.sounds_checked, open.settled(@detector)) } else { next }
 }
 
 // Whether the cuts after `old_cuts` are just what has been decided since `before`, as the
@@ -179,7 +181,7 @@ proof fn searched_back(
   pauses: Pauses,
 ) {
   require before.is_right(samples, detector, pauses), after.is_right(samples, detector, pauses)
-  require after.start == before.start, after.next_window == before.next_window
+  require after.start == before.start, after.sounds_checked == before.sounds_checked
   require before.checked < after.checked <= before.clean_from + detector.window
   require after.clean_from == before.clean_from or after.clean_from > before.checked
   claim every at: Int {
@@ -228,9 +230,9 @@ proof fn found_no_sound(
   pauses: Pauses,
 ) {
   require before.is_right(samples, detector, pauses), before.is_behind(samples, detector, pauses)
-  require after == Silence { ..before, next_window: after.next_window }
-  require before.next_window <= after.next_window
-  require every at in before.next_window..after.next_window {
+  require after == Silence { ..before, sounds_checked: after.sounds_checked }
+  require before.sounds_checked <= after.sounds_checked
+  require every at in before.sounds_checked..after.sounds_checked {
     not after.has_sound(samples, detector, at)
   }
 
@@ -250,14 +252,14 @@ proof fn found_sounds(
   detector: Detector,
   pauses: Pauses,
 ) {
-  first = before.next_window
+  first = before.sounds_checked
   kept_to = last + detector.window + pauses.after_sound()
 
   require before.is_right(samples, detector, pauses), before.is_behind(samples, detector, pauses)
   require before.checked + pauses.before_sound() >= first
-  require first <= last <= first + detector.window + pauses.minimum, last < after.next_window
+  require first <= last <= first + detector.window + pauses.minimum, last < after.sounds_checked
   require after.has_sound(samples, detector, first), after.has_sound(samples, detector, last)
-  require every at in last + 1..after.next_window { not after.has_sound(samples, detector, at) }
+  require every at in last + 1..after.sounds_checked { not after.has_sound(samples, detector, at) }
   require after.start == before.start, after.checked == max(before.checked, kept_to)
   require after.clean_from == if kept_to > before.checked { kept_to } else { before.clean_from }
 

@@ -74,7 +74,7 @@ proof fn covers_as_much(samples: [i16], detector: Detector, first: [Span], secon
   }
 }
 
-// Spans that don't touch are fixed by the samples that they cover.
+// Spans that don't touch are fixed by the frames that they cover.
 pub proof fn one_list_of_spans(first: [Span], second: [Span], limit: Int) {
   require are_apart(first, limit), are_apart(second, limit)
   require every at: Int { covers(first, at) == covers(second, at) }
