@@ -1,8 +1,7 @@
 import sim
 import ./jobs { Job }
 import ./model { Repeats, Short, Sound, episode, raw }
-import ./plain/pieces { trim_in_pieces }
-import ./plain/whole { plain_trim }
+import ./plain/whole { plain_trim, trim_in_pieces }
 
 test "matches the model, in pieces as small as a byte" (
   sounds: List<(Sound, Repeats)>,

@@ -3,10 +3,8 @@ import ./silences { find_silences }
 
 fn cuts_in(samples: [i16], window: Short, target: Size, minimum: Size) -> List<(Int, Int)> {
   detector = Detector { window, low: model.low, high: model.high }
-  plan_cuts(samples, find_silences(samples, detector), detector, settings.Pauses {
-    target,
-    minimum,
-  }).map(cut => (Int(cut.start), Int(cut.end)))
+  plan_cuts(samples, find_silences(samples, detector), detector, Pauses { target, minimum })
+    .map(cut => (Int(cut.start), Int(cut.end)))
 }
 
 test "a silence keeps half of the target at each end" {

@@ -1,6 +1,7 @@
+import ../loudness { WindowLength }
 import ../model { Repeats, Short, Sound, episode }
 
-fn silences_in(sounds: [(Sound, Repeats)], window: loudness.WindowLength = 4) -> List<(Int, Int)> {
+fn silences_in(sounds: [(Sound, Repeats)], window: WindowLength = 4) -> List<(Int, Int)> {
   detector = Detector { window, low: model.low, high: model.high }
   find_silences(episode(sounds), detector).map(silence => (Int(silence.start), Int(silence.end)))
 }
