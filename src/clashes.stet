@@ -32,7 +32,7 @@ pub Clash is Shown {
 }
 
 // A file that has to be spared has taken the output's name since the run began.
-pub type OutputTaken {}
+pub data OutputTaken {}
 
 pub OutputTaken is Shown {
   fn text(self) -> LogLine {

@@ -100,10 +100,14 @@ pub fn save_trimmed(take episode: Episode, output: Path) -> Trimmed {
 
   // A pipe doesn't say how long it is.
   origin = episode.source.input.origin
-  if origin.kind != :file or origin.size >= worth_threads {
-    save_on_threads(episode, output, pipeline.usual_block_size)
-  } else {
-    save_on_one_thread(episode, output)
+  {
+    if origin.kind != :file or origin.size >= worth_threads {
+      save_on_threads(episode, output, pipeline.usual_block_size)
+    } else {
+      save_on_one_thread(episode, output)
+    }
+  } catch io.Error { reason: :exists, .. } {
+    fail clashes.OutputTaken {}  // Some disks refuse by themselves to replace a file.
   }
 }
 

@@ -1,28 +1,29 @@
 // These tests run the threads on a simulated machine, with blocks so small that a short episode
-// goes round them many times. main.tests covers the save on one thread.
+// goes round them many times. The tests in commands/ cover the save on one thread.
 import random
 import server/scenarios {
   CommandResult, check_all_or_nothing, main_host, read_file, read_file_bytes, run_command,
   write_file,
 }
+import system
 import ./intruders { at_each_operation, stages }
 import ./lengths { Length }
 import ./made_up_wavs { plain_wav }
 import ./model { Repeats, Short, Sound, episode, raw }
 import ./settings { Settings }
 
+const usual_settings = Settings {
+  window: Length { count: 4 },
+  low: model.low,
+  high: model.high,
+  target: Length { count: 6 },
+  minimum: Length { count: 4 },
+}
+
 // Takes a block size, and trims `in` to `out`.
 fn trim_on_threads() -> u8 {
   block_size = Env.args()[0].to_int() else panic("the tests pass a number")
-  settings = Settings {
-    window: Length { count: 4 },
-    low: model.low,
-    high: model.high,
-    target: Length { count: 6 },
-    minimum: Length { count: 4 },
-  }
-
-  _ = save_on_threads(Episode.open("in", settings), "out", block_size) catch e {
+  _ = save_on_threads(Episode.open("in", usual_settings), "out", block_size) catch e {
     return if e is io.Error(_) | clashes.OutputTaken(_) { 3 } else { 2 }
   }
 
@@ -133,4 +134,11 @@ test "a WAV that's refused after its audio leaves nothing behind" with scenarios
     expect run_command("2").exit_code == 2
     expect_nothing_saved()
   })
+}
+
+test "a disk that won't replace the output is reported as a name that's taken"
+    with Fs, Disk, FileInfo, FileControl = system.FakeDisk.new() {
+  Fs.files["in"] = many_blocks()
+  Disk.publish.answer_next(:failed(:exists))
+  expect save_trimmed(Episode.open("in", usual_settings), "out") fails clashes.OutputTaken {}
 }
