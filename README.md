@@ -1,133 +1,122 @@
 # trimmer
-Cuts dead air out of a podcast episode, and keeps its natural pauses. It takes a 16-bit PCM WAV in mono or stereo, and writes a WAV. It also takes and writes raw audio: one channel of signed 16-bit little-endian samples, with no header.
+This tool cuts dead air out of a podcast episode, and keeps its natural pauses. It reads a 16-bit PCM WAV in mono or stereo, saves a shorter one, and lists its cuts.
 
-## Running it
-This builds the tool, makes up an episode with a two-second pause at 48 kHz, and trims it.
+Use it on recordings that you already have. Live audio from a pipe can be lost, because a run that fails throws away what it has read.
+
+## Try it
+From this folder, build the tool, and make up a WAV with two seconds of silence between two loud noises.
 
     stet build -o tmp/trimmer
-    { seq 20000; head -c 192000 /dev/zero; seq 20000; } > tmp/episode.raw
-    tmp/trimmer trim tmp/episode.raw tmp/trimmed.raw \
-      --window 960 --low 250 --high 800 --target 24000 --minimum 12000 > tmp/cuts.csv
+    {
+      printf 'RIFF\340@\6\0WAVEfmt \20\0\0\0\1\0\1\0\200\273\0\0\0w\1\0\2\0\20\0data\274@\6\0'
+      seq 20000; head -c 192000 /dev/zero; seq 20000
+    } > tmp/episode.wav
 
-Lengths count *frames*, and a frame is one sample of each channel. A WAV says its rate, so its lengths may be whole milliseconds too:
+Then shorten the silence to about half a second.
 
-    tmp/trimmer trim episode.wav trimmed.wav \
-      --window 20ms --low 250 --high 800 --target 500ms --minimum 250ms > cuts.csv
+    tmp/trimmer trim tmp/episode.wav tmp/trimmed.wav \
+      --window 20ms --low 250 --high 800 --target 500ms --minimum 250ms
 
-| Option | Meaning | Above, at 48 kHz |
-|-|-|-|
-| `--window` | How many frames each measure of loudness (RMS) covers | 20 ms |
-| `--low` | A silence begins at a window below this, on a scale of 0 to 32768 | -42 dBFS |
-| `--high` | It lasts until a window above this, which has to be higher | -32 dBFS |
-| `--target` | How many frames a long silence is shortened toward | 0.5 s |
-| `--minimum` | No cut leaves a pause shorter than this | 0.25 s |
-
-The cut list goes to standard output, and a summary to standard error. Each line of the list has a cut's first frame and the first one after it, counting from 0 at the input's first frame of audio:
+The tool saves tmp/trimmed.wav, replacing any file of that name. It prints the cut list to standard output, and a summary to standard error.
 
     start,end
     66446,137501
+    found 1 silence, made 1 cut, removed 71,055 of 204,894 frames
 
-**To find the splices in your audio editor,** add `--labels splices.txt`, and import that file as a label track beside the trimmed WAV. It has a line for each cut, which gives the splice's time in the trimmed audio twice and then the cut's length, in seconds and with tabs between:
+A *frame* is one sample of each channel. Each line of the list gives a cut's first frame and the first one after it, counting from 0.
+
+## Choosing the settings
+You have to give all five. A length is a number of frames, or of whole milliseconds. Loudness is measured as RMS, on a scale of 0 to 32768.
+
+| Option | Meaning |
+|-|-|
+| `--window` | Loudness is measured over windows of this length. |
+| `--low` | A silence begins at a window that's quieter than this. |
+| `--high` | The silence lasts until a window that's louder than this, which has to be above `--low`. |
+| `--target` | A long silence is shortened toward this length. |
+| `--minimum` | No cut leaves a pause shorter than this, even if the target is shorter. |
+
+**Set `--low` above the peaks of your background hiss.** Cuts go around every sample that's above it, and the summary says how much silence that kept.
+
+**Soft words keep their pauses.** A window inside a silence that's louder than `--low` is a *soft sound*. It's kept, with half of `--minimum` on each side, and the summary counts it as noise. The tool goes by loudness alone, so a breath may count while a faint whisper doesn't.
+
+**Either voice ends a silence.** Stereo is judged by the larger sample of each frame, and both channels lose the same frames.
+
+## Other everyday uses
+**To find the splices in your audio editor,** add `--labels splices.txt`, and import that file as a label track. Each line gives a splice's time in the trimmed audio twice, and then the cut's length.
 
     1.384292	1.384292	removed 1.480313 s
 
-The file is saved whole or not at all, once the audio has been. An existing one is only replaced if it's empty, or every line has exactly that form. So if you've added a note to it, the run is refused and changes nothing. If the file can't be read, or becomes something else during the run, it's left alone and the labels are lost. If you only want the labels, use /dev/null as the output. Raw audio has no rate, so it can't have labels.
+The tool only replaces an empty file or its own labels, so it refuses the run if you've added a note there. If you only want the labels or the cut list, use /dev/null as the output.
 
-**Set `--low` above the peaks of your background hiss,** and not just its RMS. Cuts go around every sample that's above it, and the summary says how much silence that kept.
+**To trim another format,** decode it first. You can pipe a decoder into the tool, with /dev/stdin as the input, but the output then needs a new name. Check the decoder's exit code too, since audio that stops early can look like a short recording.
 
-**Soft words keep their pauses.** Speech that stays below `--high` doesn't end a silence. But any window inside a silence whose RMS is above `--low` is a *soft sound*, and it's kept, with half of `--minimum` on each side. The summary counts that with the noise. The tool goes by loudness alone: a breath that's above `--low` counts as a soft sound, and a whisper that never lifts a window above it doesn't.
+**Raw audio works too.** It has one channel of signed 16-bit little-endian samples, and no header. It doesn't give its rate, so it can't have labels or lengths in milliseconds.
 
-**Either voice ends a silence.** Stereo is cut by the larger sample of each frame, and both channels lose the same frames.
+**To time the two ways of measuring loudness,** run `tmp/trimmer time tmp/episode.wav --window 20ms`. At that window, a running sum was about 190 times as fast as recomputing.
 
-**A WAV's tags and markers are left out.** The output has the plain header and the audio, and the summary says how many other chunks there were. A WAV is known by its first bytes, and not its name. One that's cut short or may have more audio than it says is refused, and NOTES.md has the details. The trimmed audio has to fit in 4 GiB, which is about six hours of stereo at 48 kHz.
+**Long recordings are fine.** Twelve hours of audio (4.1 GB) took under two seconds and about 4 MB of memory on four cores, and twice as long when it wasn't cached. Memory grows with the three lengths, and by a few bytes for each cut.
 
-**Other formats are refused,** by `trim` and by `time`. That's input that isn't a WAV, and that begins with `ID3`, `BW64`, `fLaC`, `OggS`, `FORM` or `caff`, or has `ftyp` as its fifth to eighth bytes. Raw audio that happens to begin so is refused too. A WAV that begins with `RF64` or `RIFX` is also refused. Everything else is taken for raw audio, even an MP3 with no tag, so decode it first.
+**If a run fails,** the exit code is 2 for bad settings or input, and 3 if a result couldn't be written. If only the labels are lost, the audio is kept and the cut list is printed.
 
-**Audio from a pipe needs a new name.** The input may be a pipe, such as /dev/stdin after a decoder. The tool can't tell where that audio comes from, so it refuses an output file that already exists. Input from an ordinary file, even through `< file`, replaces the output. A decoder that fails partway can't be told from a short recording unless it has given a WAV's size, so check its exit code too.
+## Limits and rare cases
+- A WAV's tags and markers are left out. A WAV that's cut short, or may have more audio than it says, is refused.
+- A trimmed WAV has to fit in 4 GiB, which is about six hours of stereo at 48 kHz.
+- The tool goes by a file's first bytes, and not its name. It refuses the other formats that it recognizes, such as FLAC and Ogg. It takes anything else for raw audio, even an MP3 with no tag.
+- If your recording takes the output's name during a run, it's left alone, nothing is saved, and the exit code is 3. With a pipe, that goes for any file. The tool can miss a file that arrives in the last instant before it replaces the output or the labels.
+- An interrupted run leaves its audio, less the last megabyte or so, in a hidden file beside the output. Rescue it with `mv .out.wav.*.saving~ rescued.wav`, and trim that to give it a true header. Do so first, because the next run with the same output may remove the hidden file, even if its own audio is empty or is refused partway through.
+- A named pipe on another descriptor than standard input may wait for a new writer. That happens with `trim /dev/fd/3 … 3< pipe` if the first writer wrote nothing and has gone, so write `trim /dev/stdin … <&3` instead.
 
-**A file that takes the output's name during a run is left alone,** if it's the recording that was read, or if the input is a pipe. Then no audio or labels are saved, no cut list is printed, and the exit code is 3. The tool looks once the new audio is on the disk, so it only misses a file that arrives in the last instant before the replacing. The labels have the same limit.
-
-**An interrupted run leaves its audio in a hidden file** beside the output, with a name like `.out.wav.0123456789abcdef.saving~`. It has the trimmed audio so far, except for the last megabyte or so. To rescue it, rename it before you run the tool again:
-
-    mv .out.wav.*.saving~ rescued.wav
-
-A rescued WAV's header gives no size, so trim it once more to get a true one. A run that's refused for its settings, for input that can't be opened, or for anything before the first frame of audio leaves that file as it was. But a run with the same output that reaches its audio may remove it, even if that audio is empty or is refused later.
-
-**A named pipe on another descriptor may wait for a new writer.** That happens with `trim /dev/fd/3 … 3< p` if the first writer wrote nothing and has gone. `trim /dev/stdin … <&3` ends.
-
-To time the two ways of measuring loudness:
-
-    tmp/trimmer time tmp/episode.raw --window 960
-
-On one server core, the running sum was about 190 times as fast as recomputing, at that window. `time` takes the same input and windows as `trim`. It reads all of the episode, but only holds the start, which it measures.
-
-`trim` works as it reads. With the settings above, a 12-hour recording (4.1 GB) took 1.7 seconds and about 4 MB of memory, on four cores. That's about as long as the disk took to store the output, and it was 3.7 seconds when the input had to come from the disk too. A WAV of that size, in mono or stereo, takes about the same time and memory. With /dev/null as the output, where no disk hides the extra work, stereo takes about 1.5 times as long as mono of its size. Memory grows with the window, the target and the minimum, and by a few bytes for each cut. Labels take no more memory, and about a second for every 12 million cuts, or half as long again if they replace as many.
-
-The exit code is 2 for bad settings or input, and 3 if output couldn't be written or is too long for a WAV. If only the labels couldn't be saved, it's 3, but the audio is kept and the cut list is printed.
+NOTES.md has the finer rules.
 
 ## What's proved
-These hold of the code that the tool runs, for any recording and any settings that it accepts, however the audio is divided as it's read. They assume that nothing changes the recording meanwhile.
+These hold of the code that the tool runs, for any recording and settings that it accepts, if nothing changes the recording meanwhile. The proofs stop where the audio and the labels are handed over to be saved. `stet prove` checks them, and src/rules.stet and src/wav_rules.stet define their terms.
 
-**The proofs don't reach the disk.** They cover the audio and the labels that are handed over to be saved. That those arrive whole, and in the right files, is only tested. So is reading the settings from the command line. What's trimmed is proved to be the named input's audio, with the given settings, except for the step that takes the open input to the reader's thread and brings its result back.
+**It trims the right audio.**
+- What's trimmed is all of the named input's audio and nothing else, with the given settings. Milliseconds are rounded up to whole frames.
+- That holds for both ways of saving: a short file uses one thread, and a pipe or a file of 4 MiB or more normally uses several. One step there is only tested, which is passing the open input to the reader's thread and its result back.
+- A WAV is only trimmed if its audio is whole frames, and only whole chunks follow it, with no second `data` chunk. No recognized format is taken for raw audio, and nothing else is refused for how it begins.
 
-**Reading** (src/wav_rules.stet has the rules):
-- A WAV's audio is the whole of its `data` chunk and nothing else. If that chunk states no size, the audio runs to the end of the input.
-- Its rate and channels are those of the first `fmt ` chunk, which comes before the audio.
-- A WAV is only trimmed if its audio is whole frames, and only whole chunks follow it, with no second `data` chunk.
-- If anything else is trimmed, it has none of the beginnings listed above, and all of it is taken as raw audio. Input that isn't a WAV and has none of them is never refused for how it begins.
-- A length in milliseconds becomes the fewest frames that last as long.
-
-**Silences and cuts** (src/rules.stet has the rules). For stereo, they're about the mono recording that has the larger sample of each frame:
-- Each silence begins at a window below the low threshold, and lasts until the first one above the high threshold or the end of the episode. Every window below the low threshold begins inside a silence.
+**It keeps your speech and your pauses.**
+- Silences follow both thresholds, and none is missed.
 - Cuts are in order and never overlap, and each lies wholly inside a silence.
-- No cut has a sample above the low threshold in it, in either channel.
-- No cut leaves less of a silence than the minimum or the target, and a silence that's no longer than either is left alone. That counts all that's left of the silence, including any noises and soft sounds in it.
-- No part of a soft sound is cut.
-- Soft sounds divide a silence into pauses. No cut leaves less of one than the minimum, and one that's no longer than that is left whole. That counts any lone peaks in the pause.
-- A silence with no sample above the low threshold ends up no longer than the target, or the minimum if that's longer.
-- A silence keeps half of the target at each end, or half of the minimum if that's longer. It also keeps each sample above the low threshold, and each soft sound with half of the minimum on each side.
-- Of what remains, exactly the stretches that last at least a window are cut. But if less than a window lies between the two ends, that's cut whole, unless some of it has to be kept.
-- The cuts, the audio and the counts are the same as if the whole episode had been read at once.
+- No sample above `--low` is cut, in either channel, and nor is any part of a soft sound.
+- No cut leaves less of a silence than the target or the minimum, or less of a pause beside a soft sound than the minimum. What's left includes any noise in it.
 
-**The output:**
-- The audio that's handed over to be saved is all of the recording's frames less exactly the cuts, so the channels stay in step.
-- A WAV's header is the plain one, with the input's rate and channels and the true sizes of that audio. It's written at the start of the new file before that replaces the output.
-- A pipe or a file of 4 MiB or more is normally saved on threads, with a queue between them. All of the audio goes into the queue in order, and what comes out is written in order. If a write or a sync fails there, the output isn't replaced. The queue itself is only tested.
-- No save begins until a whole frame of audio has been read, or the audio has been found to be empty, and nothing but a save changes a file.
-- If `trim` exits with 0, it has printed exactly those cuts, after the save succeeded.
-- The save doesn't begin if the output is the input, or if the input is a pipe and the output is an existing file.
-- Once the audio is on the disk, any output but /dev/null is looked up again. The save doesn't succeed unless the name is free, or the input was an ordinary file and this is another one. On threads, the output isn't replaced until that's known. On one thread, that's only tested.
+**It removes the dead air.**
+- A silence keeps half of the target at each end, or half of the minimum if that's longer. One with no sample above `--low` keeps no more.
+- Between those ends, cuts go around samples above `--low`, and around soft sounds with their pauses. Exactly the remaining stretches that last a window, or that fill the whole space between the ends, are cut.
+- The results are the same however the audio is divided as it's read.
 
-**Labels** (src/labels.stet has the rules):
-- There's one label for each cut, in order, and nothing else. It gives how long the trimmed audio lasts before the splice, and the cut's length. Both are at the WAV's rate, and rounded to the nearest microsecond, with halves going up.
-- Their save only begins once the audio's has succeeded, and `trim` doesn't exit with 0 unless both have.
-- Their save doesn't begin if their file is the input.
-- Two more checks have to pass. Before the save, their file mustn't be the output. Once the new labels are on the disk, it has to be missing or empty, or hold only the tool's labels. Whether those checks give the right answers is only tested, and so is that a save which fails one leaves the file alone.
+**Its results agree.**
+- The trimmed audio is the recording less exactly the cuts, and a WAV's header gives its true rate, channels and size.
+- On threads, all of that audio goes into a queue in order, and what comes out is written in order. If a write or a sync of it fails, the output isn't replaced.
+- Each cut has one label, with its time and length to the nearest microsecond.
+- If `trim` exits with 0, the audio's save has succeeded, and then any labels' save, and it has printed exactly those cuts.
 
-**Loudness:**
-- The running sum equals the recomputed sum of squares, both for every window that's timed, and wherever the search for silences or soft sounds measures a window.
-- The per-sample loops, which search for a quiet or a loud window, for soft sounds and for samples above the low threshold, and which pick each frame's larger sample, never allocate or free memory.
+**It looks before it replaces a file.**
+- No file is changed until a whole frame has been read, or the audio has been found to be empty.
+- No save begins if its file is the input. Nor does the audio's if it comes from a pipe and the output is an existing file.
+- Once the audio is on the disk, its save only succeeds if the output's name is free, or the input was an ordinary file and this is another one.
+- The labels' save only succeeds if their file is found not to be the output, and to hold nothing but the tool's labels. Whether those two checks answer rightly is only tested.
 
-**Crashes,** short of running out of memory:
-- Planning the cuts for each piece of audio always finishes, with no overflow or crash.
-- In the rest of the tool's own code, no index, sum or conversion can fail, apart from a few counters that go up by one and would have to pass 2^63. That leaves out Stet's libraries, and the checks below.
+**Its arithmetic is sound.**
+- The running sum equals the recomputed sum of squares, for every window that's measured.
+- The loops that slide the running sum, search the samples and pick each frame's larger one never allocate or free memory.
+- Short of running out of memory, planning the cuts always finishes without a crash. In the rest of the tool's own code, no index, sum or conversion can fail, apart from counters that would have to pass 2^56.
 
 ## What's checked on every run
-- On threads, as many bytes were written as the header and the audio outside the cuts have. If not, the tool stops with a panic before it replaces the output.
-- The threads hand over their work as expected, and each save gives a result. These are the other `panic` calls in pipeline.stet and saving.stet.
-- Audio that's to have labels comes back from its save with a rate. That's the `panic` in main.stet.
+The tool stops with a panic if its threads didn't write as many bytes as were kept, and then it doesn't replace the output. It also panics if a thread or a save doesn't hand over its work, or if audio that needs labels turns out to have no rate.
 
 ## What's only tested
-- That a valid job is accepted, and that the whole run finishes.
-- That the audio reaches the output file, and no other: through the queue between the threads, in whatever order they run, or through the save on one thread.
-- That the proved rules are the intended ones. The audio and the cut list are compared with a slow, separate model, at any thresholds, with windows of up to 1,000 samples, and on episodes that take several reads. They're also checked with a window that's longer than a read, on an hour and a day of audio, on an hour of soft words, and on an hour of stereo.
-- That the labels reach their file, and match the model's, and that a run with labels gives the same audio and cut list as one without. A million labels are checked with the built tool.
-- That the audio and the cut list are kept when only the labels are lost.
-- Refusing bad settings and input, and which exit code a failure gets. That includes labels for raw audio, the last 12 bytes of an extensible format's id, `fmt ` chunks that disagree, and silence or a second WAV after the audio.
-- That the longest WAV is saved, and that one frame more leaves the output as it was. That's slow/largest_wav.sh, which is run by hand.
-- That what a killed run leaves of a WAV can be trimmed, and that each early refusal comes before the save, and so leaves it alone.
-- That a pipe which is standard input is recognized, and ends even if its writer went before the run began.
-- Recognizing the input under another name, and refusing the other runs that would damage it or lose the cut list: those whose input is an unfinished save, or whose standard output is one of the files.
-- That a crash or a failing disk leaves the old output file or the whole new one, and the same for the labels.
-- How much audio is held in memory.
-- The summary's wording, its count of other chunks, and how `time` reads its input and reports.
+`stet test --thorough --scripts` tests the following.
+- The settings are read correctly from the command line, a valid job is accepted, and the run finishes, even from a pipe.
+- The proved rules are the intended ones. The audio, the cuts and the labels are compared with a slow, separate model, and are checked on long recordings.
+- Work passes between the threads unchanged, and the audio and the labels reach the right files.
+- A crash or a failing disk leaves the old file or the whole new one, and a save that's refused leaves the old one.
+- The input is recognized under its other names, and other runs that would damage it or lose a result are refused.
+- Bad settings and input are refused, with the right message and exit code.
+- What an interrupted run leaves can be trimmed, and survives a run that's refused before its audio.
+- Little audio is held in memory, and the summary and the report of `time` are right.
+
+slow/largest_wav.sh, which is run by hand, tests saving the longest WAV.
