@@ -119,6 +119,7 @@ pub fn CutList.iter(self) -> Unpacker {
   Unpacker { list: self }
 }
 
+// Only checks need all of the cuts at once.
 pub fn CutList.spans(self) -> List<Span> {
   claim never panics
   claim terminates

@@ -97,6 +97,7 @@ pub fn decode(bytes: [u8], edit samples: List<i16>) {
   decode_into(bytes, edit samples[start..])
 }
 
+// Only tests make audio from samples.
 pub simd fn encode(samples: [i16]) -> List<u8> {
   claim samples_of(result) == samples
 
