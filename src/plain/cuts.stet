@@ -19,6 +19,8 @@ fn middle_of(silence: Span, goal: Size) -> Span? {
 }
 
 // Returns the position of the first sample in `from..to` that's above the level, or else `to`.
+// `stet prove` warns that its claims about memory weren't checked, since the tool doesn't import
+// this folder. It still fails if they're broken.
 simd fn find_above(samples: [i16], from: Size, to: Size, level: Level) -> Size {
   require from <= to <= samples.size
   claim never allocates
